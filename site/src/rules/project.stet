@@ -1,0 +1,129 @@
+// Everything that the team has entered. The plan and the budget are worked out from this alone.
+import json { Json }
+import unicode
+import ./artworks { Artwork, Details }
+import ./lenders { City, Lender }
+import ./terms { Terms }
+import ./units { Name }
+
+pub data Project is Json {
+  title: Text = "",
+  terms: Terms = Terms {},
+  cities: List<City> = [],
+  lenders: List<Lender> = [],
+  artworks: List<Artwork>,
+}
+
+// An object as a form or a spreadsheet gives it, with names in place of ids.
+pub data Entry { details: Details, institution: Name, city: Name, set: Text = "" }
+
+pub fn empty() -> Project { Project { artworks: [] } }
+
+pub fn is_same_name(a: Str, b: Str) -> Bool { unicode.name_key(a) == unicode.name_key(b) }
+
+pub fn Project.city(self, id: Int) -> read City? { @cities.first_where(city => city.id == id) }
+
+pub fn Project.lender(self, id: Int) -> read Lender? {
+  @lenders.first_where(lender => lender.id == id)
+}
+
+pub fn Project.artwork(self, id: Int) -> read Artwork? {
+  @artworks.first_where(artwork => artwork.id == id)
+}
+
+pub fn Project.city_name(self, id: Int) -> Text { @city(id)?.name else panic("no such city") }
+
+pub fn Project.lender_name(self, id: Int) -> Text {
+  @lender(id)?.name else panic("no such institution")
+}
+
+pub fn Project.set_names(self) -> Set<Text> { Set.of(@artworks.filter_map(artwork => artwork.set)) }
+
+pub fn Project.entry(self, artwork: Artwork) -> Entry {
+  lender = @lender(artwork.lender) else panic("no such institution")
+  city = @city(lender.city) else panic("no such city")
+  set = artwork.set else ""
+  Entry { details: artwork.details, institution: lender.name, city: city.name, set }
+}
+
+// Adds an object, and its institution and its city if they're new.
+pub fn Project.add(edit self, entry: Entry) {
+  artwork = @artwork_from(entry, next_id(@artworks.map(other => other.id)))
+  @artworks.push(artwork)
+}
+
+// If the object has been removed meanwhile, as by another tab, this brings it back.
+pub fn Project.update(edit self, id: Int, entry: Entry) {
+  at = @artworks.find_where(artwork => artwork.id == id) else return @add(entry)
+  artwork = @artwork_from(entry, id)
+  @artworks[at] = artwork
+}
+
+pub fn Project.remove(edit self, ids: [Int]) {
+  @artworks.retain(artwork => not ids.has(artwork.id))
+}
+
+// Puts the objects in the set that has this name, or in none if it's blank.
+pub fn Project.mark_together(edit self, ids: [Int], name: Str) {
+  set = @set_named(name)
+  for edit artwork in @artworks {
+    if ids.has(artwork.id) { artwork.set = set }
+  }
+}
+
+fn Project.artwork_from(edit self, entry: Entry, id: Int) -> Artwork {
+  city = @city_named(entry.city)
+  lender = @lender_named(entry.institution, city)
+  (title, number) = (tidy(entry.details.title), unicode.trim(entry.details.number))
+  Artwork {
+    id,
+    lender,
+    set: @set_named(entry.set),
+    details: Details { ..entry.details, title, number },
+  }
+}
+
+fn Project.city_named(edit self, name: Name) -> Int {
+  if @cities.first_where(city => is_same_name(city.name, name)) is some(city) { return city.id }
+  id = next_id(@cities.map(city => city.id))
+  @cities.push(City { id, name: tidy(name) })
+  id
+}
+
+fn Project.lender_named(edit self, name: Name, city: Int) -> Int {
+  known = @lenders.first_where(lender => lender.city == city and is_same_name(lender.name, name))
+  if known is some(lender) { return lender.id }
+  id = next_id(@lenders.map(lender => lender.id))
+  @lenders.push(Lender { id, name: tidy(name), city })
+  id
+}
+
+// A set keeps its first spelling, so that a stray capital doesn't part its objects.
+fn Project.set_named(self, typed: Str) -> Text? {
+  name = unicode.trim(typed)
+  if name.is_empty() { return none }
+  for known in @set_names() {
+    if is_same_name(known, name) { return known }
+  }
+
+  name
+}
+
+pub fn tidy(name: Name) -> Name { Name.of(unicode.trim(name)) else name }
+
+fn next_id(ids: [Int]) -> Int { (ids.max() else 0) + 1 }
+
+// Reads a saved project. It's none if the text isn't one, or if its parts don't match up.
+pub fn from_json(text: Str) -> Project? {
+  project = try json.try_decode<Project>(text)
+  is_sound = are_ids(project.cities.map(city => city.id))
+    and are_ids(project.lenders.map(lender => lender.id))
+    and are_ids(project.artworks.map(artwork => artwork.id))
+    and project.lenders.all(lender => project.city(lender.city) is not none)
+    and project.artworks.all(artwork => project.lender(artwork.lender) is not none)
+  if is_sound { project } else { none }
+}
+
+fn are_ids(ids: [Int]) -> Bool {
+  Set.of(ids).size == ids.size and ids.all(id => 0 < id < 1 << 50)
+}
