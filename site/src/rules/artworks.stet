@@ -50,3 +50,12 @@ pub fn Details.gaps(self) -> List<Gap> {
   if @release is none { gaps.push(:release) }
   gaps
 }
+
+pub fn Details.has_gaps(self) -> Bool {
+  @height is none
+    or @width is none
+    or @depth is none
+    or @weight is none
+    or @value is none
+    or @release is none
+}

@@ -2,7 +2,7 @@
 import time
 import ./artworks { Details }
 import ./project { Entry, Project }
-import ./units { Day, Name, Value }
+import ./units { Day, Length, Name, Value, Weight }
 
 pub fn day(text: Str) -> Day {
   Day.of(time.Date.parse(text) else panic("not a date")) else panic("out of range")
@@ -35,4 +35,12 @@ pub fn project_of(entries: [Entry]) -> Project {
   var made = project.empty()
   for entry in entries { made.add(entry) }
   made
+}
+
+pub fn sized(take entry: Entry, height: Length, width: Length, depth: Length) -> Entry {
+  Entry { ..entry, details: Details { ..entry.details, height, width, depth } }
+}
+
+pub fn weighing(take entry: Entry, weight: Weight) -> Entry {
+  Entry { ..entry, details: Details { ..entry.details, weight } }
 }

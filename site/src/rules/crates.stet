@@ -1,0 +1,132 @@
+// A crate holds a row of padded slots, one behind another, with an object upright in each.
+import ./artworks { Artwork }
+import ./pieces { Extent, Piece }
+import ./terms { Limits, Terms }
+
+pub const wall_cm = 3
+pub const skid_cm = 10
+pub const timber_kg_per_square_metre = 9
+pub const foam_kg_per_cubic_metre = 30
+
+pub type Crate {
+  pub readonly pieces: List<Piece>,
+  pub readonly lender: Int,
+  pub readonly inside: Extent,
+}
+  claim @pieces.size > 0
+  // Every object has a slot of its own, and the slots fit inside.
+  claim @pieces.sum(piece => piece.slot.depth) == @inside.depth
+  claim every piece in @pieces {
+    piece.slot.width <= @inside.width and piece.slot.height <= @inside.height
+  }
+  // A crate is packed at one institution, which may be paying for it.
+  claim every piece in @pieces { piece.artwork.lender == @lender }
+
+pub fn Crate.around(piece: Piece) -> Crate {
+  claim result.pieces == [piece]
+
+  Crate { pieces: [piece], lender: piece.artwork.lender, inside: piece.slot }
+}
+
+pub fn Crate.outside(self) -> Extent { outside_of(@inside) }
+
+// Its weight when packed, in kilograms, rounded up.
+pub fn Crate.weight(self) -> Int { packed_weight(@inside, @contents_in_grams()) }
+
+fn Crate.contents_in_grams(self) -> Int { @pieces.sum(piece => piece.weight.units * 10) }
+
+pub fn Crate.value(self) -> Int { @pieces.sum(piece => Int(piece.value)) }
+
+fn outside_of(inside: Extent) -> Extent {
+  Extent {
+    width: inside.width + 2 * wall_cm,
+    depth: inside.depth + 2 * wall_cm,
+    height: inside.height + 2 * wall_cm + skid_cm,
+  }
+}
+
+fn packed_weight(inside: Extent, contents_in_grams: Int) -> Int {
+  timber = outside_of(inside).surface() * timber_kg_per_square_metre * 100
+  foam = inside.volume() * foam_kg_per_cubic_metre
+  (timber + foam + contents_in_grams * 1000).ceil_div(1_000_000)
+}
+
+// A crate may be turned on its base, but is never laid on its side.
+pub fn goes_through(limits: Limits, outside: Extent) -> Bool {
+  claim result
+    == (outside.height <= limits.crate_height
+      and ((outside.width <= limits.crate_length and outside.depth <= limits.crate_width)
+        or (outside.depth <= limits.crate_length and outside.width <= limits.crate_width)))
+
+  outside.height <= limits.crate_height
+    and max(outside.width, outside.depth) <= max(limits.crate_length, limits.crate_width)
+    and min(outside.width, outside.depth) <= min(limits.crate_length, limits.crate_width)
+}
+
+// Puts a piece in the first crate that it can share, or else in a new one.
+pub fn pack(edit crates: List<Crate>, piece: Piece, terms: Terms) {
+  claim every artwork: Artwork {
+    copies_in(crates, artwork) == copies_in(old crates, artwork) + Int(piece.artwork == artwork)
+  }
+
+  claim every set: Text {
+    members_in(crates, set) == members_in(old crates, set) + Int(piece.artwork.set == set)
+  }
+
+  claim value_of(crates) == value_of(old crates) + piece.value
+
+  if crates.find_where(crate => crate.can_share(piece, terms)) is some(at) {
+    crates[at] = crates[at].joined(piece)
+  } else {
+    crates.push(Crate.around(piece))
+  }
+}
+
+// How many times these crates hold an object.
+pub spec fn copies_in(crates: [Crate], artwork: Artwork) -> Int {
+  claim result >= 0
+
+  crates.sum(crate => crate.pieces.count(piece => piece.artwork == artwork))
+}
+
+// How many of a set's objects they hold.
+pub spec fn members_in(crates: [Crate], set: Str) -> Int {
+  claim result >= 0
+
+  crates.sum(crate => crate.pieces.count(piece => piece.artwork.set == set))
+}
+
+pub spec fn value_of(crates: [Crate]) -> Int {
+  crates.sum(crate => crate.pieces.sum(piece => Int(piece.value)))
+}
+
+fn Crate.joined(self, piece: Piece) -> Crate {
+  proved require piece.artwork.lender == @lender
+  claim result.pieces == @pieces + [piece]
+
+  Crate { pieces: @pieces + [piece], lender: @lender, inside: @inside_with(piece) }
+}
+
+fn Crate.inside_with(self, piece: Piece) -> Extent {
+  Extent {
+    width: max(@inside.width, piece.slot.width),
+    depth: @inside.depth + piece.slot.depth,
+    height: max(@inside.height, piece.slot.height),
+  }
+}
+
+// A shared crate has to be no bulkier and no heavier than the two that it replaces, so sharing is
+// never the reason that a shipment is over a limit.
+fn Crate.can_share(self, piece: Piece, terms: Terms) -> Bool {
+  if piece.artwork.lender != @lender or @pieces.size >= terms.packing.most_in_a_crate {
+    return false
+  }
+
+  inside = @inside_with(piece)
+  grams = piece.weight.units * 10
+  weight = packed_weight(inside, @contents_in_grams() + grams)
+  outside_of(inside).volume() <= @outside().volume() + outside_of(piece.slot).volume()
+    and weight <= @weight() + packed_weight(piece.slot, grams)
+    and weight <= terms.limits.crate_weight
+    and goes_through(terms.limits, outside_of(inside))
+}
