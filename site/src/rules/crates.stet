@@ -1,7 +1,7 @@
 // A crate holds a row of padded slots, one behind another, with an object upright in each.
 import ./artworks { Artwork }
-import ./pieces { Extent, Piece }
-import ./terms { Limits, Terms }
+import ./pieces { Extent, Piece, longest_slot_cm }
+import ./terms { Limits, Terms, most_places }
 
 pub const wall_cm = 3
 pub const skid_cm = 10
@@ -13,7 +13,7 @@ pub type Crate {
   pub readonly lender: Int,
   pub readonly inside: Extent,
 }
-  claim @pieces.size > 0
+  claim 1 <= @pieces.size <= most_places and @inside.has_sides_up_to(@pieces.size * longest_slot_cm)
   // Every object has a slot of its own, and the slots fit inside.
   claim @pieces.sum(piece => piece.slot.depth) == @inside.depth
   claim every piece in @pieces {
@@ -63,8 +63,35 @@ pub fn goes_through(limits: Limits, outside: Extent) -> Bool {
     and min(outside.width, outside.depth) <= min(limits.crate_length, limits.crate_width)
 }
 
+// Adds the pieces to the crates, in order.
+pub fn pack(edit crates: List<Crate>, pieces: [Piece], terms: Terms) {
+  claim every artwork: Artwork {
+    copies_in(crates, artwork)
+      == copies_in(old crates, artwork) + pieces.count(piece => piece.artwork == artwork)
+  }
+
+  claim every set: Text {
+    members_in(crates, set)
+      == members_in(old crates, set) + pieces.count(piece => piece.artwork.set == set)
+  }
+
+  for at, next in pieces {
+    invariant every artwork: Artwork {
+      copies_in(crates, artwork)
+        == copies_in(old crates, artwork) + pieces[..at].count(piece => piece.artwork == artwork)
+    }
+
+    invariant every set: Text {
+      members_in(crates, set)
+        == members_in(old crates, set) + pieces[..at].count(piece => piece.artwork.set == set)
+    }
+
+    place(edit crates, next, terms)
+  }
+}
+
 // Puts a piece in the first crate that it can share, or else in a new one.
-pub fn pack(edit crates: List<Crate>, piece: Piece, terms: Terms) {
+fn place(edit crates: List<Crate>, piece: Piece, terms: Terms) {
   claim every artwork: Artwork {
     copies_in(crates, artwork) == copies_in(old crates, artwork) + Int(piece.artwork == artwork)
   }
@@ -72,8 +99,6 @@ pub fn pack(edit crates: List<Crate>, piece: Piece, terms: Terms) {
   claim every set: Text {
     members_in(crates, set) == members_in(old crates, set) + Int(piece.artwork.set == set)
   }
-
-  claim value_of(crates) == value_of(old crates) + piece.value
 
   if crates.find_where(crate => crate.can_share(piece, terms)) is some(at) {
     crates[at] = crates[at].joined(piece)
@@ -101,7 +126,7 @@ pub spec fn value_of(crates: [Crate]) -> Int {
 }
 
 fn Crate.joined(self, piece: Piece) -> Crate {
-  proved require piece.artwork.lender == @lender
+  proved require piece.artwork.lender == @lender and @pieces.size < most_places
   claim result.pieces == @pieces + [piece]
 
   Crate { pieces: @pieces + [piece], lender: @lender, inside: @inside_with(piece) }

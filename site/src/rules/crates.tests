@@ -1,14 +1,10 @@
 import ./project { Entry }
-import ./samples { plaque, project_of, sized, weighing }
+import ./samples { pieces_of, plaque, sized, weighing }
 import ./terms { Packing }
 
 fn crates_for(entries: [Entry], under: Terms = Terms {}) -> List<Crate> {
   var crates = List<Crate>()
-  for artwork in project_of(entries).artworks {
-    piece = Piece.from(artwork, 1, under.packing.padding) else panic("it has every detail")
-    pack(edit crates, piece, under)
-  }
-
+  pack(edit crates, pieces_of(entries), under)
   crates
 }
 

@@ -3,12 +3,19 @@ import ./artworks { Artwork }
 import ./terms { Padding, Thickness }
 import ./units { Day, Length, Value, Weight }
 
+// That's the longest object that can be entered, in the thickest padding.
+pub const longest_slot_cm = 2100
+
 // A size in whole centimetres.
 pub data Extent { width: Int, depth: Int, height: Int }
 
 pub fn Extent.volume(self) -> Int { @width * @depth * @height }
 
 pub fn Extent.surface(self) -> Int { 2 * (@width * @depth + @width * @height + @depth * @height) }
+
+pub fn Extent.has_sides_up_to(self, longest: Int) -> Bool {
+  0 < @width <= longest and 0 < @depth <= longest and 0 < @height <= longest
+}
 
 pub type Piece {
   pub readonly artwork: Artwork,
@@ -24,7 +31,7 @@ pub type Piece {
   claim @artwork.details.release == @release
   claim @artwork.details.weight == @weight
   claim has_room(@slot, @artwork, @padding)
-  claim @slot.width > 0 and @slot.depth > 0 and @slot.height > 0
+  claim @slot.has_sides_up_to(longest_slot_cm)
 
 // The object fits upright in the slot, one way round or the other, with padding on all six sides.
 pub spec fn has_room(slot: Extent, artwork: Artwork, padding: Int) -> Bool {

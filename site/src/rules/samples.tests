@@ -1,6 +1,7 @@
 // Objects for tests to start from.
 import time
 import ./artworks { Details }
+import ./pieces { Piece }
 import ./project { Entry, Project }
 import ./units { Day, Length, Name, Value, Weight }
 
@@ -43,4 +44,12 @@ pub fn sized(take entry: Entry, height: Length, width: Length, depth: Length) ->
 
 pub fn weighing(take entry: Entry, weight: Weight) -> Entry {
   Entry { ..entry, details: Details { ..entry.details, weight } }
+}
+
+pub fn pieces_of(entries: [Entry]) -> List<Piece> {
+  made = project_of(entries)
+  made.artworks.map(artwork => {
+    city = made.lender(artwork.lender)?.city else panic("it has a lender")
+    Piece.from(artwork, city, made.terms.packing.padding) else panic("it has every detail")
+  })
 }

@@ -13,11 +13,13 @@ pub table Material | label: Str         | needs_cites: Bool {
 
 pub Material is Json
 
+pub const most_places = 20
+
 pub type Centimetres = Int where 1 <= it <= 3000, "Enter 1 to 3,000 cm."
 pub type Kilograms = Int where 1 <= it <= 200_000, "Enter 1 to 200,000 kg."
 pub type CubicMetres = Int where 1 <= it <= 1000, "Enter 1 to 1,000 m³."
 pub type Thickness = Int where 1 <= it <= 50, "Enter 1 to 50 cm."
-pub type Places = Int where 1 <= it <= 20, "Enter 1 to 20."
+pub type Places = Int where 1 <= it <= most_places, "Enter 1 to 20."
 
 // The first limit is the insurer's, and the rest are the carrier's.
 pub data Limits is Json {

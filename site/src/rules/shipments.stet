@@ -1,0 +1,114 @@
+// A shipment is a load of crates that leaves one city on one day. Only this file can make one, and
+// it can't make one that breaks a limit or leaves too soon.
+import time { Date }
+import ./artworks { Artwork }
+import ./breaches { Overload, first_breach, is_from, is_within, overload, total_value }
+import ./crates { Crate, copies_in, members_in, pack, value_of }
+import ./pieces { Piece }
+import ./terms { Terms, Timing }
+
+pub type Shipment {
+  pub readonly terms: Terms,
+  pub readonly city: Int,
+  pub readonly crates: List<Crate>,
+  pub readonly value: Int,
+  pub readonly leaves: Date,
+  // The day that its earliest objects could have left, had they not waited for others.
+  pub readonly first_ready: Date,
+}
+  claim is_from(@crates, @city) and is_within(@crates, @terms.limits)
+  claim @value == value_of(@crates)
+  claim is_released(@crates, @leaves)
+
+pub spec fn is_released(crates: [Crate], day: Date) -> Bool {
+  every crate in crates {
+    every piece in crate.pieces { piece.release <= day }
+  }
+}
+
+// Crates the pieces as one shipment, or fails with the limit that prevents it.
+pub fn Shipment.carrying(pieces: [Piece], terms: Terms) -> Shipment fails Overload {
+  require not pieces.is_empty()
+  claim if succeeds { result.terms == terms }
+  claim if succeeds {
+    every artwork: Artwork {
+      copies_in(result.crates, artwork) == pieces.count(piece => piece.artwork == artwork)
+    }
+  }
+
+  claim if succeeds {
+    every set: Text {
+      members_in(result.crates, set) == pieces.count(piece => piece.artwork.set == set)
+    }
+  }
+
+  // The largest go first, so that each crate is sized by the first object in it.
+  var crates = List<Crate>()
+  pack(edit crates, pieces.sorted_by(piece => -piece.slot.width * piece.slot.height), terms)
+
+  city = pieces[0].city
+  if overload(crates, city, terms.limits) is some(found) { fail found }
+  leaves = departure(crates, terms.timing)
+  Shipment { terms, city, value: total_value(crates), crates, leaves, first_ready: leaves }
+}
+
+// Returns the two as one shipment, unless that would break a limit.
+pub fn Shipment.joined(self, other: Shipment) -> Shipment? {
+  claim if result is some(both) { both.terms == @terms }
+  claim if result is some(both) {
+    every artwork: Artwork {
+      copies_in(both.crates, artwork)
+        == copies_in(@crates, artwork) + copies_in(other.crates, artwork)
+    }
+  }
+
+  claim if result is some(both) {
+    every set: Text {
+      members_in(both.crates, set) == members_in(@crates, set) + members_in(other.crates, set)
+    }
+  }
+
+  // Most pairs are ruled out here, before any crate is repacked.
+  if other.city != @city or @value + other.value > @terms.limits.value { return none }
+
+  var crates = @crates
+  for at, crate in other.crates {
+    invariant every artwork: Artwork {
+      copies_in(crates, artwork)
+        == copies_in(@crates, artwork) + copies_in(other.crates[..at], artwork)
+    }
+
+    invariant every set: Text {
+      members_in(crates, set) == members_in(@crates, set) + members_in(other.crates[..at], set)
+    }
+
+    pack(edit crates, crate.pieces, @terms)
+  }
+
+  if first_breach(crates, @city, @terms.limits) is not none { return none }
+  Shipment {
+    terms: @terms,
+    city: @city,
+    value: total_value(crates),
+    leaves: departure(crates, @terms.timing),
+    first_ready: min(@first_ready, other.first_ready),
+    crates,
+  }
+}
+
+// A shipment leaves once its last object has been released and packed.
+fn departure(crates: [Crate], timing: Timing) -> Date {
+  claim is_released(crates, result)
+
+  var last_release = Date { year: 1900, month: 1, day: 1 }
+  for crate in crates {
+    for piece in crate.pieces { last_release = max(last_release, piece.release) }
+  }
+
+  packed = last_release.plus_days(timing.days_to_pack) else panic("a release is before 2201")
+  max(packed, timing.not_before else packed)
+}
+
+pub fn Shipment.pieces(self) -> List<Piece> { @crates.flat_map(crate => crate.pieces) }
+
+pub fn Shipment.object_count(self) -> Int { @crates.sum(crate => crate.pieces.size) }
