@@ -37,6 +37,10 @@ pub fn Project.lender_name(self, id: Int) -> Text {
   @lender(id)?.name else panic("no such institution")
 }
 
+pub fn Project.city_of(self, artwork: Artwork) -> Int {
+  @lender(artwork.lender)?.city else panic("no such institution")
+}
+
 pub fn Project.set_names(self) -> Set<Text> { Set.of(@artworks.filter_map(artwork => artwork.set)) }
 
 pub fn Project.entry(self, artwork: Artwork) -> Entry {

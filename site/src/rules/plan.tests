@@ -1,0 +1,146 @@
+import time
+import ./breaches { Breach }
+import ./project { Entry }
+import ./samples { day, plaque, project_of, sized, weighing }
+import ./units { Value }
+
+fn plan_for(entries: [Entry]) -> Plan { make(project_of(entries)) }
+
+fn titles(pieces: [Piece]) -> Text {
+  pieces.map(piece => "{piece.artwork.details.title}").sorted().join("")
+}
+
+fn Plan.loads(self) -> List<Text> { @shipments.map(shipment => titles(shipment.pieces())) }
+
+fn Plan.reasons(self) -> List<(Text, Breach)> {
+  @partings.map(
+    parting => (
+      titles(parting.overload.crates.flat_map(crate => crate.pieces)),
+      parting.overload.breach,
+    )
+  )
+}
+
+test "an empty project has an empty plan" { expect plan_for([]) == Plan {} }
+
+test "a set stays together even where parting it would save a shipment" {
+  plan = plan_for([
+    plaque("A", value: 2_000_000, set: "Pair"),
+    plaque("B", value: 2_000_000, set: "Pair"),
+    plaque("C", value: 3_000_000),
+    plaque("D", value: 3_000_000),
+  ])
+
+  expect plan.loads() == ["AB", "C", "D"] and plan.partings.is_empty()
+}
+
+test "a set waits for its last release, however long that is" {
+  plan = plan_for([plaque("A", set: "Pair"), plaque("B", release: "2031-01-01", set: "Pair")])
+  expect plan.loads() == ["AB"] and plan.shipments[0].leaves == day("2031-01-15")
+}
+
+test "a set that's worth too much is divided, and the plan says so" {
+  plan = plan_for([
+    plaque("A", value: 3_000_000, set: "Three"),
+    plaque("B", value: 2_500_000, set: "Three"),
+    plaque("C", value: 2_000_000, release: "2029-01-01", set: "Three"),
+  ])
+
+  expect plan.loads() == ["B", "AC"]
+  expect plan.reasons() == [("ABC", :value(7_500_000))]
+}
+
+test "a set in two cities goes from each, and any further division has its own reason" {
+  plan = plan_for([
+    plaque("A", value: 3_000_000, set: "Four"),
+    plaque("B", set: "Four", city: "Ghent"),
+    plaque("C", value: 3_000_000, set: "Four"),
+    plaque("D", release: "2029-01-01", set: "Four", city: "Ghent"),
+  ])
+
+  expect plan.loads() == ["A", "C", "BD"]
+  expect plan.reasons() == [("ABCD", :cities), ("AC", :value(6_000_000))]
+}
+
+test "an object that can't go at all is left, and the rest of its set goes together" {
+  tall = sized(plaque("A", set: "Three"), 200, 30, 10)
+  plan = plan_for([tall, plaque("B", set: "Three"), plaque("C", set: "Three")])
+  expect plan.loads() == ["BC"]
+  expect plan.reasons() is [("ABC", :crate_size(_))]
+  expect plan.unresolved is [Unresolved { reason: :over(_), .. }]
+}
+
+test "a set waits while any of its objects has details missing" {
+  plan = plan_for([plaque("A", set: "Pair"), plaque("B", value: none, set: "Pair"), plaque("C")])
+  expect plan.loads() == ["C"] and plan.partings.is_empty()
+  expect plan.unresolved.map(entry => entry.reason) == [:waiting, :incomplete]
+}
+
+// A generated object. The choices are few, so that sets, cities and limits keep meeting.
+type Choice = Int where 0 <= it <= 5
+data Sketch { place: Choice, set: Choice, value: Choice, release: Choice, bulk: Choice, gap: u8 }
+
+const values: List<Value> = [1, 400_000, 1_500_000, 2_500_000, 5_000_000, 5_000_001]
+
+const releases: List<Text> = [
+  "2027-01-01", "2027-01-01", "2027-03-02", "2027-03-03", "1900-01-01", "2200-12-31",
+]
+
+fn Sketch.entry(self) -> Entry {
+  entry = plaque(
+    "Object",
+    value: if @gap == 7 { none } else { values[@value] },
+    release: releases[@release],
+    set: ["A", "A", "B", "C", "", ""][@set],
+    institution: if @place % 2 == 0 { "Mill Museum" } else { "Other" },
+    city: if @place < 4 { "Leeds" } else { "Ghent" },
+  )
+
+  match @bulk {
+    2 => sized(entry, 130, 180, 150)
+    3 => weighing(entry, 480)
+    5 => sized(entry, 135, 10, 10)
+    else => entry
+  }
+}
+
+// This goes by the numbers in `Sketch.entry`, and uses none of the planner's own arithmetic.
+fn should_ship(artwork: Artwork, all: [Artwork]) -> Bool {
+  fellows = all.filter(
+    other => other.id == artwork.id or (other.set is not none and other.set == artwork.set)
+  )
+  fellows.all(other => other.details.value is not none)
+    and artwork.details.value != 5_000_001
+    and artwork.details.height != 135
+}
+
+test "whatever can be shipped is shipped" (sketches: List<Sketch>) {
+  entered = project_of(sketches.map(sketch => sketch.entry()))
+  shipped =
+    make(entered).shipments.flat_map(shipment => shipment.pieces().map(piece => piece.artwork.id))
+  expected = entered.artworks.filter(artwork => should_ship(artwork, entered.artworks))
+  expect shipped.sorted() == expected.map(artwork => artwork.id)
+}
+
+test "a set is only parted by a limit that its own objects break" (sketches: List<Sketch>) {
+  entered = project_of(sketches.map(sketch => sketch.entry()))
+  for parting in make(entered).partings {
+    members = parting.overload.crates.flat_map(crate => crate.pieces.map(piece => piece.artwork))
+    expect members.all(member => member.set == parting.set and entered.artworks.has(member))
+    expect Set.of(members.map(member => member.id)).size == members.size
+    expect parting.overload.limits == entered.terms.limits
+    if parting.overload.breach == :cities {
+      expect Set.of(members.map(member => entered.city_of(member))).size > 1
+    }
+  }
+}
+
+test "an object that's in no set never waits too long" (sketches: List<Sketch>) {
+  for shipment in plan_for(sketches.map(sketch => sketch.entry())).shipments {
+    for piece in shipment.pieces() {
+      if piece.artwork.set is none {
+        expect 14 <= time.days_between(piece.release, shipment.leaves) <= 74
+      }
+    }
+  }
+}
