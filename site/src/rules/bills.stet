@@ -1,0 +1,85 @@
+// What one shipment costs, and which institution's objects each cost is for.
+import ./crates { Crate }
+import ./lenders { City, Cost }
+import ./shipments { Shipment }
+import ./terms { Rates }
+
+// Airlines charge for a crate's weight or its bulk, whichever is more, at this rate of exchange.
+pub const cubic_cm_per_chargeable_kg = 6000
+
+pub data Charge { lender: Int, cost: Cost, amount: Int }
+
+pub data Bill { couriers: Int, charges: List<Charge> }
+
+pub fn Bill.total(self) -> Int { @charges.sum(charge => charge.amount) }
+
+pub fn Bill.amount(self, cost: Cost) -> Int {
+  @charges.filter(charge => charge.cost == cost).sum(charge => charge.amount)
+}
+
+pub fn chargeable_kg(crate: Crate) -> Int {
+  max(crate.weight(), crate.outside().volume().ceil_div(cubic_cm_per_chargeable_kg))
+}
+
+pub fn cites_count(crate: Crate) -> Int {
+  crate.pieces.count(piece => piece.artwork.details.material.needs_cites)
+}
+
+// The couriers and the arrival are for the shipment as a whole, so they're divided among its
+// institutions by insured value. Parts of a unit of money round up.
+pub fn bill_for(shipment: Shipment, city: City) -> Bill {
+  rates = shipment.terms.rates
+  couriers = if shipment.value > rates.second_courier_above { 2 } else { 1 }
+  each_courier = city.courier_fare + rates.courier_days * rates.courier_per_day
+
+  var values = Map<Int, Int>(), charges = List<Charge>()
+  for crate in shipment.crates {
+    values.get_or_insert(crate.lender, 0) += crate.value()
+    charges.append(crate_charges(crate, city, rates))
+  }
+
+  courier_shares = apportion(couriers * each_courier, values.values())
+  arrival_shares = apportion(rates.arrival_per_shipment, values.values())
+  for at, lender in values.keys() {
+    premium = (values[lender] * rates.insurance_percent.units).ceil_div(100_000)
+    charges.push(Charge { lender, cost: :insurance, amount: premium })
+    charges.push(Charge { lender, cost: :couriers, amount: courier_shares[at] })
+    charges.push(Charge { lender, cost: :handling, amount: arrival_shares[at] })
+  }
+
+  Bill { couriers, charges }
+}
+
+fn crate_charges(crate: Crate, city: City, rates: Rates) -> List<Charge> {
+  lender = crate.lender
+  timber = (crate.outside().surface() * rates.crate_per_square_metre).ceil_div(10_000)
+  freight = (chargeable_kg(crate) * city.freight_per_kg.units).ceil_div(100)
+  permits = crate.pieces.size * city.export_permit + cites_count(crate) * rates.cites_each
+  [
+    Charge { lender, cost: :crates, amount: rates.crate_each + timber },
+    Charge { lender, cost: :freight, amount: freight },
+    Charge { lender, cost: :permits, amount: permits },
+    Charge { lender, cost: :handling, amount: rates.handling_per_crate },
+  ]
+}
+
+// Divides an amount in proportion to the weights. What rounding leaves over is carried forward, so
+// nothing is lost or charged twice.
+fn apportion(amount: Int, weights: [Int]) -> List<Int> {
+  require amount >= 0 and not weights.is_empty() and weights.all(weight => weight > 0)
+  claim result.size == weights.size and result.sum() == amount
+  claim every share in result { share >= 0 }
+
+  whole = weights.sum()
+  var shares = List<Int>(), carried = 0
+  for at, weight in weights {
+    invariant 0 <= carried < whole
+      and shares.sum() * whole + carried == amount * weights[..at].sum()
+
+    due = i128(amount) * weight + carried
+    shares.push(Int(due / whole))
+    carried = Int(due % whole)
+  }
+
+  shares
+}

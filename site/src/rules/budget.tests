@@ -1,0 +1,81 @@
+import ./lenders { Agreement }
+import ./plan { make }
+import ./project { Entry }
+import ./samples { plaque, project_of, sized }
+import ./terms { Limits, Rates, Terms }
+
+fn budget_of(entered: Project) -> Budget { budget_for(entered, make(entered)) }
+
+fn amounts(entries: [Entry]) -> List<Int> {
+  budget = budget_of(project_of(entries))
+  Cost.all.map(cost => budget.amount(cost))
+}
+
+test "one plaque's costs are as worked out by hand" {
+  // The crate has 1.1896 m² of timber and weighs 22 kg, and a courier stays for four days.
+  expect amounts([plaque("A")]) == [250 + 167, 22 * 9, 2500 + 4 * 220, 350, 120, 160 + 2400]
+}
+
+test "a bulky crate is charged by its volume" {
+  // It's a cube of one metre, which weighs 87 kg.
+  expect amounts([sized(plaque("A"), 74, 84, 84)])[1] == 167 * 9
+}
+
+test "a second courier goes with anything above the threshold" {
+  expect amounts([plaque("A", value: 4_000_000)])[2] == 3380
+  expect amounts([plaque("A", value: 4_000_001)])[2] == 6760
+}
+
+test "each object needs a permit, and ivory needs a certificate too" {
+  var tusk = plaque("Tusk")
+  tusk.details.material = :ivory
+  expect amounts([plaque("A"), plaque("B"), tusk])[4] == 3 * 120 + 180
+}
+
+test "institutions share a courier by value, and each bears only what it agreed to" {
+  var entered = project_of([plaque("A"), plaque("B", value: 300_000, institution: "Other")])
+  entered.lenders[0].agreement = Agreement { crates: 50, couriers: 100 }
+  [city] = budget_of(entered).cities else panic("there's one city")
+  expect city.accounts[0].lines.map(line => line.split.total) == [417, 198, 845, 350, 120, 760]
+  expect city.accounts[0].lines.map(line => line.split.lender) == [208, 0, 845, 0, 0, 0]
+  expect city.accounts[1].lines.map(line => line.split.home) == [417, 198, 2535, 1050, 120, 1960]
+  expect (city.split().total, city.split().lender, city.split().home) == (8970, 1053, 7917)
+}
+
+test "the largest values and rates don't overflow" {
+  var entered =
+    project_of([plaque("A", value: 999_999_999_999), plaque("B", value: 1, institution: "Other")])
+
+  entered.terms = Terms {
+    limits: Limits { value: 1_000_000_000_000 },
+    rates: Rates { insurance_percent: 100, courier_days: 3650, courier_per_day: 1_000_000_000 },
+  }
+
+  expect budget_of(entered).amount(:insurance) == 1_000_000_000_000
+  expect budget_of(entered).amount(:couriers) == 7_300_000_005_000
+}
+
+type Place = Int where 0 <= it <= 3
+
+test "the institutions' accounts add up to the shipments' bills" (
+  places: List<(Place, u16)>,
+  rates: Rates,
+  agreement: Agreement,
+) {
+  var entered = project_of(
+    places.map(
+      ((place, value)) => plaque(
+        "A",
+        value: Int(value) * 70 + 1,
+        institution: if place % 2 == 0 { "Mill Museum" } else { "Other" },
+        city: if place < 2 { "Leeds" } else { "Ghent" },
+      )
+    )
+  )
+
+  entered.terms.rates = rates
+  for edit lender in entered.lenders { lender.agreement = agreement }
+  budget = budget_of(entered)
+  expect budget.split().total == budget.consignments().sum(it => it.bill.total())
+  expect budget.cities.sum(city => city.object_count()) == places.size
+}
