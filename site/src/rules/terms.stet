@@ -90,3 +90,8 @@ pub data Terms is Json {
   currency: Currency = :usd,
   naira_per_unit: Rate? = none,
 }
+
+// The rate for showing amounts in naira too, unless they already are.
+pub fn Terms.naira_rate(self) -> Rate? {
+  if @currency is :ngn { none } else { @naira_per_unit }
+}

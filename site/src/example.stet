@@ -1,0 +1,40 @@
+// What a first visit shows. The kinds of object are real, but the institutions, the numbers and the
+// agreements are all invented.
+import ./rules/catalogue
+import ./rules/lenders { Agreement, City }
+import ./rules/project { Project }
+import ./rules/units { Fee, Rate }
+
+pub const title = "An example, with invented lenders and figures"
+
+const objects: Str = embed "example.csv"
+
+pub const example: Project = build()
+
+fn build() -> Project {
+  imported = catalogue.read_into(project.empty(), objects) catch _ { panic("example.csv is wrong") }
+  var made = Project { ..imported.project, title }
+  made.terms.naira_per_unit = 1500
+  for edit city in made.cities { city = quoted(city) }
+  for edit lender in made.lenders { lender.agreement = agreement_with(lender.name) }
+  made
+}
+
+fn quoted(city: City) -> City {
+  (freight_per_kg, courier_fare, export_permit): (Rate, Fee, Fee) = match city.name {
+    "London" => (8.5, 2200, 90)
+    "Berlin" => (9.25, 2400, 140)
+    "Leiden" => (8.75, 2100, 110)
+    else => (13.5, 3600, 160)
+  }
+
+  City { ..city, freight_per_kg, courier_fare, export_permit, is_quoted: true }
+}
+
+table agreement_with(institution: Str) -> Agreement {
+  "Thameside Museum"       => Agreement { crates: 100, insurance: 50, permits: 100 }
+  "Museum am Spreeufer"    => Agreement { crates: 100, freight: 100, couriers: 100, insurance: 100, permits: 100 }
+  "Rijnoever Museum"       => Agreement { crates: 100, freight: 100, couriers: 100, insurance: 100, permits: 100, handling: 100 }
+  "Back Bay Museum of Art" => Agreement { crates: 100, freight: 50, couriers: 50 }
+  else                     => Agreement {}
+}

@@ -1,0 +1,30 @@
+// The project as it stands. Every change goes through `change`, which saves it in the browser and
+// makes it one step to undo.
+import storage
+import extra/undo
+import ./example { example }
+import ./rules/budget { budget_for }
+import ./rules/plan
+import ./rules/project { Project, from_json }
+import ./wording
+
+pub const storage_key = "bringing-them-home"
+
+var history = undo.History<Project>.new(max_steps: 100)
+
+// Undoing past another tab's change would erase it.
+live saved =
+  storage.slot(storage_key, example, from_text: from_json, on.outside_change: @history.clear())
+
+pub live current = @saved.value
+pub live terms = @current.terms
+pub live planned = plan.make(@current)
+pub live costed = budget_for(@current, @planned)
+
+pub fn change(make_change: fn(edit Project)) {
+  var next = copy @current
+  @history.change(edit next, make_change)
+  @saved.set(next)
+}
+
+pub fn money(amount: Int) -> Text { wording.money(amount, @terms.currency) }

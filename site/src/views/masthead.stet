@@ -1,0 +1,46 @@
+// The page's title, and the four figures that stay in sight on every screen.
+import ../store { money }
+import ../wording
+
+pub view Masthead() {
+  <header class="masthead dark">
+    <div class="top">
+      <hgroup>
+        <h1>"Cost of Bringing Them Home"</h1>
+        <p>"Crates, couriers and insurance for artworks returning to Benin City"</p>
+      </hgroup>
+    </div>
+    <Figures/>
+  </header>
+}
+
+view Figures() {
+  live split = store.costed.split()
+  live shipments = store.planned.shipments
+  live unresolved = store.planned.unresolved.size
+
+  <dl class="figures">
+    <div>
+      <dt>"Coming home"</dt>
+      <dd>{wording.objects(@shipments.sum(shipment => shipment.object_count()))}</dd>
+      <dd class.attention={@unresolved > 0}>
+        if @unresolved > 0 { "{@unresolved} more unresolved" } else { "none unresolved" }
+      </dd>
+    </div>
+    <div>
+      <dt>"Travelling in"</dt>
+      <dd>{wording.shipments(@shipments.size)}</dd>
+      <dd>{wording.crates(@shipments.sum(shipment => shipment.crates.size))}</dd>
+    </div>
+    <div>
+      <dt>"Total cost"</dt>
+      <dd>{money(@split.total)}</dd>
+      <dd>"lenders bear {money(@split.lender)}"</dd>
+    </div>
+    <div class="home">
+      <dt>"Benin City bears"</dt>
+      <dd>{money(@split.home)}</dd>
+      if store.terms.naira_rate() is some(rate) { <dd>{wording.naira(@split.home, rate)}</dd> }
+    </div>
+  </dl>
+}

@@ -1,0 +1,17 @@
+// Helpers for the page tests.
+import json
+import test_tabs { BrowserTab, css, open_blank_tab }
+import ./rules/project { Entry, Project }
+import ./rules/samples { project_of }
+
+pub fn open_project(saved: Project) -> BrowserTab {
+  tab = open_blank_tab()
+  tab.store(:local, "bringing-them-home", json.encode(saved))
+  tab.visit("/")
+  tab
+}
+
+pub fn open_with(entries: [Entry]) -> BrowserTab { open_project(project_of(entries)) }
+
+// The large figures at the top: the objects, the shipments, the total and Benin City's part.
+pub fn headline(tab: BrowserTab) -> List<Text> { tab.texts(css(".figures dt + dd")) }
