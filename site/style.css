@@ -6,15 +6,16 @@
 :root {
   --font-heading: "Iowan Old Style", "Palatino Linotype", Palatino, Georgia, "Liberation Serif", serif;
   --radius: 8px;
-  --gutter: max(1rem, (100% - 72rem) / 2);
+  --gutter: max(1rem, (100% - 80rem) / 2);
   --paper: light-dark(#f8f2e7, #191411);
+  --floor: light-dark(#eadfc9, #352b22);
   --coral: light-dark(#c2492f, #e8785c);
   --bronze: light-dark(#a5772f, #cfa055);
 }
 
 body { background: var(--paper) }
 main { padding: 1.5rem var(--gutter) 4rem }
-h2 { font-size: 1.5rem; font-weight: 500 }
+h2 { font: 1.5rem/1.2 var(--font-heading) }
 
 .panel {
   padding: 1.25rem;

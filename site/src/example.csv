@@ -14,7 +14,7 @@ Commemorative head of an Oba,III 8170,Museum am Spreeufer,Berlin,Ancestral altar
 Carved altar tusk,III 7761,Museum am Spreeufer,Berlin,Ancestral altar,tusk,ivory,44,176,14,27,1250000,2027-06-14
 Altar bell,III 8079,Museum am Spreeufer,Berlin,Ancestral altar,bell,brass,23,12,11,1.8,60000,2027-05-03
 Rattle staff (ukhurhe),III 8312,Museum am Spreeufer,Berlin,Ancestral altar,staff,wood,126,8,8,1.9,85000,2027-05-03
-Cockerel,III 7616,Museum am Spreeufer,Berlin,,other,brass,51,44,18,16,1700000,2027-11-01
+Cockerel,III 7616,Museum am Spreeufer,Berlin,,bird,brass,51,44,18,16,1700000,2027-11-01
 Plaque: Leopard hunt,III 8208,Museum am Spreeufer,Berlin,,plaque,brass,54,39,7,18.5,1500000,2027-11-01
 Plaque: Palace gate,III 8377,Museum am Spreeufer,Berlin,,plaque,brass,53,37,8,17.6,1450000,2027-11-22
 Carved palace door,III 9020,Museum am Spreeufer,Berlin,,other,wood,208,96,9,64,480000,2027-11-22

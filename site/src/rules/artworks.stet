@@ -9,6 +9,7 @@ pub table Form | label: Str {
   head         | "Head"
   figure       | "Figure"
   animal       | "Animal"
+  bird         | "Bird"
   tusk         | "Tusk"
   pendant      | "Pendant or mask"
   bell         | "Bell"

@@ -3,7 +3,7 @@ import ../store { money }
 import ../wording
 
 pub view Masthead() {
-  <header class="masthead dark">
+  <header class="masthead">
     <div class="top">
       <hgroup>
         <h1>"Cost of Bringing Them Home"</h1>

@@ -1,4 +1,5 @@
 // One shipment: its crates, how near it is to each limit, and what it costs.
+import ../drawing/crate_picture { LoadingBay }
 import ../rules/breaches { cubic_cm_per_cubic_metre, total_volume, total_weight }
 import ../rules/budget { Consignment }
 import ../rules/crates { Crate }
@@ -22,6 +23,7 @@ pub view ShipmentCard(consignment: Consignment) {
       <p class="total">{money(bill.total())}</p>
     </header>
     <div class="load">
+      <LoadingBay crates={shipment.crates} couriers={bill.couriers}/>
       <Gauges shipment={shipment}/>
     </div>
     <ol class="packing">

@@ -1,0 +1,93 @@
+// Crates drawn to scale, as if their sides were glass. One unit of a drawing is a centimetre.
+import ../rules/crates { Crate, skid_cm, wall_cm }
+import ../rules/pieces { Piece }
+import ../wording
+import ./silhouettes { Silhouette }
+
+// Each centimetre further back is drawn this far to the right, and this far up.
+const slant = 0.62
+const rise = 0.34
+
+const courier_height = 170.0
+
+// A row of crates at one scale, with their couriers beside them.
+pub view LoadingBay(crates: List<Crate>, couriers: Int) {
+  scale = pixels_per_cm(crates)
+
+  <div class="bay">
+    for number in 0..couriers { <Courier scale={scale}/> }
+    for at, crate in crates key at {
+      <figure>
+        <CratePicture crate={crate} scale={scale}/>
+        <figcaption>{at + 1}</figcaption>
+      </figure>
+    }
+  </div>
+}
+
+// The scale shrinks for a very large crate, and for a long row of them.
+fn pixels_per_cm(crates: [Crate]) -> F64 {
+  tallest = crates.map(crate => crate.outside().height).max() else 1
+  row = crates.sum(crate => crate.outside().width + crate.outside().depth)
+  min((360.0 / F64(row)).clamp(0.6, 1.1), 220.0 / F64(tallest))
+}
+
+pub view CratePicture(crate: Crate, scale: F64) {
+  size = crate.outside()
+  (width, height, skid) = (F64(size.width), F64(size.height - skid_cm), F64(skid_cm))
+  (right, up) = (F64(size.depth) * slant, F64(size.depth) * rise)
+  (full_width, full_height) = (width + right + 4.0, height + skid + up + 4.0)
+
+  <svg
+    class="crate-picture"
+    role="img"
+    aria-label="A crate of {wording.crate_size(size)}"
+    viewBox="-2 {-up - 2.0} {full_width} {full_height}"
+    width={full_width * scale}
+  >
+    for x in [0.0, width - 7.0] key x.to_fixed(0) {
+      <path class="skid" d="M{x} {height}v{skid}h7l{right} {-up}v{-skid}h-7z"/>
+    }
+    <path class="inner" d="M0 0l{right} {-up}h{width}v{height}l{-right} {up}H0z"/>
+    <path class="floor" d="M0 {height}l{right} {-up}h{width}l{-right} {up}z"/>
+    <path class="seam" d="M{right} {-up}v{height}"/>
+    for at, piece in crate.pieces.reversed() key at {
+      <Standing piece={piece} crate={crate} behind={crate.pieces.size - 1 - at}/>
+    }
+    <path class="side" d="M{width} 0l{right} {-up}v{height}l{-right} {up}z"/>
+    <path
+      class="frame"
+      d="M0 0h{width}v{height}H0zl{right} {-up}h{width}v{height}l{-right} {up}M{width} 0l{right} {-up}"
+    />
+  </svg>
+}
+
+// An object in the middle of its slot, which is `behind` slots from the front.
+view Standing(piece: Piece, crate: Crate, behind: Int) {
+  in_front = crate.pieces[..behind].sum(other => other.slot.depth)
+  back = F64(wall_cm + in_front) + F64(piece.slot.depth) / 2.0
+  (width, height) = (piece.slot.width - 2 * piece.padding, piece.slot.height - 2 * piece.padding)
+  left = F64(crate.outside().width - width) / 2.0
+  top = F64(wall_cm + crate.inside.height - piece.padding - height)
+
+  <Silhouette
+    details={piece.artwork.details}
+    x={left + back * slant}
+    y={top - back * rise}
+    width={F64(width)}
+    height={F64(height)}
+  />
+}
+
+view Courier(scale: F64) {
+  <svg
+    class="courier"
+    role="img"
+    aria-label="A courier, 170 cm tall"
+    viewBox="0 0 46 170"
+    height={courier_height * scale}
+  >
+    <ellipse cx="23" cy="11" rx="9" ry="11"/>
+    <path d="M19 24h8l12 5q4 2 4 8l2 50q-3 5-6 0l-3-42-1 45-2 75 4 5H26l-3-74-3 74H9l4-5-2-75-1-45-3 42q-3 5-6 0l2-50q0-6 4-8z"/>
+  </svg>
+}
