@@ -31,3 +31,13 @@ h2 { font: 1.5rem/1.2 var(--font-heading) }
   color: light-dark(#6b4a14, #ecd09b);
   background: light-dark(#f5e8cc, #41321a);
 }
+
+/* A panel of short notes, such as the unresolved objects. */
+.notes h2 { font-size: 1.25rem }
+.notes > p { margin-top: 0.25rem; font-size: 0.9rem }
+.notes ul { margin: 0; padding: 0; list-style: none }
+.notes li { margin: 0.75rem 0 0; padding-top: 0.75rem; border-top: 1px solid var(--border); break-inside: avoid }
+.notes li header { display: flex; align-items: center; gap: 0.5rem }
+.notes h3 { flex: 1; min-width: 0; font-size: 0.95rem }
+.notes li p { margin-top: 0.25rem; font-size: 0.9rem }
+.unresolved:has(li) { border-top: 3px solid var(--coral) }

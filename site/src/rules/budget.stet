@@ -106,3 +106,15 @@ fn account(lender: Lender, consignments: [Consignment]) -> Account {
     lines,
   }
 }
+
+// The name of the shipment that each object is in, by the object's id.
+pub fn Budget.whereabouts(self) -> Map<Int, Text> {
+  var names = Map<Int, Text>()
+  for city in @cities {
+    for consignment in city.consignments {
+      for piece in consignment.shipment.pieces() { names[piece.artwork.id] = consignment.name }
+    }
+  }
+
+  names
+}

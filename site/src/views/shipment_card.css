@@ -24,7 +24,7 @@ ol, ul { margin: 0; padding: 0; list-style: none }
 dt { font-size: 0.8rem; color: var(--muted-foreground) }
 dd { margin: 0; font-variant-numeric: tabular-nums }
 
-@media screen and (max-width: 52rem) {
+@container (max-width: 42rem) {
   .shipment { grid-template-columns: minmax(0, 1fr) }
   .gauges { grid-template-columns: 1fr 1fr; gap: 0.6rem 1rem }
   .gauge:first-child { grid-column: 1 / -1 }

@@ -1,9 +1,16 @@
 import ../store
+import ./set_list { SetList }
 import ./shipment_card { ShipmentCard }
+import ./unresolved_list { UnresolvedList }
 
 pub view ShipmentsScreen() {
-  <section class="stack">
-    <h2>"Shipments, as they leave"</h2>
-    for consignment in store.costed.consignments() { <ShipmentCard consignment={consignment}/> }
-  </section>
+  <div class="screen">
+    <aside>
+      <UnresolvedList entries={store.planned.unresolved}/>
+      <SetList plan={store.planned} budget={store.costed}/>
+    </aside>
+    <section class="cards" aria-label="Shipments, as they leave">
+      for consignment in store.costed.consignments() { <ShipmentCard consignment={consignment}/> }
+    </section>
+  </div>
 }

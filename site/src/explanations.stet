@@ -1,0 +1,79 @@
+// The sentences that say why an object can't travel, or why a set is parted.
+import ./rules/artworks { Artwork }
+import ./rules/breaches { Overload }
+import ./rules/crates { Crate }
+import ./rules/plan { Plan, Unresolved }
+import ./rules/project { Project }
+import ./wording { crate_size, cubic_metres, kilograms, listed, money }
+
+pub fn why_unresolved(entry: Unresolved, project: Project) -> Text {
+  match entry.reason {
+    :incomplete =>
+      "It still needs its {listed(entry.artwork.details.gaps().map(gap => "{gap.label}"))}."
+    :waiting => {
+      awaited = project.artworks.filter(
+        other => other.set == entry.artwork.set and other.details.has_gaps()
+      )
+      "It waits for the details of {named(awaited)}, so that the set can travel together."
+    }
+    :over(overload) => describe(overload, "By itself it", project)
+  }
+}
+
+// Returns a sentence for each limit that parts a set.
+pub fn why_parted(set: Str, plan: Plan, project: Project) -> List<Text> {
+  size = project.artworks.count(artwork => artwork.set == set)
+  var sentences = List<Text>()
+  for parting in plan.partings {
+    if parting.set != set { continue }
+    members = contents(parting.overload.crates)
+    if members.size == size {
+      sentences.push(describe(parting.overload, "Together the set", project))
+    } else if parting.overload.breach is not :cities {
+      // The first sentence has already named every city.
+      sentences.push(describe(parting.overload, "The part with {named(members)}", project))
+    }
+  }
+
+  sentences
+}
+
+fn describe(overload: Overload, subject: Str, project: Project) -> Text {
+  limits = overload.limits
+  currency = project.terms.currency
+  match overload.breach {
+    :cities => {
+      cities = Set.of(contents(overload.crates).map(artwork => project.city_of(artwork)))
+      names = project.cities.filter(city => cities.has(city.id)).map(city => "{city.name}")
+      "Its objects are in {listed(names)}, and a shipment leaves from one city."
+    }
+    :value(value) => "{subject} is worth {money(value, currency)}, and the insurer's limit for a shipment is {money(limits.value, currency)}."
+    :crate_size(size) => {
+      crate = crate_where(overload, it => it.outside() == size)
+      "{crate} would be {crate_size(size)}, and the carrier takes up to {limits.crate_length} × {limits.crate_width} × {limits.crate_height} cm."
+    }
+    :crate_weight(weight) => {
+      crate = crate_where(overload, it => it.weight() == weight)
+      "{crate} would weigh {kilograms(weight)}, and the carrier's limit for a crate is {kilograms(limits.crate_weight)}."
+    }
+    :weight(weight) => "{subject} weighs {kilograms(weight)} in crates, and the carrier's limit for a shipment is {kilograms(limits.shipment_weight)}."
+    :volume(volume) => "{subject} takes up {cubic_metres(volume)} in crates, and the carrier's limit for a shipment is {limits.shipment_volume} m³."
+  }
+}
+
+fn crate_where(overload: Overload, is_at_fault: fn(Crate) -> Bool) -> Text {
+  if contents(overload.crates).size == 1 { return "Its crate" }
+  crate = overload.crates.first_where(is_at_fault) else panic("a breach is of one of its crates")
+  "The crate for {named(contents([crate]))}"
+}
+
+fn contents(crates: [Crate]) -> List<Artwork> {
+  crates.flat_map(crate => crate.pieces.map(piece => piece.artwork))
+}
+
+// Names up to three objects, and counts the rest.
+fn named(artworks: [Artwork]) -> Text {
+  var names = artworks[..min(artworks.size, 3)].map(artwork => "“{artwork.details.title}”")
+  if artworks.size > 3 { names.push("{artworks.size - 3} more") }
+  listed(names)
+}

@@ -1,0 +1,68 @@
+import test_tabs { css }
+import ./rules/samples { plaque, project_of, sized, weighing }
+import ./visits { open_project, open_with }
+
+with test_tabs
+
+test "each unresolved object says what holds it back" {
+  var bare = plaque("Bare", value: none, set: "Pair")
+  bare.details.depth = none
+  tab = open_with([
+    plaque("Fine"),
+    plaque("Dear", value: 5_000_001),
+    sized(plaque("Tall"), 200, 30, 10),
+    weighing(plaque("Heavy"), 600),
+    plaque("Partner", set: "Pair"),
+    bare,
+  ])
+
+  expect tab.texts(css(".unresolved h3")) == ["Dear", "Tall", "Heavy", "Partner", "Bare"]
+  expect tab.texts(css(".unresolved .reason")) == [
+    "By itself it is worth $5,000,001, and the insurer's limit for a shipment is $5,000,000.",
+    "Its crate would be 46 × 26 × 226 cm, and the carrier takes up to 300 × 200 × 160 cm.",
+    "Its crate would weigh 612 kg, and the carrier's limit for a crate is 500 kg.",
+    "It waits for the details of “Bare”, so that the set can travel together.",
+    "It still needs its measurements and agreed value.",
+  ]
+
+  expect tab.texts(css(".piece .title")) == ["Fine"]
+  expect tab.texts(css(".sets .badge, .sets .where")) == ["Held back", "2 objects unresolved"]
+}
+
+test "a set that travels together says in which shipment" {
+  tab = open_with([plaque("A", set: "Pair"), plaque("B", set: "Pair", institution: "Other")])
+  expect tab.texts(css(".sets li :is(h3, .badge, p)"))
+    == ["Pair", "Together", "2 objects in Leeds 1"]
+  expect tab.is_visible("Nothing is held back. Every object has a crate.")
+}
+
+test "a parted set gives every limit that parts it, once" {
+  tab = open_with([
+    plaque("A", value: 3_000_000, set: "Five"),
+    plaque("B", value: 2_500_000, set: "Five"),
+    plaque("C", set: "Five", city: "Ghent"),
+    sized(plaque("D", set: "Five", city: "Ghent"), 200, 30, 10),
+    plaque("E", set: "Five", city: "Basel"),
+  ])
+
+  expect tab.texts(css(".sets li :is(.badge, p)")) == [
+    "Parted",
+    "Its objects are in Leeds, Ghent and Basel, and a shipment leaves from one city.",
+    "The part with “A” and “B” is worth $5,500,000, and the insurer's limit for a shipment is $5,000,000.",
+    "The crate for “D” would be 46 × 26 × 226 cm, and the carrier takes up to 300 × 200 × 160 cm.",
+    "1 object in Leeds 1, 1 object in Leeds 2, 1 object in Ghent 1, 1 object unresolved and 1 object in Basel 1",
+  ]
+}
+
+test "a set may be too heavy or too bulky for one shipment" {
+  var entered = project_of(
+    List.filled(4, weighing(plaque("A", set: "Heavy"), 400))
+      + List.filled(3, sized(plaque("B", set: "Bulky"), 74, 84, 84))
+  )
+  entered.terms.limits.shipment_volume = 2
+  entered.terms.packing.most_in_a_crate = 1
+  expect open_project(entered).texts(css(".sets .reason")) == [
+    "Together the set weighs 1,648 kg in crates, and the carrier's limit for a shipment is 1,500 kg.",
+    "Together the set takes up 3 m³ in crates, and the carrier's limit for a shipment is 2 m³.",
+  ]
+}
