@@ -39,7 +39,7 @@ pub fn add_up(splits: [Split]) -> Split {
 }
 
 // A shipment with its name, such as "Leeds 2", and its bill.
-pub data Consignment { key name: Text, shipment: Shipment, bill: Bill }
+pub data Consignment { key name: Text, number: Int, shipment: Shipment, bill: Bill }
 
 pub data Line { key cost: Cost, split: Split }
 
@@ -78,8 +78,9 @@ fn city_budget(city: City, lenders: [Lender], plan: Plan) -> CityBudget {
   var consignments = List<Consignment>()
   for shipment in plan.shipments {
     if shipment.city != city.id { continue }
-    name = "{city.name} {consignments.size + 1}"
-    consignments.push(Consignment { name, shipment, bill: bill_for(shipment, city) })
+    number = consignments.size + 1
+    name = "{city.name} {number}"
+    consignments.push(Consignment { name, number, shipment, bill: bill_for(shipment, city) })
   }
 
   var accounts =

@@ -12,7 +12,11 @@ pub view ShipmentCard(consignment: Consignment) {
   shipment = consignment.shipment
   bill = consignment.bill
 
-  <article class="shipment panel" aria-label={consignment.name}>
+  <article
+    class="shipment panel"
+    id="shipment-{shipment.city}-{consignment.number}"
+    aria-label={consignment.name}
+  >
     <header>
       <h3>{consignment.name}</h3>
       <p class="leaves">"Leaves " <strong>{wording.date(shipment.leaves)}</strong></p>

@@ -6,6 +6,7 @@
 }
 
 aside, .cards { display: grid; grid-template-columns: minmax(0, 1fr); gap: 1.25rem }
+.overview { grid-area: overview; display: grid; grid-template-columns: minmax(0, 1fr); gap: 0.75rem }
 aside { grid-area: aside }
 .cards { grid-area: cards; container-type: inline-size }
 
