@@ -14,7 +14,6 @@
 }
 
 body { background: var(--paper) }
-main { padding: 1.5rem var(--gutter) 4rem }
 h2 { font: 1.5rem/1.2 var(--font-heading) }
 
 .panel {
@@ -41,3 +40,7 @@ h2 { font: 1.5rem/1.2 var(--font-heading) }
 .notes h3 { flex: 1; min-width: 0; font-size: 0.95rem }
 .notes li p { margin-top: 0.25rem; font-size: 0.9rem }
 .unresolved:has(li) { border-top: 3px solid var(--coral) }
+
+.screen-header { display: flex; flex-wrap: wrap; align-items: center; gap: 0.5rem; margin-bottom: 1rem }
+.screen-header hgroup { flex: 1 1 20rem }
+.screen-header hgroup p { margin-top: 0.2rem; color: var(--muted-foreground) }

@@ -1,9 +1,45 @@
+import widgets/tabs
+import widgets/toasts
 import widgets/tooltips
+import ./store
 import ./views/masthead { Masthead }
+import ./views/objects_screen { ObjectsScreen }
 import ./views/shipments_screen { ShipmentsScreen }
 
-view Page() {
-  <Masthead/>
-  <main><ShipmentsScreen/></main>
-  <tooltips.Tooltips/>
+table Screen | label: Str {
+  shipments  | "Shipments"
+  objects    | "Objects"
+}
+
+view Page(edit screen: Screen = :shipments) at "/" {
+  <div on.keydown={handle_shortcut(event)}>
+    <Masthead/>
+    <nav>
+      <tabs.Tabs
+        id="screens"
+        aria-label="Screens"
+        items={Screen.all}
+        selected={@screen}
+        on.select={@screen = value}
+      >
+        view label(item) { {item.label} }
+      </tabs.Tabs>
+    </nav>
+    <main>
+      <tabs.Panel id="screens">
+        match @screen {
+          :shipments => <ShipmentsScreen/>
+          :objects => <ObjectsScreen/>
+        }
+      </tabs.Panel>
+    </main>
+    <toasts.ToastList/>
+    <tooltips.Tooltips/>
+  </div>
+}
+
+fn handle_shortcut(key: KeyEvent) {
+  if key.in_text_field or not (key.ctrl or key.meta) or key.key.lower_ascii() != "z" { return }
+  key.prevent_default()
+  if key.shift { store.redo_change() } else { store.undo_change() }
 }

@@ -27,4 +27,17 @@ pub fn change(make_change: fn(edit Project)) {
   @saved.set(next)
 }
 
+pub live can_undo = @history.can_undo()
+pub live can_redo = @history.can_redo()
+
+pub fn undo_change() {
+  var next = copy @current
+  if @history.undo(edit next) { @saved.set(next) }
+}
+
+pub fn redo_change() {
+  var next = copy @current
+  if @history.redo(edit next) { @saved.set(next) }
+}
+
 pub fn money(amount: Int) -> Text { wording.money(amount, @terms.currency) }

@@ -15,3 +15,8 @@ pub fn open_with(entries: [Entry]) -> BrowserTab { open_project(project_of(entri
 
 // The large figures at the top: the objects, the shipments, the total and Benin City's part.
 pub fn headline(tab: BrowserTab) -> List<Text> { tab.texts(css(".figures dt + dd")) }
+
+// The text of one column of the table that's showing, counting from 1.
+pub fn cells_in(tab: BrowserTab, number: Int) -> List<Text> {
+  tab.texts(css("tbody tr > :nth-child({number})"))
+}

@@ -12,6 +12,11 @@
 h1 { font-size: clamp(1.5rem, 3.2vw, 2.2rem); line-height: 1.15; color: inherit }
 hgroup p { margin-top: 0.25rem; color: #cdb693 }
 
+.tools { display: flex; gap: 0.25rem }
+.tools > :global(button) { color: #f7ecd9; background: transparent; border-color: transparent }
+.tools > :global(button:hover:enabled) { background: #ffffff22 }
+.tools > :global(button:disabled) { opacity: 0.35 }
+
 .figures { display: grid; grid-template-columns: repeat(4, auto); gap: 1rem 2rem; margin: 1.4rem 0 0 }
 .figures div { display: block; padding-left: 1rem; border-left: 1px solid #6d5233; min-width: 0 }
 dt { font-size: 0.75rem; letter-spacing: 0.08em; text-transform: uppercase; color: #cdb693 }

@@ -1,4 +1,5 @@
 // The page's title, and the four figures that stay in sight on every screen.
+import icons { Icon }
 import ../store { money }
 import ../wording
 
@@ -9,6 +10,26 @@ pub view Masthead() {
         <h1>"Cost of Bringing Them Home"</h1>
         <p>"Crates, couriers and insurance for artworks returning to Benin City"</p>
       </hgroup>
+      <div class="tools">
+        <button
+          class="ghost icon"
+          aria-label="Undo"
+          data-tip="Undo"
+          disabled={not store.can_undo}
+          on.click={store.undo_change()}
+        >
+          <Icon name={icons.undo_2}/>
+        </button>
+        <button
+          class="ghost icon"
+          aria-label="Redo"
+          data-tip="Redo"
+          disabled={not store.can_redo}
+          on.click={store.redo_change()}
+        >
+          <Icon name={icons.redo_2}/>
+        </button>
+      </div>
     </div>
     <Figures/>
   </header>

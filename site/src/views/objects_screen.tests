@@ -1,0 +1,34 @@
+import test_tabs { css, in_row, role }
+import ../rules/samples { plaque, sized }
+import ../visits { cells_in, headline, open_with }
+
+with test_tabs
+
+test "the list gives each object's details and its shipment" {
+  tab = open_with([
+    sized(plaque("A", set: "Pair"), 43.5, 30, 10),
+    plaque("B", value: none, city: "Ghent"),
+  ])
+  tab.click("Objects")
+  expect cells_in(tab, 3) == ["Mill Museum Leeds", "Mill Museum Ghent"]
+  expect cells_in(tab, 4) == ["43.5 × 30 × 10 cm 10 kg", "40 × 30 × 10 cm 10 kg"]
+  expect cells_in(tab, 5) == ["$100,000", "not yet"]
+  expect cells_in(tab, 6) == ["1 Mar 2027", "1 Mar 2027"]
+  expect cells_in(tab, 7) == ["Pair", ""]
+  expect cells_in(tab, 8) == ["Leeds 1", "Unresolved"]
+}
+
+test "removing objects can be undone and redone, and outlasts a reload" {
+  tab = open_with([plaque("A"), plaque("B"), plaque("C")])
+  tab.click("Objects")
+  expect tab.is_disabled("Remove") and tab.is_disabled("Undo")
+  tab.click(in_row("A", role(:checkbox)))
+  tab.click(in_row("C", role(:checkbox)))
+  tab.click("Remove")
+  expect cells_in(tab, 2) == ["B"] and headline(tab)[0] == "1 object"
+  tab.click("Undo")
+  expect cells_in(tab, 2) == ["A", "B", "C"] and tab.is_disabled("Remove")
+  tab.press("ctrl+shift+z")
+  tab.reload()
+  expect cells_in(tab, 2) == ["B"]
+}
