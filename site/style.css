@@ -44,3 +44,5 @@ h2 { font: 1.5rem/1.2 var(--font-heading) }
 .screen-header { display: flex; flex-wrap: wrap; align-items: center; gap: 0.5rem; margin-bottom: 1rem }
 .screen-header hgroup { flex: 1 1 20rem }
 .screen-header hgroup p { margin-top: 0.2rem; color: var(--muted-foreground) }
+
+dialog.wide-dialog { width: 56rem; max-width: calc(100vw - 1.5rem) }

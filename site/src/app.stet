@@ -1,8 +1,10 @@
+import widgets/dialog
 import widgets/tabs
 import widgets/toasts
 import widgets/tooltips
 import ./store
 import ./views/masthead { Masthead }
+import ./views/object_editor { ObjectEditor }
 import ./views/objects_screen { ObjectsScreen }
 import ./views/shipments_screen { ShipmentsScreen }
 
@@ -33,6 +35,8 @@ view Page(edit screen: Screen = :shipments) at "/" {
         }
       </tabs.Panel>
     </main>
+    <ObjectEditor/>
+    <dialog.ConfirmDialog/>
     <toasts.ToastList/>
     <tooltips.Tooltips/>
   </div>

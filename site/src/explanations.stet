@@ -16,8 +16,12 @@ pub fn why_unresolved(entry: Unresolved, project: Project) -> Text {
       )
       "It waits for the details of {named(awaited)}, so that the set can travel together."
     }
-    :over(overload) => describe(overload, "By itself it", project)
+    :over(overload) => why_alone_is_over(overload, project)
   }
+}
+
+pub fn why_alone_is_over(overload: Overload, project: Project) -> Text {
+  describe(overload, "By itself it", project)
 }
 
 // Returns a sentence for each limit that parts a set.

@@ -1,4 +1,4 @@
 .object { display: flex; align-items: center; gap: 0.6rem }
-.object b { font-weight: 600 }
+.object button { font-weight: 600; text-align: start; white-space: normal }
 small { display: block; color: var(--muted-foreground) }
 .set-tag { display: inline-block }

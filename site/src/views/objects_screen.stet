@@ -1,5 +1,6 @@
 // The list of objects, where they're added, changed and marked as belonging together.
 import fields
+import icons { Icon }
 import time { Date }
 import extra/data_table { DataTable, column }
 import widgets/toasts
@@ -7,6 +8,7 @@ import ../drawing/silhouettes { Thumbnail }
 import ../rules/artworks { Artwork, Details }
 import ../store { money }
 import ../wording { plain }
+import ./object_editor { add_object, edit_object }
 
 data ObjectRow {
   id: Int,
@@ -49,6 +51,9 @@ pub view ObjectsScreen() {
       <h2>"Objects"</h2>
       <p>"Tick the ones that belong together, and they'll be kept in one shipment."</p>
     </hgroup>
+    <button class="primary" on.click={add_object()}>
+      <Icon name={icons.plus}/>"Add an object"
+    </button>
   </header>
   <div class="panel">
     <DataTable table={@table} label="Objects" empty="There are no objects yet.">
@@ -82,7 +87,10 @@ view Cell(row: ObjectRow, field: Str) {
   match field {
     "title" => <div class="object">
       <Thumbnail details={details}/>
-      <div><b>{row.title}</b><small>{details.number}</small></div>
+      <div>
+        <button class="link" on.click={edit_object(row.id)}>{row.title}</button>
+        <small>{details.number}</small>
+      </div>
     </div>
     "institution" => <div>{row.institution}<small>{row.city}</small></div>
     "details.height" => <Measurements details={details}/>

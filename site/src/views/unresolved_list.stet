@@ -2,6 +2,7 @@ import ../drawing/silhouettes { Thumbnail }
 import ../explanations { why_unresolved }
 import ../rules/plan { Unresolved }
 import ../store
+import ./object_editor { edit_object }
 
 pub view UnresolvedList(entries: List<Unresolved>) {
   <section class="unresolved notes panel" aria-label="Unresolved">
@@ -16,6 +17,13 @@ pub view UnresolvedList(entries: List<Unresolved>) {
             <header>
               <Thumbnail details={entry.artwork.details}/>
               <h3>{entry.artwork.details.title}</h3>
+              <button
+                class="small"
+                aria-label="Change {entry.artwork.details.title}"
+                on.click={edit_object(entry.artwork.id)}
+              >
+                "Change"
+              </button>
             </header>
             <p class="reason">{why_unresolved(entry, store.current)}</p>
           </li>

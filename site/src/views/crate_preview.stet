@@ -1,0 +1,57 @@
+// The crate that an object would have by itself, and whether it could travel.
+import time { Date }
+import ../drawing/crate_picture { CratePicture }
+import ../explanations { why_alone_is_over }
+import ../rules/artworks { Artwork, Details }
+import ../rules/breaches { overload }
+import ../rules/crates { Crate }
+import ../rules/pieces { Piece }
+import ../store
+import ../wording
+
+const picture_pixels = 200.0
+
+pub view CratePreview(details: Details) {
+  live crate = crate_for(details)
+
+  <aside class="preview" aria-label="Its crate">
+    if @crate is some(crate) {
+      size = crate.outside()
+      <CratePicture
+        crate={crate}
+        scale={
+          picture_pixels / F64(max(size.height + size.depth / 3, size.width + size.depth * 2 / 3))
+        }
+      />
+      <p><b>{wording.crate_size(size)}</b></p>
+      <p class="muted">
+        "With {crate.pieces[0].padding} cm of foam all round"
+        if details.weight is not none { ", {wording.kilograms(crate.weight())} packed" }
+      </p>
+      if overload([crate], 0, store.terms.limits) is some(found) {
+        <p class="danger">{why_alone_is_over(found, store.current)}</p>
+      }
+    } else {
+      <p class="muted">"Measure it the way up that it will travel, and its crate appears here."</p>
+    }
+    if details.has_gaps() {
+      <p class="muted">
+        <small>"You can save it with details missing. It stays unresolved until they're in."</small>
+      </p>
+    }
+  </aside>
+}
+
+// Only the measurements are needed to draw a crate, so the least values stand in for the rest.
+fn crate_for(details: Details) -> Crate? {
+  filled = Details {
+    ..details,
+    weight: details.weight else 0.01,
+    value: details.value else 1,
+    release: Date { year: 1900, month: 1, day: 1 },
+  }
+
+  Crate.around(
+    try Piece.from(Artwork { id: 0, lender: 0, details: filled }, 0, store.terms.packing.padding)
+  )
+}

@@ -1,0 +1,85 @@
+import test_tabs { BrowserTab, css, role }
+import ../rules/samples { plaque }
+import ../visits { cells_in, headline, open_with }
+
+with test_tabs
+
+fn start_adding(entries: [Entry]) -> BrowserTab {
+  tab = open_with(entries)
+  tab.click("Objects")
+  tab.click("Add an object")
+  tab
+}
+
+fn fill(tab: BrowserTab, fields: [(Str, Str)]) {
+  for (label, text) in fields { tab.type(role(:field, label), text) }
+}
+
+test "an object is added with a new lender, and is costed at once" {
+  tab = start_adding([])
+  fill(tab, [("Title", "A"), ("Institution", "Mill Museum"), ("City", "Leeds")])
+  fill(tab, [
+    ("Height (cm)", "40"), ("Width (cm)", "30"), ("Depth (cm)", "10"), ("Weight (kg)", "10"),
+  ])
+  expect tab.texts(css(".preview p"))[..2]
+    == ["46 × 26 × 66 cm", "With 5 cm of foam all round, 22 kg packed"]
+  fill(tab, [("Agreed value ($)", "100,000"), ("Release date", "2027-03-01")])
+  tab.click("Save")
+  expect headline(tab) == ["1 object", "1 shipment", "$7,025", "$7,025"]
+  expect tab.count(role(:dialog)) == 0
+}
+
+test "a form with mistakes says what they are, and saves nothing" {
+  tab = start_adding([])
+  fill(tab, [("Title", "  "), ("Institution", "M"), ("City", "L"), ("Height (cm)", "0")])
+  tab.click("Save")
+  expect tab.texts(css(".field-error")) == ["This can't be left blank.", "Enter 0.1 to 2,000 cm."]
+  tab.click("Cancel")
+  expect tab.is_disabled("Undo")
+}
+
+test "picking an institution fills in its city, and the next object starts from the last" {
+  tab = start_adding([plaque("A")])
+  fill(tab, [("Title", "B"), ("Belongs with the set", "Pair"), ("Institution", "mill")])
+  tab.click(role(:option, "Mill Museum"))
+  tab.click("Save and add another")
+  expect tab.value("Title") == "" and tab.is_focused("Title")
+  fill(tab, [("Title", "C")])
+  tab.press("enter")
+  expect cells_in(tab, 3) == List.filled(3, "Mill Museum Leeds")
+  expect cells_in(tab, 7) == ["", "Pair", "Pair"]
+}
+
+test "an unresolved object is mended from its note, and the form warns of a limit" {
+  tab = open_with([plaque("A", value: none)])
+  tab.click("Change A")
+  fill(tab, [("Agreed value ($)", "6000000")])
+  expect tab.has_text(css(".preview"), "By itself it is worth $6,000,000")
+  fill(tab, [("Agreed value ($)", "100000")])
+  tab.click("Save")
+  expect headline(tab) == ["1 object", "1 shipment", "$7,025", "$7,025"]
+  expect tab.count(css(".unresolved li")) == 0
+}
+
+test "Escape asks before it throws away a half-filled form" {
+  tab = start_adding([])
+  tab.press("escape")
+  expect tab.count(role(:dialog)) == 0
+  tab.click("Add an object")
+  fill(tab, [("Title", "Half")])
+  tab.press("escape")
+  tab.click("Keep editing")
+  expect tab.value("Title") == "Half"
+  tab.press("escape")
+  tab.click("Discard")
+  tab.click("Add an object")
+  expect tab.value("Title") == ""
+}
+
+test "a double click on Save adds one object" {
+  tab = start_adding([])
+  fill(tab, [("Title", "A"), ("Institution", "M"), ("City", "L")])
+  tab.double_click("Save and add another")
+  tab.click("Cancel")
+  expect cells_in(tab, 2) == ["A"]
+}
