@@ -16,7 +16,10 @@
 body { background: var(--paper) }
 h2 { font: 1.5rem/1.2 var(--font-heading) }
 
+:where(p, h2, h3) { margin: 0 }
+
 .panel {
+  --background: var(--card);
   padding: 1.25rem;
   border: 1px solid var(--border);
   border-radius: 12px;

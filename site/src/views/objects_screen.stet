@@ -6,9 +6,11 @@ import extra/data_table { DataTable, column }
 import widgets/toasts
 import ../drawing/silhouettes { Thumbnail }
 import ../rules/artworks { Artwork, Details }
+import ../rules/units { Name }
 import ../store { money }
 import ../wording { plain }
 import ./object_editor { add_object, edit_object }
+import ./set_dialog { SetDialog }
 
 data ObjectRow {
   id: Int,
@@ -38,6 +40,15 @@ pub view ObjectsScreen() {
   live rows = store.current.artworks.map(artwork => row_for(artwork, @whereabouts))
   live table = data_table.table(@rows, row => "{row.id}", @columns, selectable: true)
   live ticked = @table.selected_rows().map(row => row.id)
+  live ticked_set = @table.selected_rows().filter_map(row => Name.of(row.set)).first()
+  var is_naming = false
+
+  fn put_ticked_in(set: Str) {
+    ids = copy @ticked
+    store.change(project => project.mark_together(ids, set))
+    @table.clear_selection()
+    @is_naming = false
+  }
 
   fn remove_ticked() {
     ids = copy @ticked
@@ -59,10 +70,24 @@ pub view ObjectsScreen() {
     <DataTable table={@table} label="Objects" empty="There are no objects yet.">
       view cell(row, field) { <Cell row={row} field={field}/> }
       view buttons() {
+        <button disabled={@ticked.is_empty()} on.click={@is_naming = true}>
+          <Icon name={icons.link}/>"Belong together"
+        </button>
+        <button disabled={@ticked_set is none} on.click={put_ticked_in("")}>
+          "Take out of set"
+        </button>
         <button disabled={@ticked.is_empty()} on.click={remove_ticked()}>"Remove"</button>
       }
     </DataTable>
   </div>
+  if @is_naming {
+    <SetDialog
+      count={@ticked.size}
+      suggested={@ticked_set}
+      on.named={put_ticked_in(value)}
+      on.close={@is_naming = false}
+    />
+  }
 }
 
 fn row_for(artwork: Artwork, whereabouts: Map<Int, Text>) -> ObjectRow {

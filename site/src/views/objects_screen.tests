@@ -32,3 +32,31 @@ test "removing objects can be undone and redone, and outlasts a reload" {
   tab.reload()
   expect cells_in(tab, 2) == ["B"]
 }
+
+test "ticked objects are marked as a set, added to it and taken out again" {
+  tab = open_with([
+    plaque("A"),
+    plaque("B", release: "2029-01-01"),
+    plaque("C", release: "2031-01-01"),
+  ])
+  tab.click("Objects")
+  tab.click(in_row("A", role(:checkbox)))
+  tab.click(in_row("B", role(:checkbox)))
+  tab.click("Belong together")
+  tab.click("Keep together")
+  expect tab.count(css(".field-error")) == 1
+  tab.type(role(:field, "Name of the set"), "Pair")
+  tab.click("Keep together")
+  expect cells_in(tab, 8) == ["Leeds 1", "Leeds 1", "Leeds 2"]
+
+  tab.click(in_row("B", role(:checkbox)))
+  tab.click(in_row("C", role(:checkbox)))
+  tab.click("Belong together")
+  tab.click("Keep together")
+  expect cells_in(tab, 7) == ["Pair", "Pair", "Pair"]
+
+  tab.click(in_row("A", role(:checkbox)))
+  tab.click("Take out of set")
+  expect cells_in(tab, 7) == ["", "Pair", "Pair"]
+  expect cells_in(tab, 8) == ["Leeds 1", "Leeds 2", "Leeds 2"]
+}

@@ -1,0 +1,32 @@
+import editing { Draft }
+import ../rules/units { Name }
+import ../store
+import ../wording
+import ./form_parts { FormDialog, NameField }
+
+// Asks what to call a set. If any of the objects is in one already, that's what it suggests.
+pub view SetDialog(count: Int, suggested: Name?, on.named: Name, on.close) {
+  var draft = Draft<Name>.blank().preset((edit new) => if suggested is some(name) { new.set(name) })
+
+  <FormDialog title="{wording.objects(count)} to keep together" form_id="set" on.close={on.close()}>
+    <form id="set" key="set" edits={edit @draft} on.submit={on.named(form)}>
+      <label>
+        "Name of the set"
+        <NameField
+          autofocus
+          text={@draft.text()}
+          form-part={edit @draft}
+          known={store.current.set_names().map(name => name)}
+          on.input={editing.enter(edit @draft, value)}
+        />
+      </label>
+      <p class="muted">
+        "Give a new name, such as “Ancestral altar”, or choose a set to add them to."
+      </p>
+      <footer>
+        <button class="primary">"Keep together"</button>
+        <button type="button" class="ghost" on.click={on.close()}>"Cancel"</button>
+      </footer>
+    </form>
+  </FormDialog>
+}
