@@ -49,3 +49,8 @@ h2 { font: 1.5rem/1.2 var(--font-heading) }
 .screen-header hgroup p { margin-top: 0.2rem; color: var(--muted-foreground) }
 
 dialog.wide-dialog { width: 56rem; max-width: calc(100vw - 1.5rem) }
+
+/* A label on the left, and its field on the right. */
+label.setting { display: grid; grid-template-columns: minmax(0, 1fr) 10rem; align-items: center; gap: 0.1rem 0.75rem }
+label.setting > * { grid-column: auto; margin: 0 }
+label.setting > small { grid-column: 1 / -1 }

@@ -7,10 +7,12 @@ import ./views/masthead { Masthead }
 import ./views/object_editor { ObjectEditor }
 import ./views/objects_screen { ObjectsScreen }
 import ./views/shipments_screen { ShipmentsScreen }
+import ./views/terms_screen { TermsScreen }
 
 table Screen | label: Str {
   shipments  | "Shipments"
   objects    | "Objects"
+  terms      | "Limits and rates"
 }
 
 view Page(edit screen: Screen = :shipments) at "/" {
@@ -32,6 +34,7 @@ view Page(edit screen: Screen = :shipments) at "/" {
         match @screen {
           :shipments => <ShipmentsScreen/>
           :objects => <ObjectsScreen/>
+          :terms => <TermsScreen/>
         }
       </tabs.Panel>
     </main>

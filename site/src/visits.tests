@@ -1,6 +1,6 @@
 // Helpers for the page tests.
 import json
-import test_tabs { BrowserTab, css, open_blank_tab }
+import test_tabs { BrowserTab, css, open_blank_tab, role }
 import ./rules/project { Entry, Project }
 import ./rules/samples { project_of }
 
@@ -19,4 +19,14 @@ pub fn headline(tab: BrowserTab) -> List<Text> { tab.texts(css(".figures dt + dd
 // The text of one column of the table that's showing, counting from 1.
 pub fn cells_in(tab: BrowserTab, number: Int) -> List<Text> {
   tab.texts(css("tbody tr > :nth-child({number})"))
+}
+
+// Types into the setting that has this label, and enters it.
+pub fn set(tab: BrowserTab, label: Str, text: Str) {
+  tab.type(role(:field, label), text)
+  tab.press("enter")
+}
+
+pub fn saved_project(tab: BrowserTab) -> Project {
+  json.decode<Project>(tab.stored(:local, "bringing-them-home") else panic("nothing is saved"))
 }

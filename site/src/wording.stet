@@ -36,6 +36,14 @@ pub fn plain(decimal: Str) -> Text {
   "{whole}.{fraction.first_bytes(last + 1)}"
 }
 
+// Writes a number such as "1500.50" as "1,500.5".
+pub fn grouped(number: Str) -> Text {
+  short = plain(number)
+  (whole, fraction) = short.cut('.')
+  digits = whole.to_int() else return short
+  digits.with_commas() + (fraction.map(it => ".{it}") else "")
+}
+
 pub fn listed(items: [Text]) -> Text {
   if items.size <= 1 { return items.join("") }
   "{items[..items.size - 1].join(", ")} and {items[items.size - 1]}"
@@ -49,5 +57,6 @@ pub fn shipments(count: Int) -> Text { count.with_noun("shipment", "shipments") 
 
 expect ["43.0", "0.350", "100.00", "120"].map(plain) == ["43", "0.35", "100", "120"]
 expect cubic_metres(10_000_001) == "10.01 m³" and cubic_metres(10_000_000) == "10 m³"
+expect ["1500.50", "0.350", ""].map(grouped) == ["1,500.5", "0.35", ""]
 expect naira(3, 1500.5) == "₦4,502"
 expect listed(["a"]) == "a" and listed(["a", "b", "c"]) == "a, b and c"

@@ -6,16 +6,22 @@ pub const month_names: List<Text> = [
   "November", "December",
 ]
 
-// Reads "1200000" or "1,200,000", with or without the budget's own currency symbol.
-pub fn read_amount(text: Str, symbol: Str) -> Int? {
-  number = (text.strip_prefix(symbol) else text).trim()
-  groups = (number.strip_suffix(".00") else number).split(',').list()
-  if groups.size > 1
-      and (groups[0].size is not 1..=3 or groups[1..].any(group => group.size != 3)) {
-    return none
+// Takes the commas out of "1,200.5". It's none if they aren't between thousands, as in "1,5".
+pub fn without_separators(text: Str) -> Text? {
+  (whole, fraction) = text.trim().cut('.')
+  groups = whole.split(',').list()
+  if groups.size > 1 {
+    if groups[0].size is not 1..=3 or groups[0].starts_with("0") { return none }
+    if groups[1..].any(group => group.size != 3) { return none }
   }
 
-  Int.of(try groups.join("").parse_digits(10))
+  groups.join("") + (fraction.map(digits => ".{digits}") else "")
+}
+
+// Reads "1200000" or "1,200,000", with or without the budget's own currency symbol.
+pub fn read_amount(text: Str, symbol: Str) -> Int? {
+  number = try without_separators(text.strip_prefix(symbol) else text)
+  Int.of(try (number.strip_suffix(".00") else number).parse_digits(10))
 }
 
 // Reads "2027-03-04" or "4 March 2027". A date such as 3/4/2027 is a month earlier in Boston than
@@ -30,7 +36,10 @@ pub fn read_date(text: Str) -> Date? {
 }
 
 expect read_amount("$1,200,000.00", "$") == 1_200_000
-expect ["1,20", "1.200", "€5", "-5", "", ",500"].all(text => read_amount(text, "$") is none)
+
+expect ["1,20", "1.200", "€5", "-5", "", ",500", "0,350"].all(
+  text => read_amount(text, "$") is none
+)
 
 expect ["2027-03-04", "4 Mar 2027", "04-march-2027"].all(
   text => read_date(text) == Date.of(2027, 3, 4)

@@ -51,6 +51,20 @@ pub fn Padding.around(self, material: Material) -> Thickness {
   }
 }
 
+pub fn Padding.set(edit self, material: Material, thickness: Thickness) {
+  claim every other: Material {
+    @around(other) == if other == material { thickness } else { (old self).around(other) }
+  }
+
+  match material {
+    :metal => @metal = thickness
+    :ivory => @ivory = thickness
+    :wood => @wood = thickness
+    :terracotta => @terracotta = thickness
+    :beadwork => @beadwork = thickness
+  }
+}
+
 pub data Packing is Json { padding: Padding = Padding {}, most_in_a_crate: Places = 4 }
 
 pub data Timing is Json {
@@ -73,11 +87,11 @@ pub data Rates is Json {
   arrival_per_shipment: Fee = 2400,
 }
 
-pub table Currency | code: Str | symbol: Str | label: Str {
-  usd              | "USD"     | "$"         | "US dollars"
-  eur              | "EUR"     | "€"         | "Euros"
-  gbp              | "GBP"     | "£"         | "Pounds sterling"
-  ngn              | "NGN"     | "₦"         | "Naira"
+pub table Currency | symbol: Str | label: Str {
+  usd              | "$"         | "US dollars"
+  eur              | "€"         | "Euros"
+  gbp              | "£"         | "Pounds sterling"
+  ngn              | "₦"         | "Naira"
 }
 
 pub Currency is Json
