@@ -54,3 +54,7 @@ dialog.wide-dialog { width: 56rem; max-width: calc(100vw - 1.5rem) }
 label.setting { display: grid; grid-template-columns: minmax(0, 1fr) 10rem; align-items: center; gap: 0.1rem 0.75rem }
 label.setting > * { grid-column: auto; margin: 0 }
 label.setting > small { grid-column: 1 / -1 }
+
+/* A cost as a bar. The lenders' part is bronze, and Benin City's is coral. */
+.share-bar { height: 0.4rem; border-radius: 1rem; overflow: hidden; background: var(--coral); print-color-adjust: exact }
+.share-bar > div { height: 100%; background: var(--bronze); box-shadow: 2px 0 var(--card) }

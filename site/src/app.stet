@@ -3,6 +3,7 @@ import widgets/tabs
 import widgets/toasts
 import widgets/tooltips
 import ./store
+import ./views/lenders_screen { LendersScreen }
 import ./views/masthead { Masthead }
 import ./views/object_editor { ObjectEditor }
 import ./views/objects_screen { ObjectsScreen }
@@ -12,6 +13,7 @@ import ./views/terms_screen { TermsScreen }
 table Screen | label: Str {
   shipments  | "Shipments"
   objects    | "Objects"
+  lenders    | "Lenders"
   terms      | "Limits and rates"
 }
 
@@ -34,6 +36,7 @@ view Page(edit screen: Screen = :shipments) at "/" {
         match @screen {
           :shipments => <ShipmentsScreen/>
           :objects => <ObjectsScreen/>
+          :lenders => <LendersScreen/>
           :terms => <TermsScreen/>
         }
       </tabs.Panel>

@@ -119,3 +119,9 @@ pub fn Budget.whereabouts(self) -> Map<Int, Text> {
 
   names
 }
+
+// It's none if the institution has nothing to ship.
+pub fn Budget.account_of(self, lender: Lender) -> Account? {
+  city = try @cities.first_where(it => it.city.id == lender.city)
+  city.accounts.first_where(it => it.lender.id == lender.id)
+}

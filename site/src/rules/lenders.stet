@@ -32,6 +32,21 @@ pub fn Agreement.share(self, cost: Cost) -> Percent {
   }
 }
 
+pub fn Agreement.set(edit self, cost: Cost, share: Percent) {
+  claim every other: Cost {
+    @share(other) == if other == cost { share } else { (old self).share(other) }
+  }
+
+  match cost {
+    :crates => @crates = share
+    :freight => @freight = share
+    :couriers => @couriers = share
+    :insurance => @insurance = share
+    :permits => @permits = share
+    :handling => @handling = share
+  }
+}
+
 // A new city starts with placeholder rates, and the page says so until they're marked as quoted.
 pub data City is Json {
   key id: Int,

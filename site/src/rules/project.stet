@@ -75,6 +75,26 @@ pub fn Project.mark_together(edit self, ids: [Int], name: Str) {
   }
 }
 
+pub fn Project.change_city(edit self, id: Int, make_change: fn(edit City)) {
+  for edit city in @cities {
+    if city.id == id { make_change(edit city) }
+  }
+}
+
+pub fn Project.change_lender(edit self, id: Int, make_change: fn(edit Lender)) {
+  for edit lender in @lenders {
+    if lender.id == id { make_change(edit lender) }
+  }
+}
+
+// An institution that still has objects stays. A city goes with its last institution.
+pub fn Project.remove_lender(edit self, id: Int) {
+  if @artworks.any(artwork => artwork.lender == id) { return }
+  @lenders.retain(lender => lender.id != id)
+  in_use = Set.of(@lenders.map(lender => lender.city))
+  @cities.retain(city => in_use.has(city.id))
+}
+
 fn Project.artwork_from(edit self, entry: Entry, id: Int) -> Artwork {
   city = @city_named(entry.city)
   lender = @lender_named(entry.institution, city)
