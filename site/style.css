@@ -6,11 +6,12 @@
 :root {
   --font-heading: "Iowan Old Style", "Palatino Linotype", Palatino, Georgia, "Liberation Serif", serif;
   --radius: 8px;
-  --gutter: max(1rem, (100% - 80rem) / 2);
+  --gutter: max(1rem, 2.5vw, (100% - 80rem) / 2);
   --paper: light-dark(#f8f2e7, #191411);
   --floor: light-dark(#eadfc9, #352b22);
   --coral: light-dark(#c2492f, #e8785c);
   --bronze: light-dark(#a5772f, #cfa055);
+  --brass: #ddb35f;
 }
 
 body { background: var(--paper) }
@@ -20,6 +21,7 @@ h2 { font: 1.5rem/1.2 var(--font-heading) }
 
 .panel {
   --background: var(--card);
+  --row-background: var(--card);
   padding: 1.25rem;
   border: 1px solid var(--border);
   border-radius: 12px;
@@ -55,6 +57,11 @@ label.setting { display: grid; grid-template-columns: minmax(0, 1fr) 10rem; alig
 label.setting > * { grid-column: auto; margin: 0 }
 label.setting > small { grid-column: 1 / -1 }
 
-/* A cost as a bar. The lenders' part is bronze, and Benin City's is coral. */
+/* A cost as a bar. The lenders' part is brass, and Benin City's is coral. */
 .share-bar { height: 0.4rem; border-radius: 1rem; overflow: hidden; background: var(--coral); print-color-adjust: exact }
-.share-bar > div { height: 100%; background: var(--bronze); box-shadow: 2px 0 var(--card) }
+.share-bar > div { height: 100%; background: var(--brass) }
+
+@media print {
+  :root { font-size: 13px }
+  body { background: none }
+}

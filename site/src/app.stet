@@ -3,6 +3,7 @@ import widgets/tabs
 import widgets/toasts
 import widgets/tooltips
 import ./store
+import ./views/budget_screen { BudgetScreen }
 import ./views/lenders_screen { LendersScreen }
 import ./views/masthead { Masthead }
 import ./views/object_editor { ObjectEditor }
@@ -15,6 +16,7 @@ table Screen | label: Str {
   objects    | "Objects"
   lenders    | "Lenders"
   terms      | "Limits and rates"
+  budget     | "Budget"
 }
 
 view Page(edit screen: Screen = :shipments) at "/" {
@@ -38,6 +40,7 @@ view Page(edit screen: Screen = :shipments) at "/" {
           :objects => <ObjectsScreen/>
           :lenders => <LendersScreen/>
           :terms => <TermsScreen/>
+          :budget => <BudgetScreen/>
         }
       </tabs.Panel>
     </main>

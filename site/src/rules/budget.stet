@@ -43,7 +43,7 @@ pub data Consignment { key name: Text, number: Int, shipment: Shipment, bill: Bi
 
 pub data Line { key cost: Cost, split: Split }
 
-// One institution's part of a city's budget. It has a line for every kind of cost.
+// One institution's part of a city's budget. It has a line for every kind of cost, in their order.
 pub data Account { lender: Lender, crates: List<Crate>, shipments: Int, lines: List<Line> }
 
 pub data CityBudget { city: City, consignments: List<Consignment>, accounts: List<Account> }
@@ -52,6 +52,8 @@ pub data CityBudget { city: City, consignments: List<Consignment>, accounts: Lis
 pub data Budget { cities: List<CityBudget> }
 
 pub fn Account.split(self) -> Split { add_up(@lines.map(line => line.split)) }
+
+pub fn Account.split_of(self, cost: Cost) -> Split { @lines[Int(cost)].split }
 
 pub fn CityBudget.split(self) -> Split { add_up(@accounts.map(account => account.split())) }
 
@@ -63,8 +65,8 @@ pub fn Budget.consignments(self) -> List<Consignment> {
   @cities.flat_map(city => city.consignments).sorted_by(it => it.shipment.leaves)
 }
 
-pub fn Budget.amount(self, cost: Cost) -> Int {
-  @cities.sum(city => city.consignments.sum(it => it.bill.amount(cost)))
+pub fn Budget.split_of(self, cost: Cost) -> Split {
+  add_up(@cities.flat_map(city => city.accounts.map(account => account.split_of(cost))))
 }
 
 pub fn budget_for(project: Project, plan: Plan) -> Budget {

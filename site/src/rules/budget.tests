@@ -8,7 +8,7 @@ fn budget_of(entered: Project) -> Budget { budget_for(entered, make(entered)) }
 
 fn amounts(entries: [Entry]) -> List<Int> {
   budget = budget_of(project_of(entries))
-  Cost.all.map(cost => budget.amount(cost))
+  Cost.all.map(cost => budget.split_of(cost).total)
 }
 
 test "one plaque's costs are as worked out by hand" {
@@ -51,8 +51,8 @@ test "the largest values and rates don't overflow" {
     rates: Rates { insurance_percent: 100, courier_days: 3650, courier_per_day: 1_000_000_000 },
   }
 
-  expect budget_of(entered).amount(:insurance) == 1_000_000_000_000
-  expect budget_of(entered).amount(:couriers) == 7_300_000_005_000
+  expect budget_of(entered).split_of(:insurance).total == 1_000_000_000_000
+  expect budget_of(entered).split_of(:couriers).total == 7_300_000_005_000
 }
 
 type Place = Int where 0 <= it <= 3

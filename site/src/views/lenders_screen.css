@@ -11,7 +11,7 @@ h4 { margin: 0; max-width: 100%; font-size: 1.05rem; font-weight: 600 }
 
 .shares { display: grid; grid-template-columns: repeat(6, minmax(0, 1fr)); gap: 0.75rem }
 .shares :global(.setting) { grid-template-columns: minmax(0, 1fr) }
-.shares .share-bar { margin: 0.4rem 0 0.15rem }
+.shares .share-bar { margin: 0.4rem 0 0.15rem; background: var(--accent) }
 .borne { font-size: 0.78rem }
 
 @media (max-width: 68rem) {

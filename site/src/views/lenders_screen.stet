@@ -127,6 +127,6 @@ view Institution(lender: Lender) {
 }
 
 fn borne(account: Account, cost: Cost) -> Text {
-  split = account.lines[Int(cost)].split
+  split = account.split_of(cost)
   "{money(split.lender)} of {money(split.total)}"
 }
