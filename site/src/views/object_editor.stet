@@ -1,5 +1,7 @@
 // The form that adds or changes an object, and shows its crate as it's measured.
+import calls
 import editing { Draft }
+import form_state
 import widgets/toasts
 import ../rules/artworks { Details, Form }
 import ../rules/project { Entry }
@@ -37,6 +39,13 @@ pub view ObjectEditor() {
   }
 }
 
+// The form follows the saved object, so that a change from another tab isn't overwritten unseen.
+fn latest(subject: Subject) -> Entry? {
+  :existing(id, when_opened) = subject else return none
+  artwork = store.current.artwork(id) else return when_opened
+  store.current.entry(artwork)
+}
+
 fn carry_over(edit draft: Draft<Entry?>, last: Entry) {
   draft.institution.set(last.institution)
   draft.city.set(last.city)
@@ -44,7 +53,8 @@ fn carry_over(edit draft: Draft<Entry?>, last: Entry) {
   draft.details.release.set(last.details.release)
 }
 
-fn save(subject: Subject, entry: Entry, adds_another: Bool = false) {
+fn save(subject: Subject, typed: calls.Edit<Entry?>, adds_another: Bool = false) {
+  entry = form_state.typed(typed) else return
   match subject {
     :existing(id, _) => store.change(it => it.update(id, entry))
     :new(_) => store.change(it => it.add(entry))
@@ -55,7 +65,7 @@ fn save(subject: Subject, entry: Entry, adds_another: Bool = false) {
 }
 
 view ObjectForm(subject: Subject) {
-  live saved: Entry? = if subject is :existing(_, entry) { entry } else { none }
+  live saved = latest(subject)
   var draft = Draft.of(@saved)
     .preset((edit new) => if subject is :new(some(last)) { carry_over(edit new, last) })
 

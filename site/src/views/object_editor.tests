@@ -1,4 +1,4 @@
-import test_tabs { BrowserTab, css, role }
+import test_tabs { BrowserTab, css, open_tab, role }
 import ../rules/samples { plaque }
 import ../visits { cells_in, headline, open_with }
 
@@ -82,4 +82,30 @@ test "a double click on Save adds one object" {
   tab.double_click("Save and add another")
   tab.click("Cancel")
   expect cells_in(tab, 2) == ["A"]
+}
+
+test "two tabs change one object at once, and both changes are kept" {
+  first = open_with([plaque("A", value: none)])
+  second = open_tab("/")
+  first.click("Change A")
+  second.click("Change A")
+  fill(first, [("Agreed value ($)", "100000")])
+  fill(second, [("Release date", "2028-01-01")])
+  second.click("Save")
+
+  // The first press only points out what the other tab has changed.
+  first.click("Save")
+  expect first.value("Release date") == "2028-01-01"
+  first.click("Save")
+  expect second.texts(css(".leaves, .piece .value")) == ["Leaves 15 Jan 2028", "$100,000"]
+  expect second.is_disabled("Undo")
+}
+
+test "clearing a detail makes the object unresolved again" {
+  tab = open_with([plaque("A", set: "Pair")])
+  tab.click("Objects")
+  tab.click("A")
+  fill(tab, [("Release date", ""), ("Belongs with the set", "")])
+  tab.click("Save")
+  expect cells_in(tab, 6) + cells_in(tab, 7) + cells_in(tab, 8) == ["not yet", "", "Unresolved"]
 }
