@@ -1,11 +1,14 @@
 // The files that the page hands over.
 import browser
+import ./rules/catalogue
 import ./statement
 import ./store
 
 pub fn budget() {
   spreadsheet("budget.csv", statement.to_csv(store.costed, store.terms))
 }
+
+pub fn objects() { spreadsheet("objects.csv", catalogue.write(store.current)) }
 
 // Excel only reads a file as UTF-8 if it begins with a byte-order mark.
 fn spreadsheet(name: Str, text: Str) { Files.download(File(["\u{feff}{text}"], name)) }

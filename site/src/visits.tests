@@ -30,3 +30,9 @@ pub fn set(tab: BrowserTab, label: Str, text: Str) {
 pub fn saved_project(tab: BrowserTab) -> Project {
   json.decode<Project>(tab.stored(:local, "bringing-them-home") else panic("nothing is saved"))
 }
+
+// Chooses a file that has this text, in the file field that accepts its extension.
+pub fn choose_file(tab: BrowserTab, extension: Str, text: Str) {
+  tab.add_file("chosen{extension}", "text/plain", text.bytes)
+  tab.type(css(`input[accept^="` + extension + `"]`), "chosen{extension}")
+}

@@ -4,6 +4,7 @@ import icons { Icon }
 import time { Date }
 import extra/data_table { DataTable, column }
 import widgets/toasts
+import ../downloads
 import ../drawing/silhouettes { Thumbnail }
 import ../rules/artworks { Artwork, Details }
 import ../rules/units { Name }
@@ -11,6 +12,7 @@ import ../store { money }
 import ../wording { plain }
 import ./object_editor { add_object, edit_object }
 import ./set_dialog { SetDialog }
+import ./spreadsheet_import { SpreadsheetImport }
 
 data ObjectRow {
   id: Int,
@@ -62,6 +64,8 @@ pub view ObjectsScreen() {
       <h2>"Objects"</h2>
       <p>"Tick the ones that belong together, and they'll be kept in one shipment."</p>
     </hgroup>
+    <SpreadsheetImport/>
+    <button on.click={downloads.objects()}><Icon name={icons.download}/>"Export CSV"</button>
     <button class="primary" on.click={add_object()}>
       <Icon name={icons.plus}/>"Add an object"
     </button>

@@ -1,0 +1,73 @@
+// The button that reads objects from a spreadsheet, and the report if it can't.
+import icons { Icon }
+import uploads
+import widgets/dialog
+import widgets/toasts
+import ../rules/catalogue { Column }
+import ../store
+import ../wording
+
+const most_problems_shown = 12
+
+pub view SpreadsheetImport() {
+  var problems = List<Text>()
+
+  action read(file: File) {
+    queue if running
+
+    text = await Files.read_text(file) else {
+      @problems = ["It can't be read as text. In Excel, save it as “CSV UTF-8”."]
+      return
+    }
+
+    imported = catalogue.read_into(store.current, text) catch rejected {
+      @problems = rejected.problems
+      return
+    }
+
+    store.change(it => it = copy imported.project)
+    toasts.show(
+      "Added {wording.objects(imported.added)}, and updated {imported.updated}.",
+      kind: :success,
+    )
+    if not imported.ignored.is_empty() {
+      toasts.show(
+        "These columns weren't used: {wording.listed(imported.ignored)}.",
+        kind: :warning,
+        duration: 0s,
+      )
+    }
+  }
+
+  <uploads.FileButton
+    accept=".csv,text/csv"
+    multiple={false}
+    on.files={for file in value { read(file) }}
+  >
+    <Icon name={icons.upload}/>"Import CSV"
+  </uploads.FileButton>
+  if not @problems.is_empty() {
+    <Problems problems={@problems} on.close={@problems = []}/>
+  }
+}
+
+view Problems(problems: List<Text>, on.close) {
+  <dialog.Dialog aria-label="Nothing was imported" on.close={on.close()}>
+    <div class="stack">
+      <h2>"Nothing was imported"</h2>
+      <ul>
+        for at, problem in problems[..min(problems.size, most_problems_shown)] key at {
+          <li>{problem}</li>
+        }
+        if problems.size > most_problems_shown {
+          <li>"And {problems.size - most_problems_shown} more."</li>
+        }
+      </ul>
+      <p class="muted">
+        "The columns are {wording.listed(Column.all.map(column => "{column.heading}"))}. "
+        "Export CSV gives a file that has them all."
+      </p>
+      <button class="primary" on.click={on.close()}>"Close"</button>
+    </div>
+  </dialog.Dialog>
+}

@@ -1,0 +1,32 @@
+import test_tabs { css }
+import ../rules/samples { plaque }
+import ../visits { cells_in, choose_file, headline, open_with }
+
+with test_tabs
+
+test "an exported list is imported elsewhere, twice, and each object is there once" {
+  tab = open_with([plaque("A", set: "Pair"), plaque("Ẹ̀gbẹ́", set: "Pair")])
+  tab.click("Objects")
+  tab.click("Export CSV")
+  exported = tab.downloads()[0].text()
+  other = open_with([])
+  other.click("Objects")
+  choose_file(other, ".csv", exported)
+  expect other.is_visible("Added 2 objects, and updated 0.")
+  choose_file(other, ".csv", exported)
+  expect other.is_visible("Added 0 objects, and updated 2.")
+  expect cells_in(other, 2) == ["A", "Ẹ̀gbẹ́"] and cells_in(other, 7) == ["Pair", "Pair"]
+  other.click("Undo")
+  expect headline(other)[0] == "0 objects"
+}
+
+test "a file with a mistake changes nothing, and a column that isn't used is named" {
+  tab = open_with([])
+  tab.click("Objects")
+  choose_file(tab, ".csv", "Title,Institution,City\nA,M,L\nB,M,\n")
+  expect tab.texts(css("dialog li")) == ["Row 3: it needs a city."]
+  tab.click("Close")
+  expect tab.is_disabled("Undo")
+  choose_file(tab, ".csv", "Title,Institution,City,Height mm\nA,M,L,400\n")
+  expect tab.is_visible("These columns weren't used: Height mm.")
+}
