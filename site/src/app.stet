@@ -6,10 +6,12 @@ import ./store
 import ./views/budget_screen { BudgetScreen }
 import ./views/lenders_screen { LendersScreen }
 import ./views/masthead { Masthead }
+import ./views/notices { Notices }
 import ./views/object_editor { ObjectEditor }
 import ./views/objects_screen { ObjectsScreen }
 import ./views/shipments_screen { ShipmentsScreen }
 import ./views/terms_screen { TermsScreen }
+import ./views/welcome { Welcome }
 
 table Screen | label: Str {
   shipments  | "Shipments"
@@ -34,8 +36,10 @@ view Page(edit screen: Screen = :shipments) at "/" {
       </tabs.Tabs>
     </nav>
     <main>
+      <Notices/>
       <tabs.Panel id="screens">
         match @screen {
+          :shipments if store.current.artworks.is_empty() => <Welcome/>
           :shipments => <ShipmentsScreen/>
           :objects => <ObjectsScreen/>
           :lenders => <LendersScreen/>

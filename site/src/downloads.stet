@@ -1,5 +1,6 @@
 // The files that the page hands over.
 import browser
+import json
 import ./rules/catalogue
 import ./statement
 import ./store
@@ -9,6 +10,10 @@ pub fn budget() {
 }
 
 pub fn objects() { spreadsheet("objects.csv", catalogue.write(store.current)) }
+
+pub fn whole_project() {
+  Files.download(File([json.encode(store.current)], "bringing-them-home.json"))
+}
 
 // Excel only reads a file as UTF-8 if it begins with a byte-order mark.
 fn spreadsheet(name: Str, text: Str) { Files.download(File(["\u{feff}{text}"], name)) }

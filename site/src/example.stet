@@ -5,7 +5,7 @@ import ./rules/lenders { Agreement, City }
 import ./rules/project { Project }
 import ./rules/units { Fee, Rate }
 
-pub const title = "An example, with invented lenders and figures"
+const title = "An example, with invented lenders and figures"
 
 const objects: Str = embed "example.csv"
 

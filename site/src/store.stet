@@ -8,7 +8,7 @@ import ./rules/plan
 import ./rules/project { Project, from_json }
 import ./wording
 
-pub const storage_key = "bringing-them-home"
+const storage_key = "bringing-them-home"
 
 var history = undo.History<Project>.new(max_steps: 100)
 
@@ -17,6 +17,8 @@ live saved =
   storage.slot(storage_key, example, from_text: from_json, on.outside_change: @history.clear())
 
 pub live current = @saved.value
+pub live has_save_failed = @saved.has_failed
+pub live is_unreadable = @saved.is_unreadable
 pub live terms = @current.terms
 pub live planned = plan.make(@current)
 pub live costed = budget_for(@current, @planned)

@@ -1,6 +1,7 @@
 .tools, .sheet { max-width: 58rem; margin-inline: auto }
 .tools { display: flex; flex-wrap: wrap; justify-content: end; align-items: center; gap: 0.5rem; margin-bottom: 1rem }
-.tools label { margin-right: auto }
+.subtitle { flex: 1 1 16rem; width: auto }
+.tools label { margin-inline: 0.5rem }
 
 .sheet { display: grid; grid-template-columns: minmax(0, 1fr); gap: 0.9rem; padding: clamp(1rem, 4vw, 3rem); print-color-adjust: exact }
 .title { display: grid; gap: 0.25rem }

@@ -15,6 +15,13 @@ pub view BudgetScreen() {
   var has_packing_lists = false
 
   <div class="tools">
+    <input
+      class="subtitle"
+      aria-label="Subtitle"
+      placeholder="A subtitle, such as who it's for"
+      value={store.current.title}
+      on.change={store.change(it => it.title = value.trim())}
+    />
     <label><input type="checkbox" checked={edit @has_packing_lists}/>"Include packing lists"</label>
     <button on.click={downloads.budget()}><Icon name={icons.download}/>"Download CSV"</button>
     <button class="primary" on.click={Window.print()}><Icon name={icons.printer}/>"Print"</button>

@@ -1,5 +1,8 @@
 // The page's title, and the four figures that stay in sight on every screen.
 import icons { Icon }
+import uploads
+import ../downloads
+import ../replacing
 import ../store { money }
 import ../wording
 
@@ -10,29 +13,47 @@ pub view Masthead() {
         <h1>"Cost of Bringing Them Home"</h1>
         <p>"Crates, couriers and insurance for artworks returning to Benin City"</p>
       </hgroup>
-      <div class="tools">
-        <button
-          class="ghost icon"
-          aria-label="Undo"
-          data-tip="Undo"
-          disabled={not store.can_undo}
-          on.click={store.undo_change()}
-        >
-          <Icon name={icons.undo_2}/>
-        </button>
-        <button
-          class="ghost icon"
-          aria-label="Redo"
-          data-tip="Redo"
-          disabled={not store.can_redo}
-          on.click={store.redo_change()}
-        >
-          <Icon name={icons.redo_2}/>
-        </button>
-      </div>
+      <Tools/>
     </div>
     <Figures/>
   </header>
+}
+
+view Tools() {
+  <div class="tools">
+    <button class="ghost" on.click={replacing.start_afresh()}>
+      <Icon name={icons.file}/>"New"
+    </button>
+    <uploads.FileButton
+      class="ghost"
+      accept=".json"
+      multiple={false}
+      on.files={for file in value { replacing.open_file(file) }}
+    >
+      <Icon name={icons.folder_open}/>"Open"
+    </uploads.FileButton>
+    <button class="ghost" on.click={downloads.whole_project()}>
+      <Icon name={icons.save}/>"Save to file"
+    </button>
+    <button
+      class="ghost icon"
+      aria-label="Undo"
+      data-tip="Undo"
+      disabled={not store.can_undo}
+      on.click={store.undo_change()}
+    >
+      <Icon name={icons.undo_2}/>
+    </button>
+    <button
+      class="ghost icon"
+      aria-label="Redo"
+      data-tip="Redo"
+      disabled={not store.can_redo}
+      on.click={store.redo_change()}
+    >
+      <Icon name={icons.redo_2}/>
+    </button>
+  </div>
 }
 
 view Figures() {
