@@ -33,8 +33,8 @@ pub fn city_rows(budget: Budget) -> List<Row> {
   var rows = budget.cities.map(
     it => row(it.city.name, load(it.object_count(), it.consignments.size), it.split())
   )
-  objects = budget.cities.sum(it => it.object_count())
-  rows.push(total_row(load(objects, budget.cities.sum(it => it.consignments.size)), budget.split()))
+  shipments = budget.cities.sum(it => it.consignments.size)
+  rows.push(total_row(load(budget.object_count(), shipments), budget.split()))
   rows
 }
 

@@ -61,6 +61,8 @@ pub fn CityBudget.object_count(self) -> Int { @consignments.sum(it => it.shipmen
 
 pub fn Budget.split(self) -> Split { add_up(@cities.map(city => city.split())) }
 
+pub fn Budget.object_count(self) -> Int { @cities.sum(city => city.object_count()) }
+
 pub fn Budget.consignments(self) -> List<Consignment> {
   @cities.flat_map(city => city.consignments).sorted_by(it => it.shipment.leaves)
 }

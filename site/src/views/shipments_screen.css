@@ -7,6 +7,7 @@
 
 aside, .cards { display: grid; grid-template-columns: minmax(0, 1fr); gap: 1.25rem }
 .overview { grid-area: overview; display: grid; grid-template-columns: minmax(0, 1fr); gap: 0.75rem }
+.overview header { display: flex; flex-wrap: wrap; justify-content: space-between; align-items: center; gap: 0.6rem 1.5rem }
 aside { grid-area: aside }
 .cards { grid-area: cards; container-type: inline-size }
 

@@ -1,21 +1,57 @@
+// The plan, on the saved terms or on others that are being tried.
 import ../drawing/timeline { Timeline }
+import ../rules/budget { budget_for }
+import ../rules/plan { Plan }
+import ../rules/trials { Trial }
 import ../store
 import ./set_list { SetList }
 import ./shipment_card { ShipmentCard }
+import ./trial_controls { TrialControls }
 import ./unresolved_list { UnresolvedList }
 
 pub view ShipmentsScreen() {
+  var trial: Trial? = none
+  live saved = Trial.saved_in(store.current)
+  live shown = if @trial is some(trial) { plan_on(trial) } else { store.planned }
+  live budget = budget_for(store.current, @shown)
+
+  task end_trial_when_terms_change {
+    restart on @saved
+
+    @trial = none
+  }
+
   <div class="screen">
     <section class="overview panel">
-      <h2>"The way home"</h2>
-      <Timeline budget={store.costed}/>
+      <header>
+        <hgroup>
+          <h2>"The way home"</h2>
+          <p class="muted">"Slide to see what other terms would do."</p>
+        </hgroup>
+        <TrialControls
+          trial={@trial else @saved}
+          outcome={@budget}
+          on.attempt={@trial = value}
+          on.put_back={@trial = none}
+        />
+      </header>
+      <Timeline budget={@budget}/>
+      if @shown.shipments.is_empty() {
+        <p>"Nothing can leave yet. The unresolved list says why."</p>
+      }
     </section>
     <aside>
-      <UnresolvedList entries={store.planned.unresolved}/>
-      <SetList plan={store.planned} budget={store.costed}/>
+      <UnresolvedList entries={@shown.unresolved}/>
+      <SetList plan={@shown} budget={@budget}/>
     </aside>
     <section class="cards" aria-label="Shipments, as they leave">
-      for consignment in store.costed.consignments() { <ShipmentCard consignment={consignment}/> }
+      for consignment in @budget.consignments() { <ShipmentCard consignment={consignment}/> }
     </section>
   </div>
+}
+
+fn plan_on(trial: Trial) -> Plan {
+  var project = copy store.current
+  trial.apply(edit project)
+  plan.make(project)
 }
