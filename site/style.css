@@ -14,7 +14,7 @@
   --brass: #ddb35f;
 }
 
-body { background: var(--paper) }
+html, body { background: var(--paper) }
 h2 { font: 1.5rem/1.2 var(--font-heading) }
 
 :where(p, h2, h3) { margin: 0 }
@@ -50,6 +50,7 @@ h2 { font: 1.5rem/1.2 var(--font-heading) }
 .screen-header hgroup { flex: 1 1 20rem }
 .screen-header hgroup p { margin-top: 0.2rem; color: var(--muted-foreground) }
 
+dialog > h2 { margin-bottom: 1rem }
 dialog.wide-dialog { width: 56rem; max-width: calc(100vw - 1.5rem) }
 
 /* A label on the left, and its field on the right. */
@@ -63,5 +64,5 @@ label.setting > small { grid-column: 1 / -1 }
 
 @media print {
   :root { font-size: 13px }
-  body { background: none }
+  html, body { background: none }
 }

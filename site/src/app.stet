@@ -17,12 +17,12 @@ table Screen | label: Str {
   shipments  | "Shipments"
   objects    | "Objects"
   lenders    | "Lenders"
-  terms      | "Limits and rates"
+  terms      | "Terms"
   budget     | "Budget"
 }
 
 view Page(edit screen: Screen = :shipments) at "/" {
-  <div on.keydown={handle_shortcut(event)}>
+  <div id="top" on.keydown={handle_shortcut(event)}>
     <Masthead/>
     <nav>
       <tabs.Tabs
@@ -30,7 +30,10 @@ view Page(edit screen: Screen = :shipments) at "/" {
         aria-label="Screens"
         items={Screen.all}
         selected={@screen}
-        on.select={@screen = value}
+        on.select={
+          @screen = value
+          Window.scroll_to("top")
+        }
       >
         view label(item) { {item.label} }
       </tabs.Tabs>

@@ -22,3 +22,21 @@ test "the figures at the top leave out what's unresolved, and say who bears what
     "₦3,645,000",
   ]
 }
+
+test "every screen fits a phone, and opens at its top" {
+  tab = open_tab("/")
+  tab.resize(360, 740)
+  tab.click("Berlin 2, leaving 6 Dec 2027")
+  for screen in ["Objects", "Lenders", "Terms", "Budget", "Shipments"] {
+    tab.click(screen)
+    expect not tab.overflows_horizontally(css("html"))
+    expect tab.bounding_box(css(".masthead")).y == 0.0
+  }
+}
+
+test "nothing that a person might do at random breaks the page" {
+  set_time_limit(120s)
+  for screen in Screen.all {
+    open_tab("/?screen={screen.name}", browser: screen.name).run_random_steps(20)
+  }
+}

@@ -18,9 +18,9 @@ Cockerel,III 7616,Museum am Spreeufer,Berlin,,bird,brass,51,44,18,16,1700000,202
 Plaque: Leopard hunt,III 8208,Museum am Spreeufer,Berlin,,plaque,brass,54,39,7,18.5,1500000,2027-11-01
 Plaque: Palace gate,III 8377,Museum am Spreeufer,Berlin,,plaque,brass,53,37,8,17.6,1450000,2027-11-22
 Carved palace door,III 9020,Museum am Spreeufer,Berlin,,other,wood,208,96,9,64,480000,2027-11-22
-Terracotta head,RM 1163-2,Rijnoever Museum,Leiden,,head,terracotta,24,17,18,3.6,240000,2027-02-15
-Coral bead crown,RM 1163-8,Rijnoever Museum,Leiden,,other,beads,18,21,20,1.1,310000,2027-02-15
-Court official,RM 1164-1,Rijnoever Museum,Leiden,,figure,brass,58,19,17,11,900000,2027-03-08
+Terracotta head,RM 1163-2,Rijnoever Museum,Leiden,,head,terracotta,24,17,18,3.6,240000,2027-04-26
+Coral bead crown,RM 1163-8,Rijnoever Museum,Leiden,,other,beads,18,21,20,1.1,310000,2027-04-26
+Court official,RM 1164-1,Rijnoever Museum,Leiden,,figure,brass,58,19,17,11,900000,2027-05-17
 Pendant mask,1972.323,Back Bay Museum of Art,Boston,,pendant,ivory,24,13,7,0.7,3600000,2027-07-19
 Plaque: Two musicians,1972.331,Back Bay Museum of Art,Boston,,plaque,brass,45,35,7,13.8,950000,2027-07-05
 Head of a Queen Mother,1972.340,Back Bay Museum of Art,Boston,,head,brass,41,16,18,5.4,6500000,2027-07-19

@@ -2,17 +2,17 @@
   display: flex;
   flex-wrap: wrap;
   align-items: end;
-  gap: 0.4rem 0.5rem;
-  padding: 1rem 1rem 0.2rem;
+  row-gap: 0.4rem;
+  padding: 1rem 0.75rem 0.2rem;
   border-radius: 8px;
   background: linear-gradient(to top, var(--floor) 2.3rem, var(--paper) 0);
 }
 
-figure { margin: 0; max-width: 100%; text-align: center }
+figure { margin: 0; text-align: center }
 figcaption { margin: 0; font-size: 0.75rem; line-height: 1.3rem; font-weight: 600; color: var(--primary-text) }
 svg { display: block }
 .courier { margin-bottom: 1.4rem; fill: light-dark(#cbbca3, #5c4e40) }
-.crate-picture { max-width: 100%; height: auto }
+.crate-picture { width: 100% }
 
 .skid { fill: #8c6a3c }
 .inner { fill: light-dark(#efdcb4, #6e5a3a) }

@@ -8,42 +8,52 @@ import ./silhouettes { Silhouette }
 const slant = 0.62
 const rise = 0.34
 
-const courier_height = 170.0
+// The room on each side of a drawing.
+const margin = 4.0
+
+const courier_width = 46.0
 
 // A row of crates at one scale, with their couriers beside them.
 pub view LoadingBay(crates: List<Crate>, couriers: Int) {
-  scale = pixels_per_cm(crates)
+  span = bay_width(crates, couriers)
 
   <div class="bay">
-    for number in 0..couriers { <Courier scale={scale}/> }
+    for number in 0..couriers { <Courier share={courier_width * 100.0 / span}/> }
     for at, crate in crates key at {
-      <figure>
-        <CratePicture crate={crate} scale={scale}/>
+      <figure style.width="{drawn_width(crate) * 100.0 / span}%">
+        <CratePicture crate={crate}/>
         <figcaption>{at + 1}</figcaption>
       </figure>
     }
   </div>
 }
 
-// The scale shrinks for a very large crate, and for a long row of them.
-fn pixels_per_cm(crates: [Crate]) -> F64 {
-  tallest = crates.map(crate => crate.outside().height).max() else 1
-  row = crates.sum(crate => crate.outside().width + crate.outside().depth)
-  min((360.0 / F64(row)).clamp(0.6, 1.1), 220.0 / F64(tallest))
+// How many centimetres the bay shows. It widens to keep one row until the crates would be too
+// small to make out, and always has room for the largest.
+fn bay_width(crates: [Crate], couriers: Int) -> F64 {
+  var row = F64(couriers) * courier_width, largest = 0.0
+  for crate in crates {
+    row += drawn_width(crate)
+    largest = max(largest, max(drawn_width(crate), F64(crate.outside().height) * 1.5))
+  }
+
+  max((row + margin).clamp(380.0, 720.0), largest)
 }
 
-pub view CratePicture(crate: Crate, scale: F64) {
+fn drawn_width(crate: Crate) -> F64 {
+  F64(crate.outside().width) + F64(crate.outside().depth) * slant + 2.0 * margin
+}
+
+pub view CratePicture(crate: Crate) {
   size = crate.outside()
   (width, height, skid) = (F64(size.width), F64(size.height - skid_cm), F64(skid_cm))
   (right, up) = (F64(size.depth) * slant, F64(size.depth) * rise)
-  (full_width, full_height) = (width + right + 4.0, height + skid + up + 4.0)
 
   <svg
     class="crate-picture"
     role="img"
     aria-label="A crate of {wording.crate_size(size)}"
-    viewBox="-2 {-up - 2.0} {full_width} {full_height}"
-    width={full_width * scale}
+    viewBox="{-margin} {-up - margin} {drawn_width(crate)} {up + height + skid + margin}"
   >
     for x in [0.0, width - 7.0] key x.to_fixed(0) {
       <path class="skid" d="M{x} {height}v{skid}h7l{right} {-up}v{-skid}h-7z"/>
@@ -79,13 +89,13 @@ view Standing(piece: Piece, crate: Crate, behind: Int) {
   />
 }
 
-view Courier(scale: F64) {
+view Courier(share: F64) {
   <svg
     class="courier"
     role="img"
     aria-label="A courier, 170 cm tall"
     viewBox="0 0 46 170"
-    height={courier_height * scale}
+    style.width="{share}%"
   >
     <ellipse cx="23" cy="11" rx="9" ry="11"/>
     <path d="M19 24h8l12 5q4 2 4 8l2 50q-3 5-6 0l-3-42-1 45-2 75 4 5H26l-3-74-3 74H9l4-5-2-75-1-45-3 42q-3 5-6 0l2-50q0-6 4-8z"/>

@@ -9,25 +9,17 @@ import ../rules/pieces { Piece }
 import ../store
 import ../wording
 
-const picture_pixels = 200.0
-
 pub view CratePreview(details: Details) {
   live crate = crate_for(details)
 
   <aside class="preview" aria-label="Its crate">
     if @crate is some(crate) {
-      size = crate.outside()
-      <CratePicture
-        crate={crate}
-        scale={
-          picture_pixels / F64(max(size.height + size.depth / 3, size.width + size.depth * 2 / 3))
-        }
-      />
-      <p><b>{wording.crate_size(size)}</b></p>
-      <p class="muted">
-        "With {crate.pieces[0].padding} cm of foam all round"
-        if details.weight is not none { ", {wording.kilograms(crate.weight())} packed" }
+      <CratePicture crate={crate}/>
+      <p>
+        <b>{wording.crate_size(crate.outside())}</b>
+        if details.weight is not none { ", {wording.kilograms(crate.weight())}" }
       </p>
+      <p class="muted">"With {crate.pieces[0].padding} cm of foam all round"</p>
       if overload([crate], 0, store.terms.limits) is some(found) {
         <p class="danger">{why_alone_is_over(found, store.current)}</p>
       }

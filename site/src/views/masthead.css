@@ -12,7 +12,7 @@
 h1 { font-size: clamp(1.5rem, 3.2vw, 2.2rem); line-height: 1.15; color: inherit }
 hgroup p { margin-top: 0.25rem; color: #cdb693 }
 
-.tools { display: flex; gap: 0.25rem }
+.tools { display: flex; flex-wrap: wrap; gap: 0.25rem }
 .tools > :global(button) { color: #f7ecd9; background: transparent; border-color: transparent }
 .tools > :global(button:hover:enabled) { background: #ffffff22 }
 .tools > :global(button:disabled) { opacity: 0.35 }
@@ -29,6 +29,7 @@ dt + dd { font: 1.8rem/1.25 var(--font-heading); font-variant-numeric: lining-nu
   .figures { grid-template-columns: 1fr 1fr; gap: 0.8rem; margin-top: 1rem }
   .figures div { padding-left: 0.7rem }
   dt + dd { font-size: 1.3rem }
+  .tools { gap: 0; margin-inline: -0.6rem }
 }
 
 @media print { .masthead { display: none } }

@@ -22,7 +22,7 @@ test "an object is added with a new lender, and is costed at once" {
     ("Height (cm)", "40"), ("Width (cm)", "30"), ("Depth (cm)", "10"), ("Weight (kg)", "10"),
   ])
   expect tab.texts(css(".preview p"))[..2]
-    == ["46 × 26 × 66 cm", "With 5 cm of foam all round, 22 kg packed"]
+    == ["46 × 26 × 66 cm, 22 kg", "With 5 cm of foam all round"]
   fill(tab, [("Agreed value ($)", "100,000"), ("Release date", "2027-03-01")])
   tab.click("Save")
   expect headline(tab) == ["1 object", "1 shipment", "$7,025", "$7,025"]

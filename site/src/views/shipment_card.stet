@@ -77,8 +77,13 @@ view PackedCrate(number: Int, crate: Crate) {
     <ul>
       for piece in crate.pieces key piece.artwork.id {
         <li class="piece">
-          <span class="title">{piece.artwork.details.title}</span>
-          if piece.artwork.set is some(set) { <span class="set-tag">{set}</span> }
+          <div>
+            <span class="title">{piece.artwork.details.title}</span>
+            if not piece.artwork.details.number.is_empty() {
+              <small class="muted">{piece.artwork.details.number}</small>
+            }
+            if piece.artwork.set is some(set) { <span class="set-tag">{set}</span> }
+          </div>
           <span class="value">{money(piece.value)}</span>
         </li>
       }

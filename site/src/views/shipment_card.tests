@@ -15,7 +15,7 @@ test "a card gives a shipment's date, crates, limits and costs" {
 
   // The crate has 1.6376 m² of timber, so it weighs 14.74 + 2.4 + 20 kg and costs 250 + 230.
   expect tab.texts(css(".crate > *")) == ["Crate 1", "46 × 46 × 66 cm, 38 kg", "Mill Museum"]
-  expect tab.texts(css(".piece > *")) == ["A", "Pair", "$3,000,000", "B", "Pair", "$1,500,000"]
+  expect tab.texts(css(".piece span")) == ["A", "Pair", "$3,000,000", "B", "Pair", "$1,500,000"]
   expect tab.texts(css(".gauge span"))
     == ["$4,500,000 of $5,000,000", "38 of 1,500 kg", "0.14 of 10 m³"]
   expect tab.texts(css(".costs dd")) == ["$480", "$342", "$6,760", "$15,750", "$240", "$2,560"]

@@ -11,7 +11,7 @@ pub view TermsScreen() {
 
   <header class="screen-header">
     <hgroup>
-      <h2>"Limits and rates"</h2>
+      <h2>"Limits, timing and rates"</h2>
       <p>
         "The starting figures are only placeholders. Put in your insurer's, your carrier's and your agent's."
       </p>

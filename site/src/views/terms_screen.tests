@@ -7,7 +7,7 @@ with test_tabs
 
 test "every field changes its own term" {
   tab = open_with([])
-  tab.click("Limits and rates")
+  tab.click("Terms")
   labels = [
     "Most value in a shipment",
     "Premium",
@@ -76,7 +76,7 @@ test "every field changes its own term" {
 
 test "a lower limit divides the shipment, and Undo puts the field back" {
   tab = open_with([plaque("A"), plaque("B")])
-  tab.click("Limits and rates")
+  tab.click("Terms")
   set(tab, "Most value in a shipment", "199,999")
   expect headline(tab) == ["2 objects", "2 shipments", "$14,050", "$14,050"]
   tab.click("Undo")
@@ -86,7 +86,7 @@ test "a lower limit divides the shipment, and Undo puts the field back" {
 
 test "a limit that makes no sense is turned down, with the reason" {
   tab = open_with([plaque("A")])
-  tab.click("Limits and rates")
+  tab.click("Terms")
   set(tab, "Tallest crate", "0")
   set(tab, "Most value in a shipment", "")
   set(tab, "Premium", "0,350")
@@ -103,7 +103,7 @@ test "a limit that makes no sense is turned down, with the reason" {
 
 test "an entry isn't lost by going straight to another screen" {
   tab = open_with([plaque("A")])
-  tab.click("Limits and rates")
+  tab.click("Terms")
   tab.type(role(:field, "Tallest crate"), "65")
   tab.click("Shipments")
   expect tab.texts(css(".unresolved h3")) == ["A"]
