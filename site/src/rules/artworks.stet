@@ -44,6 +44,8 @@ pub table Gap  | label: Str {
 
 // Returns what still has to be found out before the object can be planned for.
 pub fn Details.gaps(self) -> List<Gap> {
+  claim result.is_empty() == not @has_gaps()
+
   var gaps = List<Gap>()
   if @height is none or @width is none or @depth is none { gaps.push(:measurements) }
   if @weight is none { gaps.push(:weight) }

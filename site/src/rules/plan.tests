@@ -135,6 +135,24 @@ test "a set is only parted by a limit that its own objects break" (sketches: Lis
   }
 }
 
+test "a parted set's first reason is about all of it, and a whole set has none" (
+  sketches: List<Sketch>,
+) {
+  entered = project_of(sketches.map(sketch => sketch.entry()))
+  plan = make(entered)
+  for name in entered.set_names() {
+    carriers = plan.shipments.count(it => it.pieces().any(piece => piece.artwork.set == name))
+    is_left = plan.unresolved.any(entry => entry.artwork.set == name)
+    if plan.partings.first_where(parting => parting.set == name) is some(first) {
+      size = entered.artworks.count(artwork => artwork.set == name)
+      expect first.overload.crates.sum(crate => crate.pieces.size) == size
+      expect carriers > 1 or is_left
+    } else {
+      expect carriers + Int(is_left) == 1
+    }
+  }
+}
+
 test "an object that's in no set never waits too long" (sketches: List<Sketch>) {
   for shipment in plan_for(sketches.map(sketch => sketch.entry())).shipments {
     for piece in shipment.pieces() {

@@ -143,11 +143,12 @@ pub fn from_json(text: Str) -> Project? {
   is_sound = are_ids(project.cities.map(city => city.id))
     and are_ids(project.lenders.map(lender => lender.id))
     and are_ids(project.artworks.map(artwork => artwork.id))
+    and are_distinct(project.cities.map(city => unicode.name_key(city.name)))
     and project.lenders.all(lender => project.city(lender.city) is not none)
     and project.artworks.all(artwork => project.lender(artwork.lender) is not none)
   if is_sound { project } else { none }
 }
 
-fn are_ids(ids: [Int]) -> Bool {
-  Set.of(ids).size == ids.size and ids.all(id => 0 < id < 1 << 50)
-}
+fn are_ids(ids: [Int]) -> Bool { are_distinct(ids) and ids.all(id => 0 < id < 1 << 50) }
+
+fn are_distinct<T: Key + Copy>(items: [T]) -> Bool { Set.of(items).size == items.size }

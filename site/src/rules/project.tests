@@ -39,5 +39,7 @@ test "a file whose parts don't match up isn't read" {
   expect from_json(json.encode(Project { ..made, lenders: [] })) is none
   expect from_json(json.encode(Project { ..made, cities: [] })) is none
   expect from_json(json.encode(Project { ..made, artworks: made.artworks + made.artworks })) is none
+  twins = made.cities + [City { id: 2, name: "LEEDS" }]
+  expect from_json(json.encode(Project { ..made, cities: twins })) is none
   expect from_json(`{"name": "some other file"}`) is none
 }

@@ -56,7 +56,7 @@ pub view ObjectsScreen() {
     ids = copy @ticked
     store.change(project => project.remove(ids))
     @table.clear_selection()
-    toasts.show("Removed {wording.objects(ids.size)}. Undo brings them back.")
+    toasts.show("Removed {wording.objects(ids.size)}. You can undo that.")
   }
 
   <header class="screen-header">
