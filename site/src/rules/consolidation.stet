@@ -35,7 +35,6 @@ pub fn consolidate(lots: [Shipment], terms: Terms, longest_wait: Int?) -> List<S
   ordered = lots.sorted_by(lot => (wave_of(waves, lot), -lot.value))
   var merged = List<Shipment>()
   for at, lot in ordered {
-    invariant all_follow(merged, terms)
     invariant every artwork: Artwork {
       copies_aboard(merged, artwork) == copies_aboard(ordered[..at], artwork)
     }

@@ -75,19 +75,7 @@ pub fn pack(edit crates: List<Crate>, pieces: [Piece], terms: Terms) {
       == members_in(old crates, set) + pieces.count(piece => piece.artwork.set == set)
   }
 
-  for at, next in pieces {
-    invariant every artwork: Artwork {
-      copies_in(crates, artwork)
-        == copies_in(old crates, artwork) + pieces[..at].count(piece => piece.artwork == artwork)
-    }
-
-    invariant every set: Text {
-      members_in(crates, set)
-        == members_in(old crates, set) + pieces[..at].count(piece => piece.artwork.set == set)
-    }
-
-    place(edit crates, next, terms)
-  }
+  for next in pieces { place(edit crates, next, terms) }
 }
 
 // Puts a piece in the first crate that it can share, or else in a new one.

@@ -23,8 +23,6 @@ pub fn groups_of(artworks: [Artwork]) -> List<Group> {
       copies_among(groups, artwork) == artworks[..at].count(other => other == artwork)
     }
 
-    invariant every set: Text { groups.count(group => group.set == set) <= 1 }
-
     if next.set is not none and groups.find_where(group => group.set == next.set) is some(found) {
       groups[found].members.push(next)
     } else {

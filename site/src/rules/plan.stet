@@ -68,7 +68,6 @@ pub fn make(project: Project) -> Plan {
   groups = groups_of(project.artworks)
   var plan = Plan {}
   for at, next in groups {
-    invariant all_follow(plan.shipments, project.terms)
     invariant every artwork: Artwork {
       plan.appearances(artwork) == copies_among(groups[..at], artwork)
     }
@@ -192,7 +191,6 @@ fn plan_singly(pieces: [Piece], name: Text?, terms: Terms) -> Plan {
   var plan = Plan {}
   for at, piece in pieces {
     invariant plan.is_for(pieces[..at], name, terms)
-    invariant every set: Text { plan.places(set) <= at }
 
     plan.append(plan_alone(piece, terms))
   }

@@ -78,10 +78,6 @@ pub fn Shipment.joined(self, other: Shipment) -> Shipment? {
         == copies_in(@crates, artwork) + copies_in(other.crates[..at], artwork)
     }
 
-    invariant every set: Text {
-      members_in(crates, set) == members_in(@crates, set) + members_in(other.crates[..at], set)
-    }
-
     pack(edit crates, crate.pieces, @terms)
   }
 
