@@ -40,13 +40,27 @@ h2 { font: 1.5rem/1.2 var(--font-heading) }
 .notes h2 { font-size: 1.25rem }
 .notes > p { margin-top: 0.25rem; font-size: 0.9rem }
 .notes ul { margin: 0; padding: 0; list-style: none }
-.notes li { margin: 0.75rem 0 0; padding-top: 0.75rem; border-top: 1px solid var(--border); break-inside: avoid }
+
+.notes li {
+  margin: 0.75rem 0 0;
+  padding-top: 0.75rem;
+  border-top: 1px solid var(--border);
+  break-inside: avoid;
+}
+
 .notes li header { display: flex; align-items: center; gap: 0.5rem }
 .notes h3 { flex: 1; min-width: 0; font-size: 0.95rem }
 .notes li p { margin-top: 0.25rem; font-size: 0.9rem }
 .unresolved:has(li) { border-top: 3px solid var(--coral) }
 
-.screen-header { display: flex; flex-wrap: wrap; align-items: center; gap: 0.5rem; margin-bottom: 1rem }
+.screen-header {
+  display: flex;
+  flex-wrap: wrap;
+  align-items: center;
+  gap: 0.5rem;
+  margin-bottom: 1rem;
+}
+
 .screen-header hgroup { flex: 1 1 20rem }
 .screen-header hgroup p { margin-top: 0.2rem; color: var(--muted-foreground) }
 
@@ -54,12 +68,25 @@ dialog > h2 { margin-bottom: 1rem }
 dialog.wide-dialog { width: 56rem; max-width: calc(100vw - 1.5rem) }
 
 /* A label on the left, and its field on the right. */
-label.setting { display: grid; grid-template-columns: minmax(0, 1fr) 10rem; align-items: center; gap: 0.1rem 0.75rem }
+label.setting {
+  display: grid;
+  grid-template-columns: minmax(0, 1fr) 10rem;
+  align-items: center;
+  gap: 0.1rem 0.75rem;
+}
+
 label.setting > * { grid-column: auto; margin: 0 }
 label.setting > small { grid-column: 1 / -1 }
 
 /* A cost as a bar. The lenders' part is brass, and Benin City's is coral. */
-.share-bar { height: 0.4rem; border-radius: 1rem; overflow: hidden; background: var(--coral); print-color-adjust: exact }
+.share-bar {
+  height: 0.4rem;
+  border-radius: 1rem;
+  overflow: hidden;
+  background: var(--coral);
+  print-color-adjust: exact;
+}
+
 .share-bar > div { height: 100%; background: var(--brass) }
 
 @media print {

@@ -9,7 +9,15 @@
 }
 
 figure { margin: 0; text-align: center }
-figcaption { margin: 0; font-size: 0.75rem; line-height: 1.3rem; font-weight: 600; color: var(--primary-text) }
+
+figcaption {
+  margin: 0;
+  font-size: 0.75rem;
+  line-height: 1.3rem;
+  font-weight: 600;
+  color: var(--primary-text);
+}
+
 svg { display: block }
 .courier { margin-bottom: 1.4rem; fill: light-dark(#cbbca3, #5c4e40) }
 .crate-picture { width: 100% }

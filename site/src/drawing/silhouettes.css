@@ -1,4 +1,10 @@
-path { vector-effect: non-scaling-stroke; stroke: var(--edge); stroke-linejoin: round; stroke-linecap: round }
+path {
+  vector-effect: non-scaling-stroke;
+  stroke: var(--edge);
+  stroke-linejoin: round;
+  stroke-linecap: round;
+}
+
 .outline { fill: var(--body); fill-rule: evenodd; stroke-width: 1 }
 .engraving { fill: none; stroke-width: 0.8; opacity: 0.8 }
 

@@ -3,9 +3,25 @@
 .rates :global(.setting) { grid-template-columns: minmax(0, 1fr) 7rem }
 h3 { font: 1.4rem var(--font-heading) }
 
-.lenders { display: grid; grid-template-columns: minmax(0, 1fr); gap: 1.25rem; align-content: start; padding-left: 2rem; border-left: 1px solid var(--border) }
+.lenders {
+  display: grid;
+  grid-template-columns: minmax(0, 1fr);
+  gap: 1.25rem;
+  align-content: start;
+  padding-left: 2rem;
+  border-left: 1px solid var(--border);
+}
+
 .institution + .institution { padding-top: 1rem; border-top: 1px solid var(--border) }
-.institution header { display: flex; flex-wrap: wrap; align-items: center; gap: 0.4rem; margin-bottom: 0.6rem }
+
+.institution header {
+  display: flex;
+  flex-wrap: wrap;
+  align-items: center;
+  gap: 0.4rem;
+  margin-bottom: 0.6rem;
+}
+
 .institution header span { flex: 1 }
 h4 { margin: 0; max-width: 100%; font-size: 1.05rem; font-weight: 600 }
 

@@ -8,7 +8,14 @@
     #2a1a10;
 }
 
-.top { display: flex; flex-wrap: wrap; gap: 0.75rem 2rem; justify-content: space-between; align-items: start }
+.top {
+  display: flex;
+  flex-wrap: wrap;
+  gap: 0.75rem 2rem;
+  justify-content: space-between;
+  align-items: start;
+}
+
 h1 { font-size: clamp(1.5rem, 3.2vw, 2.2rem); line-height: 1.15; color: inherit }
 hgroup p { margin-top: 0.25rem; color: #cdb693 }
 
@@ -17,7 +24,13 @@ hgroup p { margin-top: 0.25rem; color: #cdb693 }
 .tools > :global(button:hover:enabled) { background: #ffffff22 }
 .tools > :global(button:disabled) { opacity: 0.35 }
 
-.figures { display: grid; grid-template-columns: repeat(4, auto); gap: 1rem 2rem; margin: 1.4rem 0 0 }
+.figures {
+  display: grid;
+  grid-template-columns: repeat(4, auto);
+  gap: 1rem 2rem;
+  margin: 1.4rem 0 0;
+}
+
 .figures div { display: block; padding-left: 1rem; border-left: 1px solid #6d5233; min-width: 0 }
 dt { font-size: 0.75rem; letter-spacing: 0.08em; text-transform: uppercase; color: #cdb693 }
 dd { margin: 0; color: #cdb693; overflow-wrap: anywhere }

@@ -1,5 +1,19 @@
-.shipment { display: grid; grid-template-columns: minmax(0, 1fr) minmax(0, 1fr); gap: 1rem 1.5rem; scroll-margin: 5rem; break-inside: avoid }
-header { grid-column: 1 / -1; display: flex; flex-wrap: wrap; align-items: baseline; gap: 0.1rem 1.25rem }
+.shipment {
+  display: grid;
+  grid-template-columns: minmax(0, 1fr) minmax(0, 1fr);
+  gap: 1rem 1.5rem;
+  scroll-margin: 5rem;
+  break-inside: avoid;
+}
+
+header {
+  grid-column: 1 / -1;
+  display: flex;
+  flex-wrap: wrap;
+  align-items: baseline;
+  gap: 0.1rem 1.25rem;
+}
+
 h3, .total { font: 1.4rem var(--font-heading); font-variant-numeric: lining-nums }
 .total { margin-left: auto }
 
@@ -13,7 +27,15 @@ h3, .total { font: 1.4rem var(--font-heading); font-variant-numeric: lining-nums
 ol, ul { margin: 0; padding: 0; list-style: none }
 .packing { display: grid; gap: 0.6rem; align-content: start }
 .packing > li + li { padding-top: 0.6rem; border-top: 1px solid var(--border) }
-.crate { display: flex; flex-wrap: wrap; gap: 0 0.6rem; font-size: 0.8rem; color: var(--muted-foreground) }
+
+.crate {
+  display: flex;
+  flex-wrap: wrap;
+  gap: 0 0.6rem;
+  font-size: 0.8rem;
+  color: var(--muted-foreground);
+}
+
 .crate b { color: var(--primary-text) }
 .lender, .value { margin-left: auto }
 .piece, .piece div { display: flex; align-items: baseline; gap: 0 0.5rem }
@@ -22,7 +44,16 @@ ol, ul { margin: 0; padding: 0; list-style: none }
 .piece small { display: none }
 .value { flex: none; font-variant-numeric: tabular-nums }
 
-.costs { grid-column: 1 / -1; display: grid; grid-template-columns: repeat(6, 1fr); gap: 0.5rem; margin: 0; padding-top: 0.75rem; border-top: 1px solid var(--border) }
+.costs {
+  grid-column: 1 / -1;
+  display: grid;
+  grid-template-columns: repeat(6, 1fr);
+  gap: 0.5rem;
+  margin: 0;
+  padding-top: 0.75rem;
+  border-top: 1px solid var(--border);
+}
+
 .costs div { display: block }
 dt { font-size: 0.8rem; color: var(--muted-foreground) }
 dd { margin: 0; font-variant-numeric: tabular-nums }

@@ -6,12 +6,30 @@
 }
 
 aside, .cards { display: grid; grid-template-columns: minmax(0, 1fr); gap: 1.25rem }
-.overview { grid-area: overview; display: grid; grid-template-columns: minmax(0, 1fr); gap: 0.75rem }
-.overview header { display: flex; flex-wrap: wrap; justify-content: space-between; align-items: center; gap: 0.6rem 1.5rem }
+
+.overview {
+  grid-area: overview;
+  display: grid;
+  grid-template-columns: minmax(0, 1fr);
+  gap: 0.75rem;
+}
+
+.overview header {
+  display: flex;
+  flex-wrap: wrap;
+  justify-content: space-between;
+  align-items: center;
+  gap: 0.6rem 1.5rem;
+}
+
 aside { grid-area: aside }
 .cards { grid-area: cards; container-type: inline-size }
 
 @media (max-width: 62rem) {
   .screen { grid-template: "overview" "aside" "cards" / minmax(0, 1fr) }
-  aside { grid-template-columns: repeat(auto-fit, minmax(min(18rem, 100%), 1fr)); align-items: start }
+
+  aside {
+    grid-template-columns: repeat(auto-fit, minmax(min(18rem, 100%), 1fr));
+    align-items: start;
+  }
 }
