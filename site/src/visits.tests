@@ -36,3 +36,12 @@ pub fn choose_file(tab: BrowserTab, extension: Str, text: Str) {
   tab.add_file("chosen{extension}", "text/plain", text.bytes)
   tab.type(css(`input[accept^="` + extension + `"]`), "chosen{extension}")
 }
+
+// The inline style of each element that a selector finds among numbered siblings, as in
+// "li:nth-child(#)".
+pub fn styles(tab: BrowserTab, selector: Str, count: Size) -> List<Text> {
+  List.filled_by(
+    count,
+    at => tab.attribute(css(selector.replace("#", "{at + 1}")), "style") else "",
+  )
+}

@@ -14,3 +14,12 @@ test "each crate, object and courier is drawn, at its own size" {
   expect tab.attribute(alone, "transform")
     == "translate({8.0 + 13.0 * slant} {8.0 - 13.0 * rise}) scale(0.3 0.4)"
 }
+
+test "a crate and its courier are drawn at one scale" {
+  tab = open_with([plaque("A")])
+  pixels_per_cm = tab.bounding_box(css(".courier")).height / 170.0
+
+  // The crate is 66 cm tall, and its lid slopes up over 26 cm of depth.
+  drawn = tab.bounding_box(css(".crate-picture")).height / pixels_per_cm
+  expect (drawn - (66.0 + 26.0 * rise + margin)).abs() < 0.5
+}

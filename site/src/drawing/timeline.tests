@@ -18,6 +18,7 @@ test "releases and departures are drawn on their days, in their city's lane" {
   expect tab.attribute(css(`[data-tip="Released 31 Jan 2027"]`), "style") == "left: 25%;"
   expect tab.attribute("Leeds 1, leaving 2 Mar 2027", "style") == "left: 50%;"
   expect tab.attribute("Ghent 1 and Ghent 2, leaving 1 Apr 2027", "style") == "left: 75%;"
+  expect tab.attribute(css(".months + .lane .wait"), "style") == "left: 25%; width: 25%;"
   tab.click("Leeds 1, leaving 2 Mar 2027")
   expect tab.texts(css(".shipment:target h3")) == ["Leeds 1"]
 }

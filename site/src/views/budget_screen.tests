@@ -1,6 +1,6 @@
 import test_tabs { BrowserTab, css, role }
 import ../rules/lenders { Agreement }
-import ../rules/samples { plaque, project_of }
+import ../rules/samples { plaque, project_of, sized }
 import ../visits { open_project, open_with }
 
 with test_tabs
@@ -97,4 +97,21 @@ test "thirty cities all show, and so does none" {
   empty = open_with([])
   empty.click("Budget")
   expect empty.is_visible("There's nothing to cost until an object is ready to ship.")
+}
+
+test "the basis of a cost counts bulk, ivory and only that institution's shipments" {
+  // With ivory's padding, the crate is a cube of one metre.
+  var tusk = sized(plaque("Tusk"), 64, 74, 74)
+  tusk.details.material = :ivory
+  tab = open_with([tusk, plaque("B", release: "2029-01-01", institution: "Other")])
+  tab.click("Budget")
+  expect tab.texts(css(`table[aria-label="Mill Museum"] td:nth-child(2)`)) == [
+    "1 crate, 6.0 m²",
+    "167 kg chargeable, at $9.00",
+    "On 1 shipment",
+    "0.35% of $100,000",
+    "1 export permit, 1 CITES",
+    "1 crate, 1 arrival",
+    "1 object",
+  ]
 }

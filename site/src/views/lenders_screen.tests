@@ -1,6 +1,6 @@
-import test_tabs { BrowserTab, css, in_row, role }
+import test_tabs { BrowserTab, css }
 import ../rules/samples { plaque, project_of }
-import ../visits { headline, open_project, open_with, saved_project, set }
+import ../visits { headline, open_project, open_with, saved_project, set, styles }
 
 with test_tabs
 
@@ -19,6 +19,8 @@ test "an agreement moves a cost from Benin City to that institution alone" {
     "$0 of $417", "$0 of $198", "$1,267 of $2,535", "$0 of $1,050", "$0 of $120", "$0 of $1,960",
   ]
 
+  expect styles(tab, `[aria-label="Other"] .shares > :nth-child(#) .share-bar div`, 3)
+    == ["width: 0%;", "width: 0%;", "width: 50%;"]
   expect headline(tab)[2..] == ["$8,970", "$7,703"]
   tab.click(css(`[aria-label="Mill Museum"] button`, text: "Bears all"))
   expect headline(tab)[3] == "$5,013"

@@ -1,6 +1,7 @@
 import test_tabs { css }
-import ../rules/samples { plaque }
-import ../visits { open_with }
+import ../rules/samples { plaque, project_of, sized }
+import ../rules/terms { Limits }
+import ../visits { open_project, open_with, styles }
 
 with test_tabs
 
@@ -30,4 +31,15 @@ test "cards are in order of leaving, and are numbered within each city" {
 
   expect tab.texts(css(".shipment h3")) == ["Leeds 1", "Ghent 1", "Leeds 2"]
   expect tab.texts(css(".piece .title")) == ["C", "B", "A"]
+}
+
+test "each gauge is filled against its own limit, in the budget's currency" {
+  // The crate is a cube of one metre, which weighs 87 kg.
+  var entered = project_of([sized(plaque("A"), 74, 84, 84)])
+  entered.terms.limits = Limits { value: 125_000, shipment_weight: 174, shipment_volume: 4 }
+  entered.terms.currency = :gbp
+  tab = open_project(entered)
+  expect styles(tab, ".gauge:nth-child(#) .track div", 3)
+    == ["width: 80%;", "width: 50%;", "width: 25%;"]
+  expect tab.texts(css(".piece .value")) == ["£100,000"]
 }
