@@ -40,7 +40,7 @@ These are **proved** for every plan that's made. The main claims are on `make`, 
   unresolved for a good reason is tested, and not proved.
 - A set is all in one shipment or all unresolved, or else the plan records a limit that parts it.
   The crates that are recorded with that limit really do break it. That they're the set's own
-  crates is only tested.
+  crates, held to this budget's limits, is only tested.
 - Every crate and shipment is within the carrier's limits, and each object fits upright in its own
   padded slot. Working out a crate's outer size and its weight is only tested.
 - An institution's part of a cost and Benin City's add up to that cost, and the institution's is
