@@ -81,7 +81,16 @@ pub fn make(project: Project) -> Plan {
 
   wait = project.terms.timing.longest_wait
   plan.shipments = consolidate(plan.shipments, project.terms, wait)
+  plan.drop_needless_partings()
   plan
+}
+
+// Merging crates objects afresh, so the parts of a set sometimes fit together after all. A limit
+// that didn't part them isn't given as a reason.
+fn Plan.drop_needless_partings(edit self) {
+  @partings = @partings.filter(
+    parting => not @shipments.any(shipment => shipment.carries_all(parting.overload.crates))
+  )
 }
 
 fn Plan.append(edit self, take other: Plan) {

@@ -1,8 +1,10 @@
+import random
 import time
-import ./breaches { Breach }
+import ./breaches { Breach, total_weight }
 import ./project { Entry }
 import ./samples { day, plaque, project_of, sized, weighing }
-import ./units { Value }
+import ./terms { Kilograms }
+import ./units { Hundredths, Length, Tenths, Value, Weight }
 
 fn plan_for(entries: [Entry]) -> Plan { make(project_of(entries)) }
 
@@ -76,6 +78,31 @@ test "a set waits while any of its objects has details missing" {
   expect plan.unresolved.map(entry => entry.reason) == [:waiting, :incomplete]
 }
 
+// Crated largest first, these weigh 68 kg. With A and B sharing, and C by itself, they weigh 67.
+fn awkward_three() -> List<Entry> {
+  [
+    weighing(sized(plaque("A", set: "Three"), 37, 29, 11), 14),
+    weighing(sized(plaque("B", set: "Three"), 59, 29, 13), 16),
+    weighing(sized(plaque("C", set: "Three"), 38, 29, 6), 5),
+  ]
+}
+
+fn plan_within(entries: [Entry], kilograms: Kilograms) -> Plan {
+  var entered = project_of(entries)
+  entered.terms.limits.shipment_weight = kilograms
+  make(entered)
+}
+
+test "a set whose parts come together again isn't said to be over a limit" {
+  plan = plan_within(awkward_three(), 67)
+  expect plan.loads() == ["ABC"] and plan.partings.is_empty()
+}
+
+test "nor is one city's part of a set" {
+  plan = plan_within(awkward_three() + [plaque("D", set: "Three", city: "Ghent")], 67)
+  expect plan.loads() == ["ABC", "D"] and plan.reasons() == [("ABCD", :cities)]
+}
+
 // A generated object. The choices are few, so that sets, cities and limits keep meeting.
 type Choice = Int where 0 <= it <= 5
 data Sketch { place: Choice, set: Choice, value: Choice, release: Choice, bulk: Choice, gap: u8 }
@@ -138,7 +165,10 @@ test "a set is only parted by a limit that its own objects break" (sketches: Lis
 test "a parted set's first reason is about all of it, and a whole set has none" (
   sketches: List<Sketch>,
 ) {
-  entered = project_of(sketches.map(sketch => sketch.entry()))
+  expect_reasons_only_if_parted(project_of(sketches.map(sketch => sketch.entry())))
+}
+
+fn expect_reasons_only_if_parted(entered: Project) {
   plan = make(entered)
   for name in entered.set_names() {
     carriers = plan.shipments.count(it => it.pieces().any(piece => piece.artwork.set == name))
@@ -160,5 +190,34 @@ test "an object that's in no set never waits too long" (sketches: List<Sketch>) 
         expect 14 <= time.days_between(piece.release, shipment.leaves) <= 74
       }
     }
+  }
+}
+
+// Objects of many sizes, which are alike enough that some pairs can share a crate and some can't.
+fn assorted_set(size: Size, edit rng: random.Rng) -> List<Entry> {
+  var entries = List<Entry>()
+  for at in 0..size {
+    height = Length.of(Tenths.units(300 + rng.below(300))) else panic("it's in range")
+    width = Length.of(Tenths.units(250 + rng.below(100))) else panic("it's in range")
+    depth = Length.of(Tenths.units(40 + rng.below(120))) else panic("it's in range")
+    weight = Weight.of(Hundredths.units(100 + rng.below(2000))) else panic("it's in range")
+    entries.push(weighing(sized(plaque("{at}.", set: "Set"), height, width, depth), weight))
+  }
+
+  entries
+}
+
+// The heaviest shipment is a little less than the set would weigh if there were no limit.
+fn barely_over(entries: [Entry], excess: Int) -> Project {
+  var entered = project_of(entries)
+  weight = total_weight(make(entered).shipments[0].crates)
+  entered.terms.limits.shipment_weight = weight - excess
+  entered
+}
+
+test "a set that's barely too heavy has a reason only if it's parted" (seed: u32) {
+  var rng = random.new(seed)
+  for size in 2..=10 {
+    expect_reasons_only_if_parted(barely_over(assorted_set(size, edit rng), 1 + rng.below(2)))
   }
 }

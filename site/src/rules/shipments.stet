@@ -108,3 +108,12 @@ fn departure(crates: [Crate], timing: Timing) -> Date {
 pub fn Shipment.pieces(self) -> List<Piece> { @crates.flat_map(crate => crate.pieces) }
 
 pub fn Shipment.object_count(self) -> Int { @crates.sum(crate => crate.pieces.size) }
+
+// Whether it has every object that's in these crates, however it has crated them.
+pub fn Shipment.carries_all(self, crates: [Crate]) -> Bool {
+  crates.all(crate => crate.pieces.all(piece => @carries(piece.artwork)))
+}
+
+fn Shipment.carries(self, artwork: Artwork) -> Bool {
+  @crates.any(crate => crate.pieces.any(piece => piece.artwork == artwork))
+}
