@@ -113,6 +113,11 @@ pub spec fn value_of(crates: [Crate]) -> Int {
   crates.sum(crate => crate.pieces.sum(piece => Int(piece.value)))
 }
 
+// Returns the crate with the piece added, unless they can't share one.
+pub fn Crate.shared_with(self, piece: Piece, terms: Terms) -> Crate? {
+  if @can_share(piece, terms) { @joined(piece) } else { none }
+}
+
 fn Crate.joined(self, piece: Piece) -> Crate {
   proved require piece.artwork.lender == @lender and @pieces.size < most_places
   claim result.pieces == @pieces + [piece]

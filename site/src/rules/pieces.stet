@@ -68,4 +68,13 @@ pub fn Piece.from(artwork: Artwork, city: Int, padding: Padding) -> Piece? {
   }
 }
 
+// The largest go first, so that each crate is sized by the first object in it. Ties go by the other
+// measurements, and not by the order in which the objects were entered.
+pub fn largest_first(pieces: [Piece]) -> List<Piece> {
+  pieces.sorted_by(piece => {
+    slot = piece.slot
+    (-slot.width * slot.height, -slot.width, -slot.depth, -piece.weight.units)
+  })
+}
+
 fn padded(length: Length, foam: Thickness) -> Int { length.units.ceil_div(10) + 2 * foam }

@@ -4,7 +4,7 @@ import ./breaches { Overload }
 import ./consolidation { all_follow, carriers_of, consolidate, copies_aboard }
 import ./crates { value_of }
 import ./groups { Group, copies_among, groups_of }
-import ./pieces { Piece }
+import ./pieces { Piece, largest_first }
 import ./project { Project }
 import ./shipments { Shipment }
 import ./terms { Terms }
@@ -181,7 +181,7 @@ fn divide(pieces: [Piece], name: Text?, terms: Terms) -> Plan {
     return plan
   }
 
-  var plan = plan_singly(pieces, name, terms)
+  var plan = plan_singly(largest_first(pieces), name, terms)
   plan.shipments = consolidate(plan.shipments, terms, none)
   plan
 }

@@ -2,9 +2,9 @@ import random
 import time
 import ./breaches { Breach, total_weight }
 import ./project { Entry }
-import ./samples { day, plaque, project_of, sized, weighing }
+import ./samples { assorted_set, day, plaque, project_of, sized, weighing }
 import ./terms { Kilograms }
-import ./units { Hundredths, Length, Tenths, Value, Weight }
+import ./units { Value }
 
 fn plan_for(entries: [Entry]) -> Plan { make(project_of(entries)) }
 
@@ -93,14 +93,31 @@ fn plan_within(entries: [Entry], kilograms: Kilograms) -> Plan {
   make(entered)
 }
 
-test "a set whose parts come together again isn't said to be over a limit" {
-  plan = plan_within(awkward_three(), 67)
-  expect plan.loads() == ["ABC"] and plan.partings.is_empty()
+test "a set that fits if it's crated another way goes together, in whatever order it's entered" {
+  three = awkward_three()
+  for order in [[0, 1, 2], [0, 2, 1], [1, 0, 2], [1, 2, 0], [2, 0, 1], [2, 1, 0]] {
+    entries = order.map(at => three[at])
+    plan = plan_within(entries, 67)
+    expect plan.loads() == ["ABC"] and plan.partings.is_empty()
+    expect total_weight(plan.shipments[0].crates) == 67
+    expect plan_within(entries, 66).reasons() == [("ABC", :weight(68))]
+  }
 }
 
-test "nor is one city's part of a set" {
+test "so does one city's part of a set" {
   plan = plan_within(awkward_three() + [plaque("D", set: "Three", city: "Ghent")], 67)
   expect plan.loads() == ["ABC", "D"] and plan.reasons() == [("ABCD", :cities)]
+}
+
+test "a set that's too large to recrate has no reason if its parts come together again" {
+  // The most valuable is merged first, so A and B share. The other four fill a crate of 68 kg.
+  var entries = awkward_three()
+  entries[0].details.value = 300_000
+  entries[1].details.value = 200_000
+  entries.append(List.filled(4, plaque("D", set: "Three", institution: "Other")))
+  plan = plan_within(entries, 67 + 68)
+  expect plan.loads() == ["ABCDDDD"] and plan.partings.is_empty()
+  expect plan_within(entries, 66 + 68).reasons() == [("ABCDDDD", :weight(68 + 68))]
 }
 
 // A generated object. The choices are few, so that sets, cities and limits keep meeting.
@@ -193,20 +210,6 @@ test "an object that's in no set never waits too long" (sketches: List<Sketch>) 
   }
 }
 
-// Objects of many sizes, which are alike enough that some pairs can share a crate and some can't.
-fn assorted_set(size: Size, edit rng: random.Rng) -> List<Entry> {
-  var entries = List<Entry>()
-  for at in 0..size {
-    height = Length.of(Tenths.units(300 + rng.below(300))) else panic("it's in range")
-    width = Length.of(Tenths.units(250 + rng.below(100))) else panic("it's in range")
-    depth = Length.of(Tenths.units(40 + rng.below(120))) else panic("it's in range")
-    weight = Weight.of(Hundredths.units(100 + rng.below(2000))) else panic("it's in range")
-    entries.push(weighing(sized(plaque("{at}.", set: "Set"), height, width, depth), weight))
-  }
-
-  entries
-}
-
 // The heaviest shipment is a little less than the set would weigh if there were no limit.
 fn barely_over(entries: [Entry], excess: Int) -> Project {
   var entered = project_of(entries)
@@ -219,5 +222,16 @@ test "a set that's barely too heavy has a reason only if it's parted" (seed: u32
   var rng = random.new(seed)
   for size in 2..=10 {
     expect_reasons_only_if_parted(barely_over(assorted_set(size, edit rng), 1 + rng.below(2)))
+  }
+}
+
+test "the order of entry doesn't decide how a set is divided" (seed: u32) {
+  var rng = random.new(seed)
+  for size in 2..=10 {
+    var entries = assorted_set(size, edit rng)
+    entered = barely_over(entries, 1)
+    rng.shuffle(edit entries)
+    shuffled = Project { ..project_of(entries), terms: entered.terms }
+    expect make(shuffled).loads() == make(entered).loads()
   }
 }

@@ -1,9 +1,10 @@
 // Objects for tests to start from.
+import random
 import time
 import ./artworks { Details }
 import ./pieces { Piece }
 import ./project { Entry, Project }
-import ./units { Day, Length, Name, Value, Weight }
+import ./units { Day, Hundredths, Length, Name, Tenths, Value, Weight }
 
 pub fn day(text: Str) -> Day {
   Day.of(time.Date.parse(text) else panic("not a date")) else panic("out of range")
@@ -52,4 +53,20 @@ pub fn pieces_of(entries: [Entry]) -> List<Piece> {
     city = made.lender(artwork.lender)?.city else panic("it has a lender")
     Piece.from(artwork, city, made.terms.packing.padding) else panic("it has every detail")
   })
+}
+
+// Objects of many sizes, which are alike enough that some pairs can share a crate and some can't.
+pub fn assorted_set(size: Size, edit rng: random.Rng) -> List<Entry> {
+  var entries = List<Entry>()
+  for at in 0..size {
+    height = Length.of(Tenths.units(300 + rng.below(300))) else panic("it's in range")
+    width = Length.of(Tenths.units(250 + rng.below(100))) else panic("it's in range")
+    depth = Length.of(Tenths.units(40 + rng.below(120))) else panic("it's in range")
+    weight = Weight.of(Hundredths.units(100 + rng.below(2000))) else panic("it's in range")
+    value = Value.of(100_000 + rng.below(3)) else panic("it's in range")
+    entry = plaque("{at}.", value: value, set: "Set")
+    entries.push(weighing(sized(entry, height, width, depth), weight))
+  }
+
+  entries
 }

@@ -4,7 +4,8 @@ import time { Date }
 import ./artworks { Artwork }
 import ./breaches { Overload, first_breach, is_from, is_within, overload, total_value }
 import ./crates { Crate, copies_in, members_in, pack, value_of }
-import ./pieces { Piece }
+import ./pieces { Piece, largest_first }
+import ./recrating { crated_within, most_recrated }
 import ./terms { Terms, Timing }
 
 pub type Shipment {
@@ -42,12 +43,16 @@ pub fn Shipment.carrying(pieces: [Piece], terms: Terms) -> Shipment fails Overlo
     }
   }
 
-  // The largest go first, so that each crate is sized by the first object in it.
+  ordered = largest_first(pieces)
   var crates = List<Crate>()
-  pack(edit crates, pieces.sorted_by(piece => -piece.slot.width * piece.slot.height), terms)
+  pack(edit crates, ordered, terms)
 
   city = pieces[0].city
-  if overload(crates, city, terms.limits) is some(found) { fail found }
+  if overload(crates, city, terms.limits) is some(found) {
+    if found.breach is not (:weight(_) | :volume(_)) or pieces.size > most_recrated { fail found }
+    crates = crated_within([], ordered, city, terms) else fail found
+  }
+
   leaves = departure(crates, terms.timing)
   Shipment { terms, city, value: total_value(crates), crates, leaves, first_ready: leaves }
 }

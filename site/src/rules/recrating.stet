@@ -1,0 +1,24 @@
+// Looks for another way to share crates, when the first is too heavy or too bulky for one shipment.
+import ./breaches { first_breach }
+import ./crates { Crate }
+import ./pieces { Piece }
+import ./terms { Terms }
+
+// Six objects can share crates in 203 ways, and each object after that multiplies the work.
+pub const most_recrated = 6
+
+// Adds the rest to the crates so that they break no limit, or returns none if there's no way to.
+pub fn crated_within(crates: [Crate], rest: [Piece], city: Int, terms: Terms) -> List<Crate>? {
+  // Adding an object never makes a load lighter or smaller, so this way can be given up at once.
+  if first_breach(crates, city, terms.limits) is not none { return none }
+
+  next = rest.first() else return crates
+  for at, crate in crates {
+    shared = crate.shared_with(next, terms) else continue
+    var tried: List<Crate> = crates
+    tried[at] = shared
+    if crated_within(tried, rest[1..], city, terms) is some(found) { return found }
+  }
+
+  crated_within(crates + [Crate.around(next)], rest[1..], city, terms)
+}
