@@ -71,6 +71,9 @@ which is quick but may use more of them than the best plan would.
 - An imported row updates the object that has the same city, institution and number, or the same
   title if neither has a number. A blank cell erases nothing. A date such as 3/4/2027 is refused,
   since it could be read as a month too early.
+- A file is refused if a row would add a second object with the same city, institution and number.
+  A row that only repeats a title, and has no number, is added as another object, and the page
+  points it out.
 
 ## The code
 

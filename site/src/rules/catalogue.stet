@@ -23,7 +23,15 @@ pub table Column | heading: Str   | wanted: Str {
   release        | "Release date" | "a date such as 2027-03-04 or 4 March 2027"
 }
 
-pub data Imported { project: Project, added: Int = 0, updated: Int = 0, ignored: List<Text> = [] }
+pub data Imported {
+  project: Project,
+  added: Int = 0,
+  updated: Int = 0,
+  // The headings of the columns that weren't used.
+  ignored: List<Text> = [],
+  // The rows that have no number, and were added though they repeat an earlier row's title.
+  namesakes: List<Int> = [],
+}
 
 pub data Rejected { problems: List<Text> }
 
@@ -63,11 +71,11 @@ fn cell_text(entry: Entry, column: Column) -> Text {
 // Adds a spreadsheet's rows to a project. A row for an object that's already there updates it, and
 // its blank cells erase nothing. If any row can't be read, none is taken.
 pub fn read_into(before: Project, text: Str) -> Imported fails Rejected {
-  rows = csv.rows(text, csv.guess_separator(text)) catch problem {
+  rows = numbered_rows(text) catch problem {
     fail Rejected { problems: ["This isn't a CSV file that can be read: {problem}."] }
   }
 
-  headings = rows.first() else fail Rejected { problems: ["The file is empty."] }
+  (_, headings) = rows.first() else fail Rejected { problems: ["The file is empty."] }
   columns = headings.map(heading => column_headed(heading))
   check_columns(columns)
 
@@ -76,15 +84,22 @@ pub fn read_into(before: Project, text: Str) -> Imported fails Rejected {
     ignored: headings.filter(heading => not heading.is_blank() and column_headed(heading) is none),
   }
 
-  var unmatched = by_identity(before), problems = List<Text>()
-  for index, cells in rows[1..] {
-    _ = imported.take_row(row_of(columns, cells), edit unmatched) catch rejected {
-      problems.append(rejected.problems.map(problem => "Row {index + 2}: {problem}"))
+  var matching = Matching { unmatched: by_identity(before) }, problems = List<Text>()
+  for (row_number, cells) in rows[1..] {
+    _ = imported.take_row(row_of(columns, cells), row_number, edit matching) catch rejected {
+      problems.append(rejected.problems.map(problem => "Row {row_number}: {problem}"))
     }
   }
 
   if not problems.is_empty() { fail Rejected { problems } }
   imported
+}
+
+// Each row has the number that a spreadsheet shows beside it, which counts blank lines too.
+fn numbered_rows(text: Str) -> List<(Int, List<Text>)> {
+  var reader = csv.reader(text, csv.guess_separator(text)), rows = List<(Int, List<Text>)>()
+  while reader.next() { rows.push((reader.row_number, reader.row)) }
+  rows
 }
 
 fn column_headed(heading: Str) -> Column? {
@@ -128,7 +143,12 @@ fn row_of(columns: [Column?], cells: [Text]) -> Row {
 }
 
 // An object is known by its institution and its number, or by its title if it has no number.
-fn identity(entry: Entry) -> List<Text> {
+type Identity = List<Text>
+
+// The objects that no row has updated yet, and the first row that had each identity.
+data Matching { unmatched: Map<Identity, List<Artwork>>, first_rows: Map<Identity, Int> = Map() }
+
+fn identity(entry: Entry) -> Identity {
   number = entry.details.number
   title = if number.is_empty() { "{entry.details.title}" } else { "" }
   [
@@ -140,8 +160,8 @@ fn identity(entry: Entry) -> List<Text> {
 }
 
 // Each list is in reverse, so that `pop` matches objects of one identity in their order.
-fn by_identity(entered: Project) -> Map<List<Text>, List<Artwork>> {
-  var found = Map<List<Text>, List<Artwork>>()
+fn by_identity(entered: Project) -> Map<Identity, List<Artwork>> {
+  var found = Map<Identity, List<Artwork>>()
   for artwork in reverse entered.artworks {
     found.get_or_insert(identity(entered.entry(artwork)), []).push(artwork)
   }
@@ -149,7 +169,7 @@ fn by_identity(entered: Project) -> Map<List<Text>, List<Artwork>> {
   found
 }
 
-fn Imported.take_row(edit self, row: Row, edit unmatched: Map<List<Text>, List<Artwork>>) {
+fn Imported.take_row(edit self, row: Row, row_number: Int, edit matching: Matching) {
   if row.is_empty() { return }
   symbol = copy @project.terms.currency.symbol
   named = Entry {
@@ -158,13 +178,25 @@ fn Imported.take_row(edit self, row: Row, edit unmatched: Map<List<Text>, List<A
     city: name_in(row, :city),
   }
 
-  if unmatched.get_or_insert(identity(named), []).pop() is some(known) {
+  first_row = copy matching.first_rows.get_or_insert(identity(named), row_number)
+  if matching.unmatched.get_or_insert(identity(named), []).pop() is some(known) {
     @project.update(known.id, filled(@project.entry(known), row, symbol))
     @updated += 1
-  } else {
-    @project.add(filled(named, row, symbol))
-    @added += 1
+    return
   }
+
+  // An object that's listed twice would be crated and insured twice. But many objects are called
+  // just "Plaque", so a repeated title is only pointed out.
+  if first_row != row_number {
+    if row.has(:number) {
+      fail Rejected { problems: ["it has the same institution and number as row {first_row}."] }
+    }
+
+    @namesakes.push(row_number)
+  }
+
+  @project.add(filled(named, row, symbol))
+  @added += 1
 }
 
 fn name_in(row: Row, column: Column) -> Name {

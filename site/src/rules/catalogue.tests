@@ -38,6 +38,53 @@ test "an update leaves alone what its row doesn't give" {
   expect after == project_of([plaque("a", value: 7, set: "Pair")])
 }
 
+const numbered = "Title,Number,Institution,City,Material\n"
+
+test "a number that's repeated at one institution is refused" {
+  expect problems(numbered + "A,7a,M,L,brass\nB,8,M,L,brass\n\nC, 7A,m,l,brass")
+    == ["Row 5: it has the same institution and number as row 2."]
+
+  elsewhere = numbered + "A,7,M,L,brass\nA,7,N,L,brass\nA,7,M,Ghent,brass"
+  expect read_into(project.empty(), elsewhere).added == 3
+}
+
+test "an object that's already there can't be updated by one row and added by another" {
+  before = read_into(project.empty(), numbered + "A,7,M,L,brass").project
+  expect read_into(before, numbered + "A,7,M,L,brass\nA,7,M,L,brass") fails Rejected {
+    problems: ["Row 3: it has the same institution and number as row 2."],
+  }
+}
+
+test "objects that were given one number by hand are still updated in their order" {
+  var (upper, lower) = (plaque("Upper half"), plaque("Lower half", value: 7))
+  (upper.details.number, lower.details.number) = ("7", "7")
+  made = project_of([upper, lower])
+  expect read_into(made, write(made)) == Imported { project: made, updated: 2 }
+}
+
+test "a repeated title with no number is another object, and is pointed out" {
+  imported = read_into(project.empty(), numbered + "A,,M,L,brass\nB,,M,L,brass\na,,M,L,brass")
+  expect imported.added == 3 and imported.namesakes == [4]
+}
+
+type Choice = Int where 0 <= it <= 2
+
+test "no run of imports gives an institution two objects with one number" (
+  files: List<List<(Choice, Choice)>>,
+) {
+  var made = project.empty(), expected = Set<(Choice, Choice)>()
+  for rows in files {
+    text = numbered + rows.map(((number, lender)) => "A,{number},M{lender},L,brass").join("\n")
+    if Set.of(rows).size < rows.size {
+      expect read_into(made, text) fails Rejected { .. }
+    } else {
+      made = read_into(made, text).project
+      for row in rows { expected.add(row) }
+      expect made.artworks.size == expected.size
+    }
+  }
+}
+
 test "every mistake is listed, with its row" {
   expect problems("") == ["The file is empty."]
   expect problems("Title,City,title")

@@ -37,6 +37,10 @@ pub view SpreadsheetImport() {
         duration: 0s,
       )
     }
+
+    if not imported.namesakes.is_empty() {
+      toasts.show(about_namesakes(imported.namesakes), kind: :warning, duration: 0s)
+    }
   }
 
   <uploads.FileButton
@@ -49,6 +53,12 @@ pub view SpreadsheetImport() {
   if not @problems.is_empty() {
     <Problems problems={@problems} on.close={@problems = []}/>
   }
+}
+
+fn about_namesakes(rows: [Int]) -> Text {
+  var numbers = rows[..min(rows.size, most_problems_shown)].map(row => "{row}")
+  if rows.size > numbers.size { numbers.push("{rows.size - numbers.size} more") }
+  "These rows have no number and repeat a title, and were added as other objects: {wording.listed(numbers)}."
 }
 
 view Problems(problems: List<Text>, on.close) {

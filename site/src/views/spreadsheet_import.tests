@@ -30,3 +30,18 @@ test "a file with a mistake changes nothing, and a column that isn't used is nam
   choose_file(tab, ".csv", "Title,Institution,City,Height mm\nA,M,L,400\n")
   expect tab.is_visible("These columns weren't used: Height mm.")
 }
+
+test "a repeated number stops an import, and a repeated title is pointed out" {
+  tab = open_with([])
+  tab.click("Objects")
+  headings = "Title,Number,Institution,City,Material\n"
+  choose_file(tab, ".csv", headings + "A,7,M,L,brass\nB,7,M,L,brass\n")
+  expect tab.texts(css("dialog li")) == ["Row 3: it has the same institution and number as row 2."]
+  tab.click("Close")
+  expect tab.is_disabled("Undo")
+  choose_file(tab, ".csv", headings + "A,,M,L,brass\n".repeat(3))
+  expect tab.is_visible(
+    "These rows have no number and repeat a title, and were added as other objects: 3 and 4."
+  )
+  expect cells_in(tab, 2) == ["A", "A", "A"]
+}
