@@ -74,6 +74,7 @@ which is quick but may use more of them than the best plan would.
 - A file is refused if a row would add a second object with the same city, institution and number.
   A row that only repeats a title, and has no number, is added as another object, and the page
   points it out.
+- A file is refused if a new object has no material, since that decides its padding and its permits.
 
 ## The code
 

@@ -195,7 +195,7 @@ fn Imported.take_row(edit self, row: Row, row_number: Int, edit matching: Matchi
     @namesakes.push(row_number)
   }
 
-  @project.add(filled(named, row, symbol))
+  @project.add(filled(named, row, symbol, is_new: true))
   @added += 1
 }
 
@@ -203,8 +203,14 @@ fn name_in(row: Row, column: Column) -> Name {
   Name.of(row.get(column) else "") else fail Rejected { problems: ["it needs {column.wanted}."] }
 }
 
-fn filled(take start: Entry, row: Row, symbol: Str) -> Entry {
+fn filled(take start: Entry, row: Row, symbol: Str, is_new: Bool = false) -> Entry {
   var entry = start, problems = List<Text>()
+
+  // Any other detail can wait on the unresolved list, but a guess at this one would go unnoticed.
+  if is_new and not row.has(:material) {
+    problems.push("it needs a material, which decides its padding and its permits.")
+  }
+
   for column, text in row {
     if with_cell(entry, column, text, symbol) is some(next) {
       entry = next

@@ -85,20 +85,36 @@ test "no run of imports gives an institution two objects with one number" (
   }
 }
 
+test "a new object has to be given a material, and one that's already there keeps its own" {
+  needs: List<Text> = ["Row 2: it needs a material, which decides its padding and its permits."]
+  expect problems("Title,Institution,City,Form\nTusk,M,L,tusk") == needs
+  expect problems(numbered + "Tusk,7,M,L, ") == needs
+  before = read_into(project.empty(), numbered + "Tusk,7,M,L,ivory").project
+  expect read_into(before, numbered + "Tusk,7,M,L,").project.artworks[0].details.material == :ivory
+}
+
+test "each word for a material is read as that material" {
+  words = ["brass", "iron", "bronze", "metal", "ivory", "wood", "terracotta", "beads", "textile"]
+  text = numbered + words.map(word => "A,{word},M,L,{word}").join("\n")
+  expect read_into(project.empty(), text).project.artworks.map(it => it.details.material)
+    == [:metal, :metal, :metal, :metal, :ivory, :wood, :terracotta, :beadwork, :beadwork]
+  expect problems(numbered + "A,7,M,L,brass and ivory").size == 1
+}
+
 test "every mistake is listed, with its row" {
   expect problems("") == ["The file is empty."]
   expect problems("Title,City,title")
     == ["There's more than one “Title” column.", "There's no “Institution” column."]
 
-  expect problems("Title,Institution,City,Release date,Value\nA,M,L,3/4/2027,0\nB,,L\nC,M,L,,1,200")
-    == [
-      "Row 2: Release date is “3/4/2027”, but should be a date such as 2027-03-04 or 4 March 2027.",
-      "Row 2: Value is “0”, but should be a whole amount in the budget's currency.",
-      "Row 3: it needs an institution.",
-      "Row 4: it has more cells than there are columns.",
-    ]
+  headings = "Title,Institution,City,Material,Release date,Value\n"
+  expect problems(headings + "A,M,L,brass,3/4/2027,0\nB,,L\nC,M,L,brass,,1,200") == [
+    "Row 2: Release date is “3/4/2027”, but should be a date such as 2027-03-04 or 4 March 2027.",
+    "Row 2: Value is “0”, but should be a whole amount in the budget's currency.",
+    "Row 3: it needs an institution.",
+    "Row 4: it has more cells than there are columns.",
+  ]
 }
 
 test "no text makes it panic" (text: Text) {
-  _ = problems("Title,Institution,City,Value,Release date\n{text}")
+  _ = problems("Title,Institution,City,Material,Value,Release date\n{text}")
 }

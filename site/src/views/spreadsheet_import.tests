@@ -23,11 +23,11 @@ test "an exported list is imported elsewhere, twice, and each object is there on
 test "a file with a mistake changes nothing, and a column that isn't used is named" {
   tab = open_with([])
   tab.click("Objects")
-  choose_file(tab, ".csv", "Title,Institution,City\nA,M,L\nB,M,\n")
+  choose_file(tab, ".csv", "Title,Institution,City,Material\nA,M,L,wood\nB,M,,wood\n")
   expect tab.texts(css("dialog li")) == ["Row 3: it needs a city."]
   tab.click("Close")
   expect tab.is_disabled("Undo")
-  choose_file(tab, ".csv", "Title,Institution,City,Height mm\nA,M,L,400\n")
+  choose_file(tab, ".csv", "Title,Institution,City,Material,Height mm\nA,M,L,wood,400\n")
   expect tab.is_visible("These columns weren't used: Height mm.")
 }
 
