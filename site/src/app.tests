@@ -9,7 +9,7 @@ test "a first visit shows the example" { expect headline(open_tab("/"))[0] == "2
 
 test "the figures at the top leave out what's unresolved, and say who bears what" {
   var entered = project_of([plaque("A"), plaque("B", value: none)])
-  entered.lenders[0].agreement = Agreement { couriers: 100 }
+  entered.change_lender(1, it => it.agreement = Agreement { couriers: 100 })
   entered.terms.naira_per_unit = 1000
   expect open_project(entered).texts(css(".figures dd")) == [
     "1 object",

@@ -5,18 +5,21 @@ import ./rules/lenders { Agreement, City }
 import ./rules/project { Project }
 import ./rules/units { Fee, Rate }
 
-const title = "An example, with invented lenders and figures"
+pub const example_title = "An example, with invented lenders and figures"
 
 const objects: Str = embed "example.csv"
 
-pub const example: Project = build()
-
-fn build() -> Project {
+// This isn't a constant, since the prover can't show that a constant's names aren't blank.
+pub fn example() -> Project {
   imported = catalogue.read_into(project.empty(), objects) catch _ { panic("example.csv is wrong") }
-  var made = Project { ..imported.project, title }
+  var made = imported.project
+  made.title = example_title
   made.terms.naira_per_unit = 1500
-  for edit city in made.cities { city = quoted(city) }
-  for edit lender in made.lenders { lender.agreement = agreement_with(lender.name) }
+  for city in imported.project.cities { made.change_city(city.id, it => it = quoted(city)) }
+  for lender in imported.project.lenders {
+    made.change_lender(lender.id, it => it.agreement = agreement_with(lender.name))
+  }
+
   made
 }
 

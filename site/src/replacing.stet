@@ -1,11 +1,11 @@
 // The ways to put another budget in place of the one that's open.
 import widgets/dialog
 import widgets/toasts
-import ./example { example }
+import ./example { example, example_title }
 import ./rules/project { Project, from_json }
 import ./store
 
-pub live is_example = store.current.title == example.title
+pub live is_example = store.current.title == example_title
 
 pub action start_afresh() {
   skip if running
@@ -16,7 +16,7 @@ pub action start_afresh() {
 pub action show_example() {
   skip if running
 
-  await replace_with(example)
+  await replace_with(example())
 }
 
 pub action open_file(file: File) {
@@ -31,7 +31,7 @@ pub action open_file(file: File) {
 
 // Undo doesn't outlast a reload, so this asks first if there's any of the team's own work to lose.
 fn replace_with(take next: Project) {
-  if store.current != example and store.current != project.empty() {
+  if store.current != example() and store.current != project.empty() {
     is_sure = await dialog.confirm(
       "Replace the budget that's open?",
       detail: "This browser keeps one budget. To keep this one too, save it to a file first.",

@@ -14,7 +14,7 @@ var history = undo.History<Project>.new(max_steps: 100)
 
 // Undoing past another tab's change would erase it.
 live saved =
-  storage.slot(storage_key, example, from_text: from_json, on.outside_change: @history.clear())
+  storage.slot(storage_key, example(), from_text: from_json, on.outside_change: @history.clear())
 
 pub live current = @saved.value
 pub live has_save_failed = @saved.has_failed

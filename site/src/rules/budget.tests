@@ -34,7 +34,7 @@ test "each object needs a permit, and ivory needs a certificate too" {
 
 test "institutions share a courier by value, and each bears only what it agreed to" {
   var entered = project_of([plaque("A"), plaque("B", value: 300_000, institution: "Other")])
-  entered.lenders[0].agreement = Agreement { crates: 50, couriers: 100 }
+  entered.change_lender(1, it => it.agreement = Agreement { crates: 50, couriers: 100 })
   [city] = budget_of(entered).cities else panic("there's one city")
   expect city.accounts[0].lines.map(line => line.split.total) == [417, 198, 845, 350, 120, 760]
   expect city.accounts[0].lines.map(line => line.split.lender) == [208, 0, 845, 0, 0, 0]
@@ -74,7 +74,10 @@ test "the institutions' accounts add up to the shipments' bills" (
   )
 
   entered.terms.rates = rates
-  for edit lender in entered.lenders { lender.agreement = agreement }
+  for id in 1..=4 {
+    entered.change_lender(id, it => it.agreement = copy agreement)
+  }
+
   budget = budget_of(entered)
   expect budget.split().total == budget.consignments().sum(it => it.bill.total())
   expect budget.cities.sum(city => city.object_count()) == places.size

@@ -231,7 +231,8 @@ test "the order of entry doesn't decide how a set is divided" (seed: u32) {
     var entries = assorted_set(size, edit rng)
     entered = barely_over(entries, 1)
     rng.shuffle(edit entries)
-    shuffled = Project { ..project_of(entries), terms: entered.terms }
+    var shuffled = project_of(entries)
+    shuffled.terms = entered.terms
     expect make(shuffled).loads() == make(entered).loads()
   }
 }

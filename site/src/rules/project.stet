@@ -6,13 +6,29 @@ import ./lenders { City, Lender }
 import ./terms { Terms }
 import ./units { Name }
 
-pub data Project is Json {
-  title: Text = "",
-  terms: Terms = Terms {},
-  cities: List<City> = [],
-  lenders: List<Lender> = [],
-  artworks: List<Artwork>,
+pub type Project {
+  pub title: Text = "",
+  pub terms: Terms = Terms {},
+  pub readonly cities: List<City> = [],
+  pub readonly lenders: List<Lender> = [],
+  pub readonly artworks: List<Artwork>,
 }
+  // No id is used twice, every institution is in one of the cities, and every object is at one of
+  // the institutions.
+  // allow(slow-guard): testing this adds about 3 ms to reading a budget of 1,000 objects.
+  claim are_distinct(@cities.map(city => city.id))
+    and are_distinct(@lenders.map(lender => lender.id))
+    and are_distinct(@artworks.map(artwork => artwork.id))
+    and (every lender in @lenders { @cities.any(city => city.id == lender.city) })
+    and (every artwork in @artworks { @lenders.any(lender => lender.id == artwork.lender) })
+
+spec fn are_distinct(ids: [Int]) -> Bool {
+  every later in 0..ids.size {
+    every earlier in 0..later { ids[earlier] != ids[later] }
+  }
+}
+
+pub Project is Json
 
 // An object as a form or a spreadsheet gives it, with names in place of ids.
 pub data Entry { details: Details, institution: Name, city: Name, set: Text = "" }
@@ -75,16 +91,20 @@ pub fn Project.mark_together(edit self, ids: [Int], name: Str) {
   }
 }
 
+// The city keeps its id, since its institutions refer to it by that.
 pub fn Project.change_city(edit self, id: Int, make_change: fn(edit City)) {
-  for edit city in @cities {
-    if city.id == id { make_change(edit city) }
-  }
+  at = @cities.find_where(city => city.id == id) else return
+  var changed = copy @cities[at]
+  make_change(edit changed)
+  @cities[at] = City { ..changed, id }
 }
 
+// The institution keeps its id and its city.
 pub fn Project.change_lender(edit self, id: Int, make_change: fn(edit Lender)) {
-  for edit lender in @lenders {
-    if lender.id == id { make_change(edit lender) }
-  }
+  at = @lenders.find_where(lender => lender.id == id) else return
+  var changed = copy @lenders[at]
+  make_change(edit changed)
+  @lenders[at] = Lender { ..changed, id, city: @lenders[at].city }
 }
 
 // An institution that still has objects stays. A city goes with its last institution.
@@ -115,6 +135,8 @@ fn Project.city_named(edit self, name: Name) -> Int {
 }
 
 fn Project.lender_named(edit self, name: Name, city: Int) -> Int {
+  proved require @cities.any(it => it.id == city)
+
   known = @lenders.first_where(lender => lender.city == city and is_same_name(lender.name, name))
   if known is some(lender) { return lender.id }
   id = next_id(@lenders.map(lender => lender.id))
@@ -138,17 +160,15 @@ pub fn tidy(name: Name) -> Name { Name.of(unicode.trim(name)) else name }
 fn next_id(ids: [Int]) -> Int { (ids.max() else 0) + 1 }
 
 // Reads a saved project. It's none if the text isn't one, or if its parts don't match up.
+// Decoding tests the claims on Project.
 pub fn from_json(text: Str) -> Project? {
   project = try json.try_decode<Project>(text)
-  is_sound = are_ids(project.cities.map(city => city.id))
-    and are_ids(project.lenders.map(lender => lender.id))
-    and are_ids(project.artworks.map(artwork => artwork.id))
-    and are_distinct(project.cities.map(city => unicode.name_key(city.name)))
-    and project.lenders.all(lender => project.city(lender.city) is not none)
-    and project.artworks.all(artwork => project.lender(artwork.lender) is not none)
+  names = Set.of(project.cities.map(city => unicode.name_key(city.name)))
+  is_sound = names.size == project.cities.size
+    and project.cities.all(city => is_id(city.id))
+    and project.lenders.all(lender => is_id(lender.id))
+    and project.artworks.all(artwork => is_id(artwork.id))
   if is_sound { project } else { none }
 }
 
-fn are_ids(ids: [Int]) -> Bool { are_distinct(ids) and ids.all(id => 0 < id < 1 << 50) }
-
-fn are_distinct<T: Key + Copy>(items: [T]) -> Bool { Set.of(items).size == items.size }
+fn is_id(id: Int) -> Bool { 0 < id < 1 << 50 }

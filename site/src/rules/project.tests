@@ -34,12 +34,29 @@ test "a project reads back as it was saved" (entries: List<Entry>, terms: Terms)
   expect from_json(json.encode(made)) == made
 }
 
+// What a file might hold, which no Project can.
+data Unchecked is Json { cities: List<City>, lenders: List<Lender>, artworks: List<Artwork> }
+
+fn is_read(file: Unchecked) -> Bool { from_json(json.encode(file)) is not none }
+
 test "a file whose parts don't match up isn't read" {
   made = project_of([plaque("A")])
-  expect from_json(json.encode(Project { ..made, lenders: [] })) is none
-  expect from_json(json.encode(Project { ..made, cities: [] })) is none
-  expect from_json(json.encode(Project { ..made, artworks: made.artworks + made.artworks })) is none
-  twins = made.cities + [City { id: 2, name: "LEEDS" }]
-  expect from_json(json.encode(Project { ..made, cities: twins })) is none
+  sound = Unchecked { cities: made.cities, lenders: made.lenders, artworks: made.artworks }
+  expect is_read(sound)
+  expect not is_read(Unchecked { ..sound, lenders: [] })
+  expect not is_read(Unchecked { ..sound, cities: [] })
+  expect not is_read(Unchecked { ..sound, artworks: made.artworks + made.artworks })
+  expect not is_read(Unchecked { ..sound, lenders: made.lenders + made.lenders })
+  expect not is_read(Unchecked { ..sound, cities: made.cities + [City { id: 1, name: "Ghent" }] })
+  expect not is_read(Unchecked { ..sound, cities: made.cities + [City { id: 2, name: "LEEDS" }] })
+  expect not is_read(Unchecked { ..sound, artworks: [Artwork { ..made.artworks[0], id: 1 << 50 }] })
   expect from_json(`{"name": "some other file"}`) is none
+}
+
+test "a change to a city or an institution can't cut it off from its objects" {
+  var made = project_of([plaque("A"), plaque("B", city: "Ghent")])
+  made.change_city(2, it => it = City { id: 1, name: "Gent" })
+  made.change_lender(2, it => it = Lender { id: 1, name: "Abbey", city: 7 })
+  expect made.artworks.map(artwork => made.entry(artwork))
+    == [plaque("A"), plaque("B", institution: "Abbey", city: "Gent")]
 }

@@ -14,9 +14,9 @@ fn open_budget() -> BrowserTab {
     plaque("D", value: none),
   ])
 
-  entered.lenders[0].agreement = Agreement { crates: 50, couriers: 100 }
-  entered.lenders[2].agreement = Agreement { insurance: 100 }
-  entered.cities[0].is_quoted = true
+  entered.change_lender(1, it => it.agreement = Agreement { crates: 50, couriers: 100 })
+  entered.change_lender(3, it => it.agreement = Agreement { insurance: 100 })
+  entered.change_city(1, it => it.is_quoted = true)
   entered.terms.naira_per_unit = 2
   tab = open_project(entered)
   tab.click("Budget")
