@@ -19,6 +19,9 @@ pub type Crate {
   claim every piece in @pieces {
     piece.slot.width <= @inside.width and piece.slot.height <= @inside.height
   }
+  // It's no larger than they need, so spare room is never what puts it over a limit.
+  claim any piece in @pieces { piece.slot.width == @inside.width }
+  claim any piece in @pieces { piece.slot.height == @inside.height }
   // A crate is packed at one institution, which may be paying for it.
   claim every piece in @pieces { piece.artwork.lender == @lender }
 
@@ -28,10 +31,32 @@ pub fn Crate.around(piece: Piece) -> Crate {
   Crate { pieces: [piece], lender: piece.artwork.lender, inside: piece.slot }
 }
 
-pub fn Crate.outside(self) -> Extent { outside_of(@inside) }
+pub fn Crate.outside(self) -> Extent {
+  // It has a wall on all six sides, and stands on skids.
+  claim result.width == @inside.width + 2 * wall_cm and result.depth == @inside.depth + 2 * wall_cm
+  claim result.height == @inside.height + 2 * wall_cm + skid_cm
+
+  outside_of(@inside)
+}
 
 // Its weight when packed, in kilograms, rounded up.
-pub fn Crate.weight(self) -> Int { packed_weight(@inside, @contents_in_grams()) }
+pub fn Crate.weight(self) -> Int {
+  claim (result - 1) * 1_000_000 < @milligrams() <= result * 1_000_000
+
+  // The carrier is never told less than the objects alone weigh.
+  claim result * 100 > @pieces.sum(piece => piece.weight.units)
+
+  packed_weight(@inside, @contents_in_grams())
+}
+
+// The exact weight of the timber on its six faces, the foam that fills it, and the objects.
+spec fn Crate.milligrams(self) -> Int {
+  (width, depth) = (@inside.width + 2 * wall_cm, @inside.depth + 2 * wall_cm)
+  height = @inside.height + 2 * wall_cm + skid_cm
+  2 * (width * depth + width * height + depth * height) * timber_kg_per_square_metre * 100
+    + @inside.width * @inside.depth * @inside.height * foam_kg_per_cubic_metre
+    + @pieces.sum(piece => piece.weight.units) * 10_000
+}
 
 fn Crate.contents_in_grams(self) -> Int { @pieces.sum(piece => piece.weight.units * 10) }
 

@@ -30,7 +30,7 @@ pub type Piece {
   claim @artwork.details.value == @value
   claim @artwork.details.release == @release
   claim @artwork.details.weight == @weight
-  claim has_room(@slot, @artwork, @padding)
+  claim has_room(@slot, @artwork, @padding) and is_snug(@slot, @artwork, @padding)
   claim @slot.has_sides_up_to(longest_slot_cm)
 
 // The object fits upright in the slot, one way round or the other, with padding on all six sides.
@@ -42,6 +42,16 @@ pub spec fn has_room(slot: Extent, artwork: Artwork, padding: Int) -> Bool {
   height.units <= (slot.height - 2 * padding) * 10
     and ((width.units <= across and depth.units <= deep)
       or (depth.units <= across and width.units <= deep))
+}
+
+// The slot has less than a centimetre to spare in each direction.
+spec fn is_snug(slot: Extent, artwork: Artwork, padding: Int) -> Bool {
+  height = artwork.details.height else return false
+  width = artwork.details.width else return false
+  depth = artwork.details.depth else return false
+  (slot.height - 2 * padding - 1) * 10 < height.units
+    and (slot.width - 2 * padding - 1) * 10 < max(width.units, depth.units)
+    and (slot.depth - 2 * padding - 1) * 10 < min(width.units, depth.units)
 }
 
 // Returns none if any of the object's details is missing.
