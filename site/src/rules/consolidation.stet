@@ -2,9 +2,14 @@
 // that are together stay together.
 import time { Date, days_between }
 import ./artworks { Artwork }
-import ./crates { copies_in, members_in }
+import ./crates { copies_in, holds, members_in }
+import ./pieces { Piece }
 import ./shipments { Shipment }
 import ./terms { Terms }
+
+pub spec fn is_aboard(shipments: [Shipment], piece: Piece) -> Bool {
+  any shipment in shipments { holds(shipment.crates, piece) }
+}
 
 // How many times these shipments' crates hold an object.
 pub spec fn copies_aboard(shipments: [Shipment], artwork: Artwork) -> Int {
@@ -30,6 +35,9 @@ pub fn consolidate(lots: [Shipment], terms: Terms, longest_wait: Int?) -> List<S
   }
 
   claim every set: Text { carriers_of(result, set) <= carriers_of(lots, set) }
+  claim every piece: Piece {
+    if is_aboard(result, piece) { is_aboard(lots, piece) }
+  }
 
   waves = wave_starts(lots, longest_wait)
   ordered = lots.sorted_by(lot => (wave_of(waves, lot), -lot.value))
@@ -40,6 +48,9 @@ pub fn consolidate(lots: [Shipment], terms: Terms, longest_wait: Int?) -> List<S
     }
 
     invariant every set: Text { carriers_of(merged, set) <= carriers_of(ordered[..at], set) }
+    invariant every piece: Piece {
+      if is_aboard(merged, piece) { is_aboard(lots, piece) }
+    }
 
     merge(edit merged, lot, longest_wait)
   }
@@ -58,6 +69,10 @@ fn merge(edit merged: List<Shipment>, lot: Shipment, longest_wait: Int?) {
 
   claim every set: Text {
     carriers_of(merged, set) <= carriers_of(old merged, set) + Int(members_in(lot.crates, set) > 0)
+  }
+
+  claim every piece: Piece {
+    if is_aboard(merged, piece) { is_aboard(old merged, piece) or holds(lot.crates, piece) }
   }
 
   if first_fit(merged, lot, longest_wait) is some((at, both)) {

@@ -90,34 +90,39 @@ pub fn goes_through(limits: Limits, outside: Extent) -> Bool {
 
 // Adds the pieces to the crates, in order.
 pub fn pack(edit crates: List<Crate>, pieces: [Piece], terms: Terms) {
-  claim every artwork: Artwork {
-    copies_in(crates, artwork)
-      == copies_in(old crates, artwork) + pieces.count(piece => piece.artwork == artwork)
-  }
-
-  claim every set: Text {
-    members_in(crates, set)
-      == members_in(old crates, set) + pieces.count(piece => piece.artwork.set == set)
-  }
+  claim have_gained(crates, old crates, pieces)
 
   for next in pieces { place(edit crates, next, terms) }
 }
 
 // Puts a piece in the first crate that it can share, or else in a new one.
 fn place(edit crates: List<Crate>, piece: Piece, terms: Terms) {
-  claim every artwork: Artwork {
-    copies_in(crates, artwork) == copies_in(old crates, artwork) + Int(piece.artwork == artwork)
-  }
-
-  claim every set: Text {
-    members_in(crates, set) == members_in(old crates, set) + Int(piece.artwork.set == set)
-  }
+  claim have_gained(crates, old crates, [piece])
 
   if crates.find_where(crate => crate.can_share(piece, terms)) is some(at) {
     crates[at] = crates[at].joined(piece)
   } else {
     crates.push(Crate.around(piece))
   }
+}
+
+pub spec fn holds(crates: [Crate], piece: Piece) -> Bool {
+  any crate in crates { crate.pieces.has(piece) }
+}
+
+// The crates hold what they did before and these pieces, and nothing else.
+pub spec fn have_gained(crates: [Crate], before: [Crate], pieces: [Piece]) -> Bool {
+  (every piece: Piece {
+    holds(crates, piece) == (holds(before, piece) or pieces.has(piece))
+  })
+    and (every artwork: Artwork {
+      copies_in(crates, artwork)
+        == copies_in(before, artwork) + pieces.count(piece => piece.artwork == artwork)
+    })
+    and (every set: Text {
+      members_in(crates, set)
+        == members_in(before, set) + pieces.count(piece => piece.artwork.set == set)
+    })
 }
 
 // How many times these crates hold an object.
@@ -140,6 +145,8 @@ pub spec fn value_of(crates: [Crate]) -> Int {
 
 // Returns the crate with the piece added, unless they can't share one.
 pub fn Crate.shared_with(self, piece: Piece, terms: Terms) -> Crate? {
+  claim if result is some(shared) { shared.pieces == @pieces + [piece] }
+
   if @can_share(piece, terms) { @joined(piece) } else { none }
 }
 

@@ -16,6 +16,9 @@ pub fn groups_of(artworks: [Artwork]) -> List<Group> {
   }
 
   claim every set: Text { result.count(group => group.set == set) <= 1 }
+  claim every group in result {
+    every member in group.members { artworks.has(member) }
+  }
 
   var groups = List<Group>()
   for at, next in artworks {

@@ -81,6 +81,8 @@ pub fn Piece.from(artwork: Artwork, city: Int, padding: Padding) -> Piece? {
 // The largest go first, so that each crate is sized by the first object in it. Ties go by the other
 // measurements, and not by the order in which the objects were entered.
 pub fn largest_first(pieces: [Piece]) -> List<Piece> {
+  claim is_permutation(result, pieces)
+
   pieces.sorted_by(piece => {
     slot = piece.slot
     (-slot.width * slot.height, -slot.width, -slot.depth, -piece.weight.units)

@@ -1,7 +1,7 @@
 // Works out where every object goes. The claims on `make` are the rules that the page promises.
 import ./artworks { Artwork }
 import ./breaches { Overload }
-import ./consolidation { all_follow, carriers_of, consolidate, copies_aboard }
+import ./consolidation { all_follow, carriers_of, consolidate, copies_aboard, is_aboard }
 import ./crates { value_of }
 import ./groups { Group, copies_among, groups_of }
 import ./pieces { Piece, largest_first }
@@ -57,6 +57,13 @@ pub fn make(project: Project) -> Plan {
   // Each keeps to this project's other limits too.
   claim all_follow(result.shipments, project.terms)
 
+  // Each object is padded as the terms say, and leaves from its institution's city.
+  claim every shipment in result.shipments {
+    every crate in shipment.crates {
+      every piece in crate.pieces { project.has_piece(piece) and piece.city == shipment.city }
+    }
+  }
+
   // Every object appears once, and nothing else does.
   claim every artwork: Artwork {
     result.appearances(artwork) == project.artworks.count(other => other == artwork)
@@ -74,6 +81,10 @@ pub fn make(project: Project) -> Plan {
 
     invariant every set: Text {
       plan.places(set) <= groups[..at].count(group => group.set == set) or plan.explains(set)
+    }
+
+    invariant every piece: Piece {
+      if is_aboard(plan.shipments, piece) { project.has_piece(piece) }
     }
 
     plan.append(plan_group(next, project))
@@ -112,7 +123,12 @@ fn Plan.append(edit self, take other: Plan) {
 // Nothing in a set is shipped until all of it can be planned, since no limit would excuse leaving
 // the rest behind.
 fn plan_group(group: Group, project: Project) -> Plan {
+  proved require every member in group.members { project.artworks.has(member) }
   claim all_follow(result.shipments, project.terms)
+  claim every piece: Piece {
+    if is_aboard(result.shipments, piece) { project.has_piece(piece) }
+  }
+
   claim every artwork: Artwork {
     result.appearances(artwork) == group.members.count(member => member == artwork)
   }
@@ -138,6 +154,9 @@ fn held_back(artwork: Artwork) -> Unresolved {
 // The plan has these pieces, once each, and nothing from any other set.
 spec fn Plan.is_for(self, pieces: [Piece], name: Text?, terms: Terms) -> Bool {
   all_follow(@shipments, terms)
+    and (every piece: Piece {
+      if is_aboard(@shipments, piece) { pieces.has(piece) }
+    })
     and (every artwork: Artwork {
       @appearances(artwork) == pieces.count(piece => piece.artwork == artwork)
     })
@@ -181,7 +200,13 @@ fn divide(pieces: [Piece], name: Text?, terms: Terms) -> Plan {
     return plan
   }
 
-  var plan = plan_singly(largest_first(pieces), name, terms)
+  ordered = largest_first(pieces)
+  prove every artwork: Artwork {
+    ordered.count(piece => piece.artwork == artwork)
+      == pieces.count(piece => piece.artwork == artwork)
+  }
+
+  var plan = plan_singly(ordered, name, terms)
   plan.shipments = consolidate(plan.shipments, terms, none)
   plan
 }

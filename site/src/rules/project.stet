@@ -3,6 +3,7 @@ import json { Json }
 import unicode
 import ./artworks { Artwork, Details }
 import ./lenders { City, Lender }
+import ./pieces { Piece }
 import ./terms { Terms }
 import ./units { Name }
 
@@ -54,7 +55,17 @@ pub fn Project.lender_name(self, id: Int) -> Text {
 }
 
 pub fn Project.city_of(self, artwork: Artwork) -> Int {
+  claim @lenders.any(lender => lender.id == artwork.lender and lender.city == result)
+
   @lender(artwork.lender)?.city else panic("no such institution")
+}
+
+// It's one of the objects, in its institution's city, with the foam that the terms give its
+// material.
+pub spec fn Project.has_piece(self, piece: Piece) -> Bool {
+  @artworks.has(piece.artwork)
+    and @lenders.any(lender => lender.id == piece.artwork.lender and lender.city == piece.city)
+    and piece.padding == @terms.packing.padding.around(piece.artwork.details.material)
 }
 
 pub fn Project.set_names(self) -> Set<Text> { Set.of(@artworks.filter_map(artwork => artwork.set)) }

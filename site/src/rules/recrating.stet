@@ -1,6 +1,6 @@
 // Looks for another way to share crates, when the first is too heavy or too bulky for one shipment.
-import ./breaches { first_breach }
-import ./crates { Crate }
+import ./breaches { first_breach, is_from, is_within }
+import ./crates { Crate, have_gained }
 import ./pieces { Piece }
 import ./terms { Terms }
 
@@ -9,6 +9,9 @@ pub const most_recrated = 6
 
 // Adds the rest to the crates so that they break no limit, or returns none if there's no way to.
 pub fn crated_within(crates: [Crate], rest: [Piece], city: Int, terms: Terms) -> List<Crate>? {
+  claim if result is some(found) { have_gained(found, crates, rest) }
+  claim if result is some(found) { is_from(found, city) and is_within(found, terms.limits) }
+
   // Adding an object never makes a load lighter or smaller, so this way can be given up at once.
   if first_breach(crates, city, terms.limits) is not none { return none }
 

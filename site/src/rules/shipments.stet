@@ -3,7 +3,7 @@
 import time { Date }
 import ./artworks { Artwork }
 import ./breaches { Overload, first_breach, is_from, is_within, overload, total_value }
-import ./crates { Crate, copies_in, members_in, pack, value_of }
+import ./crates { Crate, copies_in, have_gained, holds, members_in, pack, value_of }
 import ./pieces { Piece, largest_first }
 import ./recrating { crated_within, most_recrated }
 import ./terms { Terms, Timing }
@@ -30,20 +30,22 @@ pub spec fn is_released(crates: [Crate], day: Date) -> Bool {
 // Crates the pieces as one shipment, or fails with the limit that prevents it.
 pub fn Shipment.carrying(pieces: [Piece], terms: Terms) -> Shipment fails Overload {
   require not pieces.is_empty()
-  claim if succeeds { result.terms == terms }
   claim if succeeds {
-    every artwork: Artwork {
-      copies_in(result.crates, artwork) == pieces.count(piece => piece.artwork == artwork)
-    }
-  }
-
-  claim if succeeds {
-    every set: Text {
-      members_in(result.crates, set) == pieces.count(piece => piece.artwork.set == set)
-    }
+    result.terms == terms and have_gained(result.crates, [], pieces)
   }
 
   ordered = largest_first(pieces)
+  prove every piece: Piece { ordered.has(piece) == pieces.has(piece) }
+  prove every artwork: Artwork {
+    ordered.count(piece => piece.artwork == artwork)
+      == pieces.count(piece => piece.artwork == artwork)
+  }
+
+  prove every set: Text {
+    ordered.count(piece => piece.artwork.set == set)
+      == pieces.count(piece => piece.artwork.set == set)
+  }
+
   var crates = List<Crate>()
   pack(edit crates, ordered, terms)
 
@@ -73,6 +75,12 @@ pub fn Shipment.joined(self, other: Shipment) -> Shipment? {
     }
   }
 
+  claim if result is some(both) {
+    every piece: Piece {
+      holds(both.crates, piece) == (holds(@crates, piece) or holds(other.crates, piece))
+    }
+  }
+
   // Most pairs are ruled out here, before any crate is repacked.
   if other.city != @city or @value + other.value > @terms.limits.value { return none }
 
@@ -81,6 +89,10 @@ pub fn Shipment.joined(self, other: Shipment) -> Shipment? {
     invariant every artwork: Artwork {
       copies_in(crates, artwork)
         == copies_in(@crates, artwork) + copies_in(other.crates[..at], artwork)
+    }
+
+    invariant every piece: Piece {
+      holds(crates, piece) == (holds(@crates, piece) or holds(other.crates[..at], piece))
     }
 
     pack(edit crates, crate.pieces, @terms)
