@@ -1,6 +1,8 @@
 // The limits that a load of crates can break.
-import ./crates { Crate, goes_through, value_of }
-import ./pieces { Extent }
+import ./artworks { Artwork }
+import ./crates { Crate, copies_in, goes_through, holds, value_of }
+import ./pieces { Extent, Piece }
+import ./project { Project }
 import ./terms { Limits }
 
 pub const cubic_cm_per_cubic_metre = 1_000_000
@@ -79,6 +81,17 @@ pub type Overload {
   pub readonly breach: Breach,
 }
   claim first_breach(@crates, @city, @limits) == @breach
+
+// The limits are this project's, and the crates hold its own objects, none of them twice. The city
+// is one of theirs, so only a load that's really in two cities can be said to be.
+pub spec fn Overload.is_fair_to(self, project: Project) -> Bool {
+  @limits == project.terms.limits
+    and (every piece: Piece {
+      if holds(@crates, piece) { project.has_piece(piece) }
+    })
+    and (every artwork: Artwork { copies_in(@crates, artwork) <= 1 })
+    and (any piece: Piece { holds(@crates, piece) and piece.city == @city })
+}
 
 pub fn overload(crates: [Crate], city: Int, limits: Limits) -> Overload? {
   claim (result is none) == (is_from(crates, city) and is_within(crates, limits))

@@ -180,3 +180,17 @@ fn Crate.can_share(self, piece: Piece, terms: Terms) -> Bool {
     and weight <= terms.limits.crate_weight
     and goes_through(terms.limits, outside_of(inside))
 }
+
+pub proof fn no_members(crates: [Crate], set: Str) {
+  require every artwork: Artwork {
+    if artwork.set == set { copies_in(crates, artwork) == 0 }
+  }
+
+  claim members_in(crates, set) == 0
+
+  prove every crate in crates {
+    every piece in crate.pieces { copies_in(crates, piece.artwork) > 0 }
+  }
+
+  prove every crate in crates { crate.pieces.count(piece => piece.artwork.set == set) == 0 }
+}

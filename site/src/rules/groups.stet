@@ -5,6 +5,7 @@ import ./artworks { Artwork }
 pub type Group { pub readonly set: Text?, pub readonly members: List<Artwork> }
   claim not @members.is_empty()
   claim every member in @members { member.set == @set }
+  claim @set is not none or @members.size == 1
 
 pub spec fn copies_among(groups: [Group], artwork: Artwork) -> Int {
   groups.sum(group => group.members.count(member => member == artwork))
@@ -20,10 +21,32 @@ pub fn groups_of(artworks: [Artwork]) -> List<Group> {
     every member in group.members { artworks.has(member) }
   }
 
+  claim every group in result {
+    every artwork in artworks {
+      if group.set is not none and artwork.set == group.set { group.members.has(artwork) }
+    }
+  }
+
   var groups = List<Group>()
   for at, next in artworks {
     invariant every artwork: Artwork {
       copies_among(groups, artwork) == artworks[..at].count(other => other == artwork)
+    }
+
+    invariant every artwork in artworks[..at] {
+      any group in groups { group.set == artwork.set }
+    }
+
+    invariant every later in 0..groups.size {
+      every earlier in 0..later {
+        groups[later].set is none or groups[earlier].set != groups[later].set
+      }
+    }
+
+    invariant every group in groups {
+      every artwork in artworks[..at] {
+        if group.set is not none and artwork.set == group.set { group.members.has(artwork) }
+      }
     }
 
     if next.set is not none and groups.find_where(group => group.set == next.set) is some(found) {

@@ -2,11 +2,11 @@
 import ./artworks { Artwork }
 import ./breaches { Overload }
 import ./consolidation { all_follow, carriers_of, consolidate, copies_aboard, is_aboard }
-import ./crates { value_of }
+import ./crates { copies_in, have_gained, holds, members_in, no_members, value_of }
 import ./groups { Group, copies_among, groups_of }
 import ./pieces { Piece, largest_first }
-import ./project { Project }
-import ./shipments { Shipment }
+import ./project { Project, listed_once }
+import ./shipments { Shipment, has_all }
 import ./terms { Terms }
 
 pub type Reason =
@@ -35,8 +35,26 @@ pub spec fn Plan.places(self, set: Str) -> Int {
   carriers_of(@shipments, set) + Int(@unresolved.count(entry => entry.artwork.set == set) > 0)
 }
 
-pub spec fn Plan.explains(self, set: Str) -> Bool {
-  @partings.count(parting => parting.set == set) > 0
+// One of the reasons is about the whole of this set.
+pub spec fn Plan.explains(self, set: Str, project: Project) -> Bool {
+  any parting in @partings { parting.covers(set, project) }
+}
+
+spec fn Parting.covers(self, set: Str, project: Project) -> Bool {
+  @set == set and every artwork in project.artworks {
+    if artwork.set == set { copies_in(@overload.crates, artwork) > 0 }
+  }
+}
+
+// It's this set's own objects that break one of this project's limits.
+spec fn Parting.is_fair_to(self, project: Project) -> Bool {
+  @overload.is_fair_to(project) and every piece: Piece {
+    if holds(@overload.crates, piece) { piece.artwork.set == @set }
+  }
+}
+
+spec fn Plan.is_fair_to(self, project: Project) -> Bool {
+  every parting in @partings { parting.is_fair_to(project) }
 }
 
 pub fn make(project: Project) -> Plan {
@@ -70,8 +88,15 @@ pub fn make(project: Project) -> Plan {
   }
 
   // A set stays together, or the plan says which limit prevents it.
-  claim every set: Text { result.places(set) <= 1 or result.explains(set) }
+  claim every set: Text { result.places(set) <= 1 or result.explains(set, project) }
+  claim every parting in result.partings { parting.is_fair_to(project) }
 
+  // Objects that travel together are never said to be over a limit.
+  claim every parting in result.partings {
+    every shipment in result.shipments { not has_all(shipment.crates, parting.overload.crates) }
+  }
+
+  proof listed_once(project)
   groups = groups_of(project.artworks)
   var plan = Plan {}
   for at, next in groups {
@@ -80,25 +105,55 @@ pub fn make(project: Project) -> Plan {
     }
 
     invariant every set: Text {
-      plan.places(set) <= groups[..at].count(group => group.set == set) or plan.explains(set)
+      plan.places(set) <= groups[..at].count(group => group.set == set)
+        or plan.explains(set, project)
     }
 
     invariant every piece: Piece {
       if is_aboard(plan.shipments, piece) { project.has_piece(piece) }
     }
 
+    invariant plan.is_fair_to(project)
+
     plan.append(plan_group(next, project))
   }
 
   wait = project.terms.timing.longest_wait
   plan.shipments = consolidate(plan.shipments, project.terms, wait)
-  plan.drop_needless_partings()
+  plan.drop_needless_partings(project)
   plan
 }
 
 // Merging crates objects afresh, so the parts of a set sometimes fit together after all. A limit
 // that didn't part them isn't given as a reason.
-fn Plan.drop_needless_partings(edit self) {
+fn Plan.drop_needless_partings(edit self, project: Project) {
+  proved require every artwork: Artwork {
+    @appearances(artwork) == project.artworks.count(other => other == artwork)
+  }
+
+  claim @shipments == old @shipments and @unresolved == old @unresolved
+  claim every parting in @partings { (old @partings).has(parting) }
+  claim every parting in @partings {
+    every shipment in @shipments { not has_all(shipment.crates, parting.overload.crates) }
+  }
+
+  claim every set: Text {
+    if (old self).explains(set, project) { @places(set) <= 1 or @explains(set, project) }
+  }
+
+  prove every set: Text {
+    every parting in @partings {
+      every at in 0..@shipments.size {
+        if parting.covers(set, project)
+            and has_all(@shipments[at].crates, parting.overload.crates) {
+          @places(set) <= 1
+        }
+      }
+    }
+  } by {
+    one_place(self, project, set, parting, at)
+  }
+
   @partings = @partings.filter(
     parting => not @shipments.any(shipment => shipment.carries_all(parting.overload.crates))
   )
@@ -111,9 +166,8 @@ fn Plan.append(edit self, take other: Plan) {
   }
 
   claim every set: Text { @places(set) <= (old self).places(set) + other.places(set) }
-  claim every set: Text {
-    @explains(set) == ((old self).explains(set) or other.explains(set))
-  }
+  claim @unresolved == old @unresolved + other.unresolved
+  claim @partings == old @partings + other.partings
 
   @shipments.append(other.shipments)
   @unresolved.append(other.unresolved)
@@ -124,7 +178,12 @@ fn Plan.append(edit self, take other: Plan) {
 // the rest behind.
 fn plan_group(group: Group, project: Project) -> Plan {
   proved require every member in group.members { project.artworks.has(member) }
-  claim all_follow(result.shipments, project.terms)
+  proved require every artwork: Artwork { group.members.count(member => member == artwork) <= 1 }
+  proved require every artwork in project.artworks {
+    if group.set is not none and artwork.set == group.set { group.members.has(artwork) }
+  }
+
+  claim all_follow(result.shipments, project.terms) and result.is_fair_to(project)
   claim every piece: Piece {
     if is_aboard(result.shipments, piece) { project.has_piece(piece) }
   }
@@ -134,7 +193,7 @@ fn plan_group(group: Group, project: Project) -> Plan {
   }
 
   claim every set: Text {
-    result.places(set) <= Int(group.set == set) or result.explains(set)
+    result.places(set) <= Int(group.set == set) or result.explains(set, project)
   }
 
   var pieces = List<Piece>()
@@ -144,16 +203,23 @@ fn plan_group(group: Group, project: Project) -> Plan {
     pieces.push(piece)
   }
 
-  plan_together(pieces, group.set, project.terms)
+  plan_together(pieces, group.set, project)
 }
 
 fn held_back(artwork: Artwork) -> Unresolved {
   Unresolved { artwork, reason: if artwork.details.has_gaps() { :incomplete } else { :waiting } }
 }
 
+// They're different objects of the project's, and all in this set.
+spec fn are_members(pieces: [Piece], name: Text?, project: Project) -> Bool {
+  (every piece in pieces { project.has_piece(piece) and piece.artwork.set == name })
+    and every artwork: Artwork { pieces.count(piece => piece.artwork == artwork) <= 1 }
+}
+
 // The plan has these pieces, once each, and nothing from any other set.
-spec fn Plan.is_for(self, pieces: [Piece], name: Text?, terms: Terms) -> Bool {
-  all_follow(@shipments, terms)
+spec fn Plan.is_for(self, pieces: [Piece], name: Text?, project: Project) -> Bool {
+  all_follow(@shipments, project.terms)
+    and @is_fair_to(project)
     and (every piece: Piece {
       if is_aboard(@shipments, piece) { pieces.has(piece) }
     })
@@ -164,15 +230,17 @@ spec fn Plan.is_for(self, pieces: [Piece], name: Text?, terms: Terms) -> Bool {
 }
 
 // Sends the pieces as one shipment if it can, and otherwise records why not and divides them.
-fn plan_together(pieces: [Piece], name: Text?, terms: Terms) -> Plan {
-  proved require every piece in pieces { piece.artwork.set == name }
-  claim result.is_for(pieces, name, terms)
-  claim every set: Text { result.places(set) <= 1 or result.explains(set) }
+fn plan_together(pieces: [Piece], name: Text?, project: Project) -> Plan {
+  proved require are_members(pieces, name, project)
+  claim result.is_for(pieces, name, project)
+  claim (every set: Text { result.places(set) <= 1 }) or any parting in result.partings {
+    parting.set == name and have_gained(parting.overload.crates, [], pieces)
+  }
 
-  if pieces.size <= 1 { return plan_singly(pieces, name, terms) }
-  whole = Shipment.carrying(pieces, terms) catch overload {
+  if pieces.size <= 1 { return plan_singly(pieces, name, project) }
+  whole = Shipment.carrying(pieces, project.terms) catch overload {
     var plan = Plan { partings: [Parting { set: name, overload }] }
-    plan.append(divide(pieces, name, terms))
+    plan.append(divide(pieces, name, project))
     return plan
   }
 
@@ -181,22 +249,24 @@ fn plan_together(pieces: [Piece], name: Text?, terms: Terms) -> Plan {
 
 // Divides a set no more than it has to: first by city, then by leaving out what can't go at all,
 // and only then by the limits on one shipment.
-fn divide(pieces: [Piece], name: Text?, terms: Terms) -> Plan {
-  proved require not pieces.is_empty() and every piece in pieces { piece.artwork.set == name }
-  claim result.is_for(pieces, name, terms)
+fn divide(pieces: [Piece], name: Text?, project: Project) -> Plan {
+  proved require not pieces.is_empty() and are_members(pieces, name, project)
+  claim result.is_for(pieces, name, project)
 
   city = pieces[0].city
   elsewhere = pieces.filter(piece => piece.city != city)
   if not elsewhere.is_empty() {
-    var plan = plan_together(pieces.filter(piece => piece.city == city), name, terms)
-    plan.append(plan_together(elsewhere, name, terms))
+    var plan = plan_together(pieces.filter(piece => piece.city == city), name, project)
+    plan.append(plan_together(elsewhere, name, project))
     return plan
   }
 
-  stuck = pieces.filter(piece => not can_go_alone(piece, terms))
+  stuck = pieces.filter(piece => not can_go_alone(piece, project.terms))
   if not stuck.is_empty() {
-    var plan = plan_singly(stuck, name, terms)
-    plan.append(plan_together(pieces.filter(piece => can_go_alone(piece, terms)), name, terms))
+    var plan = plan_singly(stuck, name, project)
+    plan.append(
+      plan_together(pieces.filter(piece => can_go_alone(piece, project.terms)), name, project)
+    )
     return plan
   }
 
@@ -206,8 +276,8 @@ fn divide(pieces: [Piece], name: Text?, terms: Terms) -> Plan {
       == pieces.count(piece => piece.artwork == artwork)
   }
 
-  var plan = plan_singly(ordered, name, terms)
-  plan.shipments = consolidate(plan.shipments, terms, none)
+  var plan = plan_singly(ordered, name, project)
+  plan.shipments = consolidate(plan.shipments, project.terms, none)
   plan
 }
 
@@ -217,28 +287,70 @@ fn can_go_alone(piece: Piece, terms: Terms) -> Bool {
 }
 
 // Gives each piece a shipment of its own, or lists it as unresolved if it can't have one.
-fn plan_singly(pieces: [Piece], name: Text?, terms: Terms) -> Plan {
-  proved require every piece in pieces { piece.artwork.set == name }
-  claim result.is_for(pieces, name, terms)
+fn plan_singly(pieces: [Piece], name: Text?, project: Project) -> Plan {
+  proved require are_members(pieces, name, project)
+  claim result.is_for(pieces, name, project)
   claim every set: Text { result.places(set) <= pieces.size }
 
   var plan = Plan {}
   for at, piece in pieces {
-    invariant plan.is_for(pieces[..at], name, terms)
+    invariant plan.is_for(pieces[..at], name, project)
 
-    plan.append(plan_alone(piece, terms))
+    plan.append(plan_alone(piece, project))
   }
 
   plan
 }
 
-fn plan_alone(piece: Piece, terms: Terms) -> Plan {
-  claim result.is_for([piece], piece.artwork.set, terms)
+fn plan_alone(piece: Piece, project: Project) -> Plan {
+  proved require project.has_piece(piece)
+  claim result.is_for([piece], piece.artwork.set, project)
   claim every set: Text { result.places(set) <= 1 }
 
-  shipment = Shipment.carrying([piece], terms) catch overload {
+  shipment = Shipment.carrying([piece], project.terms) catch overload {
     return Plan { unresolved: [Unresolved { artwork: piece.artwork, reason: :over(overload) }] }
   }
 
   Plan { shipments: [shipment] }
+}
+
+// If one shipment has the whole of a set, there's none of it left to be anywhere else.
+proof fn one_place(plan: Plan, project: Project, set: Str, parting: Parting, at: Int) {
+  require every artwork: Artwork {
+    plan.appearances(artwork) == project.artworks.count(other => other == artwork)
+  }
+
+  require 0 <= at < plan.shipments.size
+  require parting.covers(set, project)
+    and has_all(plan.shipments[at].crates, parting.overload.crates)
+  claim plan.places(set) <= 1
+
+  listed_once(project)
+  others = plan.shipments.without(at)
+  prove every artwork in project.artworks {
+    if artwork.set == set { copies_in(plan.shipments[at].crates, artwork) > 0 }
+  }
+
+  prove every artwork: Artwork {
+    copies_aboard(others, artwork)
+      == copies_aboard(plan.shipments, artwork) - copies_in(plan.shipments[at].crates, artwork)
+  }
+
+  prove every artwork: Artwork {
+    if artwork.set == set {
+      copies_aboard(others, artwork) == 0
+        and plan.unresolved.count(entry => entry.artwork == artwork) == 0
+    }
+  }
+
+  prove every entry in plan.unresolved { entry.artwork.set != set }
+  prove every other in others { members_in(other.crates, set) == 0 } by {
+    prove every artwork: Artwork {
+      if artwork.set == set { copies_in(other.crates, artwork) == 0 }
+    }
+
+    no_members(other.crates, set)
+  }
+
+  prove carriers_of(others, set) == 0
 }

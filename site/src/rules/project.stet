@@ -68,6 +68,10 @@ pub spec fn Project.has_piece(self, piece: Piece) -> Bool {
     and piece.padding == @terms.packing.padding.around(piece.artwork.details.material)
 }
 
+pub proof fn listed_once(project: Project) {
+  claim every artwork: Artwork { project.artworks.count(other => other == artwork) <= 1 }
+}
+
 pub fn Project.set_names(self) -> Set<Text> { Set.of(@artworks.filter_map(artwork => artwork.set)) }
 
 pub fn Project.entry(self, artwork: Artwork) -> Entry {

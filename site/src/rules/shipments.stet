@@ -27,11 +27,23 @@ pub spec fn is_released(crates: [Crate], day: Date) -> Bool {
   }
 }
 
+pub spec fn has_all(load: [Crate], wanted: [Crate]) -> Bool {
+  every crate in wanted {
+    every piece in crate.pieces { copies_in(load, piece.artwork) > 0 }
+  }
+}
+
 // Crates the pieces as one shipment, or fails with the limit that prevents it.
 pub fn Shipment.carrying(pieces: [Piece], terms: Terms) -> Shipment fails Overload {
   require not pieces.is_empty()
   claim if succeeds {
     result.terms == terms and have_gained(result.crates, [], pieces)
+  }
+
+  claim if fails found {
+    have_gained(found.crates, [], pieces)
+      and found.limits == terms.limits
+      and found.city == pieces[0].city
   }
 
   ordered = largest_first(pieces)
@@ -128,9 +140,13 @@ pub fn Shipment.object_count(self) -> Int { @crates.sum(crate => crate.pieces.si
 
 // Whether it has every object that's in these crates, however it has crated them.
 pub fn Shipment.carries_all(self, crates: [Crate]) -> Bool {
+  claim result == has_all(@crates, crates)
+
   crates.all(crate => crate.pieces.all(piece => @carries(piece.artwork)))
 }
 
 fn Shipment.carries(self, artwork: Artwork) -> Bool {
+  claim result == (copies_in(@crates, artwork) > 0)
+
   @crates.any(crate => crate.pieces.any(piece => piece.artwork == artwork))
 }
