@@ -53,8 +53,21 @@ spec fn Parting.is_fair_to(self, project: Project) -> Bool {
   }
 }
 
+// The reason that's given is true of this object.
+spec fn Unresolved.is_fair_to(self, project: Project) -> Bool {
+  match @reason {
+    :incomplete => @artwork.details.has_gaps()
+    :waiting => not @artwork.details.has_gaps()
+      and @artwork.set is not none
+      and any other in project.artworks { other.set == @artwork.set and other.details.has_gaps() }
+    :over(overload) => overload.is_fair_to(project)
+      and every other: Artwork { copies_in(overload.crates, other) == Int(other == @artwork) }
+  }
+}
+
 spec fn Plan.is_fair_to(self, project: Project) -> Bool {
-  every parting in @partings { parting.is_fair_to(project) }
+  (every parting in @partings { parting.is_fair_to(project) })
+    and every entry in @unresolved { entry.is_fair_to(project) }
 }
 
 pub fn make(project: Project) -> Plan {
@@ -86,6 +99,10 @@ pub fn make(project: Project) -> Plan {
   claim every artwork: Artwork {
     result.appearances(artwork) == project.artworks.count(other => other == artwork)
   }
+
+  // An object is only left out for missing details, its own or its set's, or for a limit that it
+  // breaks by itself. So everything else is shipped.
+  claim every entry in result.unresolved { entry.is_fair_to(project) }
 
   // A set stays together, or the plan says which limit prevents it.
   claim every set: Text { result.places(set) <= 1 or result.explains(set, project) }
