@@ -1,6 +1,6 @@
 // The limits that a load of crates can break.
 import ./artworks { Artwork }
-import ./crates { Crate, copies_in, goes_through, holds, value_of }
+import ./crates { Crate, are_well_shared, copies_in, goes_through, holds, value_of }
 import ./pieces { Extent, Piece }
 import ./project { Project }
 import ./terms { Limits }
@@ -86,6 +86,7 @@ pub type Overload {
 // is one of theirs, so only a load that's really in two cities can be said to be.
 pub spec fn Overload.is_fair_to(self, project: Project) -> Bool {
   @limits == project.terms.limits
+    and are_well_shared(@crates, project.terms)
     and (every piece: Piece {
       if holds(@crates, piece) { project.has_piece(piece) }
     })

@@ -27,6 +27,7 @@ pub type Crate {
 
 pub fn Crate.around(piece: Piece) -> Crate {
   claim result.pieces == [piece]
+  claim every terms: Terms { result.is_well_shared(terms) }
 
   Crate { pieces: [piece], lender: piece.artwork.lender, inside: piece.slot }
 }
@@ -35,13 +36,14 @@ pub fn Crate.outside(self) -> Extent {
   // It has a wall on all six sides, and stands on skids.
   claim result.width == @inside.width + 2 * wall_cm and result.depth == @inside.depth + 2 * wall_cm
   claim result.height == @inside.height + 2 * wall_cm + skid_cm
+  claim result.volume() == bulk(@inside)
 
   outside_of(@inside)
 }
 
 // Its weight when packed, in kilograms, rounded up.
 pub fn Crate.weight(self) -> Int {
-  claim (result - 1) * 1_000_000 < @milligrams() <= result * 1_000_000
+  claim result == kilograms(@inside, @pieces.sum(piece => piece.weight.units * 10))
 
   // The carrier is never told less than the objects alone weigh.
   claim result * 100 > @pieces.sum(piece => piece.weight.units)
@@ -49,13 +51,38 @@ pub fn Crate.weight(self) -> Int {
   packed_weight(@inside, @contents_in_grams())
 }
 
-// The exact weight of the timber on its six faces, the foam that fills it, and the objects.
-spec fn Crate.milligrams(self) -> Int {
-  (width, depth) = (@inside.width + 2 * wall_cm, @inside.depth + 2 * wall_cm)
-  height = @inside.height + 2 * wall_cm + skid_cm
-  2 * (width * depth + width * height + depth * height) * timber_kg_per_square_metre * 100
-    + @inside.width * @inside.depth * @inside.height * foam_kg_per_cubic_metre
-    + @pieces.sum(piece => piece.weight.units) * 10_000
+// What a crate with this inside weighs: the timber on its six faces, the foam that fills it, and
+// objects of so many grams. It's added up in milligrams.
+spec fn kilograms(inside: Extent, grams: Int) -> Int {
+  opaque
+
+  (width, depth) = (inside.width + 2 * wall_cm, inside.depth + 2 * wall_cm)
+  height = inside.height + 2 * wall_cm + skid_cm
+  timber = 2 * (width * depth + width * height + depth * height) * timber_kg_per_square_metre * 100
+  foam = inside.width * inside.depth * inside.height * foam_kg_per_cubic_metre
+  (timber + foam + grams * 1000).ceil_div(1_000_000)
+}
+
+// The cubic centimetres that a crate with this inside takes up.
+spec fn bulk(inside: Extent) -> Int {
+  opaque
+
+  (inside.width + 2 * wall_cm) * (inside.depth + 2 * wall_cm)
+    * (inside.height + 2 * wall_cm + skid_cm)
+}
+
+// Sharing this crate breaks no limit, and is no bulkier or heavier than a crate for each object.
+pub spec fn Crate.is_well_shared(self, terms: Terms) -> Bool {
+  weight = kilograms(@inside, @pieces.sum(piece => piece.weight.units * 10))
+  @pieces.size <= terms.packing.most_in_a_crate
+    and bulk(@inside) <= @pieces.sum(piece => bulk(piece.slot))
+    and weight <= @pieces.sum(piece => kilograms(piece.slot, piece.weight.units * 10))
+    and (@pieces.size == 1
+      or (weight <= terms.limits.crate_weight and goes_through(terms.limits, @outside())))
+}
+
+pub spec fn are_well_shared(crates: [Crate], terms: Terms) -> Bool {
+  every crate in crates { crate.is_well_shared(terms) }
 }
 
 fn Crate.contents_in_grams(self) -> Int { @pieces.sum(piece => piece.weight.units * 10) }
@@ -71,6 +98,8 @@ fn outside_of(inside: Extent) -> Extent {
 }
 
 fn packed_weight(inside: Extent, contents_in_grams: Int) -> Int {
+  claim result == kilograms(inside, contents_in_grams)
+
   timber = outside_of(inside).surface() * timber_kg_per_square_metre * 100
   foam = inside.volume() * foam_kg_per_cubic_metre
   (timber + foam + contents_in_grams * 1000).ceil_div(1_000_000)
@@ -91,6 +120,7 @@ pub fn goes_through(limits: Limits, outside: Extent) -> Bool {
 // Adds the pieces to the crates, in order.
 pub fn pack(edit crates: List<Crate>, pieces: [Piece], terms: Terms) {
   claim have_gained(crates, old crates, pieces)
+  claim if are_well_shared(old crates, terms) { are_well_shared(crates, terms) }
 
   for next in pieces { place(edit crates, next, terms) }
 }
@@ -98,12 +128,14 @@ pub fn pack(edit crates: List<Crate>, pieces: [Piece], terms: Terms) {
 // Puts a piece in the first crate that it can share, or else in a new one.
 fn place(edit crates: List<Crate>, piece: Piece, terms: Terms) {
   claim have_gained(crates, old crates, [piece])
+  claim if are_well_shared(old crates, terms) { are_well_shared(crates, terms) }
 
-  if crates.find_where(crate => crate.can_share(piece, terms)) is some(at) {
-    crates[at] = crates[at].joined(piece)
-  } else {
-    crates.push(Crate.around(piece))
+  for at in 0..crates.size {
+    crates[at] = crates[at].shared_with(piece, terms) else continue
+    return
   }
+
+  crates.push(Crate.around(piece))
 }
 
 pub spec fn holds(crates: [Crate], piece: Piece) -> Bool {
@@ -146,6 +178,7 @@ pub spec fn value_of(crates: [Crate]) -> Int {
 // Returns the crate with the piece added, unless they can't share one.
 pub fn Crate.shared_with(self, piece: Piece, terms: Terms) -> Crate? {
   claim if result is some(shared) { shared.pieces == @pieces + [piece] }
+  claim if result is some(shared) and @is_well_shared(terms) { shared.is_well_shared(terms) }
 
   if @can_share(piece, terms) { @joined(piece) } else { none }
 }
@@ -168,6 +201,25 @@ fn Crate.inside_with(self, piece: Piece) -> Extent {
 // A shared crate has to be no bulkier and no heavier than the two that it replaces, so sharing is
 // never the reason that a shipment is over a limit.
 fn Crate.can_share(self, piece: Piece, terms: Terms) -> Bool {
+  claim if result {
+    piece.artwork.lender == @lender and @pieces.size < terms.packing.most_in_a_crate
+  }
+
+  claim if result {
+    bulk(@inside_with(piece)) <= bulk(@inside) + bulk(piece.slot)
+  }
+
+  spec held = @pieces.sum(it => it.weight.units * 10)
+  spec both = kilograms(@inside_with(piece), held + piece.weight.units * 10)
+  claim if result {
+    both <= kilograms(@inside, held) + kilograms(piece.slot, piece.weight.units * 10)
+  }
+
+  claim if result {
+    both <= terms.limits.crate_weight
+      and goes_through(terms.limits, outside_of(@inside_with(piece)))
+  }
+
   if piece.artwork.lender != @lender or @pieces.size >= terms.packing.most_in_a_crate {
     return false
   }

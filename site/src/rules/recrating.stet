@@ -1,6 +1,6 @@
 // Looks for another way to share crates, when the first is too heavy or too bulky for one shipment.
 import ./breaches { first_breach, is_from, is_within }
-import ./crates { Crate, have_gained }
+import ./crates { Crate, are_well_shared, have_gained }
 import ./pieces { Piece }
 import ./terms { Terms }
 
@@ -11,6 +11,9 @@ pub const most_recrated = 6
 pub fn crated_within(crates: [Crate], rest: [Piece], city: Int, terms: Terms) -> List<Crate>? {
   claim if result is some(found) { have_gained(found, crates, rest) }
   claim if result is some(found) { is_from(found, city) and is_within(found, terms.limits) }
+  claim if result is some(found) and are_well_shared(crates, terms) {
+    are_well_shared(found, terms)
+  }
 
   // Adding an object never makes a load lighter or smaller, so this way can be given up at once.
   if first_breach(crates, city, terms.limits) is not none { return none }

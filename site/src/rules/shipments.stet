@@ -3,7 +3,9 @@
 import time { Date }
 import ./artworks { Artwork }
 import ./breaches { Overload, first_breach, is_from, is_within, overload, total_value }
-import ./crates { Crate, copies_in, have_gained, holds, members_in, pack, value_of }
+import ./crates {
+  Crate, are_well_shared, copies_in, have_gained, holds, members_in, pack, value_of,
+}
 import ./pieces { Piece, largest_first }
 import ./recrating { crated_within, most_recrated }
 import ./terms { Terms, Timing }
@@ -18,6 +20,7 @@ pub type Shipment {
   pub readonly first_ready: Date,
 }
   claim is_from(@crates, @city) and is_within(@crates, @terms.limits)
+  claim are_well_shared(@crates, @terms)
   claim @value == value_of(@crates)
   claim is_released(@crates, @leaves)
 
@@ -42,6 +45,7 @@ pub fn Shipment.carrying(pieces: [Piece], terms: Terms) -> Shipment fails Overlo
 
   claim if fails found {
     have_gained(found.crates, [], pieces)
+      and are_well_shared(found.crates, terms)
       and found.limits == terms.limits
       and found.city == pieces[0].city
   }
