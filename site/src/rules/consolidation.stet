@@ -4,8 +4,10 @@ import time { Date, days_between }
 import ./artworks { Artwork }
 import ./crates { copies_in, holds, members_in }
 import ./pieces { Piece }
+import ./schedule { are_fellows, dates_count_up, none_idle_before }
 import ./shipments { Shipment }
 import ./terms { Terms }
+import ./units { Days }
 
 pub spec fn is_aboard(shipments: [Shipment], piece: Piece) -> Bool {
   any shipment in shipments { holds(shipment.crates, piece) }
@@ -25,9 +27,33 @@ pub spec fn all_follow(shipments: [Shipment], terms: Terms) -> Bool {
   every shipment in shipments { shipment.terms == terms }
 }
 
+// It carries one object, or objects of one set.
+pub spec fn is_one_group(shipment: Shipment) -> Bool {
+  every a: Piece {
+    every b: Piece {
+      if holds(shipment.crates, a) and holds(shipment.crates, b) { are_fellows(a, b) }
+    }
+  }
+}
+
+// No object aboard has waited longer than this, other than for the rest of its set.
+pub spec fn keeps_to_wait(shipment: Shipment, days: Int) -> Bool {
+  none_idle_before(shipment.crates, shipment.terms.timing, time.epoch_day(shipment.leaves) - days)
+}
+
+// What merging relies on: that, and that `first_ready` is early enough to measure waits from.
+spec fn is_timely(shipment: Shipment, days: Int) -> Bool {
+  keeps_to_wait(shipment, days)
+    and none_idle_before(
+      shipment.crates,
+      shipment.terms.timing,
+      time.epoch_day(shipment.first_ready),
+    )
+}
+
 // No object is kept back for longer than `longest_wait` days, if that's given. This is the "first
 // fit decreasing" way to fill bins, which is quick and seldom far from the fewest.
-pub fn consolidate(lots: [Shipment], terms: Terms, longest_wait: Int?) -> List<Shipment> {
+pub fn consolidate(lots: [Shipment], terms: Terms, longest_wait: Days?) -> List<Shipment> {
   proved require all_follow(lots, terms)
   claim all_follow(result, terms)
   claim every artwork: Artwork {
@@ -37,6 +63,10 @@ pub fn consolidate(lots: [Shipment], terms: Terms, longest_wait: Int?) -> List<S
   claim every set: Text { carriers_of(result, set) <= carriers_of(lots, set) }
   claim every piece: Piece {
     if is_aboard(result, piece) { is_aboard(lots, piece) }
+  }
+
+  claim if longest_wait is some(days) and every lot in lots { is_one_group(lot) } {
+    every shipment in result { keeps_to_wait(shipment, days) }
   }
 
   waves = wave_starts(lots, longest_wait)
@@ -52,6 +82,10 @@ pub fn consolidate(lots: [Shipment], terms: Terms, longest_wait: Int?) -> List<S
       if is_aboard(merged, piece) { is_aboard(lots, piece) }
     }
 
+    invariant if longest_wait is some(days) and every it in lots { is_one_group(it) } {
+      every shipment in merged { is_timely(shipment, days) }
+    }
+
     merge(edit merged, lot, longest_wait)
   }
 
@@ -59,7 +93,7 @@ pub fn consolidate(lots: [Shipment], terms: Terms, longest_wait: Int?) -> List<S
 }
 
 // Adds a lot to the first shipment that can take it, or else sends it by itself.
-fn merge(edit merged: List<Shipment>, lot: Shipment, longest_wait: Int?) {
+fn merge(edit merged: List<Shipment>, lot: Shipment, longest_wait: Days?) {
   proved require all_follow(merged, lot.terms)
   claim all_follow(merged, lot.terms)
   claim every artwork: Artwork {
@@ -75,14 +109,31 @@ fn merge(edit merged: List<Shipment>, lot: Shipment, longest_wait: Int?) {
     if is_aboard(merged, piece) { is_aboard(old merged, piece) or holds(lot.crates, piece) }
   }
 
+  claim if longest_wait is some(days)
+      and is_one_group(lot)
+      and every shipment in old merged { is_timely(shipment, days) } {
+    every shipment in merged { is_timely(shipment, days) }
+  }
+
+  prove if longest_wait is some(days) and is_one_group(lot) { is_timely(lot, days) }
   if first_fit(merged, lot, longest_wait) is some((at, both)) {
+    prove every days: Days {
+      if longest_wait == days and is_timely(merged[at], days) and is_timely(lot, days) {
+        is_timely(both, days)
+      }
+    } by {
+      stays_timely(merged[at], lot, both, days)
+    }
+
     merged[at] = both
   } else {
     merged.push(lot)
   }
 }
 
-fn first_fit(merged: [Shipment], lot: Shipment, longest_wait: Int?) -> (Size, Shipment)? {
+fn first_fit(merged: [Shipment], lot: Shipment, longest_wait: Days?) -> (Size, Shipment)? {
+  proved require all_follow(merged, lot.terms)
+
   for at, shipment in merged {
     if longest_wait is some(days) and wait_if_joined(shipment, lot) > days { continue }
     if shipment.joined(lot) is some(both) { return (at, both) }
@@ -91,13 +142,36 @@ fn first_fit(merged: [Shipment], lot: Shipment, longest_wait: Int?) -> (Size, Sh
   none
 }
 
+// Two shipments may be joined if the later one leaves within the wait of the earlier one's start.
+proof fn stays_timely(a: Shipment, b: Shipment, both: Shipment, days: Int) {
+  require is_timely(a, days)
+    and is_timely(b, days)
+    and a.terms == both.terms
+    and b.terms == both.terms
+  require every piece: Piece {
+    holds(both.crates, piece) == (holds(a.crates, piece) or holds(b.crates, piece))
+  }
+
+  require time.epoch_day(both.first_ready)
+    == min(time.epoch_day(a.first_ready), time.epoch_day(b.first_ready))
+  require time.epoch_day(both.leaves) - time.epoch_day(both.first_ready) <= days
+  claim is_timely(both, days)
+
+  prove none_idle_before(both.crates, both.terms.timing, time.epoch_day(both.first_ready))
+}
+
 fn wait_if_joined(a: Shipment, b: Shipment) -> Int {
+  claim result
+    == max(time.epoch_day(a.leaves), time.epoch_day(b.leaves))
+      - min(time.epoch_day(a.first_ready), time.epoch_day(b.first_ready))
+
+  proof dates_count_up()
   days_between(min(a.first_ready, b.first_ready), max(a.leaves, b.leaves))
 }
 
 // A wave is a city's lots that are ready within one wait of each other. Filling a wave at a time
 // stops a late lot from taking a place that an early one needed.
-fn wave_starts(lots: [Shipment], longest_wait: Int?) -> Map<Int, List<Date>> {
+fn wave_starts(lots: [Shipment], longest_wait: Days?) -> Map<Int, List<Date>> {
   var starts = Map<Int, List<Date>>()
   days = longest_wait else return starts
   for (day, city) in lots.map(lot => (lot.leaves, lot.city)).sorted() {

@@ -3,7 +3,7 @@ import ./samples { pieces_of, plaque }
 import ./units { Name, Value }
 
 // Each shipment is given as its objects' titles, in alphabetical order.
-fn merged(entries: [Entry], wait: Int? = 60) -> List<Text> {
+fn merged(entries: [Entry], wait: Days? = 60) -> List<Text> {
   lots = pieces_of(entries)
     .map(piece => Shipment.carrying([piece], Terms {}) catch _ { panic("it fits") })
   consolidate(lots, Terms {}, wait).map(

@@ -1,11 +1,14 @@
 // Works out where every object goes. The claims on `make` are the rules that the page promises.
 import ./artworks { Artwork }
 import ./breaches { Overload }
-import ./consolidation { all_follow, carriers_of, consolidate, copies_aboard, is_aboard }
+import ./consolidation {
+  all_follow, carriers_of, consolidate, copies_aboard, is_aboard, is_one_group, keeps_to_wait,
+}
 import ./crates { copies_in, have_gained, holds, members_in, no_members, value_of }
 import ./groups { Group, copies_among, groups_of }
 import ./pieces { Piece, largest_first }
 import ./project { Project, listed_once }
+import ./schedule { is_last_ready_on }
 import ./shipments { Shipment, has_all }
 import ./terms { Terms }
 
@@ -85,6 +88,14 @@ pub fn make(project: Project) -> Plan {
     }
   }
 
+  // Each leaves on the day that its last object is ready, which allows for the days to pack and for
+  // "Nothing leaves before". No object is kept back longer than the longest wait, except by its
+  // set.
+  claim every shipment in result.shipments {
+    is_last_ready_on(shipment.crates, project.terms.timing, shipment.leaves)
+      and keeps_to_wait(shipment, project.terms.timing.longest_wait)
+  }
+
   // Each keeps to this project's other limits too.
   claim all_follow(result.shipments, project.terms)
 
@@ -131,6 +142,7 @@ pub fn make(project: Project) -> Plan {
     }
 
     invariant plan.is_fair_to(project)
+    invariant every lot in plan.shipments { is_one_group(lot) }
 
     plan.append(plan_group(next, project))
   }
@@ -201,6 +213,7 @@ fn plan_group(group: Group, project: Project) -> Plan {
   }
 
   claim all_follow(result.shipments, project.terms) and result.is_fair_to(project)
+  claim every lot in result.shipments { is_one_group(lot) }
   claim every piece: Piece {
     if is_aboard(result.shipments, piece) { project.has_piece(piece) }
   }

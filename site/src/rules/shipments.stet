@@ -8,7 +8,8 @@ import ./crates {
 }
 import ./pieces { Piece, largest_first }
 import ./recrating { crated_within, most_recrated }
-import ./terms { Terms, Timing }
+import ./schedule { dates_count_up, departure, is_last_ready_on, is_released }
+import ./terms { Terms }
 
 pub type Shipment {
   pub readonly terms: Terms,
@@ -22,13 +23,8 @@ pub type Shipment {
   claim is_from(@crates, @city) and is_within(@crates, @terms.limits)
   claim are_well_shared(@crates, @terms)
   claim @value == value_of(@crates)
-  claim is_released(@crates, @leaves)
-
-pub spec fn is_released(crates: [Crate], day: Date) -> Bool {
-  every crate in crates {
-    every piece in crate.pieces { piece.release <= day }
-  }
-}
+  claim is_released(@crates, @leaves) and is_last_ready_on(@crates, @terms.timing, @leaves)
+  claim time.epoch_day(@first_ready) <= time.epoch_day(@leaves)
 
 pub spec fn has_all(load: [Crate], wanted: [Crate]) -> Bool {
   every crate in wanted {
@@ -77,6 +73,7 @@ pub fn Shipment.carrying(pieces: [Piece], terms: Terms) -> Shipment fails Overlo
 
 // Returns the two as one shipment, unless that would break a limit.
 pub fn Shipment.joined(self, other: Shipment) -> Shipment? {
+  proved require other.terms == @terms
   claim if result is some(both) { both.terms == @terms }
   claim if result is some(both) {
     every artwork: Artwork {
@@ -97,6 +94,12 @@ pub fn Shipment.joined(self, other: Shipment) -> Shipment? {
     }
   }
 
+  claim if result is some(both) {
+    time.epoch_day(both.leaves) == max(time.epoch_day(@leaves), time.epoch_day(other.leaves))
+      and time.epoch_day(both.first_ready)
+        == min(time.epoch_day(@first_ready), time.epoch_day(other.first_ready))
+  }
+
   // Most pairs are ruled out here, before any crate is repacked.
   if other.city != @city or @value + other.value > @terms.limits.value { return none }
 
@@ -115,6 +118,7 @@ pub fn Shipment.joined(self, other: Shipment) -> Shipment? {
   }
 
   if first_breach(crates, @city, @terms.limits) is not none { return none }
+  proof dates_count_up()
   Shipment {
     terms: @terms,
     city: @city,
@@ -123,19 +127,6 @@ pub fn Shipment.joined(self, other: Shipment) -> Shipment? {
     first_ready: min(@first_ready, other.first_ready),
     crates,
   }
-}
-
-// A shipment leaves once its last object has been released and packed.
-fn departure(crates: [Crate], timing: Timing) -> Date {
-  claim is_released(crates, result)
-
-  var last_release = Date { year: 1900, month: 1, day: 1 }
-  for crate in crates {
-    for piece in crate.pieces { last_release = max(last_release, piece.release) }
-  }
-
-  packed = last_release.plus_days(timing.days_to_pack) else panic("a release is before 2201")
-  max(packed, timing.not_before else packed)
 }
 
 pub fn Shipment.pieces(self) -> List<Piece> { @crates.flat_map(crate => crate.pieces) }

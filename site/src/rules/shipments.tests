@@ -2,7 +2,7 @@ import ./breaches { Breach }
 import ./pieces { Extent }
 import ./project { Entry }
 import ./samples { day, pieces_of, plaque, sized, weighing }
-import ./terms { Limits }
+import ./terms { Limits, Timing }
 
 fn ship(entries: [Entry], under: Terms = Terms {}) -> Shipment {
   Shipment.carrying(pieces_of(entries), under)
