@@ -25,15 +25,25 @@ pub fn cites_count(crate: Crate) -> Int {
   crate.pieces.count(piece => piece.artwork.details.material.needs_cites)
 }
 
+pub spec fn has_crate_from(shipment: Shipment, lender: Int) -> Bool {
+  any crate in shipment.crates { crate.lender == lender }
+}
+
 // The couriers and the arrival are for the shipment as a whole, so they're divided among its
 // institutions by insured value. Parts of a unit of money round up.
 pub fn bill_for(shipment: Shipment, city: City) -> Bill {
+  // An institution is only charged for a shipment that carries a crate of its own.
+  claim every charge in result.charges { has_crate_from(shipment, charge.lender) }
+
   rates = shipment.terms.rates
   couriers = if shipment.value > rates.second_courier_above { 2 } else { 1 }
   each_courier = city.courier_fare + rates.courier_days * rates.courier_per_day
 
   var values = Map<Int, Int>(), charges = List<Charge>()
   for crate in shipment.crates {
+    invariant every charge in charges { has_crate_from(shipment, charge.lender) }
+    invariant every lender, _ in values { has_crate_from(shipment, lender) }
+
     values.get_or_insert(crate.lender, 0) += crate.value()
     charges.append(crate_charges(crate, city, rates))
   }
@@ -41,6 +51,8 @@ pub fn bill_for(shipment: Shipment, city: City) -> Bill {
   courier_shares = apportion(couriers * each_courier, values.values())
   arrival_shares = apportion(rates.arrival_per_shipment, values.values())
   for at, lender in values.keys() {
+    invariant every charge in charges { has_crate_from(shipment, charge.lender) }
+
     premium = (values[lender] * rates.insurance_percent.units).ceil_div(100_000)
     charges.push(Charge { lender, cost: :insurance, amount: premium })
     charges.push(Charge { lender, cost: :couriers, amount: courier_shares[at] })
@@ -51,6 +63,8 @@ pub fn bill_for(shipment: Shipment, city: City) -> Bill {
 }
 
 fn crate_charges(crate: Crate, city: City, rates: Rates) -> List<Charge> {
+  claim every charge in result { charge.lender == crate.lender }
+
   lender = crate.lender
   timber = (crate.outside().surface() * rates.crate_per_square_metre).ceil_div(10_000)
   freight = (chargeable_kg(crate) * city.freight_per_kg.units).ceil_div(100)

@@ -6,6 +6,7 @@ import ./consolidation {
 }
 import ./crates { copies_in, have_gained, holds, members_in, no_members, value_of }
 import ./groups { Group, copies_among, groups_of }
+import ./lenders { Lender }
 import ./pieces { Piece, largest_first }
 import ./project { Project, listed_once }
 import ./schedule { is_last_ready_on }
@@ -73,6 +74,15 @@ spec fn Plan.is_fair_to(self, project: Project) -> Bool {
     and every entry in @unresolved { entry.is_fair_to(project) }
 }
 
+// Every crate is from one of these institutions, and leaves from its city.
+pub spec fn Plan.is_sent_by(self, lenders: [Lender]) -> Bool {
+  every shipment in @shipments {
+    every crate in shipment.crates {
+      lenders.any(lender => lender.id == crate.lender and lender.city == shipment.city)
+    }
+  }
+}
+
 pub fn make(project: Project) -> Plan {
   // No shipment exceeds the insured value limit.
   claim every shipment in result.shipments {
@@ -105,6 +115,9 @@ pub fn make(project: Project) -> Plan {
       every piece in crate.pieces { project.has_piece(piece) and piece.city == shipment.city }
     }
   }
+
+  // So the budget can find someone to charge for every crate.
+  claim result.is_sent_by(project.lenders)
 
   // Every object appears once, and nothing else does.
   claim every artwork: Artwork {

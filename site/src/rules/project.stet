@@ -23,7 +23,7 @@ pub type Project {
     and (every lender in @lenders { @cities.any(city => city.id == lender.city) })
     and (every artwork in @artworks { @lenders.any(lender => lender.id == artwork.lender) })
 
-spec fn are_distinct(ids: [Int]) -> Bool {
+pub spec fn are_distinct(ids: [Int]) -> Bool {
   every later in 0..ids.size {
     every earlier in 0..later { ids[earlier] != ids[later] }
   }
