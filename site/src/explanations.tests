@@ -66,3 +66,16 @@ test "a set may be too heavy or too bulky for one shipment" {
     "Together the set takes up 3 m³ in crates, and the carrier's limit for a shipment is 2 m³.",
   ]
 }
+
+test "a set that only fits when it's recrated is together, with no reason above it" {
+  var entered = project_of([
+    weighing(sized(plaque("B", set: "Three"), 59, 29, 13), 16),
+    weighing(sized(plaque("A", set: "Three"), 37, 29, 11), 14),
+    weighing(sized(plaque("C", set: "Three"), 38, 29, 6), 5),
+  ])
+
+  entered.terms.limits.shipment_weight = 67
+  tab = open_project(entered)
+  expect tab.texts(css(".sets li :is(.badge, p)")) == ["Together", "3 objects in Leeds 1"]
+  expect tab.texts(css(".gauge span"))[1] == "67 of 67 kg"
+}

@@ -1,8 +1,9 @@
 import ./lenders { Agreement }
 import ./plan { make }
 import ./project { Entry }
-import ./samples { plaque, project_of, sized }
-import ./terms { Limits, Rates, Terms }
+import ./samples { plaque, project_of, sized, weighing }
+import ./terms { Limits, Material, Rates, Terms }
+import ./units { Day, Length, Value, Weight }
 
 fn budget_of(entered: Project) -> Budget { budget_for(entered, make(entered)) }
 
@@ -53,6 +54,46 @@ test "the largest values and rates don't overflow" {
 
   expect budget_of(entered).split_of(:insurance).total == 1_000_000_000_000
   expect budget_of(entered).split_of(:couriers).total == 7_300_000_005_000
+}
+
+// An object with every detail, since one that's generated nearly always has some missing.
+data Complete {
+  sides: (Length, Length, Length),
+  weight: Weight,
+  value: Value,
+  release: Day,
+  material: Material,
+  is_in_set: Bool,
+}
+
+test "any objects can be planned and costed, on any terms" (
+  objects: List<Complete>,
+  terms: Terms,
+  is_roomy: Bool,
+) {
+  var entered = project_of(objects.map(it => {
+    var entry = plaque("A", value: it.value, set: if it.is_in_set { "Set" } else { "" })
+    (entry.details.release, entry.details.material) = (it.release, it.material)
+    weighing(sized(entry, it.sides.0, it.sides.1, it.sides.2), it.weight)
+  }))
+
+  entered.terms = terms
+  if is_roomy {
+    entered.terms.limits = Limits {
+      value: 1_000_000_000_000,
+      crate_length: 3000,
+      crate_width: 3000,
+      crate_height: 3000,
+      crate_weight: 200_000,
+      shipment_weight: 200_000,
+      shipment_volume: 1000,
+    }
+  }
+
+  plan = make(entered)
+  budget = budget_for(entered, plan)
+  expect budget.object_count() + plan.unresolved.size == objects.size
+  expect Cost.all.sum(cost => budget.split_of(cost).total) == budget.split().total
 }
 
 type Place = Int where 0 <= it <= 3
