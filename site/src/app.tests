@@ -1,7 +1,7 @@
 import test_tabs { css, open_tab }
 import ./rules/lenders { Agreement }
 import ./rules/samples { plaque, project_of }
-import ./visits { headline, open_project }
+import ./visits { headline, open_project, saved_project, set }
 
 with test_tabs
 
@@ -39,4 +39,14 @@ test "nothing that a person might do at random breaks the page" {
   for screen in Screen.all {
     open_tab("/?screen={screen.name}", browser: screen.name).run_random_steps(20)
   }
+}
+
+test "undo takes back a hundred changes" {
+  set_time_limit(120s)
+  tab = open_project(project_of([]))
+  tab.click("Terms")
+  for days in 101..=201 { set(tab, "Longest wait for others", "{days}") }
+  tab.click("Shipments")
+  for _ in 0..100 { tab.press("ctrl+z") }
+  expect saved_project(tab).terms.timing.longest_wait == 101 and tab.is_disabled("Undo")
 }

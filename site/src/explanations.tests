@@ -79,3 +79,15 @@ test "a set that only fits when it's recrated is together, with no reason above 
   expect tab.texts(css(".sets li :is(.badge, p)")) == ["Together", "3 objects in Leeds 1"]
   expect tab.texts(css(".gauge span"))[1] == "67 of 67 kg"
 }
+
+test "an object that waits names only what's missing from its own set" {
+  tab = open_with([
+    plaque("A", set: "Pair"),
+    plaque("B", value: none, set: "Pair"),
+    plaque("C", value: none),
+    plaque("D", value: none, set: "Other"),
+  ])
+
+  expect tab.texts(css(".unresolved .reason"))[0]
+    == "It waits for the details of “B”, so that the set can travel together."
+}

@@ -115,3 +115,10 @@ test "the basis of a cost counts bulk, ivory and only that institution's shipmen
     "1 object",
   ]
 }
+
+test "the printed budget says why a set is parted" {
+  tab = open_with([plaque("A", set: "Pair"), plaque("B", set: "Pair", city: "Ghent")])
+  tab.click("Budget")
+  expect tab.texts(css(".sheet .sets .reason"))
+    == ["Its objects are in Leeds and Ghent, and a shipment leaves from one city."]
+}

@@ -43,3 +43,8 @@ test "each gauge is filled against its own limit, in the budget's currency" {
     == ["width: 80%;", "width: 50%;", "width: 25%;"]
   expect tab.texts(css(".piece .value")) == ["£100,000"]
 }
+
+test "each crate names the institution that packs it" {
+  tab = open_with([plaque("A"), plaque("B", value: 200_000, institution: "Other")])
+  expect tab.texts(css(".packing :is(.lender, .title)")) == ["Other", "B", "Mill Museum", "A"]
+}

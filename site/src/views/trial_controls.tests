@@ -40,3 +40,15 @@ test "terms that were only tried never reach the budget" {
   tab.click("Shipments")
   expect tab.count(css(".shipment")) == 2
 }
+
+test "a set that a lower limit would part says so, with that limit" {
+  tab = open_with([
+    plaque("A", value: 3_000_000, set: "Pair"),
+    plaque("B", value: 1_500_000, set: "Pair"),
+  ])
+  tab.press_in("Insurer's limit", "left")
+  expect tab.texts(css(".sets .badge, .sets .reason")) == [
+    "Parted",
+    "Together the set is worth $4,500,000, and the insurer's limit for a shipment is $4,000,000.",
+  ]
+}
