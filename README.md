@@ -73,7 +73,7 @@ which is quick but may use more of them than the best plan would.
   since it could be read as a month too early.
 - A file is refused if a row would add a second object with the same city, institution and number.
   A row that only repeats a title, and has no number, is added as another object, and the page
-  points it out.
+  points it out. The form allows a repeated number, since fragments can share one, but warns of it.
 - A file is refused if a new object has no material, since that decides its padding and its permits.
 
 ## The code

@@ -159,6 +159,13 @@ fn identity(entry: Entry) -> Identity {
   ]
 }
 
+// Whether more than one object has this one's city, institution and number.
+pub fn is_number_repeated(entered: Project, entry: Entry) -> Bool {
+  if unicode.trim(entry.details.number).is_empty() { return false }
+  wanted = identity(entry)
+  entered.artworks.count(artwork => identity(entered.entry(artwork)) == wanted) > 1
+}
+
 // Each list is in reverse, so that `pop` matches objects of one identity in their order.
 fn by_identity(entered: Project) -> Map<Identity, List<Artwork>> {
   var found = Map<Identity, List<Artwork>>()

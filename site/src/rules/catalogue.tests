@@ -60,6 +60,8 @@ test "objects that were given one number by hand are still updated in their orde
   (upper.details.number, lower.details.number) = ("7", "7")
   made = project_of([upper, lower])
   expect read_into(made, write(made)) == Imported { project: made, updated: 2 }
+  expect is_number_repeated(made, upper) and not is_number_repeated(project_of([upper]), upper)
+  expect not is_number_repeated(project_of([plaque("A"), plaque("A")]), plaque("A"))
 }
 
 test "a repeated title with no number is another object, and is pointed out" {

@@ -4,6 +4,7 @@ import editing { Draft }
 import form_state
 import widgets/toasts
 import ../rules/artworks { Details, Form }
+import ../rules/catalogue { is_number_repeated }
 import ../rules/project { Entry }
 import ../rules/terms { Material }
 import ../store
@@ -61,6 +62,16 @@ fn save(subject: Subject, typed: calls.Edit<Entry?>, adds_another: Bool = false)
   }
 
   toasts.show("Saved “{entry.details.title}”.", kind: :success)
+
+  // Fragments can share a number, so this isn't refused.
+  if is_number_repeated(store.current, entry) {
+    toasts.show(
+      "Another object at {entry.institution} has the number {entry.details.number}. Each will be crated and insured.",
+      kind: :warning,
+      duration: 0s,
+    )
+  }
+
   if adds_another { open(:new(entry)) } else { @subject = none }
 }
 

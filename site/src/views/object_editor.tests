@@ -109,3 +109,20 @@ test "clearing a detail makes the object unresolved again" {
   tab.click("Save")
   expect cells_in(tab, 6) + cells_in(tab, 7) + cells_in(tab, 8) == ["not yet", "", "Unresolved"]
 }
+
+test "a number that the institution has already is pointed out" {
+  var first = plaque("A")
+  first.details.number = "7a"
+  warning = "Another object at Mill Museum has the number 7A. Each will be crated and insured."
+  for (city, is_repeated) in [("Ghent", false), ("Leeds", true)] {
+    tab = start_adding([first])
+    fill(tab, [
+      ("Title", "B"),
+      ("Accession number", "7A"),
+      ("Institution", "Mill Museum"),
+      ("City", city),
+    ])
+    tab.click("Save")
+    expect cells_in(tab, 2).size == 2 and tab.is_visible(warning) == is_repeated
+  }
+}
