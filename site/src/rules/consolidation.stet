@@ -4,7 +4,7 @@ import time { Date, days_between }
 import ./artworks { Artwork }
 import ./crates { copies_in, holds, members_in }
 import ./pieces { Piece }
-import ./schedule { are_fellows, dates_count_up, none_idle_before }
+import ./schedule { are_fellows, none_idle_before }
 import ./shipments { Shipment }
 import ./terms { Terms }
 import ./units { Days }
@@ -78,9 +78,6 @@ pub fn consolidate(lots: [Shipment], terms: Terms, longest_wait: Days?) -> List<
     }
 
     invariant every set: Text { carriers_of(merged, set) <= carriers_of(ordered[..at], set) }
-    invariant every piece: Piece {
-      if is_aboard(merged, piece) { is_aboard(lots, piece) }
-    }
 
     invariant if longest_wait is some(days) and every it in lots { is_one_group(it) } {
       every shipment in merged { is_timely(shipment, days) }
@@ -165,7 +162,6 @@ fn wait_if_joined(a: Shipment, b: Shipment) -> Int {
     == max(time.epoch_day(a.leaves), time.epoch_day(b.leaves))
       - min(time.epoch_day(a.first_ready), time.epoch_day(b.first_ready))
 
-  proof dates_count_up()
   days_between(min(a.first_ready, b.first_ready), max(a.leaves, b.leaves))
 }
 

@@ -33,10 +33,6 @@ pub fn groups_of(artworks: [Artwork]) -> List<Group> {
       copies_among(groups, artwork) == artworks[..at].count(other => other == artwork)
     }
 
-    invariant every artwork in artworks[..at] {
-      any group in groups { group.set == artwork.set }
-    }
-
     invariant every later in 0..groups.size {
       every earlier in 0..later {
         groups[later].set is none or groups[earlier].set != groups[later].set

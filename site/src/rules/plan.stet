@@ -13,6 +13,8 @@ import ./schedule { is_last_ready_on }
 import ./shipments { Shipment, has_all }
 import ./terms { Terms }
 
+part proofs/plan
+
 pub type Reason =
   | incomplete      // Some of its own details are missing.
   | waiting         // Another object in its set has details missing.
@@ -166,8 +168,8 @@ pub fn make(project: Project) -> Plan {
   plan
 }
 
-// Merging crates objects afresh, so the parts of a set sometimes fit together after all. A limit
-// that didn't part them isn't given as a reason.
+// A merge crates its objects afresh, so the parts of a set sometimes fit together after all. A
+// limit that didn't part them isn't given as a reason.
 fn Plan.drop_needless_partings(edit self, project: Project) {
   proved require every artwork: Artwork {
     @appearances(artwork) == project.artworks.count(other => other == artwork)
@@ -355,45 +357,4 @@ fn plan_alone(piece: Piece, project: Project) -> Plan {
   }
 
   Plan { shipments: [shipment] }
-}
-
-// If one shipment has the whole of a set, there's none of it left to be anywhere else.
-proof fn one_place(plan: Plan, project: Project, set: Str, parting: Parting, at: Int) {
-  require every artwork: Artwork {
-    plan.appearances(artwork) == project.artworks.count(other => other == artwork)
-  }
-
-  require 0 <= at < plan.shipments.size
-  require parting.covers(set, project)
-    and has_all(plan.shipments[at].crates, parting.overload.crates)
-  claim plan.places(set) <= 1
-
-  listed_once(project)
-  others = plan.shipments.without(at)
-  prove every artwork in project.artworks {
-    if artwork.set == set { copies_in(plan.shipments[at].crates, artwork) > 0 }
-  }
-
-  prove every artwork: Artwork {
-    copies_aboard(others, artwork)
-      == copies_aboard(plan.shipments, artwork) - copies_in(plan.shipments[at].crates, artwork)
-  }
-
-  prove every artwork: Artwork {
-    if artwork.set == set {
-      copies_aboard(others, artwork) == 0
-        and plan.unresolved.count(entry => entry.artwork == artwork) == 0
-    }
-  }
-
-  prove every entry in plan.unresolved { entry.artwork.set != set }
-  prove every other in others { members_in(other.crates, set) == 0 } by {
-    prove every artwork: Artwork {
-      if artwork.set == set { copies_in(other.crates, artwork) == 0 }
-    }
-
-    no_members(other.crates, set)
-  }
-
-  prove carriers_of(others, set) == 0
 }

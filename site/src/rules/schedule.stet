@@ -53,28 +53,9 @@ pub fn departure(crates: [Crate], timing: Timing) -> Date {
     invariant is_released(crates[..at], last)
     invariant any piece: Piece { holds(crates, piece) and piece.release == last }
 
-    for piece in crate.pieces {
-      invariant any other: Piece { holds(crates, other) and other.release == last }
-
-      last = max(last, piece.release)
-    }
+    for piece in crate.pieces { last = max(last, piece.release) }
   }
 
   packed = last.plus_days(timing.days_to_pack) else panic("a release is before 2201")
-  proof time.date_round_trip_from_day(time.epoch_day(last) + timing.days_to_pack)
-  prove time.epoch_day(packed) == time.epoch_day(last) + timing.days_to_pack
-  proof dates_count_up()
   max(packed, timing.not_before else packed)
-}
-
-pub proof fn dates_count_up() {
-  claim every a: Date {
-    every b: Date { (a < b) == (time.epoch_day(a) < time.epoch_day(b)) }
-  }
-
-  prove every a: Date {
-    every b: Date { (a < b) == (time.epoch_day(a) < time.epoch_day(b)) }
-  } by {
-    time.epoch_day_is_monotonic(a, b)
-  }
 }

@@ -8,7 +8,7 @@ import ./crates {
 }
 import ./pieces { Piece, largest_first }
 import ./recrating { crated_within, most_recrated }
-import ./schedule { dates_count_up, departure, is_last_ready_on, is_released }
+import ./schedule { departure, is_last_ready_on, is_released }
 import ./terms { Terms }
 
 pub type Shipment {
@@ -110,15 +110,10 @@ pub fn Shipment.joined(self, other: Shipment) -> Shipment? {
         == copies_in(@crates, artwork) + copies_in(other.crates[..at], artwork)
     }
 
-    invariant every piece: Piece {
-      holds(crates, piece) == (holds(@crates, piece) or holds(other.crates[..at], piece))
-    }
-
     pack(edit crates, crate.pieces, @terms)
   }
 
   if first_breach(crates, @city, @terms.limits) is not none { return none }
-  proof dates_count_up()
   Shipment {
     terms: @terms,
     city: @city,

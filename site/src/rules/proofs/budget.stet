@@ -37,6 +37,8 @@ proof fn lenders_add_up(lenders: [Lender], consignments: [Consignment]) {
 
   charges = charges_in(consignments)
   bills_add_up(consignments)
+
+  // Each charge falls to exactly one institution, so it doesn't matter which is summed first.
   prove every charge in charges {
     charge.amount
       == lenders.sum(lender => if charge.lender == lender.id { charge.amount } else { 0 })
