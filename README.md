@@ -31,33 +31,65 @@ back up to 100 changes, until the page is reloaded or another tab changes the bu
 
 ## The rules that it keeps
 
-These are **proved** for every plan that's made. The main claims are on `make`, in
-[plan.stet](site/src/rules/plan.stet).
+### Proved
 
-- No shipment's objects are worth more than the insurer's limit.
-- No shipment leaves before any of its objects is released.
-- Every object appears exactly once, in a crate or on the unresolved list. That an object is only
-  unresolved for a good reason is tested, and not proved.
-- A set is all in one shipment or all unresolved, or else the plan records a limit that parts it.
-  The crates that are recorded with that limit really do break it. That they're the set's own
-  crates, held to this budget's limits, is only tested.
-- Every crate and shipment is within the carrier's limits, and each object fits upright in its own
-  padded slot. Working out a crate's outer size and its weight is only tested.
-- An institution's part of a cost and Benin City's add up to that cost, and the institution's is
-  the percentage given, rounded down. Working out the costs, and passing each its agreed
-  percentage, is only tested.
+Of every plan, by the claims on `make` in [plan.stet](site/src/rules/plan.stet) and on its types:
 
-Everything else is **only tested**: the prices, the longest wait, keeping each city's objects apart,
-the wording of the reasons, files, saving, and all that the page draws. The page tests compare its
-figures with answers worked out by hand.
+- No shipment's objects are worth more than the insurer's limit, and every crate and shipment is
+  within the carrier's limits.
+- No shipment leaves before any of its objects is released. It leaves on the day that its last
+  object is ready, counting the days for packing and "Nothing leaves before".
+- No object is kept back for longer than the longest wait. For an object in a set, the wait starts
+  when the last of that set in its shipment is ready.
+- Every object appears exactly once, in a crate or on the unresolved list.
+- An object is only unresolved if it has details missing, or another in its set has, or it breaks
+  one of this budget's limits by itself. The reason that's recorded is true of it.
+- A set is all in one shipment or all unresolved, or else the plan records a limit that the whole
+  set breaks. The crates in any such reason hold only that set's objects, once each, and really
+  break one of this budget's limits, by the figure given, or are in two cities. No reason is about
+  objects that all travel in one shipment.
+- Each object leaves from its institution's city, upright in a slot of its own, with the foam that
+  the terms give its material. A crate is just large enough for its slots, and its size and weight
+  follow from its walls, skids, foam and objects.
+- A crate holds one institution's objects, and no more of them than the terms allow. Sharing it is
+  no bulkier and no heavier than a crate for each.
 
-Nothing shows that a plan is the cheapest. Shipments are filled with the most valuable lots first,
-which is quick but may use more of them than the best plan would.
+Of the budget for such a plan, in [budget.stet](site/src/rules/budget.stet):
+
+- Each shipment is billed once, at its own city's rates. Each city's total is the sum of its
+  shipments' bills, and the budget's total is the sum of those.
+- An institution's line for a cost is what the bills charge for its objects. It bears the percentage
+  that it agreed to for that cost, rounded down, and Benin City bears the rest.
+
+And whatever is done on the page, no two objects, institutions or cities have one id, every object
+has an institution, and every institution has a city.
+
+### Where the proofs stop
+
+- They don't show that no other crating would have kept a set together. If a set of up to six
+  objects is too heavy or too bulky, every way of sharing crates is tried, taking the largest object
+  first. That's only tested. A larger set is crated largest first, so one that's barely over may be
+  parted though some other crating would fit.
+- They don't show that shipments are ever merged, or that a parted set goes in few parts, which is
+  only tested. Nothing shows that a plan is the cheapest. Shipments are filled with the most
+  valuable lots first, which is quick but may use more of them than the best plan would.
+- They take each bill as it's given. The prices in it are only tested, against figures worked out by
+  hand and against a plain pricing at generated rates.
+- They're about calls that return. That planning and costing never overflow or panic is only tested.
+- They end at the plan and the budget as data. That the page passes them the open budget, and all
+  that it draws, words, prints and downloads, is only tested, against answers worked out by hand.
+  So are the totals for each kind of cost, importing, saving and Undo.
+
+### Checked as it runs
+
+A budget that's read from the browser or a file is refused if a figure is out of range, an id is
+repeated, or an object's institution or an institution's city isn't there.
 
 ## What was decided where the brief is silent
 
 - A set that can't go as one is still shipped, in parts, and the page gives the limit. Being in two
-  cities counts as a limit, since a shipment leaves from one.
+  cities counts as a limit, since a shipment leaves from one. The weight or bulk that's given is
+  the set's when it's crated largest first.
 - If any object in a set has details missing, the whole set waits on the unresolved list. Unresolved
   objects aren't costed, and the budget says how many it leaves out.
 - A shipment leaves a set number of days after its last release. An object waits for others only up
@@ -75,12 +107,14 @@ which is quick but may use more of them than the best plan would.
   A row that only repeats a title, and has no number, is added as another object, and the page
   points it out. The form allows a repeated number, since fragments can share one, but warns of it.
 - A file is refused if a new object has no material, since that decides its padding and its permits.
+  The form starts on "Brass or iron", and shows the foam that goes with it.
 
 ## The code
 
 | In site/src | |
 |-|-|
 | rules/ | The data, the planner and the costs, with their claims. There are no vars or views here. |
+| rules/proofs/ | The longer lemmas |
 | store.stet, replacing.stet, downloads.stet | The open budget, Undo and files |
 | explanations.stet, statement.stet, wording.stet | Sentences, budget rows and figures as text |
 | views/, drawing/ | The screens, and the crates and the timeline |
