@@ -1,4 +1,4 @@
-import ./samples { day, plaque, project_of }
+import ./samples { day, plaque, project_of, sized }
 
 fn problems(text: Str) -> List<Text> {
   _ = read_into(project.empty(), text) catch rejected { return rejected.problems }
@@ -67,6 +67,24 @@ test "objects that were given one number by hand are still updated in their orde
 test "a repeated title with no number is another object, and is pointed out" {
   imported = read_into(project.empty(), numbered + "A,,M,L,brass\nB,,M,L,brass\na,,M,L,brass")
   expect imported.added == 3 and imported.namesakes == [4]
+}
+
+fn two_plaques(small_value: Value? = none) -> Project {
+  project_of([
+    plaque("Plaque", value: 3_000_000, release: "2028-01-01", set: "Pillar"),
+    sized(plaque("Plaque", value: small_value), 20, 20, 5),
+  ])
+}
+
+test "a row for the second of two namesakes leaves the first alone" {
+  text = "Title,Institution,City,Height cm,Value\nPlaque,Mill Museum,Leeds,20,50000"
+  expect read_into(two_plaques(), text).project == two_plaques(small_value: 50_000)
+}
+
+test "sorting an exported list doesn't mix up its namesakes" {
+  lines = write(two_plaques()).lines().map(line => Text(line))
+  sorted = [lines[0], lines[2], lines[1]].join("\n")
+  expect read_into(two_plaques(), sorted).project == two_plaques()
 }
 
 type Choice = Int where 0 <= it <= 2
