@@ -1,3 +1,4 @@
+import random
 import ./samples { day, plaque, project_of, sized }
 
 fn problems(text: Str) -> List<Text> {
@@ -88,6 +89,49 @@ test "sorting an exported list doesn't mix up its namesakes" {
 }
 
 type Choice = Int where 0 <= it <= 2
+
+// One of several objects that have one title or one number, and what a file does with it.
+data Namesake { height: Choice, value: Choice, is_listed: Bool, is_revalued: Bool }
+
+const heights: List<Length?> = [none, 20, 40]
+const values: List<Value?> = [none, 1, 2]
+
+test "whichever namesakes a file lists, in any order, a row changes its own object or is refused" (
+  drawn: List<Namesake>,
+  has_heights: Bool,
+  has_number: Bool,
+  seed: u32,
+) {
+  namesakes = drawn[..min(drawn.size, 1 + seed % 5)]
+  var before = project.empty(), expected = project.empty(), rows = List<Text>()
+  for at, namesake in namesakes {
+    var entry = plaque("Plaque", value: values[namesake.value])
+    entry.details.height = heights[namesake.height]
+    entry.details.number = if has_number { "7" } else { "" }
+    before.add(entry)
+    if namesake.is_listed {
+      if namesake.is_revalued { entry.details.value = Value.of(100 + at) }
+      height = if has_heights { cell_text(entry, :height) } else { "" }
+      rows.push(
+        "Plaque,{entry.details.number},Mill Museum,Leeds,{height},{cell_text(entry, :value)}"
+      )
+    }
+
+    expected.add(entry)
+  }
+
+  var rng = random.new(seed)
+  rng.shuffle(edit rows)
+  text = "Title,Number,Institution,City,Height cm,Value\n" + rows.join("\n")
+  imported = read_into(before, text) catch _ {
+    are_measured = has_heights and namesakes.all(it => it.height > 0)
+    are_told_apart = are_measured and Set.of(namesakes.map(it => it.height)).size == namesakes.size
+    expect namesakes.size > 1 and not are_told_apart
+    return
+  }
+
+  expect imported.project == expected
+}
 
 test "no run of imports gives an institution two objects with one number" (
   files: List<List<(Choice, Choice)>>,
