@@ -3,6 +3,7 @@ import csv
 import unicode
 import ./artworks { Artwork, Details, Form }
 import ./cells { read_amount, read_date }
+import ./matching { Cells, Match, match_up }
 import ./project { Entry, Project, is_same_name }
 import ./terms { Material }
 import ./units { Day, Hundredths, Length, Name, Tenths, Value, Weight }
@@ -37,6 +38,9 @@ pub data Rejected { problems: List<Text> }
 
 // A row's cells, without the blank ones.
 type Row = Map<Column, Text>
+
+// A row that isn't blank. `named` has just its title, number, institution and city.
+data Line { number: Int, row: Row, named: Entry }
 
 pub fn write(entered: Project) -> Text {
   var out = csv.Writer.for_people(',')
@@ -84,15 +88,26 @@ pub fn read_into(before: Project, text: Str) -> Imported fails Rejected {
     ignored: headings.filter(heading => not heading.is_blank() and column_headed(heading) is none),
   }
 
-  var matching = Matching { unmatched: by_identity(before) }, problems = List<Text>()
-  for (row_number, cells) in rows[1..] {
-    _ = imported.take_row(row_of(columns, cells), row_number, edit matching) catch rejected {
-      problems.append(rejected.problems.map(problem => "Row {row_number}: {problem}"))
+  var lines = List<Line>(), problems = List<(Int, Text)>()
+  for (number, cells) in rows[1..] {
+    line = line_of(number, columns, cells) catch rejected {
+      problems.append(rejected.problems.map(problem => (number, problem)))
+      continue
+    }
+
+    if line is some(it) { lines.push(it) }
+  }
+
+  targets = targets_of(lines, before)
+  for line in lines {
+    _ = imported.take_line(line, targets[line.number]) catch rejected {
+      problems.append(rejected.problems.map(problem => (line.number, problem)))
     }
   }
 
-  if not problems.is_empty() { fail Rejected { problems } }
-  imported
+  if problems.is_empty() { return imported }
+  problems.sort_by(((number, _)) => number)
+  fail Rejected { problems: problems.map(((number, problem)) => "Row {number}: {problem}") }
 }
 
 // Each row has the number that a spreadsheet shows beside it, which counts blank lines too.
@@ -142,11 +157,20 @@ fn row_of(columns: [Column?], cells: [Text]) -> Row {
   row
 }
 
+fn line_of(number: Int, columns: [Column?], cells: [Text]) -> Line? {
+  row = row_of(columns, cells)
+  if row.is_empty() { return none }
+  named = Entry {
+    details: Details { title: name_in(row, :title), number: row.get(:number) else "" },
+    institution: name_in(row, :institution),
+    city: name_in(row, :city),
+  }
+
+  Line { number, row, named }
+}
+
 // An object is known by its institution and its number, or by its title if it has no number.
 type Identity = List<Text>
-
-// The objects that no row has updated yet, and the first row that had each identity.
-data Matching { unmatched: Map<Identity, List<Artwork>>, first_rows: Map<Identity, Int> = Map() }
 
 fn identity(entry: Entry) -> Identity {
   number = entry.details.number
@@ -166,43 +190,81 @@ pub fn is_number_repeated(entered: Project, entry: Entry) -> Bool {
   entered.artworks.count(artwork => identity(entered.entry(artwork)) == wanted) > 1
 }
 
-// Each list is in reverse, so that `pop` matches objects of one identity in their order.
-fn by_identity(entered: Project) -> Map<Identity, List<Artwork>> {
-  var found = Map<Identity, List<Artwork>>()
-  for artwork in reverse entered.artworks {
-    found.get_or_insert(identity(entered.entry(artwork)), []).push(artwork)
+// What a row is for. A `repeat` is a new object that has the identity of another row.
+type Target = update(Artwork) | add | repeat(of_row: Int) | unsure
+
+// Returns each row's target, by the row's number.
+fn targets_of(lines: [Line], entered: Project) -> Map<Int, Target> {
+  var groups = Map<Identity, List<Line>>(), known = Map<Identity, List<Artwork>>()
+  for line in lines { groups.get_or_insert(identity(line.named), []).push(line) }
+  for artwork in entered.artworks {
+    known.get_or_insert(identity(entered.entry(artwork)), []).push(artwork)
   }
 
-  found
+  var targets = Map<Int, Target>()
+  for shared, group in groups {
+    artworks = known.get(shared) else []
+    matches = match_up(
+      group.map(line => cells_in(line, entered.terms.currency.symbol)),
+      artworks.map(artwork => cells_of(entered.entry(artwork))),
+    )
+
+    original = matches.find_where(it => it is :known(_)) else 0
+    for at, line in group {
+      targets[line.number] = match matches[at] {
+        :known(position) => :update(artworks[position])
+        :new => if at == original { :add } else { :repeat(group[original].number) }
+        :unsure => :unsure
+      }
+    }
+  }
+
+  targets
 }
 
-fn Imported.take_row(edit self, row: Row, row_number: Int, edit matching: Matching) {
-  if row.is_empty() { return }
+fn cells_of(entry: Entry) -> Cells {
+  Map.of(Column.all, column => (column, unicode.name_key(cell_text(entry, column))))
+}
+
+// A cell that can't be read is left out here, and is reported when its row is taken.
+fn cells_in(line: Line, symbol: Str) -> Cells {
+  var cells = Cells()
+  for column, text in line.row {
+    entry = with_cell(line.named, column, text, symbol) else continue
+    cells[column] = unicode.name_key(cell_text(entry, column))
+  }
+
+  cells
+}
+
+fn Imported.take_line(edit self, line: Line, target: Target) {
   symbol = copy @project.terms.currency.symbol
-  named = Entry {
-    details: Details { title: name_in(row, :title), number: row.get(:number) else "" },
-    institution: name_in(row, :institution),
-    city: name_in(row, :city),
-  }
-
-  first_row = copy matching.first_rows.get_or_insert(identity(named), row_number)
-  if matching.unmatched.get_or_insert(identity(named), []).pop() is some(known) {
-    @project.update(known.id, filled(@project.entry(known), row, symbol))
-    @updated += 1
-    return
-  }
-
-  // An object that's listed twice would be crated and insured twice. But many objects are called
-  // just "Plaque", so a repeated title is only pointed out.
-  if first_row != row_number {
-    if row.has(:number) {
-      fail Rejected { problems: ["it has the same institution and number as row {first_row}."] }
+  has_number = line.row.has(:number)
+  match target {
+    :update(known) => {
+      @project.update(known.id, filled(@project.entry(known), line.row, symbol))
+      @updated += 1
+      return
+    }
+    :unsure => {
+      shared = if has_number { "number" } else { "title" }
+      fail Rejected {
+        problems: [
+          "its {shared} is repeated, so it isn't clear which object it's for. Give each a number of its own, on the page and in the file.",
+        ],
+      }
     }
 
-    @namesakes.push(row_number)
+    // An object that's listed twice would be crated and insured twice. But many objects are called
+    // just "Plaque", so a repeated title is only pointed out.
+    :repeat(other) if has_number => fail Rejected {
+      problems: ["it has the same institution and number as row {other}."],
+    }
+    :repeat(_) => @namesakes.push(line.number)
+    :add => {}
   }
 
-  @project.add(filled(named, row, symbol, is_new: true))
+  @project.add(filled(line.named, line.row, symbol, is_new: true))
   @added += 1
 }
 

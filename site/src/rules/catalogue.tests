@@ -33,6 +33,11 @@ test "a list that's written reads back the same, and reading it again adds nothi
   expect read_into(made, write(made)) == Imported { project: made, updated: 3 }
 }
 
+test "any list reads back into its own budget, and changes nothing" (entries: List<Entry>) {
+  made = project_of(entries + entries)
+  expect read_into(made, write(made)).project == made
+}
+
 test "an update leaves alone what its row doesn't give" {
   before = project_of([plaque("A", set: "Pair")])
   after = read_into(before, "Title,Institution,City,Value,Set\na,mill museum,Leeds,7,\n").project
@@ -56,7 +61,7 @@ test "an object that's already there can't be updated by one row and added by an
   }
 }
 
-test "objects that were given one number by hand are still updated in their order" {
+test "objects that were given one number by hand are told apart by their titles" {
   var (upper, lower) = (plaque("Upper half"), plaque("Lower half", value: 7))
   (upper.details.number, lower.details.number) = ("7", "7")
   made = project_of([upper, lower])
@@ -80,6 +85,35 @@ fn two_plaques(small_value: Value? = none) -> Project {
 test "a row for the second of two namesakes leaves the first alone" {
   text = "Title,Institution,City,Height cm,Value\nPlaque,Mill Museum,Leeds,20,50000"
   expect read_into(two_plaques(), text).project == two_plaques(small_value: 50_000)
+}
+
+test "a row that could be for either of two namesakes is refused, and so is one for neither" {
+  for height in ["", "99"] {
+    text = "Title,Institution,City,Height cm,Value\nPlaque,Mill Museum,Leeds,{height},50000"
+    expect read_into(two_plaques(), text) fails Rejected {
+      problems: [
+        "Row 2: its title is repeated, so it isn't clear which object it's for. Give each a number of its own, on the page and in the file.",
+      ],
+    }
+  }
+}
+
+test "a row that repeats one twin isn't dropped, when it may have been meant for the other" {
+  twins = project_of([plaque("Armlet", value: 5), plaque("Armlet", value: none)])
+  row = "Armlet,Mill Museum,Leeds,5\n"
+  for count in [1, 2] {
+    expect read_into(twins, "Title,Institution,City,Value\n" + row.repeat(count)) fails Rejected {
+      ..,
+    }
+  }
+}
+
+test "a namesake is added if the file lists those that are there too, wherever its row is" {
+  rows = ["60", "20", "40"].map(height => "Plaque,Mill Museum,Leeds,brass,{height}\n")
+  imported = read_into(two_plaques(), "Title,Institution,City,Material,Height cm\n" + rows.join(""))
+  expect imported.project.artworks[..2] == two_plaques().artworks
+  expect imported.project.artworks[2..].map(it => it.details.height) == [some(60)]
+  expect imported.namesakes == [2]
 }
 
 test "sorting an exported list doesn't mix up its namesakes" {
