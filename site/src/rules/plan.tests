@@ -104,6 +104,19 @@ test "a set that fits if it's crated another way goes together, in whatever orde
   }
 }
 
+test "so does a set that fits in one crate, though the largest two wouldn't share one" {
+  // The crate is 50 × 73 × 77 cm, which is less than the three would take up apart.
+  three = [
+    weighing(sized(plaque("A", set: "Three"), 51, 34, 14), 12),
+    weighing(sized(plaque("B", set: "Three"), 44, 26, 15), 5),
+    weighing(sized(plaque("C", set: "Three"), 43, 32, 8), 5),
+  ]
+
+  plan = plan_within(three, 52)
+  expect plan.loads() == ["ABC"] and plan.partings.is_empty()
+  expect plan.shipments[0].crates.size == 1
+}
+
 test "so does one city's part of a set" {
   plan = plan_within(awkward_three() + [plaque("D", set: "Three", city: "Ghent")], 67)
   expect plan.loads() == ["ABC", "D"] and plan.reasons() == [("ABCD", :cities)]
