@@ -67,8 +67,7 @@ has an institution, and every institution has a city.
 ### Where the proofs stop
 
 - They don't show that no other crating would have kept a set together. If a set of up to six
-  objects is too heavy or too bulky, every way of sharing crates is tried, taking the largest object
-  first. That's only tested. A larger set is crated largest first, so one that's barely over may be
+  objects is too heavy or too bulky, every way of sharing crates is tried. That's only tested. A larger set is crated largest first, so one that's barely over may be
   parted though some other crating would fit.
 - They don't show that shipments are ever merged, or that a parted set goes in few parts, which is
   only tested. Nothing shows that a plan is the cheapest. Shipments are filled with the most

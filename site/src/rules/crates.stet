@@ -176,11 +176,44 @@ pub spec fn value_of(crates: [Crate]) -> Int {
 }
 
 // Returns the crate with the piece added, unless they can't share one.
-pub fn Crate.shared_with(self, piece: Piece, terms: Terms) -> Crate? {
+fn Crate.shared_with(self, piece: Piece, terms: Terms) -> Crate? {
   claim if result is some(shared) { shared.pieces == @pieces + [piece] }
   claim if result is some(shared) and @is_well_shared(terms) { shared.is_well_shared(terms) }
 
   if @can_share(piece, terms) { @joined(piece) } else { none }
+}
+
+// Returns the crate with the piece added, even if that wastes room that a later piece might fill.
+pub fn Crate.enlarged_for(self, piece: Piece, terms: Terms) -> Crate? {
+  claim if result is some(larger) { larger.pieces == @pieces + [piece] }
+
+  if piece.artwork.lender != @lender or @pieces.size >= terms.packing.most_in_a_crate {
+    return none
+  }
+
+  @joined(piece)
+}
+
+// Judges a finished crate against a crate for each of its objects.
+pub fn Crate.is_worth_sharing(self, terms: Terms) -> Bool {
+  claim result == @is_well_shared(terms)
+
+  var volume_apart = 0, weight_apart = 0
+  for at, piece in @pieces {
+    invariant volume_apart == @pieces[..at].sum(it => bulk(it.slot))
+    invariant weight_apart == @pieces[..at].sum(it => kilograms(it.slot, it.weight.units * 10))
+
+    alone = Crate.around(piece)
+    volume_apart += alone.outside().volume()
+    weight_apart += alone.weight()
+  }
+
+  weight = @weight()
+  @pieces.size <= terms.packing.most_in_a_crate
+    and @outside().volume() <= volume_apart
+    and weight <= weight_apart
+    and (@pieces.size == 1
+      or (weight <= terms.limits.crate_weight and goes_through(terms.limits, @outside())))
 }
 
 fn Crate.joined(self, piece: Piece) -> Crate {

@@ -11,16 +11,18 @@ pub const most_recrated = 6
 pub fn crated_within(crates: [Crate], rest: [Piece], city: Int, terms: Terms) -> List<Crate>? {
   claim if result is some(found) { have_gained(found, crates, rest) }
   claim if result is some(found) { is_from(found, city) and is_within(found, terms.limits) }
-  claim if result is some(found) and are_well_shared(crates, terms) {
-    are_well_shared(found, terms)
-  }
+  claim if result is some(found) { are_well_shared(found, terms) }
 
   // Adding an object never makes a load lighter or smaller, so this way can be given up at once.
   if first_breach(crates, city, terms.limits) is not none { return none }
 
-  next = rest.first() else return crates
+  // A crate is only judged once it's finished, since three may share well where two of them don't.
+  next = rest.first() else {
+    return if crates.all(crate => crate.is_worth_sharing(terms)) { some(crates) } else { none }
+  }
+
   for at, crate in crates {
-    shared = crate.shared_with(next, terms) else continue
+    shared = crate.enlarged_for(next, terms) else continue
     var tried: List<Crate> = crates
     tried[at] = shared
     if crated_within(tried, rest[1..], city, terms) is some(found) { return found }
