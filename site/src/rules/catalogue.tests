@@ -75,6 +75,12 @@ test "a repeated title with no number is another object, and is pointed out" {
   expect imported.added == 3 and imported.namesakes == [4]
 }
 
+test "a row that gives a number to an object that had none is pointed out, and so is the reverse" {
+  (bare, with_number) = (numbered + "Cockerel,,M,L,brass", numbered + "Cockerel,7,M,L,brass")
+  expect read_into(read_into(project.empty(), bare).project, with_number).namesakes == [2]
+  expect read_into(read_into(project.empty(), with_number).project, bare).namesakes == [2]
+}
+
 fn two_plaques(small_value: Value? = none) -> Project {
   project_of([
     plaque("Plaque", value: 3_000_000, release: "2028-01-01", set: "Pillar"),
