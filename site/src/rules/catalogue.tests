@@ -189,6 +189,32 @@ test "no run of imports gives an institution two objects with one number" (
   }
 }
 
+test "an import points out just the added objects that might be there already" (
+  files: List<List<(Choice, Choice, Choice)>>,
+) {
+  var made = project.empty()
+  for rows in files[..min(files.size, 6)] {
+    lines = rows[..min(rows.size, 4)].map(
+      ((title, number, lender)) => "T{title},{["", "1", "2"][number]},M{lender},L,brass"
+    )
+    imported = read_into(made, numbered + lines.join("\n")) catch _ { continue }
+    all = imported.project.artworks
+    var doubtful = 0
+    for at in made.artworks.size..all.size {
+      doubtful += Int(all[..at].any(earlier => might_be_one(earlier, all[at])))
+    }
+
+    expect imported.namesakes.size == doubtful
+    made = copy imported.project
+  }
+}
+
+fn might_be_one(a: Artwork, b: Artwork) -> Bool {
+  a.lender == b.lender
+    and a.details.title == b.details.title
+    and (a.details.number.is_empty() or b.details.number.is_empty())
+}
+
 test "a new object has to be given a material, and one that's already there keeps its own" {
   needs: List<Text> = ["Row 2: it needs a material, which decides its padding and its permits."]
   expect problems("Title,Institution,City,Form\nTusk,M,L,tusk") == needs
