@@ -105,8 +105,8 @@ repeated, or an object's institution or an institution's city isn't there.
 - Where objects or rows share a number or a title, they're told apart by title and measurements, and
   never by their order. If that leaves any doubt about a change, the file is refused.
 - A file is refused if a row would add a second object with the same city, institution and number.
-  A row that only repeats a title, and has no number, is added as another object, and the page
-  points it out. The form allows a repeated number, since fragments can share one, but warns of it.
+  A new object that repeats a title at its institution is added, and is pointed out unless both have
+  numbers. The form allows a repeated number, since fragments can share one, but warns of it.
 - A file is refused if a new object has no material, since that decides its padding and its permits.
   The form starts on "Brass or iron", and shows the foam that goes with it.
 

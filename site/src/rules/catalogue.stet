@@ -30,7 +30,7 @@ pub data Imported {
   updated: Int = 0,
   // The headings of the columns that weren't used.
   ignored: List<Text> = [],
-  // The rows that have no number, and were added though they repeat an earlier row's title.
+  // The rows that were added though they repeat a title, with no number to tell the two apart.
   namesakes: List<Int> = [],
 }
 
@@ -105,9 +105,32 @@ pub fn read_into(before: Project, text: Str) -> Imported fails Rejected {
     }
   }
 
-  if problems.is_empty() { return imported }
-  problems.sort_by(((number, _)) => number)
-  fail Rejected { problems: problems.map(((number, problem)) => "Row {number}: {problem}") }
+  if not problems.is_empty() {
+    problems.sort_by(((number, _)) => number)
+    fail Rejected { problems: problems.map(((number, problem)) => "Row {number}: {problem}") }
+  }
+
+  doubtful = possible_repeats(imported.project.artworks)
+  for at, line in lines.filter(it => targets[it.number] is not :update(_)) {
+    if doubtful.has(before.artworks.size + at) { imported.namesakes.push(line.number) }
+  }
+
+  imported
+}
+
+// The positions of the objects that have an earlier one's institution and title, where either has
+// no number. Many objects are called just "Plaque", so these are only pointed out.
+fn possible_repeats(artworks: [Artwork]) -> Set<Int> {
+  var titles = Set<(Int, Text)>(), unnumbered = Set<(Int, Text)>(), found = Set<Int>()
+  for at, artwork in artworks {
+    title = (artwork.lender, unicode.name_key(artwork.details.title))
+    has_number = not artwork.details.number.is_empty()
+    if unnumbered.has(title) or (titles.has(title) and not has_number) { found.add(at) }
+    if not has_number { unnumbered.add(title) }
+    titles.add(title)
+  }
+
+  found
 }
 
 // Each row has the number that a spreadsheet shows beside it, which counts blank lines too.
@@ -255,13 +278,11 @@ fn Imported.take_line(edit self, line: Line, target: Target) {
       }
     }
 
-    // An object that's listed twice would be crated and insured twice. But many objects are called
-    // just "Plaque", so a repeated title is only pointed out.
+    // An object that's listed twice would be crated and insured twice.
     :repeat(other) if has_number => fail Rejected {
       problems: ["it has the same institution and number as row {other}."],
     }
-    :repeat(_) => @namesakes.push(line.number)
-    :add => {}
+    :repeat(_) | :add => {}
   }
 
   @project.add(filled(line.named, line.row, symbol, is_new: true))

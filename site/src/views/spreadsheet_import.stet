@@ -58,7 +58,7 @@ pub view SpreadsheetImport() {
 fn about_namesakes(rows: [Int]) -> Text {
   var numbers = rows[..min(rows.size, most_problems_shown)].map(row => "{row}")
   if rows.size > numbers.size { numbers.push("{rows.size - numbers.size} more") }
-  "These rows have no number and repeat a title, and were added as other objects: {wording.listed(numbers)}."
+  "These rows repeat a title, with no number to tell the two apart, and were added as other objects: {wording.listed(numbers)}."
 }
 
 view Problems(problems: List<Text>, on.close) {

@@ -41,7 +41,7 @@ test "a repeated number stops an import, and a repeated title is pointed out" {
   expect tab.is_disabled("Undo")
   choose_file(tab, ".csv", headings + "A,,M,L,brass\n".repeat(3))
   expect tab.is_visible(
-    "These rows have no number and repeat a title, and were added as other objects: 3 and 4."
+    "These rows repeat a title, with no number to tell the two apart, and were added as other objects: 3 and 4."
   )
   expect cells_in(tab, 2) == ["A", "A", "A"]
 }
