@@ -1,4 +1,6 @@
 import random
+import time
+import ../wording
 import ./samples { day, plaque, project_of, sized }
 
 fn problems(text: Str) -> List<Text> {
@@ -36,6 +38,33 @@ test "a list that's written reads back the same, and reading it again adds nothi
 test "any list reads back into its own budget, and changes nothing" (entries: List<Entry>) {
   made = project_of(entries + entries)
   expect read_into(made, write(made)).project == made
+}
+
+// A spreadsheet saves whatever it took for a number or a date in its own way.
+fn as_resaved(cell: Str) -> Text {
+  if time.Date.parse(cell) is some(date) { return "{date.month}/{date.day}/{date.year}" }
+  number = cell.to_float() else return cell
+  if number >= 1e11 { "1.23457E+11" } else { wording.plain(number.to_fixed(6)) }
+}
+
+fn resaved(text: Str) -> Text {
+  csv.rows(text, ',').map(row => row.map(cell => as_resaved(cell)).join(",")).join("\n")
+}
+
+test "a list comes back unchanged from a spreadsheet that tidies numbers and dates" {
+  var made = project.empty()
+  for number in ["1972.340", "1972.34", "007", "7", "TM 98.110"] {
+    var entry = plaque("0.10", value: 123_456_789_012, set: "1.10", institution: "01", city: "02")
+    entry.details.number = number
+    made.add(entry)
+  }
+
+  expect read_into(made, resaved(write(made))) == Imported { project: made, updated: 5 }
+}
+
+test "a number that ends in a zero doesn't come back from a spreadsheet as another object's" {
+  made = read_into(project.empty(), numbered + "Head,1972.340,M,L,brass").project
+  expect read_into(made, resaved(write(made))).added == 0
 }
 
 test "an update leaves alone what its row doesn't give" {
