@@ -102,6 +102,8 @@ repeated, or an object's institution or an institution's city isn't there.
 - An imported row updates the object that has the same city, institution and number, or the same
   title if neither has a number. A blank cell erases nothing. A date such as 3/4/2027 is refused,
   since it could be read as a month too early.
+- **Export CSV** puts a ' before accession numbers and dates, so that a spreadsheet won't rewrite
+  them. Importing takes it off.
 - Where objects or rows share a number or a title, they're told apart by title and measurements, and
   never by their order. If that leaves any doubt about a change, the file is refused.
 - A file is refused if a row would add a second object with the same city, institution and number.
