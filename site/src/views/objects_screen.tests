@@ -60,3 +60,20 @@ test "ticked objects are marked as a set, added to it and taken out again" {
   expect cells_in(tab, 7) == ["", "Pair", "Pair"]
   expect cells_in(tab, 8) == ["Leeds 1", "Leeds 2", "Leeds 2"]
 }
+
+test "the page says when naming a set would take an object away from another" {
+  tab = open_with([
+    plaque("A", set: "Altar"),
+    plaque("B", set: "Leopards"),
+    plaque("C", set: "Leopards"),
+  ])
+
+  tab.click("Objects")
+  tab.click(in_row("A", role(:checkbox)))
+  tab.click(in_row("B", role(:checkbox)))
+  tab.click("Belong together")
+  expect tab.texts(css("dialog .warning"))
+    == ["This breaks up “Leopards”. The objects that aren't ticked may then travel separately."]
+  tab.type(role(:field, "Name of the set"), "leopards")
+  expect tab.count(css("dialog .warning")) == 0
+}
