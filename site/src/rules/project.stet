@@ -106,6 +106,9 @@ pub fn Project.mark_together(edit self, ids: [Int], name: Str) {
   }
 }
 
+// The sets that would lose some of their objects, but not all, if these were marked together.
+pub fn Project.sets_broken_by(self, ids: [Int], name: Str) -> Set<Text> { Set<Text>() }
+
 // The city keeps its id, since its institutions refer to it by that.
 pub fn Project.change_city(edit self, id: Int, make_change: fn(edit City)) {
   at = @cities.find_where(city => city.id == id) else return

@@ -23,6 +23,30 @@ test "objects are marked together, parted, changed and removed by their ids" {
   expect made.artworks.map(it => "{it.details.title} {it.set else "-"}") == ["A -", "D Pair"]
 }
 
+type Choice = Int where 0 <= it <= 3
+
+test "a set is said to be broken up just when marking would separate two of its objects" (
+  drawn: List<(Choice, Bool)>,
+  chosen: Choice,
+) {
+  objects = drawn[..min(drawn.size, 8)]
+  before = project_of(objects.map(((set, _)) => plaque("A", set: ["", "X", "Y", "Z"][set])))
+  ticked = before.artworks.filter(it => objects[it.id - 1].1).map(it => it.id)
+  name = ["New", "x", "Y ", "Z"][chosen]
+  var after = copy before
+  after.mark_together(ticked, name)
+
+  var separated = Set<Text>()
+  for a, first in before.artworks {
+    for b, second in before.artworks {
+      set = first.set else continue
+      if second.set == set and after.artworks[a].set != after.artworks[b].set { separated.add(set) }
+    }
+  }
+
+  expect before.sets_broken_by(ticked, name) == separated
+}
+
 test "saving an object that has been removed brings it back" {
   var made = project_of([plaque("A")])
   made.update(7, plaque("B"))
