@@ -89,6 +89,8 @@ repeated, or an object's institution or an institution's city isn't there.
 - A set that can't go as one is still shipped, in parts, and the page gives the limit. Being in two
   cities counts as a limit, since a shipment leaves from one. The weight or bulk that's given is
   the set's when it's crated largest first.
+- An object is in one set at most. Ticking it into another takes it out of the first, and the page
+  says so beforehand.
 - If any object in a set has details missing, the whole set waits on the unresolved list. Unresolved
   objects aren't costed, and the budget says how many it leaves out.
 - A shipment leaves a set number of days after its last release. An object waits for others only up

@@ -107,7 +107,12 @@ pub fn Project.mark_together(edit self, ids: [Int], name: Str) {
 }
 
 // The sets that would lose some of their objects, but not all, if these were marked together.
-pub fn Project.sets_broken_by(self, ids: [Int], name: Str) -> Set<Text> { Set<Text>() }
+pub fn Project.sets_broken_by(self, ids: [Int], name: Str) -> Set<Text> {
+  joining = @set_named(name)
+  left = Set.of(@artworks.filter(it => not ids.has(it.id)).filter_map(it => it.set))
+  leaving = @artworks.filter(it => ids.has(it.id) and it.set != joining).filter_map(it => it.set)
+  Set.of(leaving.filter(set => left.has(set)))
+}
 
 // The city keeps its id, since its institutions refer to it by that.
 pub fn Project.change_city(edit self, id: Int, make_change: fn(edit City)) {

@@ -86,7 +86,7 @@ pub view ObjectsScreen() {
   </div>
   if @is_naming {
     <SetDialog
-      count={@ticked.size}
+      ids={@ticked}
       suggested={@ticked_set}
       on.named={put_ticked_in(value)}
       on.close={@is_naming = false}
