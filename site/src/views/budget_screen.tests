@@ -82,6 +82,16 @@ test "the spreadsheet has a row for each cost, and they add up to the total" {
   expect lines[1..].sum(line => line.cut_last(',').1?.to_int() else panic("not a number")) == 14_592
 }
 
+test "the spreadsheet ends with what its figures leave out, and which rates are estimates" {
+  tab = open_budget()
+  tab.click("Download CSV")
+  expect tab.downloads()[0].text().lines()[19..] == [
+    `,,Note,"This leaves out 1 object, listed at the end as unresolved.",,,,,`,
+    `,,Note,"The rates from Ghent are estimates, and haven't been quoted.",,,,,`,
+    `Leeds,Mill Museum,Unresolved,D: It still needs its agreed value.,,,,,`,
+  ]
+}
+
 test "a printout has the document, with its packing lists if they're wanted, and no controls" {
   tab = open_budget()
   tab.click("Include packing lists")
