@@ -1,6 +1,8 @@
+import csv
 import test_tabs { BrowserTab, css, role }
 import ../rules/lenders { Agreement }
 import ../rules/samples { plaque, project_of, sized }
+import ../rules/units { Value }
 import ../visits { open_project, open_with }
 
 with test_tabs
@@ -90,6 +92,24 @@ test "the spreadsheet ends with what its figures leave out, and which rates are 
     `,,Note,"The rates from Ghent are estimates, and haven't been quoted.",,,,,`,
     `Leeds,Mill Museum,Unresolved,D: It still needs its agreed value.,,,,,`,
   ]
+}
+
+test "every warning and unresolved object in the printed budget is in the spreadsheet too" {
+  values: List<Value?> = [100_000, none, 5_000_001]
+  var entered = project_of([
+    plaque("First", value: values[each(0..3)]),
+    plaque("Second", value: values[each(0..3)], city: "Ghent"),
+  ])
+
+  entered.change_city(1, it => it.is_quoted = true)
+  if each(false, true) { entered.change_city(2, it => it.is_quoted = true) }
+  tab = open_project(entered)
+  tab.click("Budget")
+  tab.click("Download CSV")
+  sheet = csv.rows(tab.downloads()[0].text(), ',')
+  expect sheet.filter(row => row[2] == "Note").map(row => row[3]) == tab.texts(css(".caveat"))
+  expect sheet.filter(row => row[2] == "Unresolved").map(row => row[3])
+    == tab.texts(css(".unresolved :is(h3, .reason)")).chunks(2).map(pair => pair.join(": "))
 }
 
 test "a printout has the document, with its packing lists if they're wanted, and no controls" {
