@@ -92,7 +92,7 @@ repeated, or an object's institution or an institution's city isn't there.
 - An object is in one set at most. Ticking it into another takes it out of the first, and the page
   says so beforehand.
 - If any object in a set has details missing, the whole set waits on the unresolved list. Unresolved
-  objects aren't costed, and the budget says how many it leaves out.
+  objects aren't costed, and the budget lists them, whether it's printed or downloaded.
 - A shipment leaves a set number of days after its last release. An object waits for others only up
   to the longest wait, but a set waits for its last object however long that takes.
 - An object travels the way up that it was measured. Objects from one institution share a crate if

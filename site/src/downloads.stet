@@ -6,7 +6,7 @@ import ./statement
 import ./store
 
 pub fn budget() {
-  spreadsheet("budget.csv", statement.to_csv(store.costed, store.terms))
+  spreadsheet("budget.csv", statement.to_csv(store.costed, store.planned, store.current))
 }
 
 pub fn objects() { spreadsheet("objects.csv", catalogue.write(store.current)) }

@@ -1,10 +1,13 @@
 // The budget as rows, which the printed tables and the spreadsheet are both made from.
 import csv
 import fields
+import ./explanations { why_unresolved }
 import ./rules/bills { chargeable_kg, cites_count }
 import ./rules/breaches { total_value }
 import ./rules/budget { Account, Budget, Split }
 import ./rules/lenders { City, Cost }
+import ./rules/plan { Plan }
+import ./rules/project { Project }
 import ./rules/terms { Terms }
 import ./wording { grouped }
 
@@ -81,8 +84,26 @@ fn basis(cost: Cost, account: Account, city: City, terms: Terms) -> Text {
   }
 }
 
-// There are no rows of totals, so that a column can be summed.
-pub fn to_csv(budget: Budget, terms: Terms) -> Text {
+// What a reader has to know before relying on the total.
+pub fn caveats(budget: Budget, plan: Plan) -> List<Text> {
+  var sentences = List<Text>()
+  if not plan.unresolved.is_empty() {
+    left_out = wording.objects(plan.unresolved.size)
+    sentences.push("This leaves out {left_out}, listed at the end as unresolved.")
+  }
+
+  estimated = budget.cities.filter(it => not it.city.is_quoted).map(it => "{it.city.name}")
+  if not estimated.is_empty() {
+    cities = wording.listed(estimated)
+    sentences.push("The rates from {cities} are estimates, and haven't been quoted.")
+  }
+
+  sentences
+}
+
+// There are no rows of totals, and the notes have no amounts, so that a column can be summed.
+pub fn to_csv(budget: Budget, plan: Plan, project: Project) -> Text {
+  terms = project.terms
   var out = csv.Writer.for_people(',')
   out.write_row([
     "City", "Institution", "Cost", "Basis", "Currency", "Amount", "Agreed %", "Institution bears",
@@ -105,6 +126,13 @@ pub fn to_csv(budget: Budget, terms: Terms) -> Text {
         ])
       }
     }
+  }
+
+  for caveat in caveats(budget, plan) { out.write_row(["", "", "Note", caveat, "", "", "", "", ""]) }
+  for held in plan.unresolved {
+    entry = project.entry(held.artwork)
+    note = "{entry.details.title}: {why_unresolved(held, project)}"
+    out.write_row([entry.city, entry.institution, "Unresolved", note, "", "", "", "", ""])
   }
 
   out.take_text()

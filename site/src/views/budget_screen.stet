@@ -50,8 +50,6 @@ pub view BudgetScreen() {
 
 view Summary() {
   split = store.costed.split()
-  left_out = store.planned.unresolved.size
-  estimated = store.costed.cities.filter(it => not it.city.is_quoted).map(it => "{it.city.name}")
   naira = store.terms.naira_rate().map(rate => " ({wording.naira(split.home, rate)})") else ""
 
   <header class="title">
@@ -60,23 +58,15 @@ view Summary() {
   </header>
   if store.costed.cities.is_empty() {
     <p class="lead">"There's nothing to cost until an object is ready to ship."</p>
-    return
-  }
-  <p class="lead">
-    "Bringing them home costs " <b>{money(split.total)}</b> ". "
-    "The lenders have agreed to bear " <b>{money(split.lender)}</b> ", which leaves "
-    <b>{money(split.home)}</b> "{naira} for Benin City."
-  </p>
-  if left_out > 0 {
-    <p class="caveat">
-      "This leaves out {wording.objects(left_out)}, listed at the end as unresolved."
+  } else {
+    <p class="lead">
+      "Bringing them home costs " <b>{money(split.total)}</b> ". "
+      "The lenders have agreed to bear " <b>{money(split.lender)}</b> ", which leaves "
+      <b>{money(split.home)}</b> "{naira} for Benin City."
     </p>
   }
-  if not estimated.is_empty() {
-    <p class="caveat">
-      "The rates from {wording.listed(estimated)} are estimates, and haven't been quoted."
-    </p>
-  }
+  for caveat in statement.caveats(store.costed, store.planned) { <p class="caveat">{caveat}</p> }
+  if store.costed.cities.is_empty() { return }
   <BudgetTable
     label="By lending city"
     rows={statement.city_rows(store.costed)}

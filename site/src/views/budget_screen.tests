@@ -81,7 +81,10 @@ test "the spreadsheet has a row for each cost, and they add up to the total" {
   tab.click("Download CSV")
   lines = tab.downloads()[0].text().lines().map(line => Text(line))
   expect lines[1] == `Leeds,Mill Museum,Crates,"1 crate, 1.2 m²",USD,417,50,208,209`
-  expect lines[1..].sum(line => line.cut_last(',').1?.to_int() else panic("not a number")) == 14_592
+
+  // Three institutions have six costs each, and the notes come after those.
+  expect lines[1..19].sum(line => line.cut_last(',').1?.to_int() else panic("not a number"))
+    == 14_592
 }
 
 test "the spreadsheet ends with what its figures leave out, and which rates are estimates" {
