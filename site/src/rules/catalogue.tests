@@ -25,6 +25,11 @@ test "columns are found by heading, in any order, and others are reported" {
   }
 }
 
+test "a column that has no heading is reported if there's anything in it" {
+  text = "Title,Institution,City,Material,Value,,\nA,M,L,brass,1,200,"
+  expect read_into(project.empty(), text).ignored == ["column 6 (no heading)"]
+}
+
 test "a list that's written reads back the same, and reading it again adds nothing" {
   made = project_of([
     plaque("=A", set: "Pair"),
