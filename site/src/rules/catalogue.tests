@@ -30,6 +30,22 @@ test "a column that has no heading is reported if there's anything in it" {
   expect read_into(project.empty(), text).ignored == ["column 6 (no heading)"]
 }
 
+test "no cell is left unread unless its column is reported or the file is refused" (
+  extras: List<(Choice, Bool)>,
+  unheaded: Choice,
+) {
+  headed = extras[..max(extras.size - unheaded, 0)]
+  headings = headed.map(((heading, _)) => "," + ["", " ", "Notes"][heading]).join("")
+  cells = extras.map(((_, is_filled)) => if is_filled { ",x" } else { "," }).join("")
+  text = "Title,Institution,City,Material{headings}\nA,M,L,brass{cells}"
+  if extras[headed.size..].any(((_, is_filled)) => is_filled) {
+    expect read_into(project.empty(), text) fails Rejected { .. }
+  } else {
+    expect read_into(project.empty(), text).ignored.size
+      == headed.count(((heading, is_filled)) => is_filled or heading == 2)
+  }
+}
+
 test "a list that's written reads back the same, and reading it again adds nothing" {
   made = project_of([
     plaque("=A", set: "Pair"),
