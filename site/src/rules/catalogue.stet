@@ -91,11 +91,7 @@ pub fn read_into(before: Project, text: Str) -> Imported fails Rejected {
   columns = headings.map(heading => column_headed(heading))
   check_columns(columns)
 
-  var imported = Imported {
-    project: before,
-    ignored: headings.filter(heading => not heading.is_blank() and column_headed(heading) is none),
-  }
-
+  var imported = Imported { project: before, ignored: unused_columns(headings, rows[1..]) }
   var lines = List<Line>(), problems = List<(Int, Text)>()
   for (number, cells) in rows[1..] {
     line = line_of(number, columns, cells) catch rejected {
@@ -153,6 +149,20 @@ fn column_headed(heading: Str) -> Column? {
   Column.all.first_where(
     column => is_same_name(column.heading, plain) or is_same_name(column.name, plain)
   )
+}
+
+// Spreadsheets often save empty columns, so one that has no heading only counts if it's filled in.
+fn unused_columns(headings: [Text], rows: [(Int, List<Text>)]) -> List<Text> {
+  var names = List<Text>()
+  for at, heading in headings {
+    if not heading.is_blank() {
+      if column_headed(heading) is none { names.push(heading) }
+    } else if rows.any(((_, cells)) => at < cells.size and not cells[at].is_blank()) {
+      names.push("column {at + 1} (no heading)")
+    }
+  }
+
+  names
 }
 
 fn check_columns(columns: [Column?]) {
