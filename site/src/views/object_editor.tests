@@ -76,6 +76,20 @@ test "Escape asks before it throws away a half-filled form" {
   expect tab.value("Title") == ""
 }
 
+test "the browser asks before a reload throws away a half-filled form, and only then" {
+  tab = start_adding([])
+  tab.reload()
+  tab.click("Add an object")
+  fill(tab, [("Title", "A"), ("Institution", "M"), ("City", "L")])
+  tab.click("Save")
+  tab.reload()
+  expect tab.browser_messages() == []
+  tab.click("Add an object")
+  fill(tab, [("Title", "Half")])
+  tab.reload()
+  expect tab.browser_messages() == ["Leave site?"]
+}
+
 test "a double click on Save adds one object" {
   tab = start_adding([])
   fill(tab, [("Title", "A"), ("Institution", "M"), ("City", "L")])
