@@ -128,7 +128,10 @@ pub fn to_csv(budget: Budget, plan: Plan, project: Project) -> Text {
     }
   }
 
-  for caveat in caveats(budget, plan) { out.write_row(["", "", "Note", caveat, "", "", "", "", ""]) }
+  for caveat in caveats(budget, plan) {
+    out.write_row(["", "", "Note", caveat, "", "", "", "", ""])
+  }
+
   for held in plan.unresolved {
     entry = project.entry(held.artwork)
     note = "{entry.details.title}: {why_unresolved(held, project)}"

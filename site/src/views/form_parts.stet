@@ -1,5 +1,6 @@
 // What the page's forms have in common.
 import form_state
+import router
 import text_search
 import widgets/combobox { Combobox }
 import widgets/dialog
@@ -25,8 +26,15 @@ pub view NameField(text: Str, known: List<Text>, on.input: Text, on.pick: Text, 
   </Combobox>
 }
 
-// A dialog for the form that has this id. Escape asks before it throws away what's been typed.
+// A dialog for the form that has this id. Escape, a reload and closing the tab all ask before they
+// throw away what's been typed.
 pub view FormDialog(title: Str, form_id: Str, on.close, children: view(), is_wide: Bool = false) {
+  task guard_typing {
+    run while form_state.is_dirty(form_id)
+
+    await router.ask_before_leaving("Discard what you've entered?")
+  }
+
   action close() {
     skip if running
 

@@ -9,7 +9,11 @@ pub view SetDialog(ids: List<Int>, suggested: Name?, on.named: Name, on.close) {
   var draft = Draft<Name>.blank().preset((edit new) => if suggested is some(name) { new.set(name) })
   live broken = store.current.sets_broken_by(ids, @draft.text()).map(name => "“{name}”")
 
-  <FormDialog title="{wording.objects(ids.size)} to keep together" form_id="set" on.close={on.close()}>
+  <FormDialog
+    title="{wording.objects(ids.size)} to keep together"
+    form_id="set"
+    on.close={on.close()}
+  >
     <form id="set" key="set" edits={edit @draft} on.submit={on.named(form)}>
       <label>
         "Name of the set"
