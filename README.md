@@ -13,6 +13,23 @@ only been tried in Chromium.
     stet prove          # proves the claims
     stet release        # writes the site to site/dist
 
+## Questions for the owner
+
+1. **Is the insurer's limit for each shipment, or for each flight?** It's taken to be for each
+   shipment, and several may leave one city on one day. The example's London 2 and London 3 are
+   worth $6,720,000 together, against a limit of $5,000,000, and nothing says to fly them apart.
+2. **Should a set be parted when a packer could have kept it together?** It can be in two cases, and
+   the page then names the weight or bulk limit.
+   - It has seven or more objects. Seven plaques that can be crated at 140 kg are parted by any
+     limit under 147 kg. A wider search would slow the page, and couldn't be complete.
+   - Sharing a crate would be lighter but bulkier. Two plaques weigh 41 kg in one crate and 46 kg in
+     two, but are parted by a 41 kg limit, since the one crate is 2% bulkier.
+3. **Is it worth searching for the fewest shipments?** Objects worth $2.5m, $2m, $2m, $1.5m, $1m and
+   $1m go in three, though two would do. At the starting rates, that's a few thousand dollars more.
+4. **Should a title alone be enough to update an object?** If an institution has one unnumbered
+   "Plaque", and a later file has one too, the row replaces its details even if it's another plaque.
+   The alternative is to refuse such a row when its measurements differ.
+
 ## Using it
 
 It opens on an invented example. Choose **Start your own budget**, and then go through the screens.
@@ -67,13 +84,15 @@ has an institution, and every institution has a city.
 ### Where the proofs stop
 
 - They don't show that no other crating would have kept a set together. If a set of up to six
-  objects is too heavy or too bulky, every way of sharing crates is tried. That's only tested. A larger set is crated largest first, so one that's barely over may be
-  parted though some other crating would fit.
+  objects is too heavy or too bulky, every allowed way of sharing crates is tried, which is only
+  tested. A larger set is just crated largest first, which can be about a tenth heavier than the
+  best way.
 - They don't show that shipments are ever merged, or that a parted set goes in few parts, which is
   only tested. Nothing shows that a plan is the cheapest. Shipments are filled with the most
   valuable lots first, which is quick but may use more of them than the best plan would.
-- They take each bill as it's given. The prices in it are only tested, against figures worked out by
-  hand and against a plain pricing at generated rates.
+- They take each bill as it's given. Its prices, and how it's divided among the institutions in a
+  shipment, are only tested, against figures worked out by hand and a plain pricing at generated
+  rates.
 - They're about calls that return. That planning and costing never overflow or panic is only tested.
 - They end at the plan and the budget as data. That the page passes them the open budget, and all
   that it draws, words, prints and downloads, is only tested, against answers worked out by hand.
@@ -95,8 +114,8 @@ repeated, or an object's institution or an institution's city isn't there.
   objects aren't costed, and the budget lists them, whether it's printed or downloaded.
 - A shipment leaves a set number of days after its last release. An object waits for others only up
   to the longest wait, but a set waits for its last object however long that takes.
-- An object travels the way up that it was measured. Objects from one institution share a crate if
-  that's no bulkier and no heavier than separate crates.
+- An object travels the way up that it was measured. Objects from one institution share a crate only
+  if that's no bulkier and no heavier than separate crates.
 - Freight is charged on each crate's weight or bulk, whichever is more. Each object needs an export
   permit, and ivory a CITES certificate too. Institutions that share a shipment divide its couriers
   and its arrival by insured value.
