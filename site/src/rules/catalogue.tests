@@ -131,6 +131,33 @@ test "a row that gives a number to an object that had none is pointed out, and s
   expect read_into(read_into(project.empty(), with_number).project, bare).namesakes == [2]
 }
 
+const measured = "Title,Number,Institution,City,Material,Height cm,Width cm,Depth cm,Value\n"
+
+test "an unnumbered row for another plaque is refused, unless the file has the first one too" {
+  first = "Plaque,,Thameside Museum,London,brass,49,38,8,1400000\n"
+  second = "Plaque,,Thameside Museum,London,brass,43,20,5,420000\n"
+  before = read_into(project.empty(), measured + first).project
+  expect read_into(before, measured + second) fails Rejected {
+    problems: [
+      "Row 2: it has no number, and would change the measurements of “Plaque”. If it's the same object, correct it on the page. If it's another, add it with a number.",
+    ],
+  }
+
+  both = read_into(before, measured + second + first).project
+  expect both.artworks[0] == before.artworks[0]
+  expect both.artworks.map(it => it.details.value) == [some(1_400_000), some(420_000)]
+}
+
+test "an unnumbered row fills in a missing measurement, and a numbered one changes any" {
+  for (number, sides) in [("", "49,38,8"), ("A1", "43,20,5")] {
+    start = measured + "Plaque,{number},Thameside Museum,London,brass,"
+    before = read_into(project.empty(), start + "49,38,,1400000").project
+    later = start + "{sides},1500000"
+    expect read_into(before, later)
+      == Imported { project: read_into(project.empty(), later).project, updated: 1 }
+  }
+}
+
 fn two_plaques(small_value: Value? = none) -> Project {
   project_of([
     plaque("Plaque", value: 3_000_000, release: "2028-01-01", set: "Pillar"),

@@ -1,6 +1,6 @@
 import test_tabs { css }
-import ../rules/samples { plaque }
-import ../visits { cells_in, choose_file, headline, open_with }
+import ../rules/samples { plaque, sized }
+import ../visits { cells_in, choose_file, headline, open_with, saved_project }
 
 with test_tabs
 
@@ -44,4 +44,17 @@ test "a repeated number stops an import, and a repeated title is pointed out" {
     "These rows repeat a title, with no number to tell the two apart, and were added as other objects: 3 and 4."
   )
   expect cells_in(tab, 2) == ["A", "A", "A"]
+}
+
+test "another plaque doesn't overwrite the one that's there, and can be added with a number" {
+  tab = open_with([sized(plaque("Plaque", value: 1_400_000), 49, 38, 8)])
+  before = saved_project(tab)
+  tab.click("Objects")
+  headings = "Title,Institution,City,Material,Height cm,Width cm,Depth cm,Value,Number\n"
+  row = "Plaque,Mill Museum,Leeds,brass,43,20,5,420000,"
+  choose_file(tab, ".csv", headings + row)
+  expect tab.has_text(css("dialog li"), "Row 2: it has no number") and saved_project(tab) == before
+  tab.click("Close")
+  choose_file(tab, ".csv", headings + row + "A2")
+  expect cells_in(tab, 5) == ["$1,400,000", "$420,000"]
 }
