@@ -80,9 +80,24 @@ fn cell_text(entry: Entry, column: Column) -> Text {
   }
 }
 
+// Each unnumbered object is still there, with no number and with any measurement that it had.
+spec fn keeps_unnumbered(after: Project, before: Project) -> Bool {
+  before.artworks.size <= after.artworks.size and every at, artwork in before.artworks {
+    (had, has) = (artwork.details, after.artworks[at].details)
+    if had.number.is_empty() {
+      has.number.is_empty()
+        and (had.height is none or has.height == had.height)
+        and (had.width is none or has.width == had.width)
+        and (had.depth is none or has.depth == had.depth)
+    }
+  }
+}
+
 // Adds a spreadsheet's rows to a project. A row for an object that's already there updates it, and
 // its blank cells erase nothing. If any row can't be read, none is taken.
 pub fn read_into(before: Project, text: Str) -> Imported fails Rejected {
+  claim if succeeds { keeps_unnumbered(result.project, before) }
+
   rows = numbered_rows(text) catch problem {
     fail Rejected { problems: ["This isn't a CSV file that can be read: {problem}."] }
   }

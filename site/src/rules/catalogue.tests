@@ -250,6 +250,19 @@ test "whichever namesakes a file lists, in any order, a row changes its own obje
   expect imported.project == expected
 }
 
+test "a lone row is refused just when it has no number and would change a measurement" {
+  (had, given) = (each("", "20"), each("", "20", "20.0", "20.1"))
+  (number, side) = (each("", "7"), each("Height", "Width", "Depth"))
+  start = "Title,Number,Institution,City,Material,Value,{side}\nPlaque,{number},M,L,brass,"
+  before = read_into(project.empty(), start + "1,{had}").project
+  if number == "" and had == "20" and given == "20.1" {
+    expect read_into(before, start + "2,{given}") fails Rejected { .. }
+  } else {
+    expected = read_into(project.empty(), start + "2,{if given == "" { had } else { given }}")
+    expect read_into(before, start + "2,{given}").project == expected.project
+  }
+}
+
 test "no run of imports gives an institution two objects with one number" (
   files: List<List<(Choice, Choice)>>,
 ) {
