@@ -26,9 +26,6 @@ only been tried in Chromium.
      two, but are parted by a 41 kg limit, since the one crate is 2% bulkier.
 3. **Is it worth searching for the fewest shipments?** Objects worth $2.5m, $2m, $2m, $1.5m, $1m and
    $1m go in three, though two would do. At the starting rates, that's a few thousand dollars more.
-4. **Should a title alone be enough to update an object?** If an institution has one unnumbered
-   "Plaque", and a later file has one too, the row replaces its details even if it's another plaque.
-   The alternative is to refuse such a row when its measurements differ.
 
 ## Using it
 
@@ -78,6 +75,11 @@ Of the budget for such a plan, in [budget.stet](site/src/rules/budget.stet):
 - An institution's line for a cost is what the bills charge for its objects. It bears the percentage
   that it agreed to for that cost, rounded down, and Benin City bears the rest.
 
+Of an import, in [catalogue.stet](site/src/rules/catalogue.stet):
+
+- It never changes a height, width or depth that an unnumbered object already has. That it accepts
+  the files that it should is only tested.
+
 And whatever is done on the page, no two objects, institutions or cities have one id, every object
 has an institution, and every institution has a city.
 
@@ -96,7 +98,7 @@ has an institution, and every institution has a city.
 - They're about calls that return. That planning and costing never overflow or panic is only tested.
 - They end at the plan and the budget as data. That the page passes them the open budget, and all
   that it draws, words, prints and downloads, is only tested, against answers worked out by hand.
-  So are the totals for each kind of cost, importing, saving and Undo.
+  So are the totals for each kind of cost, the rest of importing, saving and Undo.
 
 ### Checked as it runs
 
@@ -123,6 +125,10 @@ repeated, or an object's institution or an institution's city isn't there.
 - An imported row updates the object that has the same city, institution and number, or the same
   title if neither has a number. A blank cell erases nothing. A date such as 3/4/2027 is refused,
   since it could be read as a month too early.
+- A file is refused if an unnumbered row would change a height, width or depth that its object
+  already has. Correct the object on the page, or add the other one with a number. Such a row may
+  fill in a missing measurement and change any other detail, so it's still taken for the same object
+  if none of its measurements differ.
 - **Export CSV** puts a ' before accession numbers and dates, so that a spreadsheet won't rewrite
   them. Importing takes it off.
 - Where objects or rows share a number or a title, they're told apart by title and measurements, and

@@ -119,6 +119,8 @@ pub fn read_into(before: Project, text: Str) -> Imported fails Rejected {
 
   targets = targets_of(lines, before)
   for line in lines {
+    invariant keeps_unnumbered(imported.project, before)
+
     _ = imported.take_line(line, targets[line.number]) catch rejected {
       problems.append(rejected.problems.map(problem => (line.number, problem)))
     }
@@ -247,7 +249,7 @@ pub fn is_number_repeated(entered: Project, entry: Entry) -> Bool {
 }
 
 // What a row is for. A `repeat` is a new object that has the identity of another row.
-type Target = update(Artwork) | add | repeat(of_row: Int) | unsure
+type Target = update(id: Int) | add | repeat(of_row: Int) | unsure
 
 // Returns each row's target, by the row's number.
 fn targets_of(lines: [Line], entered: Project) -> Map<Int, Target> {
@@ -268,7 +270,7 @@ fn targets_of(lines: [Line], entered: Project) -> Map<Int, Target> {
     original = matches.find_where(it => it is :known(_)) else 0
     for at, line in group {
       targets[line.number] = match matches[at] {
-        :known(position) => :update(artworks[position])
+        :known(position) => :update(artworks[position].id)
         :new => if at == original { :add } else { :repeat(group[original].number) }
         :unsure => :unsure
       }
@@ -294,11 +296,25 @@ fn cells_in(line: Line, symbol: Str) -> Cells {
 }
 
 fn Imported.take_line(edit self, line: Line, target: Target) {
+  claim keeps_unnumbered(@project, old @project)
+
   symbol = copy @project.terms.currency.symbol
   has_number = line.row.has(:number)
   match target {
-    :update(known) => {
-      @project.update(known.id, filled(@project.entry(known), line.row, symbol))
+    :update(id) => {
+      known = @project.artwork(id) else panic("an import removes nothing")
+      entry = filled(@project.entry(known), line.row, symbol)
+
+      // A title can't tell another plaque from a corrected measurement.
+      if known.details.number.is_empty() and is_remeasured(known.details, entry.details) {
+        fail Rejected {
+          problems: [
+            "it has no number, and would change the measurements of “{known.details.title}”. If it's the same object, correct it on the page. If it's another, add it with a number.",
+          ],
+        }
+      }
+
+      @project.update(id, entry)
       @updated += 1
       return
     }
@@ -322,11 +338,20 @@ fn Imported.take_line(edit self, line: Line, target: Target) {
   @added += 1
 }
 
+// Filling in a measurement that was missing doesn't count.
+fn is_remeasured(was: Details, now: Details) -> Bool {
+  sides = [(was.height, now.height), (was.width, now.width), (was.depth, now.depth)]
+  sides.any(((had, has)) => had is not none and has != had)
+}
+
 fn name_in(row: Row, column: Column) -> Name {
   Name.of(row.get(column) else "") else fail Rejected { problems: ["it needs {column.wanted}."] }
 }
 
 fn filled(take start: Entry, row: Row, symbol: Str, is_new: Bool = false) -> Entry {
+  claim if succeeds { result.details.number == start.details.number }
+
+  spec number = start.details.number
   var entry = start, problems = List<Text>()
 
   // Any other detail can wait on the unresolved list, but a guess at this one would go unnoticed.
@@ -335,6 +360,8 @@ fn filled(take start: Entry, row: Row, symbol: Str, is_new: Bool = false) -> Ent
   }
 
   for column, text in row {
+    invariant entry.details.number == number
+
     if with_cell(entry, column, text, symbol) is some(next) {
       entry = next
     } else {
