@@ -1,4 +1,4 @@
-import test_tabs { BrowserTab, css, open_tab, role }
+import test_tabs { BrowserTab, css, in_row, open_tab, role }
 import ../rules/samples { plaque }
 import ../visits { cells_in, headline, open_with }
 
@@ -113,6 +113,28 @@ test "two tabs change one object at once, and both changes are kept" {
   first.click("Save")
   expect second.texts(css(".leaves, .piece .value")) == ["Leaves 15 Jan 2028", "$100,000"]
   expect second.is_disabled("Undo")
+}
+
+test "a form stays its object's when another tab removes that and adds another, and brings it back" {
+  var (first, bell) = (plaque("Plaque"), plaque("Bell", value: 60_000))
+  (first.details.number, bell.details.number) = ("A1", "A2")
+  tab = open_with([first, bell])
+  tab.click("Objects")
+  tab.click("Bell")
+  fill(tab, [("Agreed value ($)", "75,000")])
+
+  other = open_tab("/?screen=objects")
+  other.click(in_row("Bell", role(:checkbox)))
+  other.click("Remove")
+  other.click("Add an object")
+  fill(other, [("Title", "Cockerel"), ("Accession number", "A3"), ("Agreed value ($)", "1700000")])
+  fill(other, [("Institution", "Mill Museum"), ("City", "Leeds")])
+  other.click("Save")
+
+  expect tab.value("Title") == "Bell"
+  tab.click("Save")
+  expect cells_in(tab, 2) == ["Plaque A1", "Cockerel A3", "Bell A2"]
+  expect cells_in(tab, 5) == ["$100,000", "$1,700,000", "$75,000"]
 }
 
 test "clearing a detail makes the object unresolved again" {

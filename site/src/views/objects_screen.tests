@@ -1,6 +1,7 @@
+import json
 import test_tabs { css, in_row, role }
-import ../rules/samples { plaque, sized }
-import ../visits { cells_in, headline, open_with }
+import ../rules/samples { plaque, project_of, sized }
+import ../visits { cells_in, choose_file, headline, open_with }
 
 with test_tabs
 
@@ -76,4 +77,19 @@ test "the page says when naming a set would take an object away from another" {
     == ["This breaks up “Leopards”. The objects that aren't ticked may then travel separately."]
   tab.type(role(:field, "Name of the set"), "leopards")
   expect tab.count(css("dialog .warning")) == 0
+}
+
+test "nothing is ticked once another budget has been opened, or Undo has brought the first back" {
+  tab = open_with(List.filled_by(5, at => plaque("Mine {at + 1}")))
+  tab.click("Objects")
+  tab.click(in_row("Mine 2", role(:checkbox)))
+  expect tab.count(css("tbody :checked")) == 1
+  theirs = project_of(List.filled_by(40, at => plaque("Theirs {at + 1}")))
+  choose_file(tab, ".json", json.encode(theirs))
+  tab.click("Replace")
+  expect headline(tab)[0] == "40 objects"
+  expect tab.count(css("tbody :checked")) == 0 and tab.is_disabled("Remove")
+  tab.click("Undo")
+  expect headline(tab)[0] == "5 objects"
+  expect tab.count(css("tbody :checked")) == 0 and tab.is_disabled("Remove")
 }
