@@ -43,6 +43,12 @@ It opens on an invented example. Choose **Start your own budget**, and then go t
 The browser keeps one budget. **Save to file** makes a copy to keep or to send. Undo (Ctrl+Z) takes
 back up to 100 changes, until the page is reloaded or another tab changes the budget.
 
+A tick or an open form only ever changes the object that you chose.
+
+- A tick goes when its object does, so nothing is ticked once the budget has been replaced.
+- If a form's object has gone, as when another tab removes it, saving the form adds it again. That's
+  also so if the budget has been replaced, even by a copy that has the same object.
+
 ## The rules that it keeps
 
 ### Proved
@@ -95,6 +101,8 @@ has an institution, and every institution has a city.
 - They take each bill as it's given. Its prices, and how it's divided among the institutions in a
   shipment, are only tested, against figures worked out by hand and a plain pricing at generated
   rates.
+- That ticks and forms keep to their objects is only tested, in two tabs. It rests on each new
+  object getting an id that's drawn at random from 2⁴⁹, as do all those in a budget that's opened.
 - They're about calls that return. That planning and costing never overflow or panic is only tested.
 - They end at the plan and the budget as data. That the page passes them the open budget, and all
   that it draws, words, prints and downloads, is only tested, against answers worked out by hand.

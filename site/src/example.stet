@@ -9,10 +9,13 @@ pub const example_title = "An example, with invented lenders and figures"
 
 const objects: Str = embed "example.csv"
 
+// Every tab has to give the example the same ids, and they mustn't be an older budget's 1, 2, 3.
+const id_seed = 1897
+
 // This isn't a constant, since the prover can't show that a constant's names aren't blank.
 pub fn example() -> Project {
   imported = catalogue.read_into(project.empty(), objects) catch _ { panic("example.csv is wrong") }
-  var made = imported.project
+  var made = copy imported.project
   made.title = example_title
   made.terms.naira_per_unit = 1500
   for city in imported.project.cities { made.change_city(city.id, it => it = quoted(city)) }
@@ -20,8 +23,11 @@ pub fn example() -> Project {
     made.change_lender(lender.id, it => it.agreement = agreement_with(lender.name))
   }
 
-  made
+  made.with_new_ids(id_seed)
 }
+
+// Whether it's the example in all but its objects' ids.
+pub fn is_untouched(entered: Project) -> Bool { entered.with_new_ids(id_seed) == example() }
 
 fn quoted(city: City) -> City {
   (freight_per_kg, courier_fare, export_permit): (Rate, Fee, Fee) = match city.name {

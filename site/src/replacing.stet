@@ -1,7 +1,7 @@
 // The ways to put another budget in place of the one that's open.
 import widgets/dialog
 import widgets/toasts
-import ./example { example, example_title }
+import ./example { example, example_title, is_untouched }
 import ./rules/project { Project, from_json }
 import ./store
 
@@ -31,7 +31,7 @@ pub action open_file(file: File) {
 
 // Undo doesn't outlast a reload, so this asks first if there's any of the team's own work to lose.
 fn replace_with(take next: Project) {
-  if store.current != example() and store.current != project.empty() {
+  if not is_untouched(store.current) and store.current != project.empty() {
     is_sure = await dialog.confirm(
       "Replace the budget that's open?",
       detail: "This browser keeps one budget. To keep this one too, save it to a file first.",
@@ -42,5 +42,5 @@ fn replace_with(take next: Project) {
     if not is_sure { return }
   }
 
-  store.change(it => it = copy next)
+  store.replace_budget(next)
 }

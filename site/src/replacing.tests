@@ -11,6 +11,8 @@ test "the untouched example gives way to an empty budget, and back, without a qu
   expect not tab.is_visible("Start your own budget")
   tab.click("See an example")
   expect headline(tab)[0] == "23 objects"
+  tab.click("New")
+  expect headline(tab)[0] == "0 objects"
 }
 
 test "the team's own work is only replaced if they say so, and Undo brings it back" {

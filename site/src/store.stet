@@ -1,5 +1,6 @@
-// The project as it stands. Every change goes through `change`, which saves it in the browser and
+// The project as it stands. Every change goes through `commit`, which saves it in the browser and
 // makes it one step to undo.
+import clock { random_id }
 import storage
 import extra/undo
 import ./example { example }
@@ -25,7 +26,18 @@ pub live costed = budget_for(@current, @planned)
 
 pub fn change(make_change: fn(edit Project)) {
   var next = copy @current
-  @history.change(edit next, make_change)
+  make_change(edit next)
+  commit(next, Set.of(@current.artworks.map(artwork => artwork.id)))
+}
+
+// None of its objects counts as one that's here now, whatever ids they came with.
+pub fn replace_budget(next: Project) { commit(next, Set()) }
+
+// Ticks and forms hold on to ids, here and in other tabs, so an object that's new gets one that was
+// never another's. A counter wouldn't do, since Undo, a file or another tab could set it back.
+fn commit(changed: Project, kept: Set<Int>) {
+  next = changed.with_new_ids(random_id(Int.max_value()), kept: kept)
+  if next != @current { @history.record(@current) }
   @saved.set(next)
 }
 

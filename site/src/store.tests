@@ -1,5 +1,6 @@
 // A tick or a form is left waiting while anything at all happens to the budget.
 import json
+import random
 import test_tabs { BrowserTab, css, in_row, open_tab, role }
 import ./rules/artworks { Details }
 import ./rules/samples { plaque, project_of }
@@ -7,7 +8,22 @@ import ./visits { cells_in, choose_file, open_with }
 
 with test_tabs
 
-type Step = add | remove_last | undo | redo | open_file | start_afresh | lose_storage
+type Step =
+  | add
+  | remove_last
+  | undo
+  | redo
+  | open_file
+  | start_afresh
+  | damage_storage
+  | clear_storage
+
+// Opening two tabs is slow, so there are fewer of these than a generated test would try.
+const histories = 30
+
+fn six_steps(edit rng: random.Rng) -> List<Step> {
+  List.filled_by(6, _ => Step.all[rng.below(Step.all.size)])
+}
 
 // Every object that a step brings in has this title, which no earlier one had.
 fn take_step(tab: BrowserTab, step: Step, title: Str) {
@@ -25,7 +41,8 @@ fn take_step(tab: BrowserTab, step: Step, title: Str) {
       choose_file(tab, ".json", json.encode(project_of(entries)))
     }
     :start_afresh => tab.click("New")
-    :lose_storage => tab.store(:local, storage_key, "damaged")
+    :damage_storage => tab.store(:local, storage_key, "damaged")
+    :clear_storage => tab.store(:local, storage_key, none)
   }
 
   if tab.is_visible(role(:button, "Replace")) { tab.click("Replace") }
@@ -42,16 +59,15 @@ fn two_tabs(is_just_added: Bool) -> (BrowserTab, BrowserTab) {
   (tab, other)
 }
 
-test "a tick stays on its object until that goes, and then nothing is ticked" (
-  steps: List<(Step, Bool)>,
-  is_just_added: Bool,
-) {
-  (tab, other) = two_tabs(is_just_added)
+test "a tick stays on its object until that goes, and then nothing is ticked" {
+  var rng = random.new(each(0..histories))
+  (tab, other) = two_tabs(rng.below(2) == 0)
   tab.click(in_row("Chosen", role(:checkbox)))
   var has_gone = false
-  for at, (step, is_here) in steps[..min(steps.size, 6)] {
+  for at, step in six_steps(edit rng) {
     // Removing takes ticks of its own, so that's left to the other tab.
-    take_step(if is_here and step != :remove_last { tab } else { other }, step, "Object {at}")
+    is_here = step != :remove_last and rng.below(2) == 0
+    take_step(if is_here { tab } else { other }, step, "Object {at}")
     has_gone = has_gone or not cells_in(tab, 2).has("Chosen")
     ticked = tab.texts(css("tbody tr:has(:checked) .link"))
     expect ticked == if has_gone { [] } else { ["Chosen"] }
@@ -59,14 +75,12 @@ test "a tick stays on its object until that goes, and then nothing is ticked" (
   }
 }
 
-test "a form saves its own object, once, and leaves every other as it was" (
-  steps: List<Step>,
-  is_just_added: Bool,
-) {
-  (tab, other) = two_tabs(is_just_added)
+test "a form saves its own object, once, and leaves every other as it was" {
+  var rng = random.new(each(0..histories))
+  (tab, other) = two_tabs(rng.below(2) == 0)
   tab.click("Chosen")
   tab.type(role(:field, "Agreed value ($)"), "75000")
-  for at, step in steps[..min(steps.size, 6)] { take_step(other, step, "Object {at}") }
+  for at, step in six_steps(edit rng) { take_step(other, step, "Object {at}") }
   before = objects_in(other)
   tab.click("Save")
   after = objects_in(other)
@@ -75,6 +89,23 @@ test "a form saves its own object, once, and leaves every other as it was" (
 }
 
 fn objects_in(tab: BrowserTab) -> List<Details> {
-  kept = from_json(tab.stored(:local, storage_key) else "") else example()
-  kept.artworks.map(artwork => artwork.details)
+  tab.click("Save to file")
+  file = from_json(tab.downloads().last()?.text() else "") else panic("it's a budget")
+  file.artworks.map(artwork => artwork.details)
+}
+
+test "a tick is gone for good with its object, whatever takes its place" {
+  steps: List<Step> =
+    each([:undo, :add], [:remove_last, :add], [:start_afresh, :undo], [:clear_storage])
+  (tab, other) = two_tabs(steps[0] == :undo)
+  tab.click(in_row("Chosen", role(:checkbox)))
+  for step in steps { take_step(other, step, "Later") }
+  expect cells_in(tab, 2).size >= 2 and tab.is_disabled("Remove")
+}
+
+test "a change that changes nothing isn't a step to undo" {
+  tab = open_with([plaque("A")])
+  tab.click("Objects")
+  choose_file(tab, ".csv", "Title,Institution,City\nA,Mill Museum,Leeds")
+  expect tab.is_visible("Added 0 objects, and updated 1.") and tab.is_disabled("Undo")
 }

@@ -1,11 +1,14 @@
 // Everything that the team has entered. The plan and the budget are worked out from this alone.
 import json { Json }
+import random
 import unicode
 import ./artworks { Artwork, Details }
 import ./lenders { City, Lender }
 import ./pieces { Piece }
 import ./terms { Terms }
 import ./units { Name }
+
+const id_limit = 1 << 50
 
 pub type Project {
   pub title: Text = "",
@@ -96,6 +99,42 @@ pub fn Project.update(edit self, id: Int, entry: Entry) {
 
 pub fn Project.remove(edit self, ids: [Int]) {
   @artworks.retain(artwork => not ids.has(artwork.id))
+}
+
+// Draws an id at random for each object, apart from those whose ids are to be kept. There are so
+// many to draw from that no other object will have had it, in any tab or any earlier budget.
+pub fn Project.with_new_ids(self, seed: Int, kept: Set<Int> = Set()) -> Project {
+  claim are_renumbered(result.artworks, @artworks, kept)
+
+  var rng = random.new(seed), taken = copy kept, artworks = List<Artwork>()
+  for at, artwork in @artworks {
+    invariant are_renumbered(artworks, @artworks[..at], kept)
+    invariant are_distinct(artworks.map(it => it.id))
+    invariant (every id in kept { taken.has(id) }) and every it in artworks { taken.has(it.id) }
+
+    var id = artwork.id
+    if not kept.has(id) {
+      loop {
+        id = 1 + rng.below(id_limit / 2)
+        if not taken.has(id) { break }
+      }
+
+      taken.add(id)
+    }
+
+    artworks.push(Artwork { ..artwork, id })
+  }
+
+  Project { ..self, artworks }
+}
+
+// Nothing has changed but the ids. Those that were to be kept are, and no other object has one.
+spec fn are_renumbered(after: [Artwork], before: [Artwork], kept: Set<Int>) -> Bool {
+  after.size == before.size and every at, was in before {
+    id = after[at].id
+    after[at] == Artwork { ..was, id }
+      and if kept.has(was.id) { id == was.id } else { is_id(id) and not kept.has(id) }
+  }
 }
 
 // Puts the objects in the set that has this name, or in none if it's blank.
@@ -194,4 +233,4 @@ pub fn from_json(text: Str) -> Project? {
   if is_sound { project } else { none }
 }
 
-fn is_id(id: Int) -> Bool { 0 < id < 1 << 50 }
+fn is_id(id: Int) -> Bool { 0 < id < id_limit }
