@@ -1,0 +1,95 @@
+// Which shipments are marked to fly apart, on this screen and in the budget.
+import csv
+import test_tabs { BrowserTab, css, open_tab }
+import ../rules/project { Entry }
+import ../rules/samples { plaque, project_of, sized, weighing }
+import ../rules/units { Name, Value }
+import ../visits { headline, open_project, open_with }
+
+with test_tabs
+
+// Each marked shipment's name, and then what it says.
+fn marks(tab: BrowserTab) -> List<Text> {
+  tab.texts(css(".shipment:has(.apart) :is(h3, .apart)")).chunks(2).map(pair => pair.join(": "))
+}
+
+// The budget's warnings about aircraft. Its packing lists have to have the marks that the Shipments
+// screen has, and its spreadsheet the warnings that are printed.
+fn warnings(tab: BrowserTab) -> List<Text> {
+  on_screen = marks(tab)
+  tab.click("Budget")
+  tab.click("Include packing lists")
+  tab.click("Download CSV")
+  expect marks(tab) == on_screen
+  notes = csv.rows(tab.downloads()[0].text(), ',').filter(row => row[2] == "Note")
+  expect notes.map(row => row[3]) == tab.texts(css(".caveat"))
+  tab.texts(css(".caveat")).filter(it => it.contains("aircraft"))
+}
+
+fn heavy(value: Value, release: Str = "2027-03-01", city: Name = "London") -> Entry {
+  weighing(sized(plaque("Plaque", value: value, release: release, city: city), 49, 38, 8), 17)
+}
+
+test "the example's leopards are kept off one aircraft, at the same cost" {
+  tab = open_tab("/")
+  expect tab.count(css(".shipment")) == 7 and headline(tab)[2] == "$164,902"
+  expect marks(tab) == [
+    "London 2: Must fly apart from London 3, on a different aircraft.",
+    "London 3: Must fly apart from London 2, on a different aircraft.",
+  ]
+
+  expect warnings(tab) == [
+    "London 2 and London 3 leave on 20 Sep 2027 and are worth $6,720,000 together, over the insurer's limit of $5,000,000, so each must fly on a different aircraft.",
+  ]
+
+  tab.set_printing(true)
+  expect marks(tab).size == 2 and tab.has_text(css(".sheet"), "$6,720,000 together")
+}
+
+test "the marks follow the limit that's being tried" {
+  tab = open_tab("/")
+  for _ in 0..2 { tab.press_in("Insurer's limit", "right") }
+  expect tab.has_text(css(`[aria-label="London 2"] .gauges`), "$6,720,000 of $7,000,000")
+  expect marks(tab) == [
+    "Boston 1: Must fly apart from Boston 2, on a different aircraft.",
+    "Boston 2: Must fly apart from Boston 1, on a different aircraft.",
+  ]
+}
+
+test "shipments that only their weight parts are marked by the limit that's being tried" {
+  var entered = project_of([heavy(3_000_000), heavy(3_000_000)])
+  entered.terms.limits.shipment_weight = 40
+  tab = open_project(entered)
+  expect marks(tab).size == 2
+  tab.press_in("Insurer's limit", "right")
+  expect tab.count(css(".shipment")) == 2 and marks(tab) == []
+}
+
+test "three shipments each name the other two, and another city or day doesn't count" {
+  tab = open_with(
+    List.filled(3, heavy(3_000_000))
+      + [heavy(3_000_000, city: "Berlin"), heavy(3_000_000, release: "2027-03-02")]
+  )
+
+  expect tab.count(css(".shipment")) == 5
+  expect marks(tab) == [
+    "London 1: Must fly apart from London 2 and London 3, on a different aircraft.",
+    "London 2: Must fly apart from London 1 and London 3, on a different aircraft.",
+    "London 3: Must fly apart from London 1 and London 2, on a different aircraft.",
+  ]
+
+  expect warnings(tab) == [
+    "London 1, London 2 and London 3 leave on 15 Mar 2027 and are worth $9,000,000 together, over the insurer's limit of $5,000,000, so each must fly on a different aircraft.",
+  ]
+}
+
+test "exactly the limit may share an aircraft, and a dollar more may not" {
+  (value, marked): (Value, Int) = each((2_500_000, 0), (2_500_001, 2))
+  var entered = project_of([heavy(2_500_000), heavy(value)])
+  entered.terms.limits.shipment_weight = 40
+  tab = open_project(entered)
+  expect tab.texts(css(".leaves")) == ["Leaves 15 Mar 2027", "Leaves 15 Mar 2027"]
+  expect marks(tab).size == marked
+  expect warnings(tab).map(it => it.contains("$5,000,001 together"))
+    == List.filled(marked / 2, true)
+}
