@@ -1,10 +1,13 @@
 // Which shipments are marked to fly apart, on this screen and in the budget.
 import csv
+import random
 import test_tabs { BrowserTab, css, open_tab }
+import ../rules/cells { read_amount }
 import ../rules/project { Entry }
 import ../rules/samples { plaque, project_of, sized, weighing }
 import ../rules/units { Name, Value }
 import ../visits { headline, open_project, open_with }
+import ../wording { listed }
 
 with test_tabs
 
@@ -92,4 +95,48 @@ test "exactly the limit may share an aircraft, and a dollar more may not" {
   expect marks(tab).size == marked
   expect warnings(tab).map(it => it.contains("$5,000,001 together"))
     == List.filled(marked / 2, true)
+}
+
+// A shipment, as its card gives it.
+data Card { name: Text, city: Text, day: Text, value: Int }
+
+fn cards(tab: BrowserTab) -> List<Card> {
+  tab.texts(css(".shipment :is(h3, .leaves strong, .gauge:first-child span)")).chunks(3).map(it => {
+    value = read_amount(it[2].cut(' ').0, "$") else panic("it's an amount")
+    Card { name: it[0], city: it[0].cut(' ').0, day: it[1], value }
+  })
+}
+
+test "shipments are marked just when those from their city on their day are over the limit" {
+  var rng = random.new(each(0..30))
+  values: List<Value> = [1_000_000, 2_500_000, 2_500_001, 5_000_000]
+  var entered = project_of(
+    List.filled_by(
+      2 + rng.below(7),
+      _ => heavy(
+        values[rng.below(4)],
+        release: ["2027-03-01", "2027-03-02"][rng.below(2)],
+        city: if rng.below(3) == 0 { "Berlin" } else { "London" },
+      ),
+    )
+  )
+
+  entered.terms.limits.shipment_weight = if rng.below(2) == 0 { 40 } else { 1500 }
+  entered.terms.timing.longest_wait = if rng.below(2) == 0 { 0 } else { 60 }
+  tab = open_project(entered)
+  shown = cards(tab)
+  var expected = List<Text>(), days = Set<Text>()
+  for card in shown {
+    together = shown.filter(it => it.city == card.city and it.day == card.day)
+    value = together.sum(it => it.value)
+    if value <= 5_000_000 { continue }
+    others = listed(together.filter(it => it != card).map(it => it.name))
+    expected.push("{card.name}: Must fly apart from {others}, on a different aircraft.")
+    names = listed(together.map(it => it.name))
+    days.add("{names} leave on {card.day} and are worth ${value.with_commas()} together")
+  }
+
+  expect not shown.is_empty() and marks(tab) == expected
+  expect warnings(tab).map(it => Text(it.cut_text(", over").0)).sorted()
+    == days.map(it => it).sorted()
 }
