@@ -15,16 +15,13 @@ only been tried in Chromium.
 
 ## Questions for the owner
 
-1. **Is the insurer's limit for each shipment, or for each flight?** It's taken to be for each
-   shipment, and several may leave one city on one day. The example's London 2 and London 3 are
-   worth $6,720,000 together, against a limit of $5,000,000, and nothing says to fly them apart.
-2. **Should a set be parted when a packer could have kept it together?** It can be in two cases, and
+1. **Should a set be parted when a packer could have kept it together?** It can be in two cases, and
    the page then names the weight or bulk limit.
    - It has seven or more objects. Seven plaques that can be crated at 140 kg are parted by any
      limit under 147 kg. A wider search would slow the page, and couldn't be complete.
    - Sharing a crate would be lighter but bulkier. Two plaques weigh 41 kg in one crate and 46 kg in
      two, but are parted by a 41 kg limit, since the one crate is 2% bulkier.
-3. **Is it worth searching for the fewest shipments?** Objects worth $2.5m, $2m, $2m, $1.5m, $1m and
+2. **Is it worth searching for the fewest shipments?** Objects worth $2.5m, $2m, $2m, $1.5m, $1m and
    $1m go in three, though two would do. At the starting rates, that's a few thousand dollars more.
 
 ## Using it
@@ -42,6 +39,12 @@ It opens on an invented example. Choose **Start your own budget**, and then go t
 
 The browser keeps one budget. **Save to file** makes a copy to keep or to send. Undo (Ctrl+Z) takes
 back up to 100 changes, until the page is reloaded or another tab changes the budget.
+
+The insurer's limit is for any one aircraft. When the shipments that leave one city on one day are
+together worth more than that, each must fly on a different aircraft. Exactly the limit is allowed.
+Each says so and names the others, on the Shipments screen and its packing list, and the budget has
+one warning for that city and day. This changes no grouping, date or cost. The page doesn't look at
+connecting flights, or at shipments that leave on different days or from different cities.
 
 A tick or an open form only ever changes the object that you chose.
 
@@ -80,6 +83,14 @@ Of the budget for such a plan, in [budget.stet](site/src/rules/budget.stet):
   shipments' bills, and the budget's total is the sum of those.
 - An institution's line for a cost is what the bills charge for its objects. It bears the percentage
   that it agreed to for that cost, rounded down, and Benin City bears the rest.
+
+Of any shipments and any limit, in [flights.stet](site/src/rules/flights.stet):
+
+- A city and a day are listed just when the shipments that leave there on that day are together
+  worth more than the limit. They're listed once, with all those shipments and their joint value.
+- A shipment is told to fly apart from the others of its city and day just when they're listed, and
+  never from any other. That the page passes in all its shipments, and the limit that's saved or
+  being tried, is only tested.
 
 Of an import, in [catalogue.stet](site/src/rules/catalogue.stet):
 

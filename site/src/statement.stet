@@ -5,6 +5,7 @@ import ./explanations { why_unresolved }
 import ./rules/bills { chargeable_kg, cites_count }
 import ./rules/breaches { total_value }
 import ./rules/budget { Account, Budget, Split }
+import ./rules/flights { crowded_days }
 import ./rules/lenders { City, Cost }
 import ./rules/plan { Plan }
 import ./rules/project { Project }
@@ -84,8 +85,8 @@ fn basis(cost: Cost, account: Account, city: City, terms: Terms) -> Text {
   }
 }
 
-// What a reader has to know before relying on the total.
-pub fn caveats(budget: Budget, plan: Plan) -> List<Text> {
+// What a reader has to know before relying on the total, or booking a flight.
+pub fn caveats(budget: Budget, plan: Plan, terms: Terms) -> List<Text> {
   var sentences = List<Text>()
   if not plan.unresolved.is_empty() {
     left_out = wording.objects(plan.unresolved.size)
@@ -96,6 +97,15 @@ pub fn caveats(budget: Budget, plan: Plan) -> List<Text> {
   if not estimated.is_empty() {
     cities = wording.listed(estimated)
     sentences.push("The rates from {cities} are estimates, and haven't been quoted.")
+  }
+
+  limit = wording.money(terms.limits.value, terms.currency)
+  for crowded in crowded_days(budget.consignments(), terms.limits.value) {
+    (names, day) = (wording.listed(crowded.names), wording.date(crowded.day))
+    value = wording.money(crowded.value, terms.currency)
+    sentences.push(
+      "{names} leave on {day} and are worth {value} together, over the insurer's limit of {limit}, so each must fly on a different aircraft."
+    )
   }
 
   sentences
@@ -128,7 +138,7 @@ pub fn to_csv(budget: Budget, plan: Plan, project: Project) -> Text {
     }
   }
 
-  for caveat in caveats(budget, plan) {
+  for caveat in caveats(budget, plan, terms) {
     out.write_row(["", "", "Note", caveat, "", "", "", "", ""])
   }
 

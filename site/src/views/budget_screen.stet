@@ -2,6 +2,7 @@
 import icons { Icon }
 import ../downloads
 import ../rules/budget { CityBudget }
+import ../rules/flights { crowded_days }
 import ../rules/lenders { Cost }
 import ../statement
 import ../store { money }
@@ -40,9 +41,13 @@ pub view BudgetScreen() {
       "Each charge is rounded up to a whole amount, and an institution's share is rounded down."
     </p>
     if @has_packing_lists {
+      consignments = store.costed.consignments()
+      crowded = crowded_days(consignments, store.terms.limits.value)
       <section class="packing-lists">
         <h2>"Packing lists"</h2>
-        for consignment in store.costed.consignments() { <ShipmentCard consignment={consignment}/> }
+        for consignment in consignments {
+          <ShipmentCard consignment={consignment} crowded={crowded}/>
+        }
       </section>
     }
   </article>
@@ -65,7 +70,9 @@ view Summary() {
       <b>{money(split.home)}</b> "{naira} for Benin City."
     </p>
   }
-  for caveat in statement.caveats(store.costed, store.planned) { <p class="caveat">{caveat}</p> }
+  for caveat in statement.caveats(store.costed, store.planned, store.terms) {
+    <p class="caveat">{caveat}</p>
+  }
   if store.costed.cities.is_empty() { return }
   <BudgetTable
     label="By lending city"

@@ -16,6 +16,7 @@ header {
 
 h3, .total { font: 1.4rem var(--font-heading); font-variant-numeric: lining-nums }
 .total { margin-left: auto }
+.apart { grid-column: 1 / -1; padding-left: 0.7rem; border-left: 3px solid var(--coral) }
 
 .load { display: grid; gap: 0.9rem; align-content: start; grid-template-columns: minmax(0, 1fr) }
 .gauges { display: grid; grid-template-columns: repeat(3, auto); gap: 1rem; font-size: 0.85rem }

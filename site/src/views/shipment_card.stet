@@ -3,14 +3,16 @@ import ../drawing/crate_picture { LoadingBay }
 import ../rules/breaches { cubic_cm_per_cubic_metre, total_volume, total_weight }
 import ../rules/budget { Consignment }
 import ../rules/crates { Crate }
+import ../rules/flights { CrowdedDay, apart_from }
 import ../rules/lenders { Cost }
 import ../rules/shipments { Shipment }
 import ../store { money }
 import ../wording { cubic_metres, kilograms }
 
-pub view ShipmentCard(consignment: Consignment) {
+pub view ShipmentCard(consignment: Consignment, crowded: List<CrowdedDay>) {
   shipment = consignment.shipment
   bill = consignment.bill
+  others = apart_from(consignment, crowded)
 
   <article
     class="shipment panel"
@@ -26,6 +28,12 @@ pub view ShipmentCard(consignment: Consignment) {
       </p>
       <p class="total">{money(bill.total())}</p>
     </header>
+    if not others.is_empty() {
+      <p class="apart">
+        <strong>"Must fly apart"</strong>
+        " from {wording.listed(others)}, on a different aircraft."
+      </p>
+    }
     <div class="load">
       <LoadingBay crates={shipment.crates} couriers={bill.couriers}/>
       <Gauges shipment={shipment}/>

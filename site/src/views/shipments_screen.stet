@@ -1,6 +1,7 @@
 // The plan, on the saved terms or on others that are being tried.
 import ../drawing/timeline { Timeline }
 import ../rules/budget { budget_for }
+import ../rules/flights { crowded_days }
 import ../rules/plan { Plan }
 import ../rules/trials { Trial }
 import ../store
@@ -14,6 +15,8 @@ pub view ShipmentsScreen() {
   live saved = Trial.saved_in(store.current)
   live shown = if @trial is some(trial) { plan_on(trial) } else { store.planned }
   live budget = budget_for(store.current, @shown)
+  live consignments = @budget.consignments()
+  live crowded = crowded_days(@consignments, (@trial else @saved).limit)
 
   task end_trial_when_terms_change {
     restart on @saved
@@ -45,7 +48,9 @@ pub view ShipmentsScreen() {
       <SetList plan={@shown} budget={@budget}/>
     </aside>
     <section class="cards" aria-label="Shipments, as they leave">
-      for consignment in @budget.consignments() { <ShipmentCard consignment={consignment}/> }
+      for consignment in @consignments {
+        <ShipmentCard consignment={consignment} crowded={@crowded}/>
+      }
     </section>
   </div>
 }
