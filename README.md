@@ -13,17 +13,6 @@ only been tried in Chromium.
     stet prove          # proves the claims
     stet release        # writes the site to site/dist
 
-## Questions for the owner
-
-1. **Should a set be parted when a packer could have kept it together?** It can be in two cases, and
-   the page then names the weight or bulk limit.
-   - It has seven or more objects. Seven plaques that can be crated at 140 kg are parted by any
-     limit under 147 kg. A wider search would slow the page, and couldn't be complete.
-   - Sharing a crate would be lighter but bulkier. Two plaques weigh 41 kg in one crate and 46 kg in
-     two, but are parted by a 41 kg limit, since the one crate is 2% bulkier.
-2. **Is it worth searching for the fewest shipments?** Objects worth $2.5m, $2m, $2m, $1.5m, $1m and
-   $1m go in three, though two would do. At the starting rates, that's a few thousand dollars more.
-
 ## Using it
 
 It opens on an invented example. Choose **Start your own budget**, and then go through the screens.
@@ -43,14 +32,26 @@ back up to 100 changes, until the page is reloaded or another tab changes the bu
 The insurer's limit is for any one aircraft. When the shipments that leave one city on one day are
 together worth more than that, each must fly on a different aircraft. Exactly the limit is allowed.
 Each says so and names the others, on the Shipments screen and its packing list, and the budget has
-one warning for that city and day. This changes no grouping, date or cost. The page doesn't look at
-connecting flights, or at shipments that leave on different days or from different cities.
+one warning for that city and day. This changes no grouping, date or cost.
 
 A tick or an open form only ever changes the object that you chose.
 
 - A tick goes when its object does, so nothing is ticked once the budget has been replaced.
 - If a form's object has gone, as when another tab removes it, saving the form adds it again. That's
   also so if the budget has been replaced, even by a copy that has the same object.
+
+## Its limits
+
+- The page doesn't know the flights. It doesn't look at connecting flights, or at shipments that
+  leave on different days or from different cities.
+- A set of seven or more is only crated largest first. Seven plaques that can be crated at 140 kg
+  are parted by any limit under 147 kg.
+- A shared crate is never bulkier than separate ones, even if it would be lighter. Two plaques weigh
+  41 kg in one crate and 46 kg in two, but are parted by a 41 kg limit, since the one crate is 2%
+  bulkier.
+- There's no search for the fewest shipments. Objects worth $2.5m, $2m, $2m, $1.5m, $1m and $1m go
+  in three, though two would do.
+- If two tabs save at the same moment, the later save wins.
 
 ## The rules that it keeps
 
