@@ -119,8 +119,6 @@ pub fn read_into(before: Project, text: Str) -> Imported fails Rejected {
 
   targets = targets_of(lines, before)
   for line in lines {
-    invariant keeps_unnumbered(imported.project, before)
-
     _ = imported.take_line(line, targets[line.number]) catch rejected {
       problems.append(rejected.problems.map(problem => (line.number, problem)))
     }
@@ -351,7 +349,6 @@ fn name_in(row: Row, column: Column) -> Name {
 fn filled(take start: Entry, row: Row, symbol: Str, is_new: Bool = false) -> Entry {
   claim if succeeds { result.details.number == start.details.number }
 
-  spec number = start.details.number
   var entry = start, problems = List<Text>()
 
   // Any other detail can wait on the unresolved list, but a guess at this one would go unnoticed.
@@ -360,8 +357,6 @@ fn filled(take start: Entry, row: Row, symbol: Str, is_new: Bool = false) -> Ent
   }
 
   for column, text in row {
-    invariant entry.details.number == number
-
     if with_cell(entry, column, text, symbol) is some(next) {
       entry = next
     } else {

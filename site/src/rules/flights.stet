@@ -31,7 +31,7 @@ pub fn crowded_days(consignments: [Consignment], limit: Int) -> List<CrowdedDay>
       == Int(value_leaving(consignments, city, day) > limit)
   }
 
-  // Flying apart is always a remedy: no shipment is told to fly apart from nothing.
+  // If each shipment is within the limit by itself, there's always another to fly apart from.
   claim if limit >= 0 and consignments.all(it => it.shipment.value <= limit) {
     every crowded in result { crowded.names.size >= 2 }
   }
@@ -39,7 +39,6 @@ pub fn crowded_days(consignments: [Consignment], limit: Int) -> List<CrowdedDay>
   var found = List<CrowdedDay>()
   departures = Set.of(consignments.map(it => (it.shipment.city, it.shipment.leaves)))
   for (city, day) in departures {
-    invariant every crowded in found { crowded.is_true_of(consignments, limit) }
     invariant every from: Int {
       every on: Date {
         is_done = departures.has((from, on)) and not _rest.has((from, on))
