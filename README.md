@@ -23,7 +23,8 @@ It opens on an invented example. Choose **Start your own budget**, and then go t
 3. **Terms.** Give the limits, the padding, the timing and the other rates. The figures that it
    starts with are placeholders, and not quotations.
 4. **Shipments.** See what leaves when, what's unresolved and why. Two sliders try another value
-   limit or a longer wait, and save nothing until you keep it.
+   limit or a longer wait, and save nothing until you keep it. **Book** fixes a shipment, with its
+   day and your agent's quotes.
 5. **Budget.** Print it, with packing lists if you like, or download it as CSV.
 
 The browser keeps one budget. **Save to file** makes a copy to keep or to send. Undo (Ctrl+Z) takes
@@ -39,6 +40,33 @@ A tick or an open form only ever changes the object that you chose.
 - A tick goes when its object does, so nothing is ticked once the budget has been replaced.
 - If a form's object has gone, as when another tab removes it, saving the form adds it again. That's
   also so if the budget has been replaced, even by a copy that has the same object.
+
+## Bookings
+
+Each card on the Shipments screen offers **Book**, unless the sliders are trying unsaved terms. Any
+day from its objects' last release onward will do, whatever the timing terms say. The card then lets
+you change the day and the quotes, or cancel the booking, which drops the quotes and returns its
+objects to planning. Bookings are saved with the budget, and Undo covers them.
+
+- **What stays fixed.** A booked shipment keeps its number, its day, its objects, and each crate's
+  number, contents and size. Nothing joins it, and later changes to the foam or to the most objects
+  in a crate don't touch it.
+- **The other objects** are planned as if the booked ones weren't there. Their shipments take, in
+  order of leaving, the lowest numbers that no booking in their city has.
+- **A change that would break a booking is refused,** and the page names the booking and what's in
+  the way. That's removing a booked object, clearing a detail that it needs, changing its
+  measurements, weight, material, institution or city, releasing it after the booked day, or a value
+  or a limit that would put the booking over the insurer's or the carrier's limits. An import is
+  refused whole, naming the row. Any other change goes through, and shows on the packing list.
+- **Even a shipment that has flown is held to today's limits.** So a limit can't be lowered below
+  what any booking needs, however long ago it left.
+- **A set** that's partly in a booking and partly elsewhere is shown as parted, naming the booking
+  and any limit that parts it anyway. Its unbooked objects are planned as a set of their own.
+- **A quote** is a whole amount, zero included, that replaces one of a shipment's six estimates. A
+  blank stays an estimate at today's rates. A quote is divided among the shipment's institutions in
+  proportion to their estimates for that cost, or by insured value if those are all zero. Each part
+  is its exact share, rounded up or down, and the agreed percentages then apply.
+- **If the shipment has changed since its form opened,** nothing is booked, and the page says why.
 
 ## Its limits
 
