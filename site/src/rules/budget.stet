@@ -196,7 +196,9 @@ fn city_budget(city: City, lenders: [Lender], plan: Plan) -> CityBudget {
 
   claim if plan.is_sent_by(lenders) { result.total() == billed(result.consignments) }
 
-  var consignments = List<Consignment>()
+  booked =
+    Set.of(plan.shipments.filter(it => it.city == city.id).filter_map(it => it.booking?.number))
+  var consignments = List<Consignment>(), last_planned = 0
   for shipment in plan.shipments {
     invariant every it in consignments {
       plan.shipments.has(it.shipment)
@@ -205,11 +207,13 @@ fn city_budget(city: City, lenders: [Lender], plan: Plan) -> CityBudget {
     }
 
     if shipment.city != city.id { continue }
-    number = consignments.size + 1
+    if shipment.booking is none { last_planned = next_free(last_planned, booked) }
+    number = shipment.booking?.number else last_planned
     name = "{city.name} {number}"
     consignments.push(Consignment { name, number, shipment, bill: bill_for(shipment, city) })
   }
 
+  consignments.sort_by(it => (it.shipment.leaves, it.number))
   local = lenders.filter(lender => lender.city == city.id)
   var accounts = local.map(lender => account(lender, consignments))
   prove every charge in charges_in(consignments) {
@@ -235,6 +239,16 @@ fn city_budget(city: City, lenders: [Lender], plan: Plan) -> CityBudget {
 
   accounts.retain(it => not it.crates.is_empty())
   CityBudget { city, consignments, accounts }
+}
+
+// The lowest number after this one that isn't taken.
+fn next_free(after: Int, taken: Set<Int>) -> Int {
+  claim result > after and not taken.has(result)
+  claim every skipped in after + 1..result { taken.has(skipped) }
+
+  var number = after + 1
+  while taken.has(number) { number += 1 }
+  number
 }
 
 // The agreed share is taken of each kind of cost as a whole, so that it's only rounded once.

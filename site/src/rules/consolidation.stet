@@ -23,8 +23,9 @@ pub spec fn carriers_of(shipments: [Shipment], set: Str) -> Int {
   shipments.count(shipment => members_in(shipment.crates, set) > 0)
 }
 
+// They're planned on these terms, and not fixed by a booking.
 pub spec fn all_follow(shipments: [Shipment], terms: Terms) -> Bool {
-  every shipment in shipments { shipment.terms == terms }
+  every shipment in shipments { shipment.terms == terms and shipment.booking is none }
 }
 
 // It carries one object, or objects of one set.
@@ -91,7 +92,7 @@ pub fn consolidate(lots: [Shipment], terms: Terms, longest_wait: Days?) -> List<
 
 // Adds a lot to the first shipment that can take it, or else sends it by itself.
 fn merge(edit merged: List<Shipment>, lot: Shipment, longest_wait: Days?) {
-  proved require all_follow(merged, lot.terms)
+  proved require all_follow(merged, lot.terms) and lot.booking is none
   claim all_follow(merged, lot.terms)
   claim every artwork: Artwork {
     copies_aboard(merged, artwork)
@@ -129,7 +130,7 @@ fn merge(edit merged: List<Shipment>, lot: Shipment, longest_wait: Days?) {
 }
 
 fn first_fit(merged: [Shipment], lot: Shipment, longest_wait: Days?) -> (Size, Shipment)? {
-  proved require all_follow(merged, lot.terms)
+  proved require all_follow(merged, lot.terms) and lot.booking is none
 
   for at, shipment in merged {
     if longest_wait is some(days) and wait_if_joined(shipment, lot) > days { continue }

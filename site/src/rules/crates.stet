@@ -32,6 +32,21 @@ pub fn Crate.around(piece: Piece) -> Crate {
   Crate { pieces: [piece], lender: piece.artwork.lender, inside: piece.slot }
 }
 
+// A crate that has these pieces in this order, whether or not that's a good way to share one.
+pub fn Crate.holding(pieces: [Piece]) -> Crate {
+  proved require 1 <= pieces.size <= most_places
+  proved require every piece in pieces { piece.artwork.lender == pieces[0].artwork.lender }
+  claim result.pieces == pieces
+
+  inside = Extent {
+    width: pieces.map(piece => piece.slot.width).max() else panic("there's a piece"),
+    depth: pieces.sum(piece => piece.slot.depth),
+    height: pieces.map(piece => piece.slot.height).max() else panic("there's a piece"),
+  }
+
+  Crate { pieces, lender: pieces[0].artwork.lender, inside }
+}
+
 pub fn Crate.outside(self) -> Extent {
   // It has a wall on all six sides, and stands on skids.
   claim result.width == @inside.width + 2 * wall_cm and result.depth == @inside.depth + 2 * wall_cm

@@ -63,8 +63,12 @@ pub fn Piece.from(artwork: Artwork, city: Int, padding: Padding) -> Piece? {
       and piece.padding == padding.around(artwork.details.material)
   }
 
+  Piece.in_foam(artwork, city, padding.around(artwork.details.material))
+}
+
+// The same, for foam of a given thickness, whatever the terms now say.
+pub fn Piece.in_foam(artwork: Artwork, city: Int, foam: Thickness) -> Piece? {
   details = artwork.details
-  foam = padding.around(details.material)
   (width, depth) = (padded(try details.width, foam), padded(try details.depth, foam))
   height = padded(try details.height, foam)
   Piece {

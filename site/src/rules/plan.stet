@@ -1,5 +1,6 @@
 // Works out where every object goes. The claims on `make` are the rules that the page promises.
 import ./artworks { Artwork }
+import ./bookings { Booking }
 import ./breaches { Overload }
 import ./consolidation {
   all_follow, carriers_of, consolidate, copies_aboard, is_aboard, is_one_group, keeps_to_wait,
@@ -7,6 +8,7 @@ import ./consolidation {
 import ./crates { copies_in, have_gained, holds, members_in, no_members, value_of }
 import ./groups { Group, copies_among, groups_of }
 import ./lenders { Lender }
+import ./obstacles { shipment_for }
 import ./pieces { Piece, largest_first }
 import ./project { Project, listed_once }
 import ./schedule { is_last_ready_on }
@@ -39,6 +41,13 @@ pub spec fn Plan.appearances(self, artwork: Artwork) -> Int {
 // How many places a set's objects are in. Each shipment is a place, and so is the unresolved list.
 pub spec fn Plan.places(self, set: Str) -> Int {
   carriers_of(@shipments, set) + Int(@unresolved.count(entry => entry.artwork.set == set) > 0)
+}
+
+// Some of this set is in a booked shipment.
+spec fn Plan.has_booked(self, set: Str) -> Bool {
+  any shipment in @shipments {
+    shipment.booking is not none and members_in(shipment.crates, set) > 0
+  }
 }
 
 // One of the reasons is about the whole of this set.
@@ -100,21 +109,35 @@ pub fn make(project: Project) -> Plan {
     }
   }
 
-  // Each leaves on the day that its last object is ready, which allows for the days to pack and for
-  // "Nothing leaves before". No object is kept back longer than the longest wait, except by its
-  // set.
-  claim every shipment in result.shipments {
-    is_last_ready_on(shipment.crates, project.terms.timing, shipment.leaves)
-      and keeps_to_wait(shipment, project.terms.timing.longest_wait)
+  // Each booking has one shipment, whose type gives it that booking's day and crates. No other
+  // shipment is booked.
+  claim every booking: Booking {
+    result.shipments.count(shipment => shipment.booking == booking)
+      == project.bookings.count(other => other == booking)
   }
 
-  // Each keeps to this project's other limits too.
-  claim all_follow(result.shipments, project.terms)
+  // Any other leaves on the day that its last object is ready, which allows for the days to pack
+  // and for "Nothing leaves before". No object is kept back longer than the longest wait, except by
+  // its set.
+  claim every shipment in result.shipments {
+    if shipment.booking is none {
+      is_last_ready_on(shipment.crates, project.terms.timing, shipment.leaves)
+        and keeps_to_wait(shipment, project.terms.timing.longest_wait)
+    }
+  }
 
-  // Each object is padded as the terms say, and leaves from its institution's city.
+  // Booked or not, each keeps to this project's other limits too.
+  claim every shipment in result.shipments { shipment.terms == project.terms }
+
+  // Each object leaves from its institution's city, and is padded as the terms say unless it's
+  // booked.
   claim every shipment in result.shipments {
     every crate in shipment.crates {
-      every piece in crate.pieces { project.has_piece(piece) and piece.city == shipment.city }
+      every piece in crate.pieces {
+        project.has_in_its_city(piece)
+          and piece.city == shipment.city
+          and (shipment.booking is not none or project.has_piece(piece))
+      }
     }
   }
 
@@ -130,11 +153,61 @@ pub fn make(project: Project) -> Plan {
   // breaks by itself. So everything else is shipped.
   claim every entry in result.unresolved { entry.is_fair_to(project) }
 
-  // A set stays together, or the plan says which limit prevents it.
-  claim every set: Text { result.places(set) <= 1 or result.explains(set, project) }
+  // A set stays together, or some of it is booked, or the plan says which limit prevents it.
+  claim every set: Text {
+    result.places(set) <= 1 or result.has_booked(set) or result.explains(set, project)
+  }
+
   claim every parting in result.partings { parting.is_fair_to(project) }
 
   // Objects that travel together are never said to be over a limit.
+  claim every parting in result.partings {
+    every shipment in result.shipments { not has_all(shipment.crates, parting.overload.crates) }
+  }
+
+  booked = project.bookings.map(booking => shipment_for(booking, project) catch _ {
+    panic("a booking is kept within the limits")
+  })
+
+  var plan = plan_freely(without(booked, project))
+  plan.shipments = (booked + plan.shipments).sorted_by(shipment => (shipment.leaves, shipment.city))
+  plan
+}
+
+// The project as it would be if these shipments' objects weren't there.
+fn without(shipments: [Shipment], project: Project) -> Project {
+  claim result.terms == project.terms and result.lenders == project.lenders
+  claim every artwork: Artwork {
+    result.artworks.count(other => other == artwork) + copies_aboard(shipments, artwork)
+      == project.artworks.count(other => other == artwork)
+  }
+
+  var rest = project
+  for shipment in shipments {
+    for crate in shipment.crates {
+      for piece in crate.pieces { rest.take_out(piece.artwork) }
+    }
+  }
+
+  rest
+}
+
+// Plans every one of the project's objects, with no regard to bookings.
+fn plan_freely(project: Project) -> Plan {
+  claim all_follow(result.shipments, project.terms) and result.is_fair_to(project)
+  claim every shipment in result.shipments {
+    keeps_to_wait(shipment, project.terms.timing.longest_wait)
+  }
+
+  claim every piece: Piece {
+    if is_aboard(result.shipments, piece) { project.has_piece(piece) }
+  }
+
+  claim every artwork: Artwork {
+    result.appearances(artwork) == project.artworks.count(other => other == artwork)
+  }
+
+  claim every set: Text { result.places(set) <= 1 or result.explains(set, project) }
   claim every parting in result.partings {
     every shipment in result.shipments { not has_all(shipment.crates, parting.overload.crates) }
   }

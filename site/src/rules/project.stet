@@ -3,7 +3,9 @@ import json { Json }
 import random
 import unicode
 import ./artworks { Artwork, Details }
+import ./bookings { Booking }
 import ./lenders { City, Lender }
+import ./obstacles { obstacles_in }
 import ./pieces { Piece }
 import ./terms { Terms }
 import ./units { Name }
@@ -16,6 +18,7 @@ pub type Project {
   pub readonly cities: List<City> = [],
   pub readonly lenders: List<Lender> = [],
   pub readonly artworks: List<Artwork>,
+  pub readonly bookings: List<Booking> = [],
 }
   // No id is used twice, every institution is in one of the cities, and every object is at one of
   // the institutions.
@@ -25,6 +28,8 @@ pub type Project {
     and are_distinct(@artworks.map(artwork => artwork.id))
     and (every lender in @lenders { @cities.any(city => city.id == lender.city) })
     and (every artwork in @artworks { @lenders.any(lender => lender.id == artwork.lender) })
+  // Only booking and cancelling change the bookings.
+  claim every method except [book, cancel] { @bookings == old @bookings }
 
 pub spec fn are_distinct(ids: [Int]) -> Bool {
   every later in 0..ids.size {
@@ -63,11 +68,15 @@ pub fn Project.city_of(self, artwork: Artwork) -> Int {
   @lender(artwork.lender)?.city else panic("no such institution")
 }
 
-// It's one of the objects, in its institution's city, with the foam that the terms give its
-// material.
-pub spec fn Project.has_piece(self, piece: Piece) -> Bool {
+// It's one of the objects, in its institution's city.
+pub spec fn Project.has_in_its_city(self, piece: Piece) -> Bool {
   @artworks.has(piece.artwork)
     and @lenders.any(lender => lender.id == piece.artwork.lender and lender.city == piece.city)
+}
+
+// That, and it has the foam that the terms give its material.
+pub spec fn Project.has_piece(self, piece: Piece) -> Bool {
+  @has_in_its_city(piece)
     and piece.padding == @terms.packing.padding.around(piece.artwork.details.material)
 }
 
@@ -101,12 +110,47 @@ pub fn Project.remove(edit self, ids: [Int]) {
   @artworks.retain(artwork => not ids.has(artwork.id))
 }
 
+// Takes out one object, which has to be there.
+pub fn Project.take_out(edit self, artwork: Artwork) {
+  claim @terms == old @terms and @lenders == old @lenders
+  claim every it: Artwork {
+    @artworks.count(other => other == it) + Int(it == artwork)
+      == (old @artworks).count(other => other == it)
+  }
+
+  at = @artworks.find(artwork) else panic("no object is booked twice")
+  _ = @artworks.remove(at)
+}
+
+// This takes the place of any booking that has its city and number.
+pub fn Project.book(edit self, booking: Booking) {
+  claim @bookings.has(booking)
+  claim every other in old @bookings {
+    other.is_at(booking.city, booking.number) or @bookings.has(other)
+  }
+
+  if @bookings.find_where(it => it.is_at(booking.city, booking.number)) is some(at) {
+    @bookings[at] = booking
+  } else {
+    @bookings.push(booking)
+  }
+}
+
+pub fn Project.cancel(edit self, booking: Booking) {
+  claim every other: Booking {
+    @bookings.has(other) == (other != booking and (old @bookings).has(other))
+  }
+
+  @bookings.retain(other => other != booking)
+}
+
 // Draws an id at random for each object, apart from those whose ids are to be kept. There are so
 // many to draw from that no other object will have had it, in any tab or any earlier budget.
 pub fn Project.with_new_ids(self, seed: Int, kept: Set<Int> = Set()) -> Project {
   claim are_renumbered(result.artworks, @artworks, kept)
 
   var rng = random.new(seed), taken = copy kept, artworks = List<Artwork>()
+  var new_ids = Map<Int, Int>()
   for at, artwork in @artworks {
     invariant are_renumbered(artworks, @artworks[..at], kept)
     invariant are_distinct(artworks.map(it => it.id))
@@ -120,12 +164,13 @@ pub fn Project.with_new_ids(self, seed: Int, kept: Set<Int> = Set()) -> Project 
       }
 
       taken.add(id)
+      new_ids[artwork.id] = id
     }
 
     artworks.push(Artwork { ..artwork, id })
   }
 
-  Project { ..self, artworks }
+  Project { ..self, artworks, bookings: @bookings.map(booking => booking.with_ids(new_ids)) }
 }
 
 // Nothing has changed but the ids. Those that were to be kept are, and no other object has one.
@@ -230,7 +275,17 @@ pub fn from_json(text: Str) -> Project? {
     and project.cities.all(city => is_id(city.id))
     and project.lenders.all(lender => is_id(lender.id))
     and project.artworks.all(artwork => is_id(artwork.id))
+    and has_sound_bookings(project)
   if is_sound { project } else { none }
+}
+
+// No two have one name, no object is booked twice, and nothing is in the way of any.
+fn has_sound_bookings(project: Project) -> Bool {
+  names = Set.of(project.bookings.map(booking => (booking.city, booking.number)))
+  ids = project.bookings.flat_map(booking => booking.objects().map(packed => packed.id))
+  names.size == project.bookings.size
+    and Set.of(ids).size == ids.size
+    and obstacles_in(project).is_empty()
 }
 
 fn is_id(id: Int) -> Bool { 0 < id < id_limit }

@@ -2,7 +2,10 @@
 import random
 import time
 import ./artworks { Details }
+import ./bookings { BookedCrate, Booking }
+import ./budget { Consignment, budget_for }
 import ./pieces { Piece }
+import ./plan { make }
 import ./project { Entry, Project }
 import ./units { Day, Hundredths, Length, Name, Tenths, Value, Weight }
 
@@ -69,4 +72,26 @@ pub fn assorted_set(size: Size, edit rng: random.Rng) -> List<Entry> {
   }
 
   entries
+}
+
+pub fn consignments_of(entered: Project) -> List<Consignment> {
+  budget_for(entered, make(entered)).consignments()
+}
+
+pub fn consignment_named(entered: Project, name: Str) -> Consignment {
+  consignments_of(entered).first_where(it => it.name == name) else panic("no such shipment")
+}
+
+// Books the shipment that has this name, such as "Leeds 1".
+pub fn booked(take entered: Project, name: Str, on: Str) -> Project {
+  consignment = consignment_named(entered, name)
+  var made = entered
+  made.book(Booking {
+    city: consignment.shipment.city,
+    number: consignment.number,
+    day: day(on),
+    crates: consignment.shipment.crates.map(crate => BookedCrate.of(crate)),
+  })
+
+  made
 }

@@ -2,6 +2,7 @@
 // it can't make one that breaks a limit or leaves too soon.
 import time { Date }
 import ./artworks { Artwork }
+import ./bookings { Booking, are_as_booked }
 import ./breaches { Overload, first_breach, is_from, is_within, overload, total_value }
 import ./crates {
   Crate, are_well_shared, copies_in, have_gained, holds, members_in, pack, value_of,
@@ -19,12 +20,19 @@ pub type Shipment {
   pub readonly leaves: Date,
   // The day that its earliest objects could have left, had they not waited for others.
   pub readonly first_ready: Date,
+  pub readonly booking: Booking? = none,
 }
   claim is_from(@crates, @city) and is_within(@crates, @terms.limits)
-  claim are_well_shared(@crates, @terms)
   claim @value == value_of(@crates)
-  claim is_released(@crates, @leaves) and is_last_ready_on(@crates, @terms.timing, @leaves)
+  claim is_released(@crates, @leaves)
   claim time.epoch_day(@first_ready) <= time.epoch_day(@leaves)
+  // Its crates and its day are those of its booking, if it has one, and otherwise follow the terms.
+  claim if @booking is some(booking) {
+    are_as_booked(@crates, booking.crates) and @leaves == booking.day and @city == booking.city
+  }
+  claim if @booking is none {
+    are_well_shared(@crates, @terms) and is_last_ready_on(@crates, @terms.timing, @leaves)
+  }
 
 pub spec fn has_all(load: [Crate], wanted: [Crate]) -> Bool {
   every crate in wanted {
@@ -36,7 +44,7 @@ pub spec fn has_all(load: [Crate], wanted: [Crate]) -> Bool {
 pub fn Shipment.carrying(pieces: [Piece], terms: Terms) -> Shipment fails Overload {
   require not pieces.is_empty()
   claim if succeeds {
-    result.terms == terms and have_gained(result.crates, [], pieces)
+    result.terms == terms and result.booking is none and have_gained(result.crates, [], pieces)
   }
 
   claim if fails found {
@@ -71,10 +79,23 @@ pub fn Shipment.carrying(pieces: [Piece], terms: Terms) -> Shipment fails Overlo
   Shipment { terms, city, value: total_value(crates), crates, leaves, first_ready: leaves }
 }
 
-// Returns the two as one shipment, unless that would break a limit.
+// Sends a booking's crates on its day, or fails with the limit that prevents it.
+pub fn Shipment.booked(crates: [Crate], booking: Booking, terms: Terms) -> Shipment fails Overload {
+  proved require are_as_booked(crates, booking.crates) and is_released(crates, booking.day)
+  claim succeeds == (is_from(crates, booking.city) and is_within(crates, terms.limits))
+  claim if succeeds {
+    result.crates == crates and result.booking == booking and result.terms == terms
+  }
+
+  (city, leaves) = (booking.city, booking.day)
+  if overload(crates, city, terms.limits) is some(found) { fail found }
+  Shipment { terms, city, value: total_value(crates), crates, leaves, first_ready: leaves, booking }
+}
+
+// Returns the two as one shipment, unless that would break a limit. Nothing joins a booked one.
 pub fn Shipment.joined(self, other: Shipment) -> Shipment? {
-  proved require other.terms == @terms
-  claim if result is some(both) { both.terms == @terms }
+  proved require other.terms == @terms and @booking is none and other.booking is none
+  claim if result is some(both) { both.terms == @terms and both.booking is none }
   claim if result is some(both) {
     every artwork: Artwork {
       copies_in(both.crates, artwork)

@@ -1,0 +1,69 @@
+// What's saved of a shipment that has been booked.
+import json { Json }
+import time { Date }
+import ./crates { Crate }
+import ./pieces { Piece }
+import ./terms { Material, Thickness, most_places }
+import ./units { Length, Weight }
+
+// A booked object, with all that its crate was sized from. Its other details may still change.
+pub data Packed is Json {
+  id: Int,
+  material: Material,
+  height: Length?,
+  width: Length?,
+  depth: Length?,
+  weight: Weight,
+  foam: Thickness,
+}
+
+pub fn Packed.of(piece: Piece) -> Packed {
+  details = piece.artwork.details
+  Packed {
+    id: piece.artwork.id,
+    material: details.material,
+    height: details.height,
+    width: details.width,
+    depth: details.depth,
+    weight: piece.weight,
+    foam: piece.padding,
+  }
+}
+
+pub data BookedCrate is Json { lender: Int, objects: List<Packed> }
+  where 1 <= objects.size <= most_places
+
+pub fn BookedCrate.of(crate: Crate) -> BookedCrate {
+  claim result.describes(crate)
+
+  BookedCrate { lender: crate.lender, objects: crate.pieces.map(piece => Packed.of(piece)) }
+}
+
+// The crate holds just these objects, in this order, as they were measured and padded.
+pub spec fn BookedCrate.describes(self, crate: Crate) -> Bool {
+  @lender == crate.lender
+    and @objects.size == crate.pieces.size
+    and every at, piece in crate.pieces { @objects[at] == Packed.of(piece) }
+}
+
+pub spec fn are_as_booked(crates: [Crate], booked: [BookedCrate]) -> Bool {
+  crates.size == booked.size and every at, crate in crates { booked[at].describes(crate) }
+}
+
+// A booking is known by its city and its number, as "Leeds 2" is.
+pub data Booking is Json { city: Int, number: Int, day: Date, crates: List<BookedCrate> }
+  where number >= 1 and not crates.is_empty()
+
+pub fn Booking.objects(self) -> List<Packed> { @crates.flat_map(crate => crate.objects) }
+
+pub fn Booking.is_at(self, city: Int, number: Int) -> Bool { @city == city and @number == number }
+
+// The same booking, once its objects have been given these ids in place of their old ones.
+pub fn Booking.with_ids(self, new_ids: Map<Int, Int>) -> Booking {
+  crates = @crates.map(crate => BookedCrate {
+    ..crate,
+    objects: crate.objects.map(it => Packed { ..it, id: new_ids.get(it.id) else it.id }),
+  })
+
+  Booking { ..self, crates }
+}
