@@ -1,10 +1,11 @@
-// The sentences that say why an object can't travel, or why a set is parted.
+// The sentences that say why an object can't travel, why a set is parted, or why a change is refused.
 import ./rules/artworks { Artwork }
 import ./rules/breaches { Overload }
 import ./rules/crates { Crate }
+import ./rules/obstacles { Obstacle }
 import ./rules/plan { Plan, Unresolved }
 import ./rules/project { Project }
-import ./wording { crate_size, cubic_metres, kilograms, listed, money }
+import ./wording { crate_size, cubic_metres, date, kilograms, listed, money }
 
 pub fn why_unresolved(entry: Unresolved, project: Project) -> Text {
   match entry.reason {
@@ -40,6 +41,26 @@ pub fn why_parted(set: Str, plan: Plan, project: Project) -> List<Text> {
   }
 
   sentences
+}
+
+// The project is as it was before the change, so it still has any object that would be removed.
+pub fn why_refused(obstacle: Obstacle, project: Project) -> Text {
+  booking = obstacle.booking
+  name = project.booking_name(booking)
+  match obstacle.cause {
+    :over(overload) =>
+      "{name} is booked, and would be over a limit. {describe(overload, "With this change it", project)}"
+    :object(id, clash) => {
+      title = named([project.artwork(id) else panic("it was there before the change")])
+      match clash {
+        :removed => "{name} is booked, so {title} can't be removed."
+        :cleared(gap) => "{name} is booked, so {title} needs its {gap.label}."
+        :changed(detail) => "{name} is booked, so the {detail.label} of {title} can't change."
+        :released_later =>
+          "{name} is booked for {date(booking.day)}, so {title} can't be released after that."
+      }
+    }
+  }
 }
 
 fn describe(overload: Overload, subject: Str, project: Project) -> Text {

@@ -3,8 +3,11 @@
 import clock { random_id }
 import storage
 import extra/undo
+import widgets/toasts
 import ./example { example }
+import ./explanations { why_refused }
 import ./rules/budget { budget_for }
+import ./rules/obstacles { Obstacle, obstacles_in }
 import ./rules/plan
 import ./rules/project { Project, from_json }
 import ./wording
@@ -24,10 +27,31 @@ pub live terms = @current.terms
 pub live planned = plan.make(@current)
 pub live costed = budget_for(@current, @planned)
 
+const most_obstacles_named = 3
+
+// A change that wasn't made, since it would have broken a booking.
+pub data Refused { reason: Text }
+
+// For a control that has no place of its own to say why a change is refused.
 pub fn change(make_change: fn(edit Project)) {
+  try_change(make_change) catch refused { show_refusal(refused) }
+}
+
+pub fn show_refusal(refused: Refused) { toasts.show(refused.reason, kind: :error, duration: 0s) }
+
+pub fn try_change(make_change: fn(edit Project)) fails Refused {
   var next = copy @current
   make_change(edit next)
+  obstacles = obstacles_in(next)
+  if not obstacles.is_empty() { fail Refused { reason: reason_for(obstacles) } }
   commit(next, Set.of(@current.artworks.map(artwork => artwork.id)))
+}
+
+fn reason_for(obstacles: [Obstacle]) -> Text {
+  named = obstacles[..min(obstacles.size, most_obstacles_named)]
+  var sentences = named.map(obstacle => why_refused(obstacle, @current))
+  if obstacles.size > named.size { sentences.push("And {obstacles.size - named.size} more.") }
+  sentences.join(" ")
 }
 
 // None of its objects counts as one that's here now, whatever ids they came with.

@@ -56,6 +56,10 @@ pub data Booking is Json { city: Int, number: Int, day: Date, crates: List<Booke
 
 pub fn Booking.objects(self) -> List<Packed> { @crates.flat_map(crate => crate.objects) }
 
+pub fn Booking.has_object(self, id: Int) -> Bool {
+  @crates.any(crate => crate.objects.any(packed => packed.id == id))
+}
+
 pub fn Booking.is_at(self, city: Int, number: Int) -> Bool { @city == city and @number == number }
 
 // The same booking, once its objects have been given these ids in place of their old ones.

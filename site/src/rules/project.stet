@@ -58,6 +58,15 @@ pub fn Project.artwork(self, id: Int) -> read Artwork? {
 
 pub fn Project.city_name(self, id: Int) -> Text { @city(id)?.name else panic("no such city") }
 
+pub fn Project.booking_name(self, booking: Booking) -> Text {
+  "{@city_name(booking.city)} {booking.number}"
+}
+
+// The booking that has the object with this id, if any has.
+pub fn Project.booking_of(self, id: Int) -> read Booking? {
+  @bookings.first_where(booking => booking.has_object(id))
+}
+
 pub fn Project.lender_name(self, id: Int) -> Text {
   @lender(id)?.name else panic("no such institution")
 }

@@ -1,4 +1,5 @@
 // Other terms to try, for the two that most decide how objects are grouped.
+import ./plan { Plan }
 import ./project { Project }
 import ./units { Days, Value }
 
@@ -11,6 +12,13 @@ pub fn Trial.saved_in(project: Project) -> Trial {
 pub fn Trial.apply(self, edit project: Project) {
   project.terms.limits.value = @limit
   project.terms.timing.longest_wait = @wait
+}
+
+// No insurer's limit below this can be tried, since it would put a booked shipment over.
+pub fn least_limit(plan: Plan) -> Int {
+  claim every shipment in plan.shipments { shipment.booking is none or shipment.value <= result }
+
+  plan.shipments.filter(it => it.booking is not none).map(it => it.value).max() else 0
 }
 
 // Returns round numbers from a fifth of the limit to five times it, and the limit itself.

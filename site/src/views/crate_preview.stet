@@ -6,11 +6,13 @@ import ../rules/artworks { Artwork, Details }
 import ../rules/breaches { overload }
 import ../rules/crates { Crate }
 import ../rules/pieces { Piece }
+import ../rules/terms { Thickness }
 import ../store
 import ../wording
 
-pub view CratePreview(details: Details) {
-  live crate = crate_for(details)
+// A booked object keeps the foam that it was booked with.
+pub view CratePreview(details: Details, booked_foam: Thickness?) {
+  live crate = crate_for(details, booked_foam else store.terms.packing.padding.around(details.material))
 
   <aside class="preview" aria-label="Its crate">
     if @crate is some(crate) {
@@ -35,7 +37,7 @@ pub view CratePreview(details: Details) {
 }
 
 // Only the measurements are needed to draw a crate, so the least values stand in for the rest.
-fn crate_for(details: Details) -> Crate? {
+fn crate_for(details: Details, foam: Thickness) -> Crate? {
   filled = Details {
     ..details,
     weight: details.weight else 0.01,
@@ -44,6 +46,6 @@ fn crate_for(details: Details) -> Crate? {
   }
 
   Crate.around(
-    try Piece.from(Artwork { id: 0, lender: 0, details: filled }, 0, store.terms.packing.padding)
+    try Piece.in_foam(Artwork { id: 0, lender: 0, details: filled }, 0, foam)
   )
 }

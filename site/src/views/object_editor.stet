@@ -6,7 +6,7 @@ import widgets/toasts
 import ../rules/artworks { Details, Form }
 import ../rules/catalogue { is_number_repeated }
 import ../rules/project { Entry }
-import ../rules/terms { Material }
+import ../rules/terms { Material, Thickness }
 import ../store
 import ./crate_preview { CratePreview }
 import ./form_parts { FormDialog, NameField }
@@ -47,6 +47,12 @@ fn latest(subject: Subject) -> Entry? {
   store.current.entry(artwork)
 }
 
+fn booked_foam(subject: Subject) -> Thickness? {
+  :existing(id, _) = subject else return none
+  booking = try store.current.booking_of(id)
+  booking.objects().first_where(packed => packed.id == id)?.foam
+}
+
 fn carry_over(edit draft: Draft<Entry?>, last: Entry) {
   draft.institution.set(last.institution)
   draft.city.set(last.city)
@@ -56,9 +62,11 @@ fn carry_over(edit draft: Draft<Entry?>, last: Entry) {
 
 fn save(subject: Subject, typed: calls.Edit<Entry?>, adds_another: Bool = false) {
   entry = form_state.typed(typed) else return
-  match subject {
-    :existing(id, _) => store.change(it => it.update(id, entry))
-    :new(_) => store.change(it => it.add(entry))
+  store.try_change(it => match subject {
+    :existing(id, _) => it.update(id, entry)
+    :new(_) => it.add(entry)
+  }) catch refused {
+    fail calls.invalid("Not saved. {refused.reason}")
   }
 
   toasts.show("Saved “{entry.details.title}”.", kind: :success)
@@ -120,7 +128,7 @@ view ObjectForm(subject: Subject) {
         />
       </label>
     </div>
-    <CratePreview details={typed_so_far(@draft.details)}/>
+    <CratePreview details={typed_so_far(@draft.details)} booked_foam={booked_foam(subject)}/>
     <footer>
       <button class="primary">"Save"</button>
       if subject is :new(_) {

@@ -54,7 +54,10 @@ pub view ObjectsScreen() {
 
   fn remove_ticked() {
     ids = copy @ticked
-    store.change(project => project.remove(ids))
+    store.try_change(project => project.remove(ids)) catch refused {
+      return store.show_refusal(refused)
+    }
+
     @table.clear_selection()
     toasts.show("Removed {wording.objects(ids.size)}. You can undo that.")
   }

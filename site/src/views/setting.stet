@@ -1,5 +1,6 @@
 // A number that takes effect as soon as its field is left. An entry that doesn't fit the number's
-// type stays in the field, with that type's own message under it.
+// type stays in the field, with that type's own message under it. So does one that `on.change` fails on.
+import calls
 import fields { Fields }
 import ../rules/cells { without_separators }
 import ../wording
@@ -46,7 +47,7 @@ pub view Setting<T: Fields + Equal + Copy + Owned>(
       return
     }
 
-    on.change(number)
+    await on.change(number) catch error { @refused = Refusal { typed: text, reason: error.message } }
   }
 
   live shown = wording.grouped(fields.values(Typed { number: current }).first()?.text else "")
@@ -60,7 +61,7 @@ pub view Setting<T: Fields + Equal + Copy + Owned>(
         aria-label={label}
         aria-invalid={if @refused is not none { "true" }}
         value={@refused?.typed else @shown}
-        on.change={enter(value)}
+        on.change={await enter(value)}
       />
       if not after.is_empty() { <span>{after}</span> }
     </span>

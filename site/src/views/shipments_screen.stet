@@ -3,7 +3,7 @@ import ../drawing/timeline { Timeline }
 import ../rules/budget { budget_for }
 import ../rules/flights { crowded_days }
 import ../rules/plan { Plan }
-import ../rules/trials { Trial }
+import ../rules/trials { Trial, least_limit }
 import ../store
 import ./set_list { SetList }
 import ./shipment_card { ShipmentCard }
@@ -11,17 +11,21 @@ import ./trial_controls { TrialControls }
 import ./unresolved_list { UnresolvedList }
 
 pub view ShipmentsScreen() {
-  var trial: Trial? = none
+  var attempt: Trial? = none
   live saved = Trial.saved_in(store.current)
+
+  // Undo or another tab can bring a booking that rules out the limit that's being tried.
+  live is_ruled_out = @attempt is some(it) and it.limit < least_limit(store.planned)
+  live trial = if @is_ruled_out or @attempt == @saved { none } else { @attempt }
   live shown = if @trial is some(trial) { plan_on(trial) } else { store.planned }
   live budget = budget_for(store.current, @shown)
   live consignments = @budget.consignments()
   live crowded = crowded_days(@consignments, (@trial else @saved).limit)
 
   task end_trial_when_terms_change {
-    restart on @saved
+    restart on @saved, @is_ruled_out
 
-    @trial = none
+    @attempt = none
   }
 
   <div class="screen">
@@ -34,8 +38,8 @@ pub view ShipmentsScreen() {
         <TrialControls
           trial={@trial else @saved}
           outcome={@budget}
-          on.attempt={@trial = value}
-          on.put_back={@trial = none}
+          on.attempt={@attempt = value}
+          on.put_back={@attempt = none}
         />
       </header>
       <Timeline budget={@budget}/>

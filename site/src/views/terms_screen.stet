@@ -1,4 +1,5 @@
 // The limits and rates that apply to every shipment. Each takes effect as its field is left.
+import calls
 import ../rules/bills { cubic_cm_per_chargeable_kg }
 import ../rules/crates { foam_kg_per_cubic_metre, skid_cm, timber_kg_per_square_metre, wall_cm }
 import ../rules/terms { Currency, Limits, Material, Packing, Rates, Timing }
@@ -29,6 +30,13 @@ pub view TermsScreen() {
   </div>
 }
 
+// A limit can be refused for a booking's sake, and then its field says why.
+fn change_limits(make_change: fn(edit Limits)) {
+  store.try_change(it => make_change(edit it.terms.limits)) catch refused {
+    fail calls.invalid(refused.reason)
+  }
+}
+
 view InsurerFields(limits: Limits, rates: Rates, symbol: Str) {
   <section class="panel">
     <h3>"The insurer"</h3>
@@ -36,7 +44,7 @@ view InsurerFields(limits: Limits, rates: Rates, symbol: Str) {
       label="Most value in a shipment"
       current={limits.value}
       before={symbol}
-      on.change={change(it => it.terms.limits.value = value)}
+      on.change={change_limits(it => it.value = value)}
     />
     <Setting
       label="Premium"
@@ -55,38 +63,38 @@ view CarrierFields(limits: Limits) {
       label="Longest crate"
       current={limits.crate_length}
       after="cm"
-      on.change={change(it => it.terms.limits.crate_length = value)}
+      on.change={change_limits(it => it.crate_length = value)}
     />
     <Setting
       label="Widest crate"
       current={limits.crate_width}
       after="cm"
-      on.change={change(it => it.terms.limits.crate_width = value)}
+      on.change={change_limits(it => it.crate_width = value)}
     />
     <Setting
       label="Tallest crate"
       current={limits.crate_height}
       after="cm"
-      on.change={change(it => it.terms.limits.crate_height = value)}
+      on.change={change_limits(it => it.crate_height = value)}
     />
     <Setting
       label="Heaviest crate"
       current={limits.crate_weight}
       after="kg"
-      on.change={change(it => it.terms.limits.crate_weight = value)}
+      on.change={change_limits(it => it.crate_weight = value)}
     />
     <Setting
       label="Heaviest shipment"
       current={limits.shipment_weight}
       after="kg"
-      on.change={change(it => it.terms.limits.shipment_weight = value)}
+      on.change={change_limits(it => it.shipment_weight = value)}
     />
     <Setting
       label="Largest shipment"
       current={limits.shipment_volume}
       after="m³"
       hint="Freight is charged by weight, or at {1_000_000.ceil_div(cubic_cm_per_chargeable_kg)} kg for each m³ if that's more. Each city's rate is under Lenders."
-      on.change={change(it => it.terms.limits.shipment_volume = value)}
+      on.change={change_limits(it => it.shipment_volume = value)}
     />
   </section>
 }

@@ -1,12 +1,13 @@
 // Two sliders that regroup the shipments as they move. Nothing is saved until it's kept.
 import ../rules/budget { Budget }
-import ../rules/trials { Trial, limits_around, waits_around }
+import ../rules/trials { Trial, least_limit, limits_around, waits_around }
 import ../store { money }
 import ../wording
 
 pub view TrialControls(trial: Trial, outcome: Budget, on.attempt: Trial, on.put_back) {
   live saved = Trial.saved_in(store.current)
-  live limits = limits_around(@saved.limit)
+  live least = least_limit(store.planned)
+  live limits = limits_around(@saved.limit).filter(limit => limit >= @least)
   live waits = waits_around(@saved.wait)
 
   <div class="sliders">

@@ -1,0 +1,123 @@
+// Changes that would break a booking, by each way that there is to make one.
+import json
+import test_tabs { BrowserTab, css, in_row, open_tab, role }
+import ./example { example }
+import ./rules/samples { booked }
+import ./visits { open_project, saved_project, set }
+
+with test_tabs
+
+fn open_booked(screen: Str, on: Str = "2027-04-26") -> BrowserTab {
+  tab = open_project(booked(example(), "London 1", on))
+  tab.click(screen)
+  tab
+}
+
+test "a booked object isn't removed, and nor is any that's ticked with it" {
+  tab = open_booked("Objects")
+  before = saved_project(tab)
+  for title in ["Horn player", "Male leopard"] { tab.click(in_row(title, role(:checkbox))) }
+  tab.click("Remove")
+  expect tab.is_visible("London 1 is booked, so “Horn player” can't be removed.")
+  expect saved_project(tab) == before and tab.is_disabled("Undo")
+  tab.click(in_row("Horn player", role(:checkbox)))
+  tab.click("Remove")
+  expect saved_project(tab).artworks.size == before.artworks.size - 1
+}
+
+test "a form's change that would break a booking is refused, and the form keeps what was typed" {
+  (label, typed, reason) = each(
+    ("Height (cm)", "63", ", so the measurements of “Horn player” can't change."),
+    ("Depth (cm)", "17.5", ", so the measurements of “Horn player” can't change."),
+    ("Weight (kg)", "13.4", ", so the weight of “Horn player” can't change."),
+    ("Material", "beadwork", ", so the material of “Horn player” can't change."),
+    ("Institution", "Abbey", ", so the institution or city of “Horn player” can't change."),
+    ("City", "Leeds", ", so the institution or city of “Horn player” can't change."),
+    ("Width (cm)", "", ", so “Horn player” needs its measurements."),
+    ("Agreed value ($)", "", ", so “Horn player” needs its agreed value."),
+    ("Release date", "", ", so “Horn player” needs its release date."),
+    (
+      "Release date",
+      "2027-04-27",
+      " for 26 Apr 2027, so “Horn player” can't be released after that.",
+    ),
+    (
+      "Agreed value ($)",
+      "1070001",
+      ", and would be over a limit. With this change it is worth $5,000,001, and the insurer's limit for a shipment is $5,000,000.",
+    ),
+  )
+
+  tab = open_booked("Objects")
+  before = saved_project(tab)
+  tab.click("Horn player")
+  tab.type(role(:field, label), typed)
+  tab.click("Save")
+  expect tab.texts(css(".form-error")) == ["Not saved. London 1 is booked{reason}"]
+  expect tab.value(role(:field, label)) == typed and saved_project(tab) == before
+  tab.press("escape")
+  expect tab.is_visible("Keep editing")
+}
+
+test "any other change to a booked object goes through, and shows on the packing list" {
+  tab = open_booked("Objects")
+  tab.click("Horn player")
+  tab.type(role(:field, "Release date"), "2027-04-26")
+  tab.type(role(:field, "Agreed value ($)"), "1,070,000")
+  tab.type(role(:field, "Title"), "Trumpeter")
+  tab.click("Save")
+  tab.click("Budget")
+  tab.click("Include packing lists")
+  expect tab.has_text(css(`[aria-label="London 1"] .piece`, showing: "Trumpeter"), "$1,070,000")
+  expect tab.has_text(css(`[aria-label="London 1"] .gauges`), "$5,000,000 of $5,000,000")
+}
+
+test "a limit is refused if a booking would be over it, and allowed if it would be just at it" {
+  (label, over, at, reason) = each(
+    ("Most value in a shipment", "4,979,999", "4,980,000", "is worth $4,980,000"),
+    ("Tallest crate", "87", "88", "The crate for “Horn player” would be 40 × 34 × 88 cm"),
+  )
+
+  tab = open_booked("Terms")
+  set(tab, label, over)
+  expect tab.has_text(
+    css(".field-error"),
+    "Not saved. London 1 is booked, and would be over a limit.",
+  )
+  expect tab.has_text(css(".field-error"), reason)
+  expect tab.value(role(:field, label)) == over and tab.is_disabled("Undo")
+  expect tab.texts(role(:alert)).size == 1
+  set(tab, label, at)
+  expect tab.count(css(".field-error")) == 0 and not tab.is_disabled("Undo")
+}
+
+test "each of the carrier's other limits is refused too" {
+  tab = open_booked("Terms")
+  labels = ["Longest crate", "Widest crate", "Heaviest crate", "Heaviest shipment"]
+  for label in labels { set(tab, label, "20") }
+  expect tab.texts(css(".field-error")).count(it => it.contains("London 1 is booked")) == 4
+  expect tab.is_disabled("Undo")
+}
+
+test "a booked object's form shows the crate that it was booked with" {
+  tab = open_booked("Terms")
+  set(tab, "Brass or iron", "50")
+  tab.click("Objects")
+  tab.click("Horn player")
+  expect tab.texts(css(".preview p")) == ["40 × 34 × 88 cm, 30 kg", "With 5 cm of foam all round"]
+}
+
+test "the slider offers no limit that a booking is over" {
+  tab = open_booked("Shipments", on: "2027-09-20")
+  tab.press_in("Insurer's limit", "home")
+  expect tab.attribute("Insurer's limit", "aria-valuetext") == "$5,000,000"
+}
+
+test "a limit that's being tried is dropped when another tab books a shipment that's over it" {
+  tab = open_tab("/")
+  tab.press_in("Insurer's limit", "left")
+  expect tab.attribute("Insurer's limit", "aria-valuetext") == "$4,000,000"
+  tab.store(:local, "bringing-them-home", json.encode(booked(example(), "London 1", "2027-04-26")))
+  expect tab.attribute("Insurer's limit", "aria-valuetext") == "$5,000,000"
+  expect tab.count(css(".shipment")) == 7 and tab.count(css(".outcome")) == 0
+}
