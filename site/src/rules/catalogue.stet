@@ -1,9 +1,11 @@
 // The list of objects as a spreadsheet, in both directions.
 import csv
 import unicode
+import ../explanations { why_refused }
 import ./artworks { Artwork, Details, Form }
 import ./cells { read_amount, read_date }
 import ./matching { Cells, Match, match_up }
+import ./obstacles { Obstacle, obstacles_in }
 import ./project { Entry, Project, is_same_name }
 import ./terms { Material }
 import ./units { Day, Hundredths, Length, Name, Tenths, Value, Weight }
@@ -94,7 +96,7 @@ spec fn keeps_unnumbered(after: Project, before: Project) -> Bool {
 }
 
 // Adds a spreadsheet's rows to a project. A row for an object that's already there updates it, and
-// its blank cells erase nothing. If any row can't be read, none is taken.
+// its blank cells erase nothing. If any row can't be read, or would break a booking, none is taken.
 pub fn read_into(before: Project, text: Str) -> Imported fails Rejected {
   claim if succeeds { keeps_unnumbered(result.project, before) }
 
@@ -124,6 +126,8 @@ pub fn read_into(before: Project, text: Str) -> Imported fails Rejected {
     }
   }
 
+  // Bookings are judged once every row is in, since one row may make room for another's value.
+  problems.append(booking_problems(imported.project, before, targets))
   if not problems.is_empty() {
     problems.sort_by(((number, _)) => number)
     fail Rejected { problems: problems.map(((number, problem)) => "Row {number}: {problem}") }
@@ -135,6 +139,36 @@ pub fn read_into(before: Project, text: Str) -> Imported fails Rejected {
   }
 
   imported
+}
+
+// Says what's in the way of the bookings, beside the number of each row that's to blame.
+fn booking_problems(
+  after: Project,
+  before: Project,
+  targets: Map<Int, Target>,
+) -> List<(Int, Text)> {
+  var problems = List<(Int, Text)>()
+  for obstacle in obstacles_in(after) {
+    for number, target in targets {
+      if target is :update(id) and is_to_blame(id, obstacle, after, before) {
+        problems.push((number, why_refused(obstacle, before)))
+      }
+    }
+  }
+
+  problems
+}
+
+// An import changes no limit, so only a higher value can put a booking over one.
+fn is_to_blame(id: Int, obstacle: Obstacle, after: Project, before: Project) -> Bool {
+  match obstacle.cause {
+    :object(at_fault, _) => at_fault == id
+    :over(_) => obstacle.booking.has_object(id) and value_in(after, id) > value_in(before, id)
+  }
+}
+
+fn value_in(entered: Project, id: Int) -> Int {
+  entered.artwork(id)?.details.value else panic("a booked object has a value")
 }
 
 // The positions of the objects that have an earlier one's institution and title, where either has
@@ -305,9 +339,15 @@ fn Imported.take_line(edit self, line: Line, target: Target) {
 
       // A title can't tell another plaque from a corrected measurement.
       if known.details.number.is_empty() and is_remeasured(known.details, entry.details) {
+        advice = if @project.booking_of(id) is some(booking) {
+          "It's booked in {@project.booking_name(booking)}, so they can't change."
+        } else {
+          "If it's the same object, correct it on the page."
+        }
+
         fail Rejected {
           problems: [
-            "it has no number, and would change the measurements of “{known.details.title}”. If it's the same object, correct it on the page. If it's another, add it with a number.",
+            "it has no number, and would change the measurements of “{known.details.title}”. {advice} If it's another, add it with a number.",
           ],
         }
       }
