@@ -3,6 +3,7 @@ import widgets/tabs
 import widgets/toasts
 import widgets/tooltips
 import ./store
+import ./views/booking_editor { BookingEditor }
 import ./views/budget_screen { BudgetScreen }
 import ./views/lenders_screen { LendersScreen }
 import ./views/masthead { Masthead }
@@ -52,6 +53,7 @@ view Page(edit screen: Screen = :shipments) at "/" {
       </tabs.Panel>
     </main>
     <ObjectEditor/>
+    <BookingEditor/>
     <dialog.ConfirmDialog/>
     <toasts.ToastList/>
     <tooltips.Tooltips/>

@@ -4,7 +4,7 @@ import fields
 import ./explanations { why_unresolved }
 import ./rules/bills { chargeable_kg, cites_count }
 import ./rules/breaches { total_value }
-import ./rules/budget { Account, Budget, Split }
+import ./rules/budget { Account, Budget, Consignment, Split }
 import ./rules/flights { crowded_days }
 import ./rules/lenders { City, Cost }
 import ./rules/plan { Plan }
@@ -85,6 +85,14 @@ fn basis(cost: Cost, account: Account, city: City, terms: Terms) -> Text {
   }
 }
 
+pub fn departure(consignment: Consignment, terms: Terms) -> Text {
+  shipment = consignment.shipment
+  (day, objects) = (wording.date(shipment.leaves), wording.objects(shipment.object_count()))
+  value = wording.money(shipment.value, terms.currency)
+  cost = wording.money(consignment.bill.total(), terms.currency)
+  "{consignment.name} leaves {day} with {objects}, insured for {value}, and costs {cost}."
+}
+
 // What a reader has to know before relying on the total, or booking a flight.
 pub fn caveats(budget: Budget, plan: Plan, terms: Terms) -> List<Text> {
   var sentences = List<Text>()
@@ -135,6 +143,13 @@ pub fn to_csv(budget: Budget, plan: Plan, project: Project) -> Text {
           "{line.home}",
         ])
       }
+    }
+  }
+
+  for city in budget.cities {
+    for it in city.consignments {
+      if it.shipment.booking is none { continue }
+      out.write_row([city.city.name, "", "Booked", departure(it, terms), "", "", "", "", ""])
     }
   }
 

@@ -37,6 +37,30 @@ pub fn choose_file(tab: BrowserTab, extension: Str, text: Str) {
   tab.type(css(`input[accept^="` + extension + `"]`), "chosen{extension}")
 }
 
+// Books a shipment from its card, on the Shipments screen.
+pub fn book(tab: BrowserTab, name: Str, on: Str) {
+  tab.click("Book {name}")
+  tab.type(role(:field, "Leaves on"), on)
+  tab.click(role(:button, "Book"))
+}
+
+// The text of whatever a selector finds on one shipment's card.
+pub fn on_card(tab: BrowserTab, name: Str, selector: Str) -> List<Text> {
+  tab.texts(css(`.shipment[aria-label="` + name + `"] ` + selector))
+}
+
+// Adds a brass plaque of 49 × 38 × 8 cm and 17 kg by the form, with these other fields.
+pub fn add_new_plaque(tab: BrowserTab, others: [(Str, Str)]) {
+  tab.click("Objects")
+  tab.click("Add an object")
+  sizes = [("Height (cm)", "49"), ("Width (cm)", "38"), ("Depth (cm)", "8"), ("Weight (kg)", "17")]
+  for (label, text) in others { tab.type(role(:field, label), text) }
+  for (label, text) in sizes { tab.type(role(:field, label), text) }
+  tab.type(role(:field, "Title"), "New plaque")
+  tab.click("Save")
+  tab.click("Shipments")
+}
+
 // The inline style of each element that a selector finds among numbered siblings, as in
 // "li:nth-child(#)".
 pub fn styles(tab: BrowserTab, selector: Str, count: Size) -> List<Text> {

@@ -1,8 +1,8 @@
 // Objects for tests to start from.
 import random
 import time
+import ./arrangements { Arrangement, arrange }
 import ./artworks { Details }
-import ./bookings { BookedCrate, Booking }
 import ./budget { Consignment, budget_for }
 import ./pieces { Piece }
 import ./plan { make }
@@ -84,14 +84,10 @@ pub fn consignment_named(entered: Project, name: Str) -> Consignment {
 
 // Books the shipment that has this name, such as "Leeds 1".
 pub fn booked(take entered: Project, name: Str, on: Str) -> Project {
-  consignment = consignment_named(entered, name)
   var made = entered
-  made.book(Booking {
-    city: consignment.shipment.city,
-    number: consignment.number,
-    day: day(on),
-    crates: consignment.shipment.crates.map(crate => BookedCrate.of(crate)),
-  })
+  arrange(edit made, consignment_named(made, name), Arrangement { day: day(on) }) catch _ {
+    panic("it can be booked")
+  }
 
   made
 }

@@ -134,10 +134,11 @@ view CityHeading(city: CityBudget) {
   </header>
   <ul class="departures muted">
     for consignment in city.consignments {
-      shipment = consignment.shipment
       <li>
-        "{consignment.name} leaves {wording.date(shipment.leaves)} with {wording.objects(shipment.object_count())}, "
-        "insured for {money(shipment.value)}, and costs {money(consignment.bill.total())}."
+        {statement.departure(consignment, store.terms)}
+        if consignment.shipment.booking is not none {
+          " " <span class="badge success">"Booked"</span>
+        }
       </li>
     }
   </ul>

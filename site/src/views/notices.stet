@@ -27,9 +27,10 @@ pub view Notices() {
   }
 }
 
-// An object that was released long ago would otherwise be planned to leave long ago.
+// An object that was released long ago would otherwise be planned to leave long ago. A booked
+// shipment isn't counted, since planning from today wouldn't move it.
 view PastDepartures(today: Day) {
-  count = store.planned.shipments.count(shipment => shipment.leaves < today)
+  count = store.planned.shipments.count(it => it.booking is none and it.leaves < today)
 
   if count == 0 { return }
 

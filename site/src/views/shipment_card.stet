@@ -8,8 +8,9 @@ import ../rules/lenders { Cost }
 import ../rules/shipments { Shipment }
 import ../store { money }
 import ../wording { cubic_metres, kilograms }
+import ./booking_editor { BookingButtons }
 
-pub view ShipmentCard(consignment: Consignment, crowded: List<CrowdedDay>) {
+pub view ShipmentCard(consignment: Consignment, crowded: List<CrowdedDay>, can_book: Bool = false) {
   shipment = consignment.shipment
   bill = consignment.bill
   others = apart_from(consignment, crowded)
@@ -21,6 +22,7 @@ pub view ShipmentCard(consignment: Consignment, crowded: List<CrowdedDay>) {
   >
     <header>
       <h3>{consignment.name}</h3>
+      if shipment.booking is not none { <span class="badge success">"Booked"</span> }
       <p class="leaves">"Leaves " <strong>{wording.date(shipment.leaves)}</strong></p>
       <p class="summary muted">
         "{wording.objects(shipment.object_count())} in {wording.crates(shipment.crates.size)}, "
@@ -46,6 +48,7 @@ pub view ShipmentCard(consignment: Consignment, crowded: List<CrowdedDay>) {
         <div><dt>{cost.label}</dt><dd>{money(bill.amount(cost))}</dd></div>
       }
     </dl>
+    if can_book { <BookingButtons consignment={consignment}/> }
   </article>
 }
 

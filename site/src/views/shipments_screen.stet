@@ -53,7 +53,7 @@ pub view ShipmentsScreen() {
     </aside>
     <section class="cards" aria-label="Shipments, as they leave">
       for consignment in @consignments {
-        <ShipmentCard consignment={consignment} crowded={@crowded}/>
+        <ShipmentCard consignment={consignment} crowded={@crowded} can_book={@trial is none}/>
       }
     </section>
   </div>

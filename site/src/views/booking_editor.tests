@@ -1,0 +1,182 @@
+import csv
+import test_tabs { BrowserTab, css, in_row, open_tab, role }
+import ../rules/samples { plaque }
+import ../visits { add_new_plaque, book, headline, on_card, open_with, saved_project, set }
+
+with test_tabs
+
+fn booked_names(tab: BrowserTab) -> List<Text> { tab.texts(css(".shipment:has(header .badge) h3")) }
+
+test "a booked shipment leaves on its day, and says so on its card, its list and the budget" {
+  tab = open_tab("/")
+  tab.click("Book London 3")
+  expect tab.value("Leaves on") == "2027-09-20"
+  tab.click("Close")
+  book(tab, "London 3", "2027-09-22")
+  expect on_card(tab, "London 3", ":is(.badge, .leaves)") == ["Booked", "Leaves 22 Sep 2027"]
+  expect on_card(tab, "London 2", ":is(.badge, .leaves)") == ["Leaves 20 Sep 2027"]
+  expect on_card(tab, "London 2", ".piece").size == 3
+  expect tab.count(css(".apart")) == 0 and headline(tab)[2] == "$164,902"
+
+  tab.click("Budget")
+  tab.click("Include packing lists")
+  tab.click("Download CSV")
+
+  // That's 715 + 519 + 3,080 + 10,500 + 270 + 2,560.
+  line = "London 3 leaves 22 Sep 2027 with 1 object, insured for $3,000,000, and costs $17,644."
+  expect tab.texts(css(".departures li:has(.badge)")) == ["{line} Booked"]
+  expect booked_names(tab) == ["London 3"] and tab.count(css(".shipment button")) == 0
+  expect csv.rows(tab.downloads()[0].text(), ',').filter(row => row[2] == "Booked")
+    == [["London", "", "Booked", line, "", "", "", "", ""]]
+}
+
+test "any day from the last release onward will do, and an earlier one names the object" {
+  tab = open_tab("/")
+  book(tab, "Leiden 1", each("2027-05-16", "2027-01-01"))
+  expect tab.texts(css(".field-error"))
+    == ["Leiden 1 can't leave before 17 May 2027, when “Court official” is released."]
+  expect booked_names(tab) == [] and tab.is_disabled("Undo")
+  tab.type("Leaves on", "2027-05-17")
+  tab.click(role(:button, "Book"))
+  expect on_card(tab, "Leiden 1", ":is(.badge, .leaves)") == ["Booked", "Leaves 17 May 2027"]
+  tab.click("Change booking of Leiden 1")
+  tab.type("Leaves on", "2027-05-16")
+  tab.click("Save")
+  expect tab.has_text(css(".field-error"), "“Court official”")
+  tab.type("Leaves on", "2027-12-31")
+  tab.click("Save")
+  expect on_card(tab, "Leiden 1", ":is(.badge, .leaves)") == ["Booked", "Leaves 31 Dec 2027"]
+}
+
+fn crate_of(tab: BrowserTab, title: Str) -> Text {
+  size = tab.texts(css(".packing > li", showing: title))[0].cut_text(" cm").0
+  size.words().list()[2..].join(" ")
+}
+
+test "a booking keeps its crates as others are added and padded, until it's cancelled" {
+  tab = open_tab("/")
+  book(tab, "Leiden 1", "2027-05-31")
+  add_new_plaque(tab, [
+    ("Institution", "Rijnoever Museum"),
+    ("City", "Leiden"),
+    ("Agreed value ($)", "500000"),
+    ("Release date", "2027-05-03"),
+  ])
+
+  expect on_card(tab, "Leiden 2", ":is(.leaves, .title)") == ["Leaves 17 May 2027", "New plaque"]
+  expect headline(tab)[2] == "$173,033"
+  tab.click("Terms")
+  set(tab, "Brass or iron", "8")
+  tab.click("Shipments")
+  expect crate_of(tab, "New plaque") == "60 × 30 × 81"
+  expect crate_of(tab, "Court official") == "35 × 33 × 84"
+  tab.click("Cancel booking of Leiden 1")
+  expect on_card(tab, "Leiden 1", ".leaves") == ["Leaves 31 May 2027"] and booked_names(tab) == []
+  expect on_card(tab, "Leiden 1", ".piece").size == 4
+  expect crate_of(tab, "Court official") == "41 × 39 × 90"
+}
+
+test "a booking flies apart on its booked day, and no card offers Book while terms are tried" {
+  tab = open_tab("/")
+  book(tab, "London 1", "2027-09-20")
+  expect tab.texts(css(".apart")) == [
+    "Must fly apart from London 2 and London 3, on a different aircraft.",
+    "Must fly apart from London 1 and London 3, on a different aircraft.",
+    "Must fly apart from London 1 and London 2, on a different aircraft.",
+  ]
+
+  tab.click("Budget")
+  expect tab.has_text(css(".sheet"), "are worth $11,700,000 together")
+  tab.click("Shipments")
+  kept = on_card(tab, "London 1", ":is(header, .packing, .costs)")
+  for _ in 0..2 { tab.press_in("Insurer's limit", "right") }
+  expect tab.attribute("Insurer's limit", "aria-valuetext") == "$7,000,000"
+  expect on_card(tab, "London 1", ":is(header, .packing, .costs)") == kept
+  expect on_card(tab, "London 2", ".title").count(it => it.ends_with("ale leopard")) == 2
+  expect tab.count(css(".shipment button")) == 0
+  for _ in 0..2 { tab.press_in("Insurer's limit", "left") }
+  expect tab.is_visible("Book London 2")
+}
+
+// What another tab does to the budget, which has just the objects A and B.
+type Meanwhile = retitle | change_rates | revalue | remove_one | remove_all | pad | delay | book
+
+fn interfere(other: BrowserTab, step: Meanwhile) {
+  match step {
+    :retitle | :revalue => {
+      other.click("Objects")
+      other.click("A")
+      other.type(if step == :retitle { "Title" } else { "Agreed value ($)" }, "7")
+      other.click("Save")
+    }
+    :remove_one | :remove_all => {
+      other.click("Objects")
+      other.click(in_row("B", role(:checkbox)))
+      if step == :remove_all { other.click(css("tbody tr:first-child input")) }
+      other.click("Remove")
+    }
+    :change_rates | :pad | :delay => {
+      other.click("Terms")
+      label = match step {
+        :pad => "Brass or iron"
+        :delay => "From release to leaving"
+        else => "Making a crate"
+      }
+
+      set(other, label, "7")
+    }
+    :book => book(other, "Leeds 1", "2027-04-01")
+  }
+}
+
+test "if another tab changes the shipment while its form is open, nothing is booked" {
+  (step, why): (Meanwhile, Str?) = each(
+    (:retitle, none),
+    (:change_rates, none),
+    (:revalue, "its insured value is different"),
+    (:remove_one, "it has other objects"),
+    (:remove_all, "there's no longer a shipment of that name"),
+    (:pad, "its crates are different"),
+    (:delay, "it's planned for another day"),
+    (:book, "it has been booked"),
+  )
+
+  tab = open_with([plaque("A"), plaque("B")])
+  tab.click("Book Leeds 1")
+  tab.type("Leaves on", "2027-06-01")
+  interfere(open_tab("/"), step)
+  before = saved_project(tab)
+  tab.click(role(:button, "Book"))
+  if why is some(reason) {
+    expect tab.texts(css(".form-error")) == [
+      "Nothing was booked. Leeds 1 has changed since this form opened: {reason}. Close the form, and look at it again.",
+    ]
+    expect saved_project(tab) == before and tab.value("Leaves on") == "2027-06-01"
+  } else {
+    expect on_card(tab, "Leeds 1", ":is(.badge, .leaves)") == ["Booked", "Leaves 1 Jun 2027"]
+    expect (saved_project(tab).artworks, saved_project(tab).terms)
+      == (before.artworks, before.terms)
+  }
+}
+
+test "a form doesn't bring back a booking that another tab has cancelled" {
+  tab = open_with([plaque("A")])
+  book(tab, "Leeds 1", "2027-03-15")
+  tab.click("Change booking of Leeds 1")
+  open_tab("/").click("Cancel booking of Leeds 1")
+  tab.click("Save")
+  expect tab.has_text(css(".form-error"), "its booking has been changed or cancelled")
+  expect saved_project(tab).bookings == []
+}
+
+test "an object's form that was open before another tab booked it can't break the booking" {
+  tab = open_with([plaque("A")])
+  tab.click("Objects")
+  tab.click("A")
+  tab.type("Height (cm)", "41")
+  other = open_tab("/")
+  book(other, "Leeds 1", "2027-03-15")
+  tab.click("Save")
+  expect tab.has_text(css(".form-error"), "Leeds 1 is booked") and tab.value("Height (cm)") == "41"
+  expect on_card(other, "Leeds 1", ".crate span")[0] == "46 × 26 × 66 cm, 22 kg"
+}
