@@ -1,5 +1,7 @@
-// The sentences that say why an object can't travel, why a set is parted, or why a change is refused.
+// The sentences that say why an object can't travel, why a set is parted, or why a change is
+// refused.
 import ./rules/artworks { Artwork }
+import ./rules/bookings { Booking }
 import ./rules/breaches { Overload }
 import ./rules/crates { Crate }
 import ./rules/obstacles { Obstacle }
@@ -25,22 +27,49 @@ pub fn why_alone_is_over(overload: Overload, project: Project) -> Text {
   describe(overload, "By itself it", project)
 }
 
-// Returns a sentence for each limit that parts a set.
+// Returns a sentence for each limit that parts a set, and one for any bookings that do.
 pub fn why_parted(set: Str, plan: Plan, project: Project) -> List<Text> {
-  size = project.artworks.count(artwork => artwork.set == set)
+  whole = project.artworks.filter(artwork => artwork.set == set)
+  partings = plan.partings.filter(parting => parting.set == set)
+  bookings = bookings_parting(set, whole.size, plan).map(booking => project.booking_name(booking))
+  if partings.is_empty() and bookings.is_empty() { return [] }
+
+  // One sentence names every city, even that of an object whose details aren't all in.
   var sentences = List<Text>()
-  for parting in plan.partings {
-    if parting.set != set { continue }
+  cities = cities_of(whole, project)
+  if cities.size > 1 { sentences.push(in_cities(cities)) }
+  for parting in partings {
+    if parting.overload.breach is :cities { continue }
     members = contents(parting.overload.crates)
-    if members.size == size {
-      sentences.push(describe(parting.overload, "Together the set", project))
-    } else if parting.overload.breach is not :cities {
-      // The first sentence has already named every city.
-      sentences.push(describe(parting.overload, "The part with {named(members)}", project))
+    subject = if members.size == whole.size {
+      "Together the set"
+    } else {
+      "The part with {named(members)}"
     }
+
+    sentence = describe(parting.overload, subject, project)
+
+    // A limit can part both the whole set and what's left of it unbooked.
+    if bookings.is_empty() or not sentences.has(sentence) { sentences.push(sentence) }
+  }
+
+  if not bookings.is_empty() {
+    sentences.push(
+      "Part of it is booked in {listed(bookings)}, and nothing joins a booked shipment."
+    )
   }
 
   sentences
+}
+
+// The bookings that have some of a set of this size, but not all of it.
+fn bookings_parting(set: Str, size: Int, plan: Plan) -> List<Booking> {
+  plan.shipments
+    .filter(
+      it => it.booking is not none
+        and 0 < it.pieces().count(piece => piece.artwork.set == set) < size
+    )
+    .filter_map(it => it.booking)
 }
 
 // The project is as it was before the change, so it still has any object that would be removed.
@@ -48,8 +77,7 @@ pub fn why_refused(obstacle: Obstacle, project: Project) -> Text {
   booking = obstacle.booking
   name = project.booking_name(booking)
   match obstacle.cause {
-    :over(overload) =>
-      "{name} is booked, and would be over a limit. {describe(overload, "With this change it", project)}"
+    :over(overload) => "{name} is booked, and would be over a limit. {describe(overload, "With this change it", project)}"
     :object(id, clash) => {
       title = named([project.artwork(id) else panic("it was there before the change")])
       match clash {
@@ -67,11 +95,7 @@ fn describe(overload: Overload, subject: Str, project: Project) -> Text {
   limits = overload.limits
   currency = project.terms.currency
   match overload.breach {
-    :cities => {
-      cities = Set.of(contents(overload.crates).map(artwork => project.city_of(artwork)))
-      names = project.cities.filter(city => cities.has(city.id)).map(city => "{city.name}")
-      "Its objects are in {listed(names)}, and a shipment leaves from one city."
-    }
+    :cities => in_cities(cities_of(contents(overload.crates), project))
     :value(value) => "{subject} is worth {money(value, currency)}, and the insurer's limit for a shipment is {money(limits.value, currency)}."
     :crate_size(size) => {
       crate = crate_where(overload, it => it.outside() == size)
@@ -84,6 +108,15 @@ fn describe(overload: Overload, subject: Str, project: Project) -> Text {
     :weight(weight) => "{subject} weighs {kilograms(weight)} in crates, and the carrier's limit for a shipment is {kilograms(limits.shipment_weight)}."
     :volume(volume) => "{subject} takes up {cubic_metres(volume)} in crates, and the carrier's limit for a shipment is {limits.shipment_volume} m³."
   }
+}
+
+fn cities_of(artworks: [Artwork], project: Project) -> List<Text> {
+  cities = Set.of(artworks.map(artwork => project.city_of(artwork)))
+  project.cities.filter(city => cities.has(city.id)).map(city => "{city.name}")
+}
+
+fn in_cities(names: [Text]) -> Text {
+  "Its objects are in {listed(names)}, and a shipment leaves from one city."
 }
 
 fn crate_where(overload: Overload, is_at_fault: fn(Crate) -> Bool) -> Text {

@@ -1,6 +1,6 @@
-import test_tabs { css }
-import ./rules/samples { plaque, project_of, sized, weighing }
-import ./visits { open_project, open_with }
+import test_tabs { BrowserTab, css, open_tab }
+import ./rules/samples { booked, plaque, project_of, sized, weighing }
+import ./visits { add_new_plaque, book, on_card, open_project, open_with }
 
 with test_tabs
 
@@ -90,4 +90,95 @@ test "an object that waits names only what's missing from its own set" {
 
   expect tab.texts(css(".unresolved .reason"))[0]
     == "It waits for the details of “B”, so that the set can travel together."
+}
+
+fn note_on(tab: BrowserTab, set: Str) -> List<Text> {
+  all = tab.texts(css(".sets li :is(h3, .badge, p)"))
+  from = all.find(set) else panic("no such set")
+  size =
+    all[from..].find_where(it => it.contains(" object") and it[0].is_digit()) else panic("it ends")
+  all[from + 1..from + size + 1]
+}
+
+test "a set that a limit parts anyway gives both that limit and its bookings" {
+  tab = open_tab("/")
+  limit =
+    "Together the set is worth $6,200,000, and the insurer's limit for a shipment is $5,000,000."
+  book(tab, "London 3", "2027-09-22")
+  expect note_on(tab, "Pair of leopards") == [
+    "Parted",
+    limit,
+    "Part of it is booked in London 3, and nothing joins a booked shipment.",
+    "1 object in London 2 and 1 object in London 3",
+  ]
+
+  book(tab, "London 2", "2027-09-20")
+  expect note_on(tab, "Pair of leopards")[1..3] == [
+    limit,
+    "Part of it is booked in London 2 and London 3, and nothing joins a booked shipment.",
+  ]
+}
+
+test "an object that joins a booked set goes by itself, and its gaps hold nothing back" {
+  tab = open_tab("/")
+  book(tab, "London 1", "2027-04-26")
+  expect note_on(tab, "Palace pillar plaques") == ["Together", "4 objects in London 1"]
+  add_new_plaque(tab, [
+    ("Institution", "Thameside Museum"),
+    ("City", "London"),
+    ("Belongs with the set", "Palace pillar plaques"),
+    ("Agreed value ($)", "100000"),
+    ("Release date", "2027-03-01"),
+  ])
+
+  expect on_card(tab, "London 2", ":is(.leaves, .title)") == ["Leaves 15 Mar 2027", "New plaque"]
+  expect note_on(tab, "Pair of leopards").last() == "1 object in London 3 and 1 object in London 4"
+  reason = "Part of it is booked in London 1, and nothing joins a booked shipment."
+  expect note_on(tab, "Palace pillar plaques")
+    == ["Parted", reason, "4 objects in London 1 and 1 object in London 2"]
+
+  tab.click("Objects")
+  tab.type(css(`input[type="search"]`), "New plaque")
+  tab.click("New plaque")
+  tab.type("Agreed value ($)", "")
+  tab.click("Save")
+  tab.click("Shipments")
+  expect tab.texts(css(".unresolved h3")).has("New plaque")
+  expect on_card(tab, "London 1", ".piece").size == 6
+  expect note_on(tab, "Palace pillar plaques")
+    == ["Parted", reason, "4 objects in London 1 and 1 object unresolved"]
+}
+
+test "a set's unbooked objects wait for each other, and each limit is given once" {
+  var entered = booked(project_of([plaque("A", set: "Set")]), "Leeds 1", "2027-03-01")
+  entered.add(plaque("B", set: "Set"))
+  entered.add(plaque("C", release: "2030-01-01", set: "Set"))
+  entered.add(sized(plaque("D", set: "Set"), 200, 30, 10))
+  expect note_on(open_project(entered), "Set") == [
+    "Parted",
+    "The crate for “D” would be 46 × 26 × 226 cm, and the carrier takes up to 300 × 200 × 160 cm.",
+    "Part of it is booked in Leeds 1, and nothing joins a booked shipment.",
+    "1 object in Leeds 1, 2 objects in Leeds 2 and 1 object unresolved",
+  ]
+}
+
+test "a limit that parts a booked set is still given while another of it has details missing" {
+  var entered = project_of(List.filled(2, plaque("A", value: 3_000_000, set: "Set")))
+  entered = booked(entered, "Leeds 1", "2027-03-01")
+  entered.add(plaque("C", value: none, set: "Set", city: "Ghent"))
+  expect note_on(open_project(entered), "Set") == [
+    "Parted",
+    "Its objects are in Leeds and Ghent, and a shipment leaves from one city.",
+    "The part with “A” and “A” is worth $6,000,000, and the insurer's limit for a shipment is $5,000,000.",
+    "Part of it is booked in Leeds 1, and nothing joins a booked shipment.",
+    "1 object in Leeds 1 and 2 objects unresolved",
+  ]
+}
+
+test "a set that's all in one booking has no reason, though today's foam would part it" {
+  var entered = project_of([plaque("A", set: "Set"), plaque("B", set: "Set")])
+  entered = booked(entered, "Leeds 1", "2027-03-01")
+  entered.terms.packing.padding.metal = 50
+  entered.terms.limits.crate_height = 66
+  expect note_on(open_project(entered), "Set") == ["Together", "2 objects in Leeds 1"]
 }

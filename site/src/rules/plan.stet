@@ -171,7 +171,20 @@ pub fn make(project: Project) -> Plan {
 
   var plan = plan_freely(without(booked, project))
   plan.shipments = (booked + plan.shipments).sorted_by(shipment => (shipment.leaves, shipment.city))
+  plan.partings = parted_anyway(booked, project) + plan.partings
+  plan.drop_needless_partings(project)
   plan
+}
+
+// The limits that would part these shipments' sets even if nothing were booked. An object that has
+// details missing is left out, since the others may break a limit without it.
+fn parted_anyway(booked: [Shipment], project: Project) -> List<Parting> {
+  claim every parting in result { parting.is_fair_to(project) }
+
+  sets = Set.of(booked.flat_map(it => it.pieces().filter_map(piece => piece.artwork.set)))
+  var complete = project
+  complete.keep_only(it => it.set is some(set) and sets.has(set) and not it.details.has_gaps())
+  plan_freely(complete).partings
 }
 
 // The project as it would be if these shipments' objects weren't there.

@@ -115,9 +115,9 @@ pub fn Project.update(edit self, id: Int, entry: Entry) {
   @artworks[at] = artwork
 }
 
-pub fn Project.remove(edit self, ids: [Int]) {
-  @artworks.retain(artwork => not ids.has(artwork.id))
-}
+pub fn Project.remove(edit self, ids: [Int]) { @keep_only(artwork => not ids.has(artwork.id)) }
+
+pub fn Project.keep_only(edit self, is_kept: fn(Artwork) -> Bool) { @artworks.retain(is_kept) }
 
 // Takes out one object, which has to be there.
 pub fn Project.take_out(edit self, artwork: Artwork) {
