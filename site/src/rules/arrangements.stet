@@ -1,6 +1,6 @@
 // Books a shipment, or changes its booking, from a form that may have been open for some time.
 import time { Date }
-import ./bookings { BookedCrate, Booking, are_as_booked }
+import ./bookings { BookedCrate, Booking, Quotes, are_as_booked }
 import ./budget { Budget, Consignment, budget_for }
 import ./pieces { Piece }
 import ./plan { make }
@@ -8,7 +8,7 @@ import ./project { Project }
 import ./shipments { Shipment }
 
 // What the form asks for.
-pub data Arrangement { day: Date }
+pub data Arrangement { day: Date, quotes: Quotes = Quotes {} }
 
 // How a shipment can have changed. A new title or new rates leave it the same shipment.
 pub table Difference | label: Str {
@@ -23,7 +23,7 @@ pub table Difference | label: Str {
 
 pub type Declined = changed(Difference) | too_early(last_released: Piece)
 
-pub fn Arrangement.of(shipment: Shipment) -> Arrangement { Arrangement { day: shipment.leaves } }
+pub fn Arrangement.of(shipment: Shipment) -> Arrangement { Arrangement { day: shipment.leaves, quotes: shipment.quotes() } }
 
 // The shipment that now has this one's city and number.
 pub fn namesake(opened: Consignment, budget: Budget) -> Consignment? {
@@ -44,10 +44,11 @@ pub fn arrange(edit project: Project, opened: Consignment, wanted: Arrangement) 
 
 pub fn booking_for(consignment: Consignment, wanted: Arrangement) -> Booking {
   claim are_as_booked(consignment.shipment.crates, result.crates)
-  claim result.is_at(consignment.shipment.city, consignment.number) and result.day == wanted.day
+  claim result.is_at(consignment.shipment.city, consignment.number)
+  claim result.day == wanted.day and result.quotes == wanted.quotes
 
   shipment = consignment.shipment
-  Booking { city: shipment.city, number: consignment.number, day: wanted.day, crates: packed(shipment) }
+  Booking { city: shipment.city, number: consignment.number, day: wanted.day, crates: packed(shipment), quotes: wanted.quotes }
 }
 
 fn packed(shipment: Shipment) -> List<BookedCrate> {

@@ -3,6 +3,7 @@ import ./crates { Crate }
 import ./lenders { City, Cost }
 import ./shipments { Shipment }
 import ./terms { Rates }
+import ./units { Quote }
 
 // Airlines charge for a crate's weight or its bulk, whichever is more, at this rate of exchange.
 pub const cubic_cm_per_chargeable_kg = 6000
@@ -17,6 +18,10 @@ pub fn Bill.amount(self, cost: Cost) -> Int {
   @charges.filter(charge => charge.cost == cost).sum(charge => charge.amount)
 }
 
+pub fn Bill.amount_for(self, lender: Int, cost: Cost) -> Int {
+  @charges.filter(it => it.lender == lender and it.cost == cost).sum(charge => charge.amount)
+}
+
 pub fn chargeable_kg(crate: Crate) -> Int {
   max(crate.weight(), crate.outside().volume().ceil_div(cubic_cm_per_chargeable_kg))
 }
@@ -29,25 +34,68 @@ pub spec fn has_crate_from(shipment: Shipment, lender: Int) -> Bool {
   any crate in shipment.crates { crate.lender == lender }
 }
 
-// The couriers and the arrival are for the shipment as a whole, so they're divided among its
-// institutions by insured value. Parts of a unit of money round up.
+// A quote takes the place of the estimate for its cost, and the other estimates stand.
 pub fn bill_for(shipment: Shipment, city: City) -> Bill {
   // An institution is only charged for a shipment that carries a crate of its own.
+  claim every charge in result.charges { has_crate_from(shipment, charge.lender) }
+
+  // The institutions' parts of a quote add up to exactly that quote.
+  claim every cost: Cost {
+    result.amount(cost)
+      == (shipment.quotes().of_cost(cost) else estimate_for(shipment, city).amount(cost))
+  }
+
+  estimate = estimate_for(shipment, city)
+  quotes = shipment.quotes()
+  var charges = estimate.charges.filter(charge => quotes.of_cost(charge.cost) is none)
+  for cost in Cost.all {
+    quote = quotes.of_cost(cost) else continue
+    charges.append(parts_of(quote, cost, estimate, shipment))
+  }
+
+  Bill { ..estimate, charges }
+}
+
+// Divides a quote among a shipment's institutions, in proportion to their estimates for that cost,
+// or by insured value if those are all zero.
+fn parts_of(quote: Quote, cost: Cost, estimate: Bill, shipment: Shipment) -> List<Charge> {
+  claim result.sum(charge => charge.amount) == quote
+  claim every charge in result {
+    charge.cost == cost and has_crate_from(shipment, charge.lender)
+  }
+
+  values = values_by_lender(shipment)
+  lenders = values.keys()
+  estimates = lenders.map(lender => estimate.amount_for(lender, cost))
+  parts = apportion(quote, if estimates.sum() > 0 { estimates } else { values.values() })
+  List.filled_by(lenders.size, at => Charge { lender: lenders[at], cost, amount: parts[at] })
+}
+
+fn values_by_lender(shipment: Shipment) -> Map<Int, Int> {
+  claim every lender, _ in result { has_crate_from(shipment, lender) }
+
+  var values = Map<Int, Int>()
+  for crate in shipment.crates { values.get_or_insert(crate.lender, 0) += crate.value() }
+  values
+}
+
+// The couriers and the arrival are for the shipment as a whole, so they're divided among its
+// institutions by insured value. Parts of a unit of money round up.
+pub fn estimate_for(shipment: Shipment, city: City) -> Bill {
   claim every charge in result.charges { has_crate_from(shipment, charge.lender) }
 
   rates = shipment.terms.rates
   couriers = if shipment.value > rates.second_courier_above { 2 } else { 1 }
   each_courier = city.courier_fare + rates.courier_days * rates.courier_per_day
 
-  var values = Map<Int, Int>(), charges = List<Charge>()
+  var charges = List<Charge>()
   for crate in shipment.crates {
     invariant every charge in charges { has_crate_from(shipment, charge.lender) }
-    invariant every lender, _ in values { has_crate_from(shipment, lender) }
 
-    values.get_or_insert(crate.lender, 0) += crate.value()
     charges.append(crate_charges(crate, city, rates))
   }
 
+  values = values_by_lender(shipment)
   courier_shares = apportion(couriers * each_courier, values.values())
   arrival_shares = apportion(rates.arrival_per_shipment, values.values())
   for at, lender in values.keys() {
@@ -80,9 +128,14 @@ fn crate_charges(crate: Crate, city: City, rates: Rates) -> List<Charge> {
 // Divides an amount in proportion to the weights. What rounding leaves over is carried forward, so
 // nothing is lost or charged twice.
 fn apportion(amount: Int, weights: [Int]) -> List<Int> {
-  require amount >= 0 and not weights.is_empty() and weights.all(weight => weight > 0)
+  require amount >= 0 and weights.all(weight => weight >= 0) and weights.sum() > 0
   claim result.size == weights.size and result.sum() == amount
   claim every share in result { share >= 0 }
+
+  // Each is its exact share, rounded up or down.
+  claim every at, share in result {
+    (share - 1) * weights.sum() < amount * weights[at] < (share + 1) * weights.sum()
+  }
 
   whole = weights.sum()
   var shares = List<Int>(), carried = 0

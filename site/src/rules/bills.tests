@@ -1,9 +1,10 @@
 import random
+import ./bookings { Quotes }
 import ./plan { make }
 import ./project { Entry }
-import ./samples { assorted_set, project_of, sized }
+import ./samples { assorted_set, booked, consignment_named, plaque, project_of, sized }
 import ./terms { Material }
-import ./units { Name, Value }
+import ./units { Fee, Name, Value }
 
 fn rounded_up(amount: i128, divisor: Int) -> Int { Int((amount + divisor - 1) / divisor) }
 
@@ -81,4 +82,67 @@ test "a bill agrees with a plain pricing, whatever the rates" (
       expect parts == shared
     }
   }
+}
+
+test "a quote is divided by the estimates, or else by value, and a blank stays an estimate" (
+  seed: u32,
+  quotes: Quotes,
+  rates: Rates,
+  is_free: Bool,
+) {
+  var rng = random.new(seed)
+  var entered = booked(project_of(mixed_entries(edit rng)), "Leeds 1", "2027-03-01", quotes: quotes)
+
+  // Only ivory then costs anything in permits, so some estimates are zero, and at times all are.
+  entered.terms.rates = if is_free { Rates { ..rates, insurance_percent: 0 } } else { rates }
+  if is_free { entered.change_city(1, it => it.export_permit = 0) }
+  consignment = consignment_named(entered, "Leeds 1")
+  (shipment, bill) = (consignment.shipment, consignment.bill)
+  estimate = estimate_for(shipment, entered.cities[0])
+  given = [
+    quotes.crates,
+    quotes.freight,
+    quotes.couriers,
+    quotes.insurance,
+    quotes.permits,
+    quotes.handling,
+  ]
+
+  for at, cost in Cost.all {
+    expect bill.amount(cost) == (given[at] else estimate.amount(cost))
+    for lender in entered.lenders {
+      (part, estimated) = (charged(bill, lender.id, cost), charged(estimate, lender.id, cost))
+      quote = given[at] else {
+        expect part == estimated
+        continue
+      }
+
+      value = shipment.crates.filter(crate => crate.lender == lender.id).sum(crate => crate.value())
+      (own, whole) = if estimate.amount(cost) == 0 {
+        (value, shipment.value)
+      } else {
+        (estimated, estimate.amount(cost))
+      }
+
+      expect Int(i128(quote) * own / whole) <= part <= rounded_up(i128(quote) * own, whole)
+    }
+  }
+}
+
+fn charged(bill: Bill, lender: Int, cost: Cost) -> Int {
+  bill.charges.sum(it => if it.lender == lender and it.cost == cost { it.amount } else { 0 })
+}
+
+test "an institution whose estimate is zero bears none of a quote, unless all are zero" {
+  var tusk = plaque("Tusk", value: 300_000, institution: "Other")
+  tusk.details.material = :ivory
+  var entered = booked(project_of([plaque("A"), tusk]), "Leeds 1", "2027-03-01", quotes: Quotes {
+    permits: 1000,
+  })
+
+  entered.change_city(1, it => it.export_permit = 0)
+  (certificate, parts): (Fee, List<Int>) = each((180, [0, 1000]), (0, [250, 750]))
+  entered.terms.rates.cites_each = certificate
+  bill = consignment_named(entered, "Leeds 1").bill
+  expect [charged(bill, 1, :permits), charged(bill, 2, :permits)] == parts
 }

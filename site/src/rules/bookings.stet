@@ -2,9 +2,10 @@
 import json { Json }
 import time { Date }
 import ./crates { Crate }
+import ./lenders { Cost }
 import ./pieces { Piece }
 import ./terms { Material, Thickness, most_places }
-import ./units { Length, Weight }
+import ./units { Length, Quote, Weight }
 
 // A booked object, with all that its crate was sized from. Its other details may still change.
 pub data Packed is Json {
@@ -50,9 +51,35 @@ pub spec fn are_as_booked(crates: [Crate], booked: [BookedCrate]) -> Bool {
   crates.size == booked.size and every at, crate in crates { booked[at].describes(crate) }
 }
 
+// The agent's prices for one shipment. A cost that has none is estimated at today's rates.
+pub data Quotes is Json {
+  crates: Quote? = none,
+  freight: Quote? = none,
+  couriers: Quote? = none,
+  insurance: Quote? = none,
+  permits: Quote? = none,
+  handling: Quote? = none,
+}
+
+pub fn Quotes.of_cost(self, cost: Cost) -> Quote? {
+  match cost {
+    :crates => @crates
+    :freight => @freight
+    :couriers => @couriers
+    :insurance => @insurance
+    :permits => @permits
+    :handling => @handling
+  }
+}
+
 // A booking is known by its city and its number, as "Leeds 2" is.
-pub data Booking is Json { city: Int, number: Int, day: Date, crates: List<BookedCrate> }
-  where number >= 1 and not crates.is_empty()
+pub data Booking is Json {
+  city: Int,
+  number: Int,
+  day: Date,
+  crates: List<BookedCrate>,
+  quotes: Quotes = Quotes {},
+} where number >= 1 and not crates.is_empty()
 
 pub fn Booking.objects(self) -> List<Packed> { @crates.flat_map(crate => crate.objects) }
 

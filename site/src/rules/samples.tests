@@ -3,6 +3,7 @@ import random
 import time
 import ./arrangements { Arrangement, arrange }
 import ./artworks { Details }
+import ./bookings { Quotes }
 import ./budget { Consignment, budget_for }
 import ./pieces { Piece }
 import ./plan { make }
@@ -83,9 +84,9 @@ pub fn consignment_named(entered: Project, name: Str) -> Consignment {
 }
 
 // Books the shipment that has this name, such as "Leeds 1".
-pub fn booked(take entered: Project, name: Str, on: Str) -> Project {
+pub fn booked(take entered: Project, name: Str, on: Str, quotes: Quotes = Quotes {}) -> Project {
   var made = entered
-  arrange(edit made, consignment_named(made, name), Arrangement { day: day(on) }) catch _ {
+  arrange(edit made, consignment_named(made, name), Arrangement { day: day(on), quotes }) catch _ {
     panic("it can be booked")
   }
 

@@ -2,7 +2,7 @@
 // it can't make one that breaks a limit or leaves too soon.
 import time { Date }
 import ./artworks { Artwork }
-import ./bookings { Booking, are_as_booked }
+import ./bookings { Booking, Quotes, are_as_booked }
 import ./breaches { Overload, first_breach, is_from, is_within, overload, total_value }
 import ./crates {
   Crate, are_well_shared, copies_in, have_gained, holds, members_in, pack, value_of,
@@ -144,6 +144,9 @@ pub fn Shipment.joined(self, other: Shipment) -> Shipment? {
     crates,
   }
 }
+
+// Only a booked shipment has any.
+pub fn Shipment.quotes(self) -> Quotes { @booking?.quotes else Quotes {} }
 
 pub fn Shipment.pieces(self) -> List<Piece> { @crates.flat_map(crate => crate.pieces) }
 

@@ -8,6 +8,9 @@ pub type Fee = Int where 0 <= it <= 1_000_000_000, "Enter a whole amount, up to 
 pub type Value = Int
   where 1 <= it <= 1_000_000_000_000, "Enter a whole amount, from 1 to a trillion."
 
+pub type Quote = Int
+  where 0 <= it <= 1_000_000_000_000, "Enter a whole amount, from 0 to a trillion."
+
 pub type Tenths = Decimal(1)
 pub type Hundredths = Decimal(2)
 pub type Thousandths = Decimal(3)
