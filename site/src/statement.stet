@@ -4,7 +4,8 @@ import fields
 import ./explanations { why_unresolved }
 import ./rules/bills { chargeable_kg, cites_count }
 import ./rules/breaches { total_value }
-import ./rules/budget { Account, Budget, Consignment, Split }
+import ./rules/budget { Account, Budget, CityBudget, Consignment, Split, quoted_in }
+import ./rules/crates { Crate }
 import ./rules/flights { crowded_days }
 import ./rules/lenders { City, Cost }
 import ./rules/plan { Plan }
@@ -33,34 +34,48 @@ fn total_row(basis: Str, split: Split) -> Row {
   Row { ..row("Total", basis, split), is_total: true }
 }
 
-pub fn city_rows(budget: Budget) -> List<Row> {
-  var rows = budget.cities.map(
-    it => row(it.city.name, load(it.object_count(), it.consignments.size), it.split())
-  )
-  shipments = budget.cities.sum(it => it.consignments.size)
-  rows.push(total_row(load(budget.object_count(), shipments), budget.split()))
+pub fn city_rows(budget: Budget, terms: Terms) -> List<Row> {
+  var rows = budget.cities.map(it => row(it.city.name, load(it.consignments, terms), it.split()))
+  rows.push(total_row(load(budget.consignments(), terms), budget.split()))
   rows
 }
 
-fn load(objects: Int, shipments: Int) -> Text {
-  "{wording.objects(objects)} in {wording.shipments(shipments)}"
+fn load(consignments: [Consignment], terms: Terms) -> Text {
+  objects = wording.objects(consignments.sum(it => it.shipment.object_count()))
+  quoted = with_quoted(quoted_in(consignments, _ => true), terms)
+  "{objects} in {wording.shipments(consignments.size)}{quoted}"
 }
 
-pub fn account_rows(account: Account, city: City, terms: Terms) -> List<Row> {
+fn with_quoted(quoted: Int?, terms: Terms) -> Text {
+  quoted.map(amount => ", with {wording.money(amount, terms.currency)} quoted") else ""
+}
+
+pub fn account_rows(account: Account, city: CityBudget, terms: Terms) -> List<Row> {
+  lender = account.lender
+  own = city.consignments.filter(it => it.shipment.crates.any(crate => crate.lender == lender.id))
   var rows = account.lines.map(line => Row {
-    ..row(line.cost.label, basis(line.cost, account, city, terms), line.split),
-    agreed: account.lender.agreement.share(line.cost),
+    ..row(line.cost.label, basis(line.cost, lender.id, own, city.city, terms), line.split),
+    agreed: lender.agreement.share(line.cost),
   })
 
-  rows.push(
-    total_row(wording.objects(account.crates.sum(crate => crate.pieces.size)), account.split())
-  )
+  objects = wording.objects(account.crates.sum(crate => crate.pieces.size))
+  quoted = with_quoted(quoted_in(own, charge => charge.lender == lender.id), terms)
+  rows.push(total_row("{objects}{quoted}", account.split()))
   rows
 }
 
-// What a cost is charged on, so that a reader can check it.
-fn basis(cost: Cost, account: Account, city: City, terms: Terms) -> Text {
-  crates = account.crates
+// What a cost is charged on, so that a reader can check it. `own` are the institution's shipments.
+// Those that have a quote for this cost aren't charged by the rates, so they're given apart.
+fn basis(cost: Cost, lender: Int, own: [Consignment], city: City, terms: Terms) -> Text {
+  estimated = own.filter(it => not it.shipment.is_quoted(cost))
+  crates = estimated.flat_map(it => it.shipment.crates.filter(crate => crate.lender == lender))
+  by_rates = basis_of_estimate(cost, crates, estimated.size, city, terms)
+  amount = quoted_in(own, it => it.lender == lender and it.cost == cost) else return by_rates
+  quoted = "{wording.money(amount, terms.currency)} quoted"
+  if estimated.is_empty() { quoted } else { "{by_rates}, plus {quoted}" }
+}
+
+fn basis_of_estimate(cost: Cost, crates: [Crate], shipments: Int, city: City, terms: Terms) -> Text {
   match cost {
     :crates => {
       area = F64(crates.sum(crate => crate.outside().surface())) / 10_000.0
@@ -70,7 +85,7 @@ fn basis(cost: Cost, account: Account, city: City, terms: Terms) -> Text {
       weight = wording.kilograms(crates.sum(crate => chargeable_kg(crate)))
       "{weight} chargeable, at {terms.currency.symbol}{city.freight_per_kg}"
     }
-    :couriers => "On {wording.shipments(account.shipments)}"
+    :couriers => "On {wording.shipments(shipments)}"
     :insurance => {
       value = wording.money(total_value(crates), terms.currency)
       "{grouped("{terms.rates.insurance_percent}")}% of {value}"
@@ -81,7 +96,7 @@ fn basis(cost: Cost, account: Account, city: City, terms: Terms) -> Text {
       if cites == 0 { permits } else { "{permits}, {cites} CITES" }
     }
     :handling =>
-      "{wording.crates(crates.size)}, {account.shipments.with_noun("arrival", "arrivals")}"
+      "{wording.crates(crates.size)}, {shipments.with_noun("arrival", "arrivals")}"
   }
 }
 
@@ -90,7 +105,8 @@ pub fn departure(consignment: Consignment, terms: Terms) -> Text {
   (day, objects) = (wording.date(shipment.leaves), wording.objects(shipment.object_count()))
   value = wording.money(shipment.value, terms.currency)
   cost = wording.money(consignment.bill.total(), terms.currency)
-  "{consignment.name} leaves {day} with {objects}, insured for {value}, and costs {cost}."
+  quoted = with_quoted(quoted_in([consignment], _ => true), terms)
+  "{consignment.name} leaves {day} with {objects}, insured for {value}, and costs {cost}{quoted}."
 }
 
 // What a reader has to know before relying on the total, or booking a flight.
@@ -99,6 +115,11 @@ pub fn caveats(budget: Budget, plan: Plan, terms: Terms) -> List<Text> {
   if not plan.unresolved.is_empty() {
     left_out = wording.objects(plan.unresolved.size)
     sentences.push("This leaves out {left_out}, listed at the end as unresolved.")
+  }
+
+  if quoted_in(budget.consignments(), _ => true) is some(amount) {
+    total = wording.money(budget.split().total, terms.currency)
+    sentences.push("Of the total of {total}, {wording.money(amount, terms.currency)} is quoted.")
   }
 
   estimated = budget.cities.filter(it => not it.city.is_quoted).map(it => "{it.city.name}")
@@ -129,7 +150,7 @@ pub fn to_csv(budget: Budget, plan: Plan, project: Project) -> Text {
   ])
   for city in budget.cities {
     for account in city.accounts {
-      for line in account_rows(account, city.city, terms) {
+      for line in account_rows(account, city, terms) {
         agreed = line.agreed else continue
         out.write_row([
           city.city.name,

@@ -38,9 +38,10 @@ pub fn choose_file(tab: BrowserTab, extension: Str, text: Str) {
 }
 
 // Books a shipment from its card, on the Shipments screen.
-pub fn book(tab: BrowserTab, name: Str, on: Str) {
+pub fn book(tab: BrowserTab, name: Str, on: Str, quotes: [(Str, Str)] = []) {
   tab.click("Book {name}")
   tab.type(role(:field, "Leaves on"), on)
+  for (cost, amount) in quotes { tab.type(role(:field, cost), amount) }
   tab.click(role(:button, "Book"))
 }
 

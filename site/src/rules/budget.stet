@@ -46,7 +46,7 @@ pub data Consignment { key name: Text, number: Int, shipment: Shipment, bill: Bi
 pub data Line { key cost: Cost, split: Split }
 
 // One institution's part of a city's budget. It has a line for every kind of cost, in their order.
-pub data Account { lender: Lender, crates: List<Crate>, shipments: Int, lines: List<Line> }
+pub data Account { lender: Lender, crates: List<Crate>, lines: List<Line> }
 
 pub data CityBudget { city: City, consignments: List<Consignment>, accounts: List<Account> }
 
@@ -273,17 +273,26 @@ fn account(lender: Lender, consignments: [Consignment]) -> Account {
 
   proof costs_add_up(charges)
   prove lines.sum(line => line.split.total) == charges.sum(charge => charge.amount)
-  Account {
-    lender,
-    crates,
-    shipments: consignments.count(it => it.shipment.crates.any(crate => crate.lender == lender.id)),
-    lines,
-  }
+  Account { lender, crates, lines }
 }
 
 fn line_for(cost: Cost, charges: [Charge], lender: Lender) -> Line {
   total = charges.filter(charge => charge.cost == cost).sum(charge => charge.amount)
   Line { cost, split: Split.of_share(total, lender.agreement.share(cost)) }
+}
+
+// How much of these charges is quoted. It's none if no quote covers any, since a quote may be zero.
+pub fn quoted_in(consignments: [Consignment], is_counted: fn(Charge) -> Bool) -> Int? {
+  var quoted: Int? = none
+  for it in consignments {
+    for charge in it.bill.charges {
+      if it.shipment.is_quoted(charge.cost) and is_counted(charge) {
+        quoted = (quoted else 0) + charge.amount
+      }
+    }
+  }
+
+  quoted
 }
 
 // The name of the shipment that each object is in, by the object's id.

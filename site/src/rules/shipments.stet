@@ -7,6 +7,7 @@ import ./breaches { Overload, first_breach, is_from, is_within, overload, total_
 import ./crates {
   Crate, are_well_shared, copies_in, have_gained, holds, members_in, pack, value_of,
 }
+import ./lenders { Cost }
 import ./pieces { Piece, largest_first }
 import ./recrating { crated_within, most_recrated }
 import ./schedule { departure, is_last_ready_on, is_released }
@@ -147,6 +148,8 @@ pub fn Shipment.joined(self, other: Shipment) -> Shipment? {
 
 // Only a booked shipment has any.
 pub fn Shipment.quotes(self) -> Quotes { @booking?.quotes else Quotes {} }
+
+pub fn Shipment.is_quoted(self, cost: Cost) -> Bool { @quotes().of_cost(cost) is not none }
 
 pub fn Shipment.pieces(self) -> List<Piece> { @crates.flat_map(crate => crate.pieces) }
 

@@ -2,9 +2,12 @@
 import calls
 import editing { Draft }
 import widgets/toasts
-import ../rules/arrangements { Arrangement, Declined, arrange }
+import ../rules/arrangements { Arrangement, Declined, arrange, difference, namesake }
+import ../rules/bills { Bill, estimate_for }
 import ../rules/bookings { Booking }
 import ../rules/budget { Consignment }
+import ../rules/lenders { Cost }
+import ../rules/units { Quote }
 import ../store
 import ../wording
 import ./form_parts { FormDialog }
@@ -72,9 +75,17 @@ fn error_for(declined: Declined, opened: Consignment) -> calls.CallError {
   }
 }
 
+// It's none if the shipment has changed, and then the form can't be saved.
+fn estimate_today(opened: Consignment) -> Bill? {
+  shipment = (try namesake(opened, store.costed)).shipment
+  if difference(opened.shipment, shipment) is not none { return none }
+  estimate_for(shipment, try store.current.city(shipment.city))
+}
+
 view BookingForm(opened: Consignment) {
   // allow(unchecked-edit): `arrange` refuses the form if the booking has changed since it opened.
   var draft = Draft.of(Arrangement.of(opened.shipment))
+  live estimate = estimate_today(opened)
   shipment = opened.shipment
 
   <form id="booking" key="booking" edits={edit @draft} on.submit={save(opened, form)}>
@@ -83,6 +94,18 @@ view BookingForm(opened: Consignment) {
       "A booked shipment keeps its number, its day and its crates, and nothing joins it."
     </p>
     <label>"Leaves on" <input type="date" autofocus value={edit @draft.day}/></label>
+    <fieldset>
+      <legend>"Quotes ({store.terms.currency.symbol})"</legend>
+      <p class="muted">"A blank stays an estimate, at today's rates."</p>
+      <div class="quotes">
+        <QuoteField cost={:crates} estimate={@estimate} quote={edit @draft.quotes.crates}/>
+        <QuoteField cost={:freight} estimate={@estimate} quote={edit @draft.quotes.freight}/>
+        <QuoteField cost={:couriers} estimate={@estimate} quote={edit @draft.quotes.couriers}/>
+        <QuoteField cost={:insurance} estimate={@estimate} quote={edit @draft.quotes.insurance}/>
+        <QuoteField cost={:permits} estimate={@estimate} quote={edit @draft.quotes.permits}/>
+        <QuoteField cost={:handling} estimate={@estimate} quote={edit @draft.quotes.handling}/>
+      </div>
+    </fieldset>
     <footer>
       <button class="primary">
         if shipment.booking is none { "Book" } else { "Save" }
@@ -90,4 +113,12 @@ view BookingForm(opened: Consignment) {
       <button type="button" class="ghost" on.click={@subject = none}>"Close"</button>
     </footer>
   </form>
+}
+
+view QuoteField(cost: Cost, estimate: Bill?, edit quote: Draft<Quote?>) {
+  <label>
+    {cost.label}
+    <input inputmode="numeric" aria-label={cost.label} value={edit @quote}/>
+    if estimate is some(bill) { <small>"Estimate: {store.money(bill.amount(cost))}"</small> }
+  </label>
 }

@@ -1,7 +1,9 @@
 import csv
 import test_tabs { BrowserTab, css, in_row, open_tab, role }
 import ../rules/samples { plaque }
-import ../visits { add_new_plaque, book, headline, on_card, open_with, saved_project, set }
+import ../visits {
+  add_new_plaque, book, choose_file, headline, on_card, open_with, saved_project, set,
+}
 
 with test_tabs
 
@@ -179,4 +181,122 @@ test "an object's form that was open before another tab booked it can't break th
   tab.click("Save")
   expect tab.has_text(css(".form-error"), "Leeds 1 is booked") and tab.value("Height (cm)") == "41"
   expect on_card(other, "Leeds 1", ".crate span")[0] == "46 × 26 × 66 cm, 22 kg"
+}
+
+fn open_quoted() -> BrowserTab {
+  tab = open_tab("/")
+  book(tab, "London 1", "2027-04-26", quotes: [("Air freight", "2,092"), ("Insurance", "8715")])
+  tab
+}
+
+fn quoted_costs(tab: BrowserTab) -> List<Text> {
+  on_card(tab, "London 1", ".costs div:has(span) > *")
+}
+
+// The budget's rows that mention a quote.
+fn quoted_rows(tab: BrowserTab) -> List<Text> {
+  rows = tab.texts(css(".sheet tbody td")).chunks(5).map(cells => cells.join(" | "))
+  rows.filter(row => row.contains("quoted"))
+}
+
+test "quotes replace their estimates, and the card and the budget say what's quoted" {
+  tab = open_quoted()
+  expect on_card(tab, "London 1", ".total") == ["$22,302"]
+  expect quoted_costs(tab) == ["Air freight", "$2,092 quoted", "Insurance", "$8,715 quoted"]
+  expect tab.texts(css(".figures dd"))[4..6] == ["$157,233", "lenders bear $84,924"]
+  tab.click("Budget")
+  expect quoted_rows(tab) == [
+    "London | 10 objects in 3 shipments, with $10,807 quoted | $61,884 | $19,231 | $42,653",
+    "Total | 23 objects in 7 shipments, with $10,807 quoted | $157,233 | $84,924 | $72,309",
+    "Air freight | 142 kg chargeable, at $8.50, plus $1,700 quoted | $2,908 | not agreed | $2,908",
+    "Insurance | 0.35% of $6,580,000, plus $7,700 quoted | $30,730 | 50% $15,365 | $15,365",
+    "Total | 7 objects, with $9,400 quoted | $56,619 | $19,231 | $37,388",
+    "Air freight | 22 kg chargeable, at $8.50, plus $392 quoted | $579 | not agreed | $579",
+    "Insurance | 0.35% of $140,000, plus $1,015 quoted | $1,505 | not agreed | $1,505",
+    "Total | 3 objects, with $1,407 quoted | $5,265 | $0 | $5,265",
+  ]
+
+  note = "Of the total of $157,233, $10,807 is quoted."
+  expect tab.texts(css(".caveat")).has(note)
+  expect tab.texts(css(".departures li:has(.badge)"))[0]
+    .ends_with("$22,302, with $10,807 quoted. Booked")
+
+  tab.click("Download CSV")
+  sheet = csv.rows(tab.downloads()[0].text(), ',')
+  expect sheet.any(row => row[2..4] == ["Note", note])
+  expect sheet.filter(row => row[1] != "" and row[3].contains("quoted")).map(row => row[5])
+    == ["2908", "30730", "579", "1505"]
+  expect sheet[1..].sum(row => row[5].to_int() else 0) == 157_233
+}
+
+test "a quote stands when the rates change, and zero is a quote though a blank isn't" {
+  tab = open_quoted()
+  tab.click("Lenders")
+  tab.type(css(`[aria-label="London"] [aria-label="Freight for each kg"]`), "17")
+  tab.click("Shipments")
+  expect on_card(tab, "London 1", ".total") == ["$22,302"]
+  tab.click("Change booking of London 1")
+  expect tab.value(role(:field, "Insurance")).replace(",", "") == "8715"
+  tab.type(role(:field, "Couriers"), "0")
+  tab.click("Save")
+  expect on_card(tab, "London 1", ".total") == ["$16,142"]
+  tab.click("Change booking of London 1")
+  tab.type(role(:field, "Insurance"), "")
+  tab.click("Save")
+  expect quoted_costs(tab) == ["Air freight", "$2,092 quoted", "Couriers", "$0 quoted"]
+  expect on_card(tab, "London 1", ".costs dd")[3] == "$17,430"
+}
+
+test "the form shows today's estimates, and each field quotes its own cost" {
+  tab = open_with([plaque("A")])
+  book(tab, "Leeds 1", "2027-03-15", quotes: [
+    ("Crates", "1"), ("Air freight", "2"), ("Couriers", "3"), ("Insurance", "4"), ("Permits", "5"),
+    ("Handling", "6"),
+  ])
+
+  expect tab.texts(css(".costs dd")) == [1, 2, 3, 4, 5, 6].map(amount => "${amount} quoted")
+  tab.click("Change booking of Leeds 1")
+  other = open_tab("/?screen=terms")
+  set(other, "Making a crate", "300")
+  expect tab.texts(css(".quotes small"))
+    == ["$467", "$198", "$3,380", "$350", "$120", "$2,560"].map(it => "Estimate: {it}")
+}
+
+test "a quote has to be a whole amount" {
+  tab = open_with([plaque("A")])
+  book(tab, "Leeds 1", "2027-03-15", quotes: [("Crates", each("-1", "1.5", "soon"))])
+  expect tab.count(css(".field-error")) == 1 and tab.is_disabled("Undo")
+}
+
+test "a budget whose only quote is zero still marks it" {
+  tab = open_with([plaque("A")])
+  book(tab, "Leeds 1", "2027-03-15", quotes: [("Couriers", "0")])
+  tab.click("Budget")
+  expect quoted_rows(tab) == [
+    "Leeds | 1 object in 1 shipment, with $0 quoted | $3,645 | $0 | $3,645",
+    "Total | 1 object in 1 shipment, with $0 quoted | $3,645 | $0 | $3,645",
+    "Couriers | $0 quoted | $0 | not agreed | $0",
+    "Total | 1 object, with $0 quoted | $3,645 | $0 | $3,645",
+  ]
+}
+
+test "a booking and its quotes outlast a reload and a file, and Undo brings them back" {
+  tab = open_quoted()
+  card = on_card(tab, "London 1", ":is(header, .packing, .costs)")
+  tab.reload()
+  expect on_card(tab, "London 1", ":is(header, .packing, .costs)") == card
+  expect booked_names(tab) == ["London 1"] and headline(tab)[2] == "$157,233"
+  tab.click("Save to file")
+  tab.click("New")
+  tab.click("Replace")
+  expect booked_names(tab) == [] and saved_project(tab).bookings == []
+  tab.click("Open")
+  choose_file(tab, ".json", tab.downloads()[0].text())
+  expect on_card(tab, "London 1", ":is(header, .packing, .costs)") == card
+  expect headline(tab)[2] == "$157,233"
+  tab.click("Cancel booking of London 1")
+  expect headline(tab)[2] == "$164,902" and quoted_costs(tab) == []
+  tab.click("Undo")
+  expect on_card(tab, "London 1", ":is(header, .packing, .costs)") == card
+  expect headline(tab)[2] == "$157,233"
 }

@@ -1,6 +1,7 @@
 // The budget as a document, to read here, print or download.
 import icons { Icon }
 import ../downloads
+import ../rules/bookings { Quotes }
 import ../rules/budget { CityBudget }
 import ../rules/flights { crowded_days }
 import ../rules/lenders { Cost }
@@ -39,6 +40,9 @@ pub view BudgetScreen() {
     <p class="footnote muted">
       "Where institutions share a shipment, its couriers and its arrival are divided by insured value. "
       "Each charge is rounded up to a whole amount, and an institution's share is rounded down."
+      if store.current.bookings.any(booking => booking.quotes != Quotes {}) {
+        " A quote is divided in proportion to the institutions' estimates, or by insured value if those are all zero."
+      }
     </p>
     if @has_packing_lists {
       consignments = store.costed.consignments()
@@ -76,7 +80,7 @@ view Summary() {
   if store.costed.cities.is_empty() { return }
   <BudgetTable
     label="By lending city"
-    rows={statement.city_rows(store.costed)}
+    rows={statement.city_rows(store.costed, store.terms)}
     first_heading="City"
     lender_heading="Lenders bear"
   />
@@ -118,7 +122,7 @@ view CitySection(city: CityBudget) {
         <h4>{account.lender.name}</h4>
         <BudgetTable
           label={account.lender.name}
-          rows={statement.account_rows(account, city.city, store.terms)}
+          rows={statement.account_rows(account, city, store.terms)}
           first_heading="Cost"
           lender_heading="Institution bears"
         />

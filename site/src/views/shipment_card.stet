@@ -45,7 +45,13 @@ pub view ShipmentCard(consignment: Consignment, crowded: List<CrowdedDay>, can_b
     </ol>
     <dl class="costs">
       for cost in Cost.all {
-        <div><dt>{cost.label}</dt><dd>{money(bill.amount(cost))}</dd></div>
+        <div>
+          <dt>{cost.label}</dt>
+          <dd>
+            {money(bill.amount(cost))}
+            if shipment.is_quoted(cost) { " " <span class="set-tag">"quoted"</span> }
+          </dd>
+        </div>
       }
     </dl>
     if can_book { <BookingButtons consignment={consignment}/> }
