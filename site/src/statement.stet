@@ -75,7 +75,13 @@ fn basis(cost: Cost, lender: Int, own: [Consignment], city: City, terms: Terms) 
   if estimated.is_empty() { quoted } else { "{by_rates}, plus {quoted}" }
 }
 
-fn basis_of_estimate(cost: Cost, crates: [Crate], shipments: Int, city: City, terms: Terms) -> Text {
+fn basis_of_estimate(
+  cost: Cost,
+  crates: [Crate],
+  shipments: Int,
+  city: City,
+  terms: Terms,
+) -> Text {
   match cost {
     :crates => {
       area = F64(crates.sum(crate => crate.outside().surface())) / 10_000.0
@@ -95,8 +101,7 @@ fn basis_of_estimate(cost: Cost, crates: [Crate], shipments: Int, city: City, te
       cites = crates.sum(crate => cites_count(crate))
       if cites == 0 { permits } else { "{permits}, {cites} CITES" }
     }
-    :handling =>
-      "{wording.crates(crates.size)}, {shipments.with_noun("arrival", "arrivals")}"
+    :handling => "{wording.crates(crates.size)}, {shipments.with_noun("arrival", "arrivals")}"
   }
 }
 

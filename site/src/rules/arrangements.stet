@@ -23,7 +23,9 @@ pub table Difference | label: Str {
 
 pub type Declined = changed(Difference) | too_early(last_released: Piece)
 
-pub fn Arrangement.of(shipment: Shipment) -> Arrangement { Arrangement { day: shipment.leaves, quotes: shipment.quotes() } }
+pub fn Arrangement.of(shipment: Shipment) -> Arrangement {
+  Arrangement { day: shipment.leaves, quotes: shipment.quotes() }
+}
 
 // The shipment that now has this one's city and number.
 pub fn namesake(opened: Consignment, budget: Budget) -> Consignment? {
@@ -34,6 +36,12 @@ pub fn namesake(opened: Consignment, budget: Budget) -> Consignment? {
 // `opened` is the shipment as it was when the form opened.
 pub fn arrange(edit project: Project, opened: Consignment, wanted: Arrangement) fails Declined {
   claim if fails { project == old project }
+
+  // What's booked is the shipment that the form showed, and every other booking stays.
+  claim if succeeds { project.bookings.has(booking_for(opened, wanted)) }
+  claim every other in (old project).bookings {
+    other.is_at(opened.shipment.city, opened.number) or project.bookings.has(other)
+  }
 
   now = namesake(opened, budget_for(project, make(project))) else fail Declined.changed(:gone)
   if difference(opened.shipment, now.shipment) is some(found) { fail Declined.changed(found) }
@@ -48,7 +56,13 @@ pub fn booking_for(consignment: Consignment, wanted: Arrangement) -> Booking {
   claim result.day == wanted.day and result.quotes == wanted.quotes
 
   shipment = consignment.shipment
-  Booking { city: shipment.city, number: consignment.number, day: wanted.day, crates: packed(shipment), quotes: wanted.quotes }
+  Booking {
+    city: shipment.city,
+    number: consignment.number,
+    day: wanted.day,
+    crates: packed(shipment),
+    quotes: wanted.quotes,
+  }
 }
 
 fn packed(shipment: Shipment) -> List<BookedCrate> {
@@ -56,7 +70,10 @@ fn packed(shipment: Shipment) -> List<BookedCrate> {
 }
 
 pub fn difference(was: Shipment, now: Shipment) -> Difference? {
-  if was.booking != now.booking { return if was.booking is none { :booked } else { :rebooked } }
+  if was.booking != now.booking {
+    return if was.booking is none { :booked } else { :rebooked }
+  }
+
   if ids_in(was) != ids_in(now) { return :objects }
   if was.value != now.value { return :value }
   if packed(was) != packed(now) { return :crates }

@@ -41,19 +41,60 @@ pub fn bill_for(shipment: Shipment, city: City) -> Bill {
 
   // The institutions' parts of a quote add up to exactly that quote.
   claim every cost: Cost {
-    result.amount(cost)
-      == (shipment.quotes().of_cost(cost) else estimate_for(shipment, city).amount(cost))
+    if shipment.quotes().of_cost(cost) is some(quote) { result.amount(cost) == quote }
+  }
+
+  // A cost that has no quote is charged as it's estimated.
+  claim every cost: Cost {
+    shipment.is_quoted(cost)
+      or of_kind(result.charges, cost) == of_kind(estimate_for(shipment, city).charges, cost)
   }
 
   estimate = estimate_for(shipment, city)
   quotes = shipment.quotes()
-  var charges = estimate.charges.filter(charge => quotes.of_cost(charge.cost) is none)
-  for cost in Cost.all {
+  var charges = estimate.charges
+  for at, cost in Cost.all {
+    invariant every kind: Cost {
+      if Cost.all[..at].has(kind) and quotes.of_cost(kind) is some(quote) {
+        of_kind(charges, kind).sum(charge => charge.amount) == quote
+      } else {
+        of_kind(charges, kind) == of_kind(estimate.charges, kind)
+      }
+    }
+
     quote = quotes.of_cost(cost) else continue
-    charges.append(parts_of(quote, cost, estimate, shipment))
+    replace_kind(edit charges, cost, parts_of(quote, cost, estimate, shipment))
   }
 
   Bill { ..estimate, charges }
+}
+
+spec fn of_kind(charges: [Charge], cost: Cost) -> [Charge] {
+  charges.filter(charge => charge.cost == cost)
+}
+
+fn replace_kind(edit charges: List<Charge>, cost: Cost, parts: [Charge]) {
+  proved require every part in parts { part.cost == cost }
+  claim of_kind(charges, cost) == parts
+  claim every other: Cost {
+    other == cost or of_kind(charges, other) == of_kind(old charges, other)
+  }
+
+  prove every other: Cost {
+    other == cost
+      or of_kind(charges.filter(charge => charge.cost != cost), other) == of_kind(charges, other)
+  } by {
+    others_stay(charges, cost, other)
+  }
+
+  charges = charges.filter(charge => charge.cost != cost) + parts
+}
+
+proof fn others_stay(charges: [Charge], cost: Cost, other: Cost) {
+  claim other == cost
+    or of_kind(charges.filter(charge => charge.cost != cost), other) == of_kind(charges, other)
+
+  if charges.size > 0 { others_stay(charges[..charges.size - 1], cost, other) }
 }
 
 // Divides a quote among a shipment's institutions, in proportion to their estimates for that cost,

@@ -48,7 +48,23 @@ pub spec fn BookedCrate.describes(self, crate: Crate) -> Bool {
 }
 
 pub spec fn are_as_booked(crates: [Crate], booked: [BookedCrate]) -> Bool {
+  opaque
+
   crates.size == booked.size and every at, crate in crates { booked[at].describes(crate) }
+}
+
+// So a booking settles its crates' sizes and weights, whatever else has changed since it was made.
+pub proof fn settles_size(booked: BookedCrate, then: Crate, now: Crate) {
+  require booked.describes(then) and booked.describes(now)
+  claim now.outside() == then.outside() and now.weight() == then.weight()
+
+  prove every at, piece in now.pieces {
+    piece.slot == then.pieces[at].slot and piece.weight == then.pieces[at].weight
+  }
+
+  prove now.pieces.map(it => it.slot.depth) == then.pieces.map(it => it.slot.depth)
+  prove now.pieces.map(it => it.weight.units * 10) == then.pieces.map(it => it.weight.units * 10)
+  prove now.inside == then.inside
 }
 
 // The agent's prices for one shipment. A cost that has none is estimated at today's rates.
@@ -85,6 +101,12 @@ pub fn Booking.objects(self) -> List<Packed> { @crates.flat_map(crate => crate.o
 
 pub fn Booking.has_object(self, id: Int) -> Bool {
   @crates.any(crate => crate.objects.any(packed => packed.id == id))
+}
+
+pub spec fn Booking.has_only(self, ids: Set<Int>) -> Bool {
+  every crate in @crates {
+    every packed in crate.objects { ids.has(packed.id) }
+  }
 }
 
 pub fn Booking.is_at(self, city: Int, number: Int) -> Bool { @city == city and @number == number }

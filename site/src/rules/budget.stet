@@ -141,10 +141,22 @@ spec fn CityBudget.is_drawn_from(self, lenders: [Lender]) -> Bool {
     }
 }
 
+// A booked shipment has its booking's number, and no other has that of a booking in its city.
+spec fn Consignment.is_numbered_around(self, plan: Plan) -> Bool {
+  if @shipment.booking is some(booking) { return @number == booking.number }
+  every other in plan.shipments {
+    if other.booking is some(booking) { not booking.is_at(@shipment.city, @number) }
+  }
+}
+
 // `make` claims that its plan is sent by the project's lenders, so these all hold of that plan.
 pub fn budget_for(project: Project, plan: Plan) -> Budget {
   claim every city in result.cities {
     project.cities.has(city.city) and city.is_drawn_from(project.lenders)
+  }
+
+  claim every city in result.cities {
+    every it in city.consignments { it.is_numbered_around(plan) }
   }
 
   // Each shipment is billed once, and nothing else is.
@@ -189,6 +201,7 @@ pub fn budget_for(project: Project, plan: Plan) -> Budget {
 fn city_budget(city: City, lenders: [Lender], plan: Plan) -> CityBudget {
   proved require are_distinct(lenders.map(lender => lender.id))
   claim result.city == city and result.is_drawn_from(lenders)
+  claim every it in result.consignments { it.is_numbered_around(plan) }
   claim every shipment: Shipment {
     result.consignments.count(it => it.shipment == shipment)
       == if shipment.city == city.id { plan.shipments.count(other => other == shipment) } else { 0 }
@@ -198,8 +211,13 @@ fn city_budget(city: City, lenders: [Lender], plan: Plan) -> CityBudget {
 
   booked =
     Set.of(plan.shipments.filter(it => it.city == city.id).filter_map(it => it.booking?.number))
+  prove every other in plan.shipments {
+    if other.booking is some(booking) and booking.city == city.id { booked.has(booking.number) }
+  }
+
   var consignments = List<Consignment>(), last_planned = 0
   for shipment in plan.shipments {
+    invariant every it in consignments { it.is_numbered_around(plan) }
     invariant every it in consignments {
       plan.shipments.has(it.shipment)
         and it.shipment.city == city.id

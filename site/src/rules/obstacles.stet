@@ -1,8 +1,8 @@
 // Builds a booked shipment from the project as it stands, or says what's in the way.
 import time { Date }
 import ./artworks { Artwork, Gap }
-import ./bookings { BookedCrate, Booking, Packed, are_as_booked }
-import ./breaches { Overload }
+import ./bookings { BookedCrate, Booking, Packed }
+import ./breaches { Overload, overload }
 import ./crates { Crate }
 import ./pieces { Piece }
 import ./project { Project }
@@ -47,7 +47,7 @@ fn causes_against(booking: Booking, project: Project) -> List<Cause> {
   }
 
   if causes.is_empty() {
-    _ = shipment_for(booking, project) catch overload { return [:over(overload)] }
+    _ = shipment_for(booking, project) catch found { return [:over(found)] }
   }
 
   causes
@@ -78,6 +78,7 @@ pub fn shipment_for(booking: Booking, project: Project) -> Shipment fails Overlo
   }
 
   crates = booking.crates.map(crate => crate_for(crate, booking.day, project))
+  if overload(crates, booking.city, project.terms.limits) is some(found) { fail found }
   Shipment.booked(crates, booking, project.terms)
 }
 

@@ -165,14 +165,86 @@ pub fn make(project: Project) -> Plan {
     every shipment in result.shipments { not has_all(shipment.crates, parting.overload.crates) }
   }
 
-  booked = project.bookings.map(booking => shipment_for(booking, project) catch _ {
-    panic("a booking is kept within the limits")
-  })
+  var booked = List<Shipment>()
+  for at, next in project.bookings {
+    invariant every shipment in booked {
+      shipment.booking is not none and every crate in shipment.crates {
+        every piece in crate.pieces { project.has_in_its_city(piece) }
+      }
+    }
 
-  var plan = plan_freely(without(booked, project))
-  plan.shipments = (booked + plan.shipments).sorted_by(shipment => (shipment.leaves, shipment.city))
-  plan.partings = parted_anyway(booked, project) + plan.partings
+    invariant every booking: Booking {
+      booked.count(it => it.booking == booking) == project.bookings[..at].count(it => it == booking)
+    }
+
+    booked.push(shipment_for(next, project) catch _ {
+      panic("a booking is kept within the limits")
+    })
+  }
+
+  var plan = plan_around(booked, project)
+  spec unsorted = plan
+  plan.shipments.sort_by(shipment => (shipment.leaves, shipment.city))
+  prove every shipment in plan.shipments { unsorted.shipments.has(shipment) }
+  prove every shipment in unsorted.shipments { plan.shipments.has(shipment) }
+  prove every set: Text { plan.places(set) == unsorted.places(set) }
+  prove every set: Text {
+    if unsorted.has_booked(set) { plan.has_booked(set) }
+  }
+
+  prove every set: Text {
+    if unsorted.explains(set, project) { plan.explains(set, project) }
+  }
+
   plan.drop_needless_partings(project)
+  plan
+}
+
+spec fn is_planned_for(shipment: Shipment, project: Project) -> Bool {
+  shipment.booking is none and every crate in shipment.crates {
+    every piece in crate.pieces { project.has_piece(piece) }
+  }
+}
+
+// Plans the other objects as if those in these shipments weren't there.
+fn plan_around(booked: [Shipment], project: Project) -> Plan {
+  proved require every shipment in booked { shipment.booking is not none }
+  claim result.is_fair_to(project)
+  claim every shipment in result.shipments {
+    booked.has(shipment) or is_planned_for(shipment, project)
+  }
+
+  claim every set: Text {
+    result.places(set) <= 1 or result.has_booked(set) or result.explains(set, project)
+  }
+
+  rest = without(booked, project)
+  free = plan_freely(rest)
+  proof fair_to_whole(free, rest, project)
+  spec alone = free
+  plan = Plan {
+    shipments: booked + free.shipments,
+    unresolved: free.unresolved,
+    partings: parted_anyway(booked, project) + free.partings,
+  }
+
+  prove every set: Text {
+    plan.places(set) <= 1 or plan.has_booked(set) or plan.explains(set, project)
+  } by {
+    if not plan.has_booked(set) {
+      prove every shipment in booked { members_in(shipment.crates, set) == 0 }
+      none_booked(booked, set)
+      prove plan.places(set) == alone.places(set)
+      prove every artwork in project.artworks {
+        if artwork.set == set { rest.artworks.has(artwork) }
+      }
+
+      prove every parting in alone.partings {
+        if parting.covers(set, rest) { parting.covers(set, project) and plan.partings.has(parting) }
+      }
+    }
+  }
+
   plan
 }
 
@@ -184,12 +256,14 @@ fn parted_anyway(booked: [Shipment], project: Project) -> List<Parting> {
   sets = Set.of(booked.flat_map(it => it.pieces().filter_map(piece => piece.artwork.set)))
   var complete = project
   complete.keep_only(it => it.set is some(set) and sets.has(set) and not it.details.has_gaps())
-  plan_freely(complete).partings
+  plan = plan_freely(complete)
+  proof fair_to_whole(plan, complete, project)
+  plan.partings
 }
 
 // The project as it would be if these shipments' objects weren't there.
 fn without(shipments: [Shipment], project: Project) -> Project {
-  claim result.terms == project.terms and result.lenders == project.lenders
+  claim result.is_part_of(project)
   claim every artwork: Artwork {
     result.artworks.count(other => other == artwork) + copies_aboard(shipments, artwork)
       == project.artworks.count(other => other == artwork)

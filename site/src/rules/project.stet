@@ -89,6 +89,13 @@ pub spec fn Project.has_piece(self, piece: Piece) -> Bool {
     and piece.padding == @terms.packing.padding.around(piece.artwork.details.material)
 }
 
+// It has some of the other's objects, at the same institutions and on the same terms.
+pub spec fn Project.is_part_of(self, whole: Project) -> Bool {
+  @terms == whole.terms
+    and @lenders == whole.lenders
+    and every artwork in @artworks { whole.artworks.has(artwork) }
+}
+
 pub proof fn listed_once(project: Project) {
   claim every artwork: Artwork { project.artworks.count(other => other == artwork) <= 1 }
 }
@@ -158,11 +165,17 @@ pub fn Project.cancel(edit self, booking: Booking) {
 pub fn Project.with_new_ids(self, seed: Int, kept: Set<Int> = Set()) -> Project {
   claim are_renumbered(result.artworks, @artworks, kept)
 
+  // A booking is left just as it is if its objects keep their ids.
+  claim result.bookings.size == @bookings.size and every at, booking in @bookings {
+    if booking.has_only(kept) { result.bookings[at] == booking }
+  }
+
   var rng = random.new(seed), taken = copy kept, artworks = List<Artwork>()
   var new_ids = Map<Int, Int>()
   for at, artwork in @artworks {
     invariant are_renumbered(artworks, @artworks[..at], kept)
     invariant are_distinct(artworks.map(it => it.id))
+    invariant every id in kept { not new_ids.has(id) }
     invariant (every id in kept { taken.has(id) }) and every it in artworks { taken.has(it.id) }
 
     var id = artwork.id

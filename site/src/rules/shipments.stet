@@ -80,16 +80,13 @@ pub fn Shipment.carrying(pieces: [Piece], terms: Terms) -> Shipment fails Overlo
   Shipment { terms, city, value: total_value(crates), crates, leaves, first_ready: leaves }
 }
 
-// Sends a booking's crates on its day, or fails with the limit that prevents it.
-pub fn Shipment.booked(crates: [Crate], booking: Booking, terms: Terms) -> Shipment fails Overload {
+// Sends a booking's crates on its day.
+pub fn Shipment.booked(take crates: List<Crate>, booking: Booking, terms: Terms) -> Shipment {
   proved require are_as_booked(crates, booking.crates) and is_released(crates, booking.day)
-  claim succeeds == (is_from(crates, booking.city) and is_within(crates, terms.limits))
-  claim if succeeds {
-    result.crates == crates and result.booking == booking and result.terms == terms
-  }
+  proved require is_from(crates, booking.city) and is_within(crates, terms.limits)
+  claim result.crates == crates and result.booking == booking and result.terms == terms
 
   (city, leaves) = (booking.city, booking.day)
-  if overload(crates, city, terms.limits) is some(found) { fail found }
   Shipment { terms, city, value: total_value(crates), crates, leaves, first_ready: leaves, booking }
 }
 

@@ -12,7 +12,8 @@ import ../wording
 
 // A booked object keeps the foam that it was booked with.
 pub view CratePreview(details: Details, booked_foam: Thickness?) {
-  live crate = crate_for(details, booked_foam else store.terms.packing.padding.around(details.material))
+  live crate =
+    crate_for(details, booked_foam else store.terms.packing.padding.around(details.material))
 
   <aside class="preview" aria-label="Its crate">
     if @crate is some(crate) {
@@ -45,7 +46,5 @@ fn crate_for(details: Details, foam: Thickness) -> Crate? {
     release: Date { year: 1900, month: 1, day: 1 },
   }
 
-  Crate.around(
-    try Piece.in_foam(Artwork { id: 0, lender: 0, details: filled }, 0, foam)
-  )
+  Crate.around(try Piece.in_foam(Artwork { id: 0, lender: 0, details: filled }, 0, foam))
 }

@@ -1,6 +1,6 @@
 // A number that takes effect as soon as its field is left. An entry that doesn't fit the number's
-// type stays in the field, with that type's own message under it. So does one that `on.change` fails on.
-import calls
+// type stays in the field, with that type's own message under it. So does one that `on.change`
+// fails on.
 import fields { Fields }
 import ../rules/cells { without_separators }
 import ../wording
@@ -47,7 +47,9 @@ pub view Setting<T: Fields + Equal + Copy + Owned>(
       return
     }
 
-    await on.change(number) catch error { @refused = Refusal { typed: text, reason: error.message } }
+    await on.change(number) catch error {
+      @refused = Refusal { typed: text, reason: error.message }
+    }
   }
 
   live shown = wording.grouped(fields.values(Typed { number: current }).first()?.text else "")

@@ -1,4 +1,5 @@
-// Why dropping a needless reason never leaves a parted set unexplained.
+// Why dropping a needless reason never leaves a parted set unexplained, and why a plan for the
+// objects that aren't booked holds for the whole project.
 part of plan
 
 // If one shipment has the whole of a set, there's none of it left to be anywhere else.
@@ -40,4 +41,34 @@ proof fn one_place(plan: Plan, project: Project, set: Str, parting: Parting, at:
   }
 
   prove carriers_of(others, set) == 0
+}
+
+// What's true of some of a project's objects is still true among all of them.
+proof fn fair_to_whole(plan: Plan, some_of: Project, project: Project) {
+  require some_of.is_part_of(project) and plan.is_fair_to(some_of)
+  claim plan.is_fair_to(project)
+  claim every piece: Piece {
+    if some_of.has_piece(piece) { project.has_piece(piece) }
+  }
+
+  prove every piece: Piece {
+    if some_of.has_piece(piece) { project.has_piece(piece) }
+  }
+
+  prove every overload: Overload {
+    if overload.is_fair_to(some_of) { overload.is_fair_to(project) }
+  }
+}
+
+proof fn none_booked(booked: [Shipment], set: Str) {
+  require every shipment in booked { members_in(shipment.crates, set) == 0 }
+  claim every artwork: Artwork {
+    if artwork.set == set { copies_aboard(booked, artwork) == 0 }
+  }
+
+  prove every shipment in booked {
+    every crate in shipment.crates {
+      every piece in crate.pieces { piece.artwork.set != set }
+    }
+  }
 }
