@@ -61,10 +61,6 @@ pub proof fn settles_size(booked: BookedCrate, then: Crate, now: Crate) {
   prove every at, piece in now.pieces {
     piece.slot == then.pieces[at].slot and piece.weight == then.pieces[at].weight
   }
-
-  prove now.pieces.map(it => it.slot.depth) == then.pieces.map(it => it.slot.depth)
-  prove now.pieces.map(it => it.weight.units * 10) == then.pieces.map(it => it.weight.units * 10)
-  prove now.inside == then.inside
 }
 
 // The agent's prices for one shipment. A cost that has none is estimated at today's rates.

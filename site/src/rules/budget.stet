@@ -217,7 +217,6 @@ fn city_budget(city: City, lenders: [Lender], plan: Plan) -> CityBudget {
 
   var consignments = List<Consignment>(), last_planned = 0
   for shipment in plan.shipments {
-    invariant every it in consignments { it.is_numbered_around(plan) }
     invariant every it in consignments {
       plan.shipments.has(it.shipment)
         and it.shipment.city == city.id

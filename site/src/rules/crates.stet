@@ -44,6 +44,7 @@ pub fn Crate.holding(pieces: [Piece]) -> Crate {
     height: pieces.map(piece => piece.slot.height).max() else panic("there's a piece"),
   }
 
+  // No slot is deeper than the longest, so the row of them is within the type's bound.
   proof sum_bounds(pieces, piece => piece.slot.depth, 1, longest_slot_cm)
   Crate { pieces, lender: pieces[0].artwork.lender, inside }
 }

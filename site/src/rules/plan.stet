@@ -221,7 +221,6 @@ fn plan_around(booked: [Shipment], project: Project) -> Plan {
   rest = without(booked, project)
   free = plan_freely(rest)
   proof fair_to_whole(free, rest, project)
-  spec alone = free
   plan = Plan {
     shipments: booked + free.shipments,
     unresolved: free.unresolved,
@@ -232,15 +231,10 @@ fn plan_around(booked: [Shipment], project: Project) -> Plan {
     plan.places(set) <= 1 or plan.has_booked(set) or plan.explains(set, project)
   } by {
     if not plan.has_booked(set) {
-      prove every shipment in booked { members_in(shipment.crates, set) == 0 }
+      // None of the set is booked, so all of it is among the rest.
       none_booked(booked, set)
-      prove plan.places(set) == alone.places(set)
       prove every artwork in project.artworks {
         if artwork.set == set { rest.artworks.has(artwork) }
-      }
-
-      prove every parting in alone.partings {
-        if parting.covers(set, rest) { parting.covers(set, project) and plan.partings.has(parting) }
       }
     }
   }

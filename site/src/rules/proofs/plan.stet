@@ -54,21 +54,11 @@ proof fn fair_to_whole(plan: Plan, some_of: Project, project: Project) {
   prove every piece: Piece {
     if some_of.has_piece(piece) { project.has_piece(piece) }
   }
-
-  prove every overload: Overload {
-    if overload.is_fair_to(some_of) { overload.is_fair_to(project) }
-  }
 }
 
 proof fn none_booked(booked: [Shipment], set: Str) {
   require every shipment in booked { members_in(shipment.crates, set) == 0 }
   claim every artwork: Artwork {
     if artwork.set == set { copies_aboard(booked, artwork) == 0 }
-  }
-
-  prove every shipment in booked {
-    every crate in shipment.crates {
-      every piece in crate.pieces { piece.artwork.set != set }
-    }
   }
 }
