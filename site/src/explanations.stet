@@ -64,12 +64,14 @@ pub fn why_parted(set: Str, plan: Plan, project: Project) -> List<Text> {
 
 // The bookings that have some of a set of this size, but not all of it.
 fn bookings_parting(set: Str, size: Int, plan: Plan) -> List<Booking> {
-  plan.shipments
-    .filter(
-      it => it.booking is not none
-        and 0 < it.pieces().count(piece => piece.artwork.set == set) < size
-    )
-    .filter_map(it => it.booking)
+  var found = List<Booking>()
+  for shipment in plan.shipments {
+    booking = shipment.booking else continue
+    held = shipment.crates.sum(crate => crate.pieces.count(piece => piece.artwork.set == set))
+    if 0 < held < size { found.push(booking) }
+  }
+
+  found
 }
 
 // The project is as it was before the change, so it still has any object that would be removed.
