@@ -91,6 +91,14 @@ test "a limit is refused if a booking would be over it, and allowed if it would 
   expect tab.count(css(".field-error")) == 0 and not tab.is_disabled("Undo")
 }
 
+test "a limit that's refused as its screen is left still says so" {
+  tab = open_booked("Terms")
+  tab.type(role(:field, "Tallest crate"), "87")
+  tab.click("Shipments")
+  expect tab.has_text(css("body"), "London 1 is booked, and would be over a limit.")
+  expect tab.is_disabled("Undo")
+}
+
 test "each of the carrier's other limits is refused too" {
   tab = open_booked("Terms")
   labels = ["Longest crate", "Widest crate", "Heaviest crate", "Heaviest shipment"]

@@ -37,7 +37,7 @@ pub fn change(make_change: fn(edit Project)) {
   try_change(make_change) catch refused { show_refusal(refused) }
 }
 
-pub fn show_refusal(refused: Refused) { toasts.show(refused.reason, kind: :error, duration: 0s) }
+pub fn show_refusal(refused: Refused) { toasts.show(refused.reason, kind: :error, duration: 15s) }
 
 pub fn try_change(make_change: fn(edit Project)) fails Refused {
   var next = copy @current

@@ -50,6 +50,14 @@ test "any day from the last release onward will do, and an earlier one names the
   expect on_card(tab, "Leiden 1", ":is(.badge, .leaves)") == ["Booked", "Leaves 31 Dec 2027"]
 }
 
+test "a day may be far beyond any release, and so may the planned one" {
+  on = each("2201-01-14", "9999-12-31")
+  tab = open_with([plaque("A", release: "2200-12-31")])
+  book(tab, "Leeds 1", on)
+  tab.reload()
+  expect booked_names(tab) == ["Leeds 1"] and "{saved_project(tab).bookings[0].day}" == on
+}
+
 fn crate_of(tab: BrowserTab, title: Str) -> Text {
   size = tab.texts(css(".packing > li", showing: title))[0].cut_text(" cm").0
   size.words().list()[2..].join(" ")

@@ -30,9 +30,11 @@ pub view TermsScreen() {
   </div>
 }
 
-// A limit can be refused for a booking's sake, and then its field says why.
+// A limit can be refused for a booking's sake, and then its field says why. So does a toast, since
+// the field may have been left by going to another screen.
 fn change_limits(make_change: fn(edit Limits)) {
   store.try_change(it => make_change(edit it.terms.limits)) catch refused {
+    store.show_refusal(refused)
     fail calls.invalid(refused.reason)
   }
 }
