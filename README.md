@@ -66,6 +66,8 @@ objects to planning. Bookings are saved with the budget, and Undo covers them.
   blank stays an estimate at today's rates. A quote is divided among the shipment's institutions in
   proportion to their estimates for that cost, or by insured value if those are all zero. Each part
   is its exact share, rounded up or down, and the agreed percentages then apply.
+- **The budget** marks each booked shipment and each line that includes a quote, and says how much
+  of its total is quoted. The marks to fly apart count booked shipments on their booked days.
 - **If the shipment has changed since its form opened,** nothing is booked, and the page says why.
 
 ## Its limits
@@ -79,7 +81,8 @@ objects to planning. Bookings are saved with the budget, and Undo covers them.
   bulkier.
 - There's no search for the fewest shipments. Objects worth $2.5m, $2m, $2m, $1.5m, $1m and $1m go
   in three, though two would do.
-- If two tabs save at the same moment, the later save wins.
+- If two tabs save at the same moment, the later save wins, even over a booking.
+- A copy of the page from before bookings drops them when it saves, so reload any tab that's older.
 
 ## The rules that it keeps
 
@@ -89,27 +92,36 @@ Of every plan, by the claims on `make` in [plan.stet](site/src/rules/plan.stet) 
 
 - No shipment's objects are worth more than the insurer's limit, and every crate and shipment is
   within the carrier's limits.
-- No shipment leaves before any of its objects is released. It leaves on the day that its last
-  object is ready, counting the days for packing and "Nothing leaves before".
-- No object is kept back for longer than the longest wait. For an object in a set, the wait starts
-  when the last of that set in its shipment is ready.
+- No shipment leaves before any of its objects is released. One that isn't booked leaves on the day
+  that its last object is ready, counting the days for packing and "Nothing leaves before".
+- No unbooked object is kept back for longer than the longest wait. For an object in a set, the wait
+  starts when the last of that set in its shipment is ready.
+- Each booking has one shipment, which leaves on the booked day. It has just the booked objects, in
+  the booked crates and order, and each crate has the size and weight that it was booked with.
 - Every object appears exactly once, in a crate or on the unresolved list.
 - An object is only unresolved if it has details missing, or another in its set has, or it breaks
   one of this budget's limits by itself. The reason that's recorded is true of it.
-- A set is all in one shipment or all unresolved, or else the plan records a limit that the whole
-  set breaks. The crates in any such reason hold only that set's objects, once each, and really
-  break one of this budget's limits, by the figure given, or are in two cities. No reason is about
-  objects that all travel in one shipment.
+- A set that has no booked object is all in one shipment or all unresolved, or else the plan records
+  a limit that the whole set breaks. The crates in any reason hold only that set's objects, once
+  each, and really break one of this budget's limits, by the figure given, or are in two cities. No
+  reason is about objects that all travel in one shipment.
 - Each object leaves from its institution's city, upright in a slot of its own, with the foam that
-  the terms give its material. A crate is just large enough for its slots, and its size and weight
-  follow from its walls, skids, foam and objects.
-- A crate holds one institution's objects, and no more of them than the terms allow. Sharing it is
-  no bulkier and no heavier than a crate for each.
+  it was booked with, or else that the terms give its material. A crate is just large enough for its
+  slots, and its size and weight follow from its walls, skids, foam and objects.
+- A crate holds one institution's objects. Unless it's booked, it has no more of them than the terms
+  allow, and sharing it is no bulkier and no heavier than a crate for each.
+
+For a booked shipment, these hold because its booking is checked each time that the plan is made, as
+"Checked as it runs" says.
 
 Of the budget for such a plan, in [budget.stet](site/src/rules/budget.stet):
 
-- Each shipment is billed once, at its own city's rates. Each city's total is the sum of its
-  shipments' bills, and the budget's total is the sum of those.
+- Each shipment is billed once, at its own city's rates for any cost that has no quote. Each city's
+  total is the sum of its shipments' bills, and the budget's total is the sum of those.
+- The institutions' parts of a quote add up to exactly that quote, and only those that have a crate
+  in the shipment are charged.
+- A booked shipment has its booking's number, and no unbooked one has the number of a booking in its
+  city. That they take the lowest free numbers, in order of leaving, is only tested.
 - An institution's line for a cost is what the bills charge for its objects. It bears the percentage
   that it agreed to for that cost, rounded down, and Benin City bears the rest.
 
@@ -126,6 +138,14 @@ Of an import, in [catalogue.stet](site/src/rules/catalogue.stet):
 - It never changes a height, width or depth that an unnumbered object already has. That it accepts
   the files that it should is only tested.
 
+Of the bookings, in [project.stet](site/src/rules/project.stet) and
+[arrangements.stet](site/src/rules/arrangements.stet):
+
+- No change to an object, a set, an institution or a city alters a booking, and nor does an import.
+  Making, changing or cancelling one leaves the others as they were.
+- What's booked is the shipment as it was when the form opened, with the day and the quotes that
+  were asked for. Noticing that it has changed meanwhile is only tested.
+
 And whatever is done on the page, no two objects, institutions or cities have one id, every object
 has an institution, and every institution has a city.
 
@@ -138,9 +158,13 @@ has an institution, and every institution has a city.
 - They don't show that shipments are ever merged, or that a parted set goes in few parts, which is
   only tested. Nothing shows that a plan is the cheapest. Shipments are filled with the most
   valuable lots first, which is quick but may use more of them than the best plan would.
-- They take each bill as it's given. Its prices, and how it's divided among the institutions in a
-  shipment, are only tested, against figures worked out by hand and a plain pricing at generated
-  rates.
+- They take each estimate as it's given. Its prices, and how it's divided among the institutions in
+  a shipment, are only tested, against figures worked out by hand and a plain pricing at generated
+  rates. So is that a quote is divided by the estimates, or else by insured value.
+- That just the changes that would break a booking are refused is only tested, against the list
+  above, on drawn histories. So are that the other objects are planned as if the booked ones weren't
+  there, the reasons for a set that's partly booked, and that a booking follows its objects when a
+  file is opened.
 - That ticks and forms keep to their objects is only tested, in two tabs. It rests on each new
   object getting an id that's drawn at random from 2⁴⁹, as do all those in a budget that's opened.
 - They're about calls that return. That planning and costing never overflow or panic is only tested.
@@ -151,7 +175,12 @@ has an institution, and every institution has a city.
 ### Checked as it runs
 
 A budget that's read from the browser or a file is refused if a figure is out of range, an id is
-repeated, or an object's institution or an institution's city isn't there.
+repeated, an object's institution or an institution's city isn't there, an object is booked twice,
+or a booking is broken.
+
+Every change is checked against the bookings before it's saved. The planner checks them again, and
+would stop sooner than show a booked shipment that's over a limit, leaves before a release, or has
+an object that's gone, remeasured or in another crate too.
 
 ## What was decided where the brief is silent
 
@@ -170,6 +199,18 @@ repeated, or an object's institution or an institution's city isn't there.
   permit, and ivory a CITES certificate too. Institutions that share a shipment divide its couriers
   and its arrival by insured value.
 - Every amount is a whole number, in one currency. Changing the currency converts nothing.
+- A shipment has changed since its form opened if its name, objects, crates, insured value, planned
+  day or booking has. A new title or new rates don't count.
+- While the sliders try other terms, a booking can't be changed or cancelled either.
+- The limits that part a booked set anyway are those that would part it if nothing were booked, so
+  they're worked out with today's foam. A limit that its complete objects break is given even while
+  another has details missing.
+- Renaming a city renames its bookings, which keep their numbers. "Plan from today" neither counts
+  nor moves a booked shipment.
+- An import's values are judged together, so one row may make room in a booking for another's. If
+  they're over the limit, each row that raises one is named.
+- A quote of zero is marked as quoted, like any other. A budget line that includes a quote gives the
+  basis of just its estimated part. A quote can be up to a trillion, as a value can.
 - An imported row updates the object that has the same city, institution and number, or the same
   title if neither has a number. A blank cell erases nothing. A date such as 3/4/2027 is refused,
   since it could be read as a month too early.

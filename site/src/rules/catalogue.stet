@@ -99,6 +99,7 @@ spec fn keeps_unnumbered(after: Project, before: Project) -> Bool {
 // its blank cells erase nothing. If any row can't be read, or would break a booking, none is taken.
 pub fn read_into(before: Project, text: Str) -> Imported fails Rejected {
   claim if succeeds { keeps_unnumbered(result.project, before) }
+  claim if succeeds { result.project.bookings == before.bookings }
 
   rows = numbered_rows(text) catch problem {
     fail Rejected { problems: ["This isn't a CSV file that can be read: {problem}."] }
@@ -329,6 +330,7 @@ fn cells_in(line: Line, symbol: Str) -> Cells {
 
 fn Imported.take_line(edit self, line: Line, target: Target) {
   claim keeps_unnumbered(@project, old @project)
+  claim @project.bookings == old @project.bookings
 
   symbol = copy @project.terms.currency.symbol
   has_number = line.row.has(:number)
