@@ -41,6 +41,24 @@ A tick or an open form only ever changes the object that you chose.
 - If a form's object has gone, as when another tab removes it, saving the form adds it again. That's
   also so if the budget has been replaced, even by a copy that has the same object.
 
+## Lying flat
+
+Each object's form has a box, **Travels lying flat**, which starts unticked. It's saved with the
+budget, and Undo covers it. It never changes the height, width and depth that were recorded.
+
+- **A ticked object lies with its smallest measurement vertical,** even if it would fit standing or
+  costs more flat. The page never lays down an unticked one.
+- **It's crated and priced like any other,** with its full foam on all six sides. It may share a
+  crate, in a slot of its own beside the others, and is never stacked. If its flat crate is over a
+  limit, it's unresolved, and the reason is about that crate.
+- **It says "Lying flat"** in the list of objects, on its shipment's card and on its packing list,
+  and is drawn lying in its crate.
+- **In a CSV file,** the last column, "Lying flat", has yes or no. An import reads those in any case
+  of letters, and any other word refuses the file, naming the row. A blank cell or a missing column
+  leaves a known object as it is, and a new one upright.
+- **A booked object can only be ticked or unticked if its crate stays the same size,** as when its
+  height is already its smallest measurement. Otherwise, cancel the booking first.
+
 ## Bookings
 
 Each card on the Shipments screen offers **Book**, unless the sliders are trying unsaved terms. Any
@@ -55,9 +73,10 @@ objects to planning. Bookings are saved with the budget, and Undo covers them.
   order of leaving, the lowest numbers that no booking in their city has.
 - **A change that would break a booking is refused,** and the page names the booking and what's in
   the way. That's removing a booked object, clearing a detail that it needs, changing its
-  measurements, weight, material, institution or city, releasing it after the booked day, or a value
-  or a limit that would put the booking over the insurer's or the carrier's limits. An import is
-  refused whole, naming the row. Any other change goes through, and shows on the packing list.
+  measurements, weight, material, institution or city, laying it flat or standing it up if that
+  would resize its crate, releasing it after the booked day, or a value or a limit that would put
+  the booking over the insurer's or the carrier's limits. An import is refused whole, naming the
+  row. Any other change goes through, and shows on the packing list.
 - **Even a shipment that has flown is held to today's limits.** So a limit can't be lowered below
   what any booking needs, however long ago it left.
 - **A set** that's partly in a booking and partly elsewhere is shown as parted, naming the booking
@@ -193,8 +212,9 @@ an object that's gone, remeasured or in another crate too.
   objects aren't costed, and the budget lists them, whether it's printed or downloaded.
 - A shipment leaves a set number of days after its last release. An object waits for others only up
   to the longest wait, but a set waits for its last object however long that takes.
-- An object travels the way up that it was measured. Objects from one institution share a crate only
-  if that's no bulkier and no heavier than separate crates.
+- Unless it's lying flat, an object travels the way up that it was measured. Objects from one
+  institution share a crate only if that's no bulkier and no heavier than separate crates. They go
+  long side to long side, and flat ones may share with upright ones.
 - Freight is charged on each crate's weight or bulk, whichever is more. Each object needs an export
   permit, and ivory a CITES certificate too. Institutions that share a shipment divide its couriers
   and its arrival by insured value.
