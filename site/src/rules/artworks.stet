@@ -30,6 +30,8 @@ pub data Details is Json {
   weight: Weight? = none,
   value: Value? = none,
   release: Day? = none,
+  // It travels with its smallest measurement vertical. The measurements above stay as recorded.
+  is_flat: Bool = false,
 }
 
 // Objects that name the same set belong together.

@@ -1,4 +1,4 @@
-// A crate holds a row of padded slots, one behind another, with an object upright in each.
+// A crate holds a row of padded slots, one behind another, with one object in each.
 import ./artworks { Artwork }
 import ./pieces { Extent, Piece, longest_slot_cm }
 import ./terms { Limits, Terms, most_places }

@@ -1,6 +1,7 @@
 import ./project { Entry }
-import ./samples { pieces_of, plaque, sized, weighing }
+import ./samples { lying_flat, pieces_of, plaque, sized, weighing }
 import ./terms { Packing }
+import ./units { Length }
 
 fn crates_for(entries: [Entry], under: Terms = Terms {}) -> List<Crate> {
   var crates = List<Crate>()
@@ -42,4 +43,25 @@ test "sharing stops at the carrier's limits" {
   expect counts(crates_for(List.filled(3, weighing(plaque("A"), 200)))) == [2, 1]
   narrow = Terms { limits: Limits { crate_length: 66, crate_width: 46 } }
   expect counts(crates_for(List.filled(4, plaque("A")), under: narrow)) == [3, 1]
+}
+
+test "a flat object has its smallest measurement vertical, whichever that is" {
+  (height, width, depth): (Length, Length, Length) =
+    each((40, 30, 9.1), (40, 9.1, 30), (30, 40, 9.1), (30, 9.1, 40), (9.1, 40, 30), (9.1, 30, 40))
+  crate = crates_for([lying_flat(sized(plaque("A"), height, width, depth))])[0]
+  expect crate.outside() == Extent { width: 56, depth: 46, height: 36 }
+
+  // That's 11.25 kg of timber, 1.2 kg of foam and the 10 kg plaque.
+  expect crate.weight() == 23
+}
+
+test "flat objects share a crate side by side, and may share with an upright one" {
+  flat = lying_flat(plaque("A"))
+  for other in [flat, sized(plaque("B"), 10, 40, 30)] {
+    expect crates_for([flat, other]).map(it => it.inside)
+      == [Extent { width: 50, depth: 80, height: 20 }]
+  }
+
+  // One crate for these two would be bulkier than a crate for each.
+  expect counts(crates_for([plaque("B"), flat])) == [1, 1]
 }

@@ -1,5 +1,5 @@
 // A piece is an object that has all the details that a plan needs.
-import ./artworks { Artwork }
+import ./artworks { Artwork, Details }
 import ./terms { Padding, Thickness }
 import ./units { Day, Length, Value, Weight }
 
@@ -24,7 +24,7 @@ pub type Piece {
   pub readonly release: Day,
   pub readonly weight: Weight,
   pub readonly padding: Thickness,
-  // The room that it takes with its padding. It stands upright, and is turned to face the front.
+  // The room that it takes with its padding. Upright or flat, its longer side faces the front.
   pub readonly slot: Extent,
 }
   claim @artwork.details.value == @value
@@ -33,25 +33,29 @@ pub type Piece {
   claim has_room(@slot, @artwork, @padding) and is_snug(@slot, @artwork, @padding)
   claim @slot.has_sides_up_to(longest_slot_cm)
 
-// The object fits upright in the slot, one way round or the other, with padding on all six sides.
+// The object's measurements in millimetres, starting with the one that's vertical as it travels.
+spec fn as_it_travels(details: Details) -> (Int, Int, Int)? {
+  height = (try details.height).units
+  width = (try details.width).units
+  depth = (try details.depth).units
+  if not details.is_flat or (height <= width and height <= depth) { return (height, width, depth) }
+  if width <= depth { (width, height, depth) } else { (depth, height, width) }
+}
+
+// The object fits in the slot, one way round or the other, with padding on all six sides.
 pub spec fn has_room(slot: Extent, artwork: Artwork, padding: Int) -> Bool {
-  height = artwork.details.height else return false
-  width = artwork.details.width else return false
-  depth = artwork.details.depth else return false
+  (height, width, depth) = as_it_travels(artwork.details) else return false
   (across, deep) = ((slot.width - 2 * padding) * 10, (slot.depth - 2 * padding) * 10)
-  height.units <= (slot.height - 2 * padding) * 10
-    and ((width.units <= across and depth.units <= deep)
-      or (depth.units <= across and width.units <= deep))
+  height <= (slot.height - 2 * padding) * 10
+    and ((width <= across and depth <= deep) or (depth <= across and width <= deep))
 }
 
 // The slot has less than a centimetre to spare in each direction.
 spec fn is_snug(slot: Extent, artwork: Artwork, padding: Int) -> Bool {
-  height = artwork.details.height else return false
-  width = artwork.details.width else return false
-  depth = artwork.details.depth else return false
-  (slot.height - 2 * padding - 1) * 10 < height.units
-    and (slot.width - 2 * padding - 1) * 10 < max(width.units, depth.units)
-    and (slot.depth - 2 * padding - 1) * 10 < min(width.units, depth.units)
+  (height, width, depth) = as_it_travels(artwork.details) else return false
+  (slot.height - 2 * padding - 1) * 10 < height
+    and (slot.width - 2 * padding - 1) * 10 < max(width, depth)
+    and (slot.depth - 2 * padding - 1) * 10 < min(width, depth)
 }
 
 // Returns none if any of the object's details is missing.
@@ -69,8 +73,6 @@ pub fn Piece.from(artwork: Artwork, city: Int, padding: Padding) -> Piece? {
 // The same, for foam of a given thickness, whatever the terms now say.
 pub fn Piece.in_foam(artwork: Artwork, city: Int, foam: Thickness) -> Piece? {
   details = artwork.details
-  (width, depth) = (padded(try details.width, foam), padded(try details.depth, foam))
-  height = padded(try details.height, foam)
   Piece {
     artwork,
     city,
@@ -78,7 +80,23 @@ pub fn Piece.in_foam(artwork: Artwork, city: Int, foam: Thickness) -> Piece? {
     release: try details.release,
     weight: try details.weight,
     padding: foam,
-    slot: Extent { width: max(width, depth), depth: min(width, depth), height },
+    slot: slot_for(try details.height, try details.width, try details.depth, details.is_flat, foam),
+  }
+}
+
+pub fn slot_for(
+  height: Length,
+  width: Length,
+  depth: Length,
+  is_flat: Bool,
+  foam: Thickness,
+) -> Extent {
+  tall = padded(height, foam)
+  (long, short) = (padded(max(width, depth), foam), padded(min(width, depth), foam))
+  if is_flat and short < tall {
+    Extent { width: max(long, tall), depth: min(long, tall), height: short }
+  } else {
+    Extent { width: long, depth: short, height: tall }
   }
 }
 

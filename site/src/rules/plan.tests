@@ -1,9 +1,10 @@
 import random
 import time
 import ./breaches { Breach, total_weight }
+import ./pieces { Extent }
 import ./project { Entry }
-import ./samples { assorted_set, day, plaque, project_of, sized, weighing }
-import ./terms { Kilograms }
+import ./samples { assorted_set, day, lying_flat, plaque, project_of, sized, weighing }
+import ./terms { Kilograms, Limits }
 import ./units { Value }
 
 fn plan_for(entries: [Entry]) -> Plan { make(project_of(entries)) }
@@ -72,6 +73,16 @@ test "an object that can't go at all is left, and the rest of its set goes toget
   expect plan.unresolved is [Unresolved { reason: :over(_), .. }]
 }
 
+test "a ticked object isn't stood up to make it fit, and nor is an unticked one laid down" {
+  var entered = project_of([plaque("A"), lying_flat(plaque("B"))])
+  entered.terms.limits = Limits { crate_length: 55, crate_width: 55 }
+  expect make(entered).loads() == ["A"]
+  expect make(entered).unresolved is [Unresolved { reason: :over(found), .. }]
+    and found.breach == :crate_size(Extent { width: 56, depth: 46, height: 36 })
+  entered.terms.limits = Limits { crate_height: 65 }
+  expect make(entered).loads() == ["B"]
+}
+
 test "a set waits while any of its objects has details missing" {
   plan = plan_for([plaque("A", set: "Pair"), plaque("B", value: none, set: "Pair"), plaque("C")])
   expect plan.loads() == ["C"] and plan.partings.is_empty()
@@ -135,7 +146,16 @@ test "a set that's too large to recrate has no reason if its parts come together
 
 // A generated object. The choices are few, so that sets, cities and limits keep meeting.
 type Choice = Int where 0 <= it <= 5
-data Sketch { place: Choice, set: Choice, value: Choice, release: Choice, bulk: Choice, gap: u8 }
+
+data Sketch {
+  place: Choice,
+  set: Choice,
+  value: Choice,
+  release: Choice,
+  bulk: Choice,
+  gap: u8,
+  is_flat: Bool,
+}
 
 const values: List<Value> = [1, 400_000, 1_500_000, 2_500_000, 5_000_000, 5_000_001]
 
@@ -144,7 +164,7 @@ const releases: List<Text> = [
 ]
 
 fn Sketch.entry(self) -> Entry {
-  entry = plaque(
+  var entry = plaque(
     "Object",
     value: if @gap == 7 { none } else { values[@value] },
     release: releases[@release],
@@ -153,6 +173,7 @@ fn Sketch.entry(self) -> Entry {
     city: if @place < 4 { "Leeds" } else { "Ghent" },
   )
 
+  entry.details.is_flat = @is_flat
   match @bulk {
     2 => sized(entry, 130, 180, 150)
     3 => weighing(entry, 480)
@@ -168,7 +189,7 @@ fn should_ship(artwork: Artwork, all: [Artwork]) -> Bool {
   )
   fellows.all(other => other.details.value is not none)
     and artwork.details.value != 5_000_001
-    and artwork.details.height != 135
+    and (artwork.details.height != 135 or artwork.details.is_flat)
 }
 
 test "whatever can be shipped is shipped" (sketches: List<Sketch>) {

@@ -51,6 +51,10 @@ pub fn weighing(take entry: Entry, weight: Weight) -> Entry {
   Entry { ..entry, details: Details { ..entry.details, weight } }
 }
 
+pub fn lying_flat(take entry: Entry) -> Entry {
+  Entry { ..entry, details: Details { ..entry.details, is_flat: true } }
+}
+
 pub fn pieces_of(entries: [Entry]) -> List<Piece> {
   made = project_of(entries)
   made.artworks.map(artwork => {
