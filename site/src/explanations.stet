@@ -4,7 +4,7 @@ import ./rules/artworks { Artwork }
 import ./rules/bookings { Booking }
 import ./rules/breaches { Overload }
 import ./rules/crates { Crate }
-import ./rules/obstacles { Obstacle }
+import ./rules/obstacles { Obstacle, turned_in }
 import ./rules/plan { Plan, Unresolved }
 import ./rules/project { Project }
 import ./wording { crate_size, cubic_metres, date, kilograms, listed, money }
@@ -80,6 +80,12 @@ pub fn why_refused(obstacle: Obstacle, project: Project) -> Text {
   name = project.booking_name(booking)
   match obstacle.cause {
     :over(overload) => "{name} is booked, and would be over a limit. {describe(overload, "With this change it", project)}"
+    :resized(crate) => {
+      turned = turned_in(crate, project)
+      flat = turned.count(artwork => artwork.details.is_flat)
+      how = if flat == turned.size { "laid flat" } else if flat == 0 { "stood up" } else { "turned" }
+      "{name} is booked, so {named(turned)} can't be {how}. That would change a booked crate to {crate_size(crate.outside())}."
+    }
     :object(id, clash) => {
       title = named([project.artwork(id) else panic("it was there before the change")])
       match clash {

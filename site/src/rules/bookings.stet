@@ -3,7 +3,7 @@ import json { Json }
 import time { Date }
 import ./crates { Crate }
 import ./lenders { Cost }
-import ./pieces { Piece }
+import ./pieces { Extent, Piece, slot_for }
 import ./terms { Material, Thickness, most_places }
 import ./units { Length, Quote, Weight }
 
@@ -16,6 +16,8 @@ pub data Packed is Json {
   depth: Length?,
   weight: Weight,
   foam: Thickness,
+  // It may be laid flat or stood up later, so long as that leaves its crate the same size.
+  was_flat: Bool = false,
 }
 
 pub fn Packed.of(piece: Piece) -> Packed {
@@ -28,7 +30,17 @@ pub fn Packed.of(piece: Piece) -> Packed {
     depth: details.depth,
     weight: piece.weight,
     foam: piece.padding,
+    was_flat: details.is_flat,
   }
+}
+
+// It's this object, as it was measured and padded, whichever way up it now travels.
+pub spec fn Packed.describes(self, piece: Piece) -> Bool {
+  self == Packed { ..Packed.of(piece), was_flat: @was_flat }
+}
+
+fn Packed.slot(self) -> Extent? {
+  slot_for(try @height, try @width, try @depth, @was_flat, @foam)
 }
 
 pub data BookedCrate is Json { lender: Int, objects: List<Packed> }
@@ -40,11 +52,19 @@ pub fn BookedCrate.of(crate: Crate) -> BookedCrate {
   BookedCrate { lender: crate.lender, objects: crate.pieces.map(piece => Packed.of(piece)) }
 }
 
-// The crate holds just these objects, in this order, as they were measured and padded.
+// Its inside as it was booked. That's none if a measurement is missing, as in a damaged file.
+pub fn BookedCrate.inside(self) -> Extent? {
+  var row = Extent { width: 0, depth: 0, height: 0 }
+  for packed in @objects { row = row.followed_by(try packed.slot()) }
+  row
+}
+
+// The crate is the size that was booked, and holds just these objects, in this order.
 pub spec fn BookedCrate.describes(self, crate: Crate) -> Bool {
   @lender == crate.lender
+    and @inside() == crate.inside
     and @objects.size == crate.pieces.size
-    and every at, piece in crate.pieces { @objects[at] == Packed.of(piece) }
+    and every at, piece in crate.pieces { @objects[at].describes(piece) }
 }
 
 pub spec fn are_as_booked(crates: [Crate], booked: [BookedCrate]) -> Bool {
@@ -58,9 +78,7 @@ pub proof fn settles_size(booked: BookedCrate, then: Crate, now: Crate) {
   require booked.describes(then) and booked.describes(now)
   claim now.outside() == then.outside() and now.weight() == then.weight()
 
-  prove every at, piece in now.pieces {
-    piece.slot == then.pieces[at].slot and piece.weight == then.pieces[at].weight
-  }
+  prove every at, piece in now.pieces { piece.weight == then.pieces[at].weight }
 }
 
 // The agent's prices for one shipment. A cost that has none is estimated at today's rates.

@@ -5,7 +5,7 @@ import ../explanations { why_refused }
 import ./artworks { Artwork, Details, Form }
 import ./cells { read_amount, read_date }
 import ./matching { Cells, Match, match_up }
-import ./obstacles { Obstacle, obstacles_in }
+import ./obstacles { Obstacle, obstacles_in, turned_in }
 import ./project { Entry, Project, is_same_name }
 import ./terms { Material }
 import ./units { Day, Hundredths, Length, Name, Tenths, Value, Weight }
@@ -164,6 +164,7 @@ fn booking_problems(
 fn is_to_blame(id: Int, obstacle: Obstacle, after: Project, before: Project) -> Bool {
   match obstacle.cause {
     :object(at_fault, _) => at_fault == id
+    :resized(crate) => crate.pieces.any(piece => piece.artwork.id == id) and turned_in(crate, before).any(artwork => artwork.id == id)
     :over(_) => obstacle.booking.has_object(id) and value_in(after, id) > value_in(before, id)
   }
 }

@@ -240,13 +240,7 @@ fn Crate.joined(self, piece: Piece) -> Crate {
   Crate { pieces: @pieces + [piece], lender: @lender, inside: @inside_with(piece) }
 }
 
-fn Crate.inside_with(self, piece: Piece) -> Extent {
-  Extent {
-    width: max(@inside.width, piece.slot.width),
-    depth: @inside.depth + piece.slot.depth,
-    height: max(@inside.height, piece.slot.height),
-  }
-}
+fn Crate.inside_with(self, piece: Piece) -> Extent { @inside.followed_by(piece.slot) }
 
 // A shared crate has to be no bulkier and no heavier than the two that it replaces, so sharing is
 // never the reason that a shipment is over a limit.

@@ -18,7 +18,8 @@ pub table Fixed | label: Str {
 
 pub type Clash = removed | cleared(Gap) | changed(Fixed) | released_later
 
-pub type Cause = object(id: Int, clash: Clash) | over(Overload)
+// `resized` has a crate as it would be, once objects in it were laid flat or stood up.
+pub type Cause = object(id: Int, clash: Clash) | resized(Crate) | over(Overload)
 
 pub data Obstacle { booking: Booking, cause: Cause }
 
@@ -35,14 +36,22 @@ pub fn obstacles_in(project: Project) -> List<Obstacle> {
 fn causes_against(booking: Booking, project: Project) -> List<Cause> {
   var causes = List<Cause>()
   for crate in booking.crates {
+    earlier_causes = causes.size
+    var is_any_turned = false
     for packed in crate.objects {
       artwork = project.artwork(packed.id) else {
         causes.push(:object(packed.id, :removed))
         continue
       }
 
+      if artwork.details.is_flat != packed.was_flat { is_any_turned = true }
       clash = clash_between(artwork, packed, crate.lender, booking.day) else continue
       causes.push(:object(packed.id, clash))
+    }
+
+    if is_any_turned and causes.size == earlier_causes {
+      now = sized_afresh(crate, booking.day, project)
+      if crate.inside() != now.inside { causes.push(:resized(now)) }
     }
   }
 
@@ -51,6 +60,16 @@ fn causes_against(booking: Booking, project: Project) -> List<Cause> {
   }
 
   causes
+}
+
+// The objects that are to blame for a resized crate, since their slots aren't as they were before.
+pub fn turned_in(crate: Crate, before: Project) -> List<Artwork> {
+  turned = crate.pieces.filter(piece => {
+    was = before.artwork(piece.artwork.id) else panic("it was there before the change")
+    Piece.in_foam(was, piece.city, piece.padding)?.slot != piece.slot
+  })
+
+  turned.map(piece => piece.artwork)
 }
 
 fn clash_between(artwork: Artwork, packed: Packed, lender: Int, day: Date) -> Clash? {
@@ -86,11 +105,17 @@ fn crate_for(booked: BookedCrate, day: Date, project: Project) -> Crate {
   claim booked.describes(result)
   claim every piece in result.pieces { project.has_in_its_city(piece) and piece.release <= day }
 
+  crate = sized_afresh(booked, day, project)
+  if booked.inside() != crate.inside { panic("a change that resizes a booked crate is refused") }
+  crate
+}
+
+fn sized_afresh(booked: BookedCrate, day: Date, project: Project) -> Crate {
   Crate.holding(booked.objects.map(packed => piece_for(packed, booked.lender, day, project)))
 }
 
 fn piece_for(packed: Packed, lender: Int, day: Date, project: Project) -> Piece {
-  claim Packed.of(result) == packed and result.artwork.lender == lender
+  claim packed.describes(result) and result.artwork.lender == lender
   claim project.has_in_its_city(result) and result.release <= day
 
   artwork = project.artwork(packed.id) else panic("a booked object can't be removed")

@@ -4,9 +4,10 @@ import random
 import ./arrangements { Arrangement, arrange }
 import ./breaches { total_volume, total_weight }
 import ./budget { Consignment }
+import ./pieces { Extent }
 import ./plan { make }
 import ./project { Entry, from_json }
-import ./samples { consignments_of, day, plaque, project_of, sized, weighing }
+import ./samples { booked, consignments_of, day, lying_flat, plaque, project_of, sized, weighing }
 import ./terms { Material }
 import ./units { Length, Value }
 
@@ -17,7 +18,7 @@ const days: List<Text> = ["1900-01-01", "2027-03-01", "2027-03-02", "2027-06-01"
 const heights: List<Length> = [39.5, 40, 41, 120]
 
 fn any_entry(edit rng: random.Rng) -> Entry {
-  entry = plaque(
+  var entry = plaque(
     "Object",
     value: if rng.below(12) == 0 { none } else { values[rng.below(values.size)] },
     release: days[rng.below(days.size)],
@@ -26,6 +27,7 @@ fn any_entry(edit rng: random.Rng) -> Entry {
     city: if rng.below(4) == 0 { "Ghent" } else { "Leeds" },
   )
 
+  entry.details.is_flat = rng.below(3) == 0
   if rng.below(5) == 0 { sized(entry, 74, 84, 84) } else { entry }
 }
 
@@ -33,7 +35,7 @@ fn any_entry(edit rng: random.Rng) -> Entry {
 fn varied(take was: Entry, edit rng: random.Rng) -> Entry {
   var entry = was
   other = any_entry(edit rng)
-  match rng.below(9) {
+  match rng.below(11) {
     0 => entry.details.height = heights[rng.below(heights.size)]
     1 => (entry.details.width, entry.details.depth) = (entry.details.depth, entry.details.width)
     2 => entry = weighing(entry, if rng.below(2) == 0 { 10 } else { 10.01 })
@@ -42,6 +44,7 @@ fn varied(take was: Entry, edit rng: random.Rng) -> Entry {
     5 => entry.city = other.city
     6 => entry.details.value = other.details.value
     7 => entry.details.release = other.details.release
+    8 | 9 => entry.details.is_flat = not entry.details.is_flat
     else => (entry.details.title, entry.set) = ("Renamed", other.set)
   }
 
@@ -93,6 +96,23 @@ fn booked_in(entered: Project) -> List<Consignment> {
   consignments_of(entered).filter(it => it.shipment.booking is not none)
 }
 
+// The inside that a crate would need, with its objects ticked as they are after a change.
+fn inside_needed(crate: Crate, after: Project) -> Extent {
+  var inside = Extent { width: 0, depth: 0, height: 0 }
+  for piece in crate.pieces {
+    now = after.artwork(piece.artwork.id)?.details else panic("it's still there")
+    var sides = [now.height, now.width, now.depth].map(
+      side => (side else panic("it's measured")).units.ceil_div(10) + 2 * piece.padding
+    )
+    if now.is_flat { sides.sort() }
+    inside.height = max(inside.height, sides[0])
+    inside.width = max(inside.width, max(sides[1], sides[2]))
+    inside.depth += min(sides[1], sides[2])
+  }
+
+  inside
+}
+
 // The ticket's list of what's refused, for a shipment as it was before the change.
 fn is_broken(shipment: Shipment, before: Project, after: Project) -> Bool {
   var value = 0
@@ -110,6 +130,7 @@ fn is_broken(shipment: Shipment, before: Project, after: Project) -> Bool {
 
   limits = after.terms.limits
   value > limits.value
+    or shipment.crates.any(crate => inside_needed(crate, after) != crate.inside)
     or total_weight(shipment.crates) > limits.shipment_weight
     or total_volume(shipment.crates) > limits.shipment_volume * 1_000_000
     or shipment.crates.any(crate => {
@@ -202,4 +223,28 @@ test "a change is refused just when it would break a booking, and no other distu
   expect_lowest_numbers(entered)
   expect_limits_still_given(entered)
   expect from_json(json.encode(entered)) == entered
+}
+
+test "a booked object can be turned in a shared crate that's no different for it" {
+  // The bell's slot is 20 cm deep either way up, and the plaque's is wider and taller.
+  bell = sized(plaque("Bell"), 13, 10, 10)
+  (was, now) = each((bell, lying_flat(bell)), (lying_flat(bell), bell))
+  var entered = booked(project_of([sized(plaque("A"), 14, 14, 10), was]), "Leeds 1", "2027-03-01")
+  sent = sent_lists(entered, false)
+  expect sent == ["Leeds 1 on 2027-03-01: 30 × 46 × 40, 29 kg: 1 2"]
+  entered.update(2, now)
+  expect obstacles_in(entered).is_empty() and sent_lists(entered, false) == sent
+  expect from_json(json.encode(entered)) == entered
+}
+
+test "a file isn't read if a tick in it would resize a booked crate" {
+  var entered = booked(project_of([plaque("A")]), "Leeds 1", "2027-03-01")
+  entered.update(1, lying_flat(plaque("A")))
+  expect from_json(json.encode(entered)) is none
+}
+
+test "a budget from before the tick opens with everything upright, and as it was booked" {
+  entered = booked(project_of([plaque("A")]), "Leeds 1", "2027-03-01")
+  older = json.encode(entered).replace(`,"is_flat":false`, "").replace(`,"was_flat":false`, "")
+  expect not older.contains("flat") and from_json(older) == entered
 }

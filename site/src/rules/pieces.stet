@@ -13,6 +13,15 @@ pub fn Extent.volume(self) -> Int { @width * @depth * @height }
 
 pub fn Extent.surface(self) -> Int { 2 * (@width * @depth + @width * @height + @depth * @height) }
 
+// The room for a row of slots that has this one behind it.
+pub fn Extent.followed_by(self, slot: Extent) -> Extent {
+  Extent {
+    width: max(@width, slot.width),
+    depth: @depth + slot.depth,
+    height: max(@height, slot.height),
+  }
+}
+
 pub fn Extent.has_sides_up_to(self, longest: Int) -> Bool {
   0 < @width <= longest and 0 < @depth <= longest and 0 < @height <= longest
 }
