@@ -3,7 +3,7 @@ import json
 import test_tabs { BrowserTab, css, in_row, open_tab, role }
 import ./example { example }
 import ./rules/samples { booked, plaque, project_of }
-import ./visits { choose_file, open_project, saved_project, set }
+import ./visits { book, choose_file, on_card, open_project, saved_project, set, turn }
 
 with test_tabs
 
@@ -70,6 +70,40 @@ test "any other change to a booked object goes through, and shows on the packing
   tab.click("Include packing lists")
   expect tab.has_text(css(`[aria-label="London 1"] .piece`, showing: "Trumpeter"), "$1,070,000")
   expect tab.has_text(css(`[aria-label="London 1"] .gauges`), "$5,000,000 of $5,000,000")
+}
+
+test "a booked object isn't laid flat if that would resize its crate" {
+  tab = open_booked("Objects")
+  before = saved_project(tab)
+  turn(tab, "Horn player")
+  expect tab.texts(css(".form-error")) == [
+    "Not saved. London 1 is booked, so “Horn player” can't be laid flat. That would change a booked crate to 78 × 40 × 44 cm.",
+  ]
+  expect tab.is_checked("Travels lying flat") and saved_project(tab) == before
+}
+
+test "nor is one that was booked flat stood up" {
+  tab = open_tab("/")
+  turn(tab, "Carved palace door")
+  tab.click("Shipments")
+  book(tab, "Berlin 3", "2027-12-06")
+  tab.reload()
+  before = saved_project(tab)
+  turn(tab, "Carved palace door")
+  expect tab.texts(css(".form-error")) == [
+    "Not saved. Berlin 3 is booked, so “Carved palace door” can't be stood up. That would change a booked crate to 116 × 29 × 238 cm.",
+  ]
+  expect saved_project(tab) == before
+}
+
+test "a tick that leaves a booked crate the same size goes through, and shows on its card" {
+  tab = open_project(booked(example(), "Leiden 1", "2027-05-31"))
+  crates = on_card(tab, "Leiden 1", ".crate")
+  turn(tab, "Coral bead crown")
+  tab.reload()
+  tab.click("Shipments")
+  expect on_card(tab, "Leiden 1", ".badge") == ["Booked", "Lying flat"]
+  expect on_card(tab, "Leiden 1", ".crate") == crates
 }
 
 test "a limit is refused if a booking would be over it, and allowed if it would be just at it" {

@@ -45,6 +45,14 @@ pub fn book(tab: BrowserTab, name: Str, on: Str, quotes: [(Str, Str)] = []) {
   tab.click(role(:button, "Book"))
 }
 
+// Ticks or unticks "Travels lying flat" in an object's form, and saves it.
+pub fn turn(tab: BrowserTab, title: Str) {
+  tab.click("Objects")
+  tab.click(title)
+  tab.click("Travels lying flat")
+  tab.click("Save")
+}
+
 // The text of whatever a selector finds on one shipment's card.
 pub fn on_card(tab: BrowserTab, name: Str, selector: Str) -> List<Text> {
   tab.texts(css(`.shipment[aria-label="` + name + `"] ` + selector))

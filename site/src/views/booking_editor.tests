@@ -2,7 +2,7 @@ import csv
 import test_tabs { BrowserTab, css, in_row, open_tab, role }
 import ../rules/samples { plaque }
 import ../visits {
-  add_new_plaque, book, choose_file, headline, on_card, open_with, saved_project, set,
+  add_new_plaque, book, choose_file, headline, on_card, open_with, saved_project, set, turn,
 }
 
 with test_tabs
@@ -109,7 +109,16 @@ test "a booking flies apart on its booked day, and no card offers Book while ter
 }
 
 // What another tab does to the budget, which has just the objects A and B.
-type Meanwhile = retitle | change_rates | revalue | remove_one | remove_all | pad | delay | book
+type Meanwhile =
+  | retitle
+  | change_rates
+  | revalue
+  | remove_one
+  | remove_all
+  | pad
+  | lay_flat
+  | delay
+  | book
 
 fn interfere(other: BrowserTab, step: Meanwhile) {
   match step {
@@ -135,6 +144,7 @@ fn interfere(other: BrowserTab, step: Meanwhile) {
 
       set(other, label, "7")
     }
+    :lay_flat => turn(other, "A")
     :book => book(other, "Leeds 1", "2027-04-01")
   }
 }
@@ -147,6 +157,7 @@ test "if another tab changes the shipment while its form is open, nothing is boo
     (:remove_one, "it has other objects"),
     (:remove_all, "there's no longer a shipment of that name"),
     (:pad, "its crates are different"),
+    (:lay_flat, "its crates are different"),
     (:delay, "it's planned for another day"),
     (:book, "it has been booked"),
   )

@@ -27,7 +27,7 @@ pub view CratePreview(details: Details, booked_foam: Thickness?) {
         <p class="danger">{why_alone_is_over(found, store.current)}</p>
       }
     } else {
-      <p class="muted">"Measure it the way up that it will travel, and its crate appears here."</p>
+      <p class="muted">"Measure it as it stands, and its crate appears here."</p>
     }
     if details.has_gaps() {
       <p class="muted">

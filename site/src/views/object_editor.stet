@@ -164,6 +164,9 @@ view DetailFields(edit details: Draft<Details>) {
   <label class="span-2">
     "Depth (cm)" <input inputmode="decimal" value={edit @details.depth}/>
   </label>
+  <label class="span-6">
+    <input type="checkbox" checked={edit @details.is_flat}/>"Travels lying flat"
+  </label>
   <label class="span-3">
     "Agreed value ({store.terms.currency.symbol})"
     <input inputmode="numeric" value={edit @details.value}/>
@@ -182,5 +185,6 @@ fn typed_so_far(draft: Draft<Details>) -> Details {
     weight: draft.weight.value(),
     value: draft.value.value(),
     release: draft.release.value(),
+    is_flat: draft.is_flat.value() else false,
   }
 }

@@ -146,6 +146,7 @@ view Measurements(details: Details) {
   <div>
     "{sides.join(" × ")} cm"
     <small>"{details.weight.map(it => plain("{it}")) else "?"} kg"</small>
+    if details.is_flat { <span class="badge">"Lying flat"</span> }
   </div>
 }
 

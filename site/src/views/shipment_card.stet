@@ -99,6 +99,7 @@ view PackedCrate(number: Int, crate: Crate) {
             if not piece.artwork.details.number.is_empty() {
               <small class="muted">{piece.artwork.details.number}</small>
             }
+            if piece.artwork.details.is_flat { <span class="badge">"Lying flat"</span> }
             if piece.artwork.set is some(set) { <span class="set-tag">{set}</span> }
           </div>
           <span class="value">{money(piece.value)}</span>
