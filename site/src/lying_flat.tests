@@ -1,4 +1,5 @@
 // Objects in the example are laid flat, and followed from the form to the budget.
+import csv
 import test_tabs { BrowserTab, css, open_tab, role }
 import ./visits { cells_in, choose_file, headline, on_card, saved_project, set, turn }
 
@@ -97,6 +98,44 @@ test "an object whose height is its smallest measurement keeps its crate, and is
   expect crate_with(tab, "Leiden 1", "Coral bead crown")
     == ["37 × 36 × 44 cm, 11 kg", "Coral bead crown", "Lying flat"]
   expect total(tab) == "$164,902"
+}
+
+fn exported(tab: BrowserTab) -> List<List<Text>> {
+  tab.click("Export CSV")
+  csv.rows(tab.downloads().last()?.text() else "", ',')
+}
+
+fn import_rows(tab: BrowserTab, rows: [List<Text>]) {
+  choose_file(tab, ".csv", rows.map(row => row.join(",")).join("\n"))
+}
+
+// The door is in row 20, and the tick in column 14.
+fn with_door(take rows: List<List<Text>>, cell: Str) -> List<List<Text>> {
+  var changed = rows
+  changed[19][13] = cell
+  changed
+}
+
+test "the tick goes out and comes back in a spreadsheet's last column" {
+  tab = open_tab("/?screen=objects")
+  rows = exported(tab)
+  expect rows.map(row => row[row.size - 1]) == ["Lying flat"] + List.filled(27, Text("no"))
+  import_rows(tab, with_door(rows, "YES"))
+  expect total(tab) == "$175,520"
+  import_rows(tab, with_door(rows, ""))
+  expect total(tab) == "$175,520" and not tab.is_visible("Nothing was imported")
+  import_rows(tab, rows.map(row => row[..13].map(cell => cell)))
+  expect total(tab) == "$175,520" and not tab.is_visible("Nothing was imported")
+  expect exported(tab) == with_door(rows, "yes") and rows[19][7..10] == ["208.0", "96.0", "9.0"]
+
+  before = saved_project(tab)
+  import_rows(tab, with_door(rows, "sideways"))
+  expect tab.texts(css("dialog li"))
+    == ["Row 20: Lying flat is “sideways”, but should be yes or no."]
+  expect saved_project(tab) == before
+  tab.click("Close")
+  import_rows(tab, with_door(rows, "no"))
+  expect total(tab) == "$164,902" and exported(tab) == rows
 }
 
 test "the tick outlasts a reload and a file, and can then be taken off" {

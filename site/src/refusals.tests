@@ -2,7 +2,7 @@
 import json
 import test_tabs { BrowserTab, css, in_row, open_tab, role }
 import ./example { example }
-import ./rules/samples { booked, plaque, project_of }
+import ./rules/samples { booked, lying_flat, plaque, project_of, sized }
 import ./visits { book, choose_file, on_card, open_project, saved_project, set, turn }
 
 with test_tabs
@@ -205,6 +205,22 @@ test "an unnumbered row that would remeasure a booked object names the booking" 
   expect import_rows(tab, ["A,,Mill Museum,Leeds,,41,,"]) == [
     "Row 2: it has no number, and would change the measurements of “A”. It's booked in Leeds 1, so they can't change. If it's another, add it with a number.",
   ]
+}
+
+test "a file that would resize a booked crate names just the rows that turn something in it" {
+  // All three share a crate. B has been laid flat since it was booked, and C is the same either
+  // way.
+  (a, b) = (sized(plaque("A"), 15, 14, 10), sized(plaque("B"), 13, 10, 10))
+  var entered = booked(project_of([a, b, sized(plaque("C"), 10, 13, 10)]), "Leeds 1", "2027-03-01")
+  entered.update(2, lying_flat(b))
+  tab = open_project(entered)
+  tab.click("Objects")
+  rows = ["C", "B", "A"].map(title => "\n{title},Mill Museum,Leeds,yes")
+  choose_file(tab, ".csv", "Title,Institution,City,Lying flat" + rows.join(""))
+  expect tab.texts(css("dialog li")) == [
+    "Row 4: Leeds 1 is booked, so “A” can't be laid flat. That would change a booked crate to 70 × 31 × 36 cm.",
+  ]
+  expect saved_project(tab) == entered
 }
 
 test "what Export CSV gave can be imported over a booking, and changes nothing" {

@@ -3,7 +3,7 @@ import csv
 import unicode
 import ../explanations { why_refused }
 import ./artworks { Artwork, Details, Form }
-import ./cells { read_amount, read_date }
+import ./cells { read_amount, read_date, read_yes_or_no }
 import ./matching { Cells, Match, match_up }
 import ./obstacles { Obstacle, obstacles_in, turned_in }
 import ./project { Entry, Project, is_same_name }
@@ -24,6 +24,7 @@ pub table Column | heading: Str   | wanted: Str {
   weight         | "Weight kg"    | "0.01 to 20000 kg, to two decimal places"
   value          | "Value"        | "a whole amount in the budget's currency"
   release        | "Release date" | "a date such as 2027-03-04 or 4 March 2027"
+  lying_flat     | "Lying flat"   | "yes or no"
 }
 
 pub data Imported {
@@ -79,6 +80,7 @@ fn cell_text(entry: Entry, column: Column) -> Text {
     :weight => details.weight.map(it => "{it}") else ""
     :value => details.value.map(it => "{it}") else ""
     :release => details.release.map(it => "{it}") else ""
+    :lying_flat => if details.is_flat { "yes" } else { "no" }
   }
 }
 
@@ -164,7 +166,8 @@ fn booking_problems(
 fn is_to_blame(id: Int, obstacle: Obstacle, after: Project, before: Project) -> Bool {
   match obstacle.cause {
     :object(at_fault, _) => at_fault == id
-    :resized(crate) => crate.pieces.any(piece => piece.artwork.id == id) and turned_in(crate, before).any(artwork => artwork.id == id)
+    :resized(crate) => crate.pieces.any(piece => piece.artwork.id == id)
+      and turned_in(crate, before).any(artwork => artwork.id == id)
     :over(_) => obstacle.booking.has_object(id) and value_in(after, id) > value_in(before, id)
   }
 }
@@ -426,6 +429,7 @@ fn with_cell(take start: Entry, column: Column, text: Str, symbol: Str) -> Entry
     :weight => details.weight = try Weight.of(try Hundredths.read(text))
     :value => details.value = try Value.of(try read_amount(text, symbol))
     :release => details.release = try Day.of(try read_date(text))
+    :lying_flat => details.is_flat = try read_yes_or_no(text)
   }
 
   entry

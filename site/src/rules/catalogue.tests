@@ -1,7 +1,7 @@
 import random
 import time
 import ../wording
-import ./samples { day, plaque, project_of, sized }
+import ./samples { day, lying_flat, plaque, project_of, sized }
 
 fn problems(text: Str) -> List<Text> {
   _ = read_into(project.empty(), text) catch rejected { return rejected.problems }
@@ -319,6 +319,23 @@ test "each word for a material is read as that material" {
   expect read_into(project.empty(), text).project.artworks.map(it => it.details.material)
     == [:metal, :metal, :metal, :metal, :ivory, :wood, :terracotta, :beadwork, :beadwork]
   expect problems(numbered + "A,7,M,L,brass and ivory").size == 1
+}
+
+test "yes and no set the tick and nothing else, and a blank leaves it, or a new object upright" {
+  (cell, given): (Str, Bool?) =
+    each(("yes", true), (" YeS ", true), ("no", false), ("NO", false), (" ", none))
+  text = "Title,Institution,City,Material,Lying flat\nA,Mill Museum,Leeds,brass,{cell}"
+  expect read_into(project.empty(), text).project.artworks[0].details.is_flat == (given else false)
+  for known in [plaque("A"), lying_flat(plaque("A"))] {
+    expected = if given else known.details.is_flat { lying_flat(plaque("A")) } else { plaque("A") }
+    expect read_into(project_of([known]), text).project == project_of([expected])
+  }
+}
+
+test "no other word is taken for yes or no" {
+  word = each("y", "true", "0", "yes please", "nó")
+  expect problems("Title,Institution,City,Material,Lying flat\nA,M,L,brass,{word}")
+    == ["Row 2: Lying flat is “{word}”, but should be yes or no."]
 }
 
 test "every mistake is listed, with its row" {

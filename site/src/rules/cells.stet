@@ -1,4 +1,4 @@
-// Reads sums of money and dates as people write them, and refuses any that could mean two things.
+// Reads money, dates and answers as people write them, and refuses any that could mean two things.
 import time { Date }
 
 pub const month_names: List<Text> = [
@@ -33,6 +33,14 @@ pub fn read_date(text: Str) -> Date? {
   if month.size < 3 { return none }
   index = try month_names.find_where(name => name.lower_ascii().starts_with(month))
   Date.of(try year.to_int(), index + 1, try day.to_int())
+}
+
+pub fn read_yes_or_no(text: Str) -> Bool? {
+  match text.lower_ascii() {
+    "yes" => true
+    "no" => false
+    else => none
+  }
 }
 
 expect read_amount("$1,200,000.00", "$") == 1_200_000
