@@ -2,7 +2,8 @@
 import ../rules/crates { Crate, skid_cm, wall_cm }
 import ../rules/pieces { Piece }
 import ../wording
-import ./silhouettes { Silhouette }
+import ./silhouettes { Silhouette, face_of }
+import ../rules/artworks { Details }
 
 // Each centimetre further back is drawn this far to the right, and this far up.
 const slant = 0.62
@@ -62,7 +63,7 @@ pub view CratePicture(crate: Crate) {
     <path class="floor" d="M0 {height}l{right} {-up}h{width}l{-right} {up}z"/>
     <path class="seam" d="M{right} {-up}v{height}"/>
     for at, piece in crate.pieces.reversed() key at {
-      <Standing piece={piece} crate={crate} behind={crate.pieces.size - 1 - at}/>
+      <InSlot piece={piece} crate={crate} behind={crate.pieces.size - 1 - at}/>
     }
     <path class="side" d="M{width} 0l{right} {-up}v{height}l{-right} {up}z"/>
     <path
@@ -73,9 +74,40 @@ pub view CratePicture(crate: Crate) {
 }
 
 // An object in the middle of its slot, which is `behind` slots from the front.
-view Standing(piece: Piece, crate: Crate, behind: Int) {
+view InSlot(piece: Piece, crate: Crate, behind: Int) {
   in_front = crate.pieces[..behind].sum(other => other.slot.depth)
   back = F64(wall_cm + in_front) + F64(piece.slot.depth) / 2.0
+
+  if is_tipped_over(piece.artwork.details) {
+    <Lying piece={piece} crate={crate} back={back}/>
+  } else {
+    <Standing piece={piece} crate={crate} back={back}/>
+  }
+}
+
+// An object whose height is its smallest measurement lies flat just as it is.
+fn is_tipped_over(details: Details) -> Bool {
+  (some(height), some(width), some(depth)) =
+    (details.height, details.width, details.depth) else panic("a crated object has been measured")
+  details.is_flat and min(width, depth) < height
+}
+
+// It lies face up, with its top to the left if that's its long way, and otherwise to the back.
+view Lying(piece: Piece, crate: Crate, back: F64) {
+  details = piece.artwork.details
+  (long, short) =
+    (F64(piece.slot.width - 2 * piece.padding), F64(piece.slot.depth - 2 * piece.padding))
+  (wide, tall) = face_of(details)
+  (width, height, turn) = if tall > wide { (short, long, -90) } else { (long, short, 0) }
+  x = F64(crate.outside().width) / 2.0 + back * slant
+  y = F64(wall_cm + crate.inside.height) - F64(piece.slot.height) / 2.0 - back * rise
+
+  <g class="lying" transform="matrix(1 0 {-slant} {rise} {x} {y}) rotate({turn})">
+    <Silhouette details={details} x={-width / 2.0} y={-height / 2.0} width={width} height={height}/>
+  </g>
+}
+
+view Standing(piece: Piece, crate: Crate, back: F64) {
   (width, height) = (piece.slot.width - 2 * piece.padding, piece.slot.height - 2 * piece.padding)
   left = F64(crate.outside().width - width) / 2.0
   top = F64(wall_cm + crate.inside.height - piece.padding - height)

@@ -38,10 +38,14 @@ pub view Silhouette(details: Details, x: F64, y: F64, width: F64, height: F64) {
   </g>
 }
 
+// How wide and how tall the side that's drawn is, with a guess for what hasn't been measured.
+pub fn face_of(details: Details) -> (F64, F64) {
+  (F64(max(details.width else 8, details.depth else 0.1)), F64(details.height else 10))
+}
+
 // A small picture for a list, in the object's own proportions if those are known.
 pub view Thumbnail(details: Details) {
-  tall = F64(details.height else 10)
-  wide = F64(max(details.width else 8, details.depth else 0.1))
+  (wide, tall) = face_of(details)
   scale = 30.0 / max(tall, wide)
   (width, height) = (max(wide * scale, 5.0), max(tall * scale, 5.0))
 
