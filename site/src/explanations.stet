@@ -83,7 +83,14 @@ pub fn why_refused(obstacle: Obstacle, project: Project) -> Text {
     :resized(crate) => {
       turned = turned_in(crate, project)
       flat = turned.count(artwork => artwork.details.is_flat)
-      how = if flat == turned.size { "laid flat" } else if flat == 0 { "stood up" } else { "turned" }
+      how = if flat == turned.size {
+        "laid flat"
+      } else if flat == 0 {
+        "stood up"
+      } else {
+        "turned"
+      }
+
       "{name} is booked, so {named(turned)} can't be {how}. That would change a booked crate to {crate_size(crate.outside())}."
     }
     :object(id, clash) => {

@@ -3,7 +3,7 @@ import json { Json }
 import time { Date }
 import ./crates { Crate }
 import ./lenders { Cost }
-import ./pieces { Extent, Piece, slot_for }
+import ./pieces { Extent, Piece, row_of, slot_for }
 import ./terms { Material, Thickness, most_places }
 import ./units { Length, Quote, Weight }
 
@@ -54,15 +54,26 @@ pub fn BookedCrate.of(crate: Crate) -> BookedCrate {
 
 // Its inside as it was booked. That's none if a measurement is missing, as in a damaged file.
 pub fn BookedCrate.inside(self) -> Extent? {
-  var row = Extent { width: 0, depth: 0, height: 0 }
-  for packed in @objects { row = row.followed_by(try packed.slot()) }
-  row
+  claim if result is some(inside) { @was_sized(inside) }
+
+  if @objects.any(packed => packed.slot() is none) { return none }
+  row_of(@objects.map(packed => packed.slot() else panic("it has been measured")))
+}
+
+// That's just the room that its slots took when it was booked.
+spec fn BookedCrate.was_sized(self, inside: Extent) -> Bool {
+  (every packed in @objects {
+    packed.slot() is some(slot) and slot.width <= inside.width and slot.height <= inside.height
+  })
+    and (any packed in @objects { packed.slot()?.width == inside.width })
+    and (any packed in @objects { packed.slot()?.height == inside.height })
+    and @objects.sum(packed => packed.slot()?.depth else 0) == inside.depth
 }
 
 // The crate is the size that was booked, and holds just these objects, in this order.
 pub spec fn BookedCrate.describes(self, crate: Crate) -> Bool {
   @lender == crate.lender
-    and @inside() == crate.inside
+    and @was_sized(crate.inside)
     and @objects.size == crate.pieces.size
     and every at, piece in crate.pieces { @objects[at].describes(piece) }
 }

@@ -415,6 +415,11 @@ fn filled(take start: Entry, row: Row, symbol: Str, is_new: Bool = false) -> Ent
 }
 
 fn with_cell(take start: Entry, column: Column, text: Str, symbol: Str) -> Entry? {
+  // Reading the tick leaves the measurements, and every other detail, as they were recorded.
+  claim if column == :lying_flat and result is some(next) {
+    next.details == Details { ..start.details, is_flat: next.details.is_flat }
+  }
+
   var entry = start
   edit details = entry.details
   match column {

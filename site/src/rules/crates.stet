@@ -1,6 +1,6 @@
 // A crate holds a row of padded slots, one behind another, with one object in each.
 import ./artworks { Artwork }
-import ./pieces { Extent, Piece, longest_slot_cm }
+import ./pieces { Extent, Piece, longest_slot_cm, row_of }
 import ./terms { Limits, Terms, most_places }
 
 pub const wall_cm = 3
@@ -38,11 +38,7 @@ pub fn Crate.holding(pieces: [Piece]) -> Crate {
   proved require every piece in pieces { piece.artwork.lender == pieces[0].artwork.lender }
   claim result.pieces == pieces
 
-  inside = Extent {
-    width: pieces.map(piece => piece.slot.width).max() else panic("there's a piece"),
-    depth: pieces.sum(piece => piece.slot.depth),
-    height: pieces.map(piece => piece.slot.height).max() else panic("there's a piece"),
-  }
+  inside = row_of(pieces.map(piece => piece.slot))
 
   // No slot is deeper than the longest, so the row of them is within the type's bound.
   proof sum_bounds(pieces, piece => piece.slot.depth, 1, longest_slot_cm)
@@ -240,7 +236,13 @@ fn Crate.joined(self, piece: Piece) -> Crate {
   Crate { pieces: @pieces + [piece], lender: @lender, inside: @inside_with(piece) }
 }
 
-fn Crate.inside_with(self, piece: Piece) -> Extent { @inside.followed_by(piece.slot) }
+fn Crate.inside_with(self, piece: Piece) -> Extent {
+  Extent {
+    width: max(@inside.width, piece.slot.width),
+    depth: @inside.depth + piece.slot.depth,
+    height: max(@inside.height, piece.slot.height),
+  }
+}
 
 // A shared crate has to be no bulkier and no heavier than the two that it replaces, so sharing is
 // never the reason that a shipment is over a limit.

@@ -13,12 +13,17 @@ pub fn Extent.volume(self) -> Int { @width * @depth * @height }
 
 pub fn Extent.surface(self) -> Int { 2 * (@width * @depth + @width * @height + @depth * @height) }
 
-// The room for a row of slots that has this one behind it.
-pub fn Extent.followed_by(self, slot: Extent) -> Extent {
+// The least room for these slots, one behind another.
+pub fn row_of(slots: [Extent]) -> Extent {
+  claim result.depth == slots.sum(slot => slot.depth)
+  claim every slot in slots { slot.width <= result.width and slot.height <= result.height }
+  claim any slot in slots { slot.width == result.width }
+  claim any slot in slots { slot.height == result.height }
+
   Extent {
-    width: max(@width, slot.width),
-    depth: @depth + slot.depth,
-    height: max(@height, slot.height),
+    width: slots.map(slot => slot.width).max() else panic("there's a slot"),
+    depth: slots.sum(slot => slot.depth),
+    height: slots.map(slot => slot.height).max() else panic("there's a slot"),
   }
 }
 
@@ -40,6 +45,7 @@ pub type Piece {
   claim @artwork.details.release == @release
   claim @artwork.details.weight == @weight
   claim has_room(@slot, @artwork, @padding) and is_snug(@slot, @artwork, @padding)
+  claim is_never_squeezed(@slot, @artwork.details, @padding)
   claim @slot.has_sides_up_to(longest_slot_cm)
 
 // The object's measurements in millimetres, starting with the one that's vertical as it travels.
@@ -57,6 +63,21 @@ pub spec fn has_room(slot: Extent, artwork: Artwork, padding: Int) -> Bool {
   (across, deep) = ((slot.width - 2 * padding) * 10, (slot.depth - 2 * padding) * 10)
   height <= (slot.height - 2 * padding) * 10
     and ((width <= across and depth <= deep) or (depth <= across and width <= deep))
+}
+
+// Whichever way up it goes, the foam leaves room for its shortest, middle and longest measurements.
+spec fn is_never_squeezed(slot: Extent, details: Details, padding: Int) -> Bool {
+  height = details.height else return false
+  width = details.width else return false
+  depth = details.depth else return false
+  sides = in_order(height.units, width.units, depth.units)
+  room = in_order(slot.height - 2 * padding, slot.width - 2 * padding, slot.depth - 2 * padding)
+  sides.0 <= room.0 * 10 and sides.1 <= room.1 * 10 and sides.2 <= room.2 * 10
+}
+
+spec fn in_order(a: Int, b: Int, c: Int) -> (Int, Int, Int) {
+  (least, most) = (min(a, min(b, c)), max(a, max(b, c)))
+  (least, a + b + c - least - most, most)
 }
 
 // The slot has less than a centimetre to spare in each direction.
