@@ -35,7 +35,7 @@ together worth more than that, each must fly on a different aircraft. Exactly th
 Each says so and names the others, on the Shipments screen and its packing list, and the budget has
 one warning for that city and day. This changes no grouping, date or cost.
 
-A tick or an open form only ever changes the object that you chose.
+A tick in the list of objects, or an open form, only ever changes the object that you chose.
 
 - A tick goes when its object does, so nothing is ticked once the budget has been replaced.
 - If a form's object has gone, as when another tab removes it, saving the form adds it again. That's
@@ -52,7 +52,8 @@ budget, and Undo covers it. It never changes the height, width and depth that we
   crate, in a slot of its own beside the others, and is never stacked. If its flat crate is over a
   limit, it's unresolved, and the reason is about that crate.
 - **It says "Lying flat"** in the list of objects, on its shipment's card and on its packing list,
-  and is drawn lying in its crate.
+  and is drawn lying in its crate. One whose height is already its smallest measurement needn't be
+  tipped over, and isn't drawn so.
 - **In a CSV file,** the last column, "Lying flat", has yes or no. An import reads those in any case
   of letters, and any other word refuses the file, naming the row. A blank cell or a missing column
   leaves a known object as it is, and a new one upright.
@@ -101,7 +102,8 @@ objects to planning. Bookings are saved with the budget, and Undo covers them.
 - There's no search for the fewest shipments. Objects worth $2.5m, $2m, $2m, $1.5m, $1m and $1m go
   in three, though two would do.
 - If two tabs save at the same moment, the later save wins, even over a booking.
-- A copy of the page from before bookings drops them when it saves, so reload any tab that's older.
+- A copy of the page from before bookings drops them when it saves, and one from before "Travels
+  lying flat" stands every object up. So reload any tab that's older.
 
 ## The rules that it keeps
 
@@ -124,9 +126,11 @@ Of every plan, by the claims on `make` in [plan.stet](site/src/rules/plan.stet) 
   a limit that the whole set breaks. The crates in any reason hold only that set's objects, once
   each, and really break one of this budget's limits, by the figure given, or are in two cities. No
   reason is about objects that all travel in one shipment.
-- Each object leaves from its institution's city, upright in a slot of its own, with the foam that
-  it was booked with, or else that the terms give its material. A crate is just large enough for its
-  slots, and its size and weight follow from its walls, skids, foam and objects.
+- Each object leaves from its institution's city, in a slot of its own. It has its smallest
+  measurement vertical if it's ticked to lie flat, and is otherwise upright. Either way, it has on
+  all six sides the foam that it was booked with, or else that the terms give its material.
+- A crate is just large enough for its slots, side by side and never stacked, and its size and
+  weight follow from its walls, skids, foam and objects.
 - A crate holds one institution's objects. Unless it's booked, it has no more of them than the terms
   allow, and sharing it is no bulkier and no heavier than a crate for each.
 
@@ -156,6 +160,8 @@ Of an import, in [catalogue.stet](site/src/rules/catalogue.stet):
 
 - It never changes a height, width or depth that an unnumbered object already has. That it accepts
   the files that it should is only tested.
+- Reading a "Lying flat" cell changes none of an object's other details. That the form's box leaves
+  the measurements alone too, and that the list and an export give them as recorded, is only tested.
 
 Of the bookings, in [project.stet](site/src/rules/project.stet) and
 [arrangements.stet](site/src/rules/arrangements.stet):
@@ -198,8 +204,8 @@ repeated, an object's institution or an institution's city isn't there, an objec
 or a booking is broken.
 
 Every change is checked against the bookings before it's saved. The planner checks them again, and
-would stop sooner than show a booked shipment that's over a limit, leaves before a release, or has
-an object that's gone, remeasured or in another crate too.
+would stop sooner than show a booked shipment that's over a limit, leaves before a release, has a
+crate of another size, or has an object that's gone, remeasured or in another crate too.
 
 ## What was decided where the brief is silent
 
@@ -220,7 +226,8 @@ an object that's gone, remeasured or in another crate too.
   and its arrival by insured value.
 - Every amount is a whole number, in one currency. Changing the currency converts nothing.
 - A shipment has changed since its form opened if its name, objects, crates, insured value, planned
-  day or booking has. A new title or new rates don't count.
+  day or booking has. Laying one of its objects flat, or standing it up, counts as a change to its
+  crates. A new title or new rates don't count.
 - While the sliders try other terms, a booking can't be changed or cancelled either.
 - The limits that part a booked set anyway are those that would part it if nothing were booked, so
   they're worked out with today's foam. A limit that its complete objects break is given even while
