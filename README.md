@@ -109,7 +109,7 @@ objects to planning. Bookings are saved with the budget, and Undo covers them.
 
 ### Proved
 
-Of every plan, by the claims on `make` in [plan.stet](site/src/rules/plan.stet) and on its types:
+Of every plan, in [plan.stet](site/src/rules/plan.stet):
 
 - No shipment's objects are worth more than the insurer's limit, and every crate and shipment is
   within the carrier's limits.
@@ -119,16 +119,17 @@ Of every plan, by the claims on `make` in [plan.stet](site/src/rules/plan.stet) 
   starts when the last of that set in its shipment is ready.
 - Each booking has one shipment, which leaves on the booked day. It has just the booked objects, in
   the booked crates and order, and each crate has the size and weight that it was booked with.
-- Every object appears exactly once, in a crate or on the unresolved list.
+- Every object in the list appears exactly once, in a crate or on the unresolved list.
 - An object is only unresolved if it has details missing, or another in its set has, or it breaks
-  one of this budget's limits by itself. The reason that's recorded is true of it.
-- A set that has no booked object is all in one shipment or all unresolved, or else the plan records
-  a limit that the whole set breaks. The crates in any reason hold only that set's objects, once
-  each, and really break one of this budget's limits, by the figure given, or are in two cities. No
-  reason is about objects that all travel in one shipment.
-- Each object leaves from its institution's city, in a slot of its own. It has its smallest
-  measurement vertical if it's ticked to lie flat, and is otherwise upright. Either way, it has on
-  all six sides the foam that it was booked with, or else that the terms give its material.
+  a limit by itself. The reason that's given is true of it.
+- A set that has no booked object travels in one shipment, or is all unresolved, or else has a
+  reason for being parted: it's in two cities, or it breaks a limit as the page has crated it.
+- A reason for parting a set is true, with the right figure, and counts only that set's objects. It's
+  never given for objects that all travel in one shipment.
+- Each object leaves from its institution's city. It has its smallest measurement vertical if it's
+  ticked to lie flat, and is otherwise upright.
+- Each object has a slot of its own, with full foam on all six sides. That's the foam that it was
+  booked with, or else that the terms give its material.
 - A crate is just large enough for its slots, side by side and never stacked, and its size and
   weight follow from its walls, skids, foam and objects.
 - A crate holds one institution's objects. Unless it's booked, it has no more of them than the terms
@@ -137,65 +138,69 @@ Of every plan, by the claims on `make` in [plan.stet](site/src/rules/plan.stet) 
 For a booked shipment, these hold because its booking is checked each time that the plan is made, as
 "Checked as it runs" says.
 
-Of the budget for such a plan, in [budget.stet](site/src/rules/budget.stet):
+Of the budget, in [budget.stet](site/src/rules/budget.stet):
 
-- Each shipment is billed once, at its own city's rates for any cost that has no quote. Each city's
-  total is the sum of its shipments' bills, and the budget's total is the sum of those.
-- The institutions' parts of a quote add up to exactly that quote, and only those that have a crate
-  in the shipment are charged.
-- A booked shipment has its booking's number, and no unbooked one has the number of a booking in its
-  city. That they take the lowest free numbers, in order of leaving, is only tested.
+- Each shipment is billed once, under its own city. Each city's total is the sum of its shipments'
+  bills, and the budget's total is the sum of those.
+- The institutions' parts of a quote add up to exactly that quote. An institution is only charged
+  for a shipment that has one of its crates.
+- A booked shipment has its booking's number, and no unbooked one in its city has that number.
 - An institution's line for a cost is what the bills charge for its objects. It bears the percentage
   that it agreed to for that cost, rounded down, and Benin City bears the rest.
 
-Of any shipments and any limit, in [flights.stet](site/src/rules/flights.stet):
+Of flying apart, in [flights.stet](site/src/rules/flights.stet):
 
-- A city and a day are listed just when the shipments that leave there on that day are together
-  worth more than the limit. They're listed once, with all those shipments and their joint value.
-- A shipment is told to fly apart from the others of its city and day just when they're listed, and
-  never from any other. That the page passes in all its shipments, and the limit that's saved or
-  being tried, is only tested.
+- A city and a day get a warning just when the shipments that leave there on that day are together
+  worth more than the limit. There's one warning, with all those shipments and their joint value.
+- Each of those shipments is told to fly apart from the others, and no other shipment is.
 
 Of an import, in [catalogue.stet](site/src/rules/catalogue.stet):
 
-- It never changes a height, width or depth that an unnumbered object already has. That it accepts
-  the files that it should is only tested.
-- Reading a "Lying flat" cell changes none of an object's other details. That the form's box leaves
-  the measurements alone too, and that the list and an export give them as recorded, is only tested.
+- It never changes a height, width or depth that an unnumbered object already has.
+- Reading a "Lying flat" cell doesn't change the object's measurements.
 
 Of the bookings, in [project.stet](site/src/rules/project.stet) and
 [arrangements.stet](site/src/rules/arrangements.stet):
 
-- No change to an object, a set, an institution or a city alters a booking, and nor does an import.
-  Making, changing or cancelling one leaves the others as they were.
+- No import, and no change to an object, a set, an institution or a city, alters a booking's number,
+  day, crates or quotes. Its insured value and its estimates can still change.
+- Making, changing or cancelling a booking leaves the others as they were.
 - What's booked is the shipment as it was when the form opened, with the day and the quotes that
-  were asked for. Noticing that it has changed meanwhile is only tested.
+  were asked for.
 
 And whatever is done on the page, no two objects, institutions or cities have one id, every object
 has an institution, and every institution has a city.
 
 ### Where the proofs stop
 
-- They don't show that no other crating would have kept a set together. If a set of up to six
-  objects is too heavy or too bulky, every allowed way of sharing crates is tried, which is only
-  tested. A larger set is just crated largest first, which can be about a tenth heavier than the
-  best way.
-- They don't show that shipments are ever merged, or that a parted set goes in few parts, which is
-  only tested. Nothing shows that a plan is the cheapest. Shipments are filled with the most
-  valuable lots first, which is quick but may use more of them than the best plan would.
-- They take each estimate as it's given. Its prices, and how it's divided among the institutions in
-  a shipment, are only tested, against figures worked out by hand and a plain pricing at generated
-  rates. So is that a quote is divided by the estimates, or else by insured value.
-- That just the changes that would break a booking are refused is only tested, against the list
-  above, on drawn histories. So are that the other objects are planned as if the booked ones weren't
-  there, the reasons for a set that's partly booked, and that a booking follows its objects when a
-  file is opened.
-- That ticks and forms keep to their objects is only tested, in two tabs. It rests on each new
-  object getting an id that's drawn at random from 2⁴⁹, as do all those in a budget that's opened.
-- They're about calls that return. That planning and costing never overflow or panic is only tested.
-- They end at the plan and the budget as data. That the page passes them the open budget, and all
-  that it draws, words, prints and downloads, is only tested, against answers worked out by hand.
-  So are the totals for each kind of cost, the rest of importing, saving and Undo.
+These are only tested:
+
+- **Which object an imported row is for,** and which files are accepted. The proofs take the list of
+  objects as it stands, so an artwork that's in it twice is crated and insured twice.
+  [REVIEWS.md](REVIEWS.md) has the known ways for that to happen.
+- **The prices.** That's each estimate, its use of the right city's rates, and its division among
+  the institutions in a shipment. It's also that each quote replaces the right cost, and is divided
+  in the right proportions. They're tested against figures worked out by hand, and a plain pricing
+  at generated rates.
+- **That a set is only parted when it has to be,** and into few parts. If a set of up to six objects
+  is too heavy or too bulky, every allowed way of sharing crates is tried. A larger set is just
+  crated largest first, which can be about a tenth heavier than the best way.
+- **That objects share shipments when they can.** The most valuable go in first, which is quick, but
+  needn't give the fewest shipments or the cheapest plan.
+- **That unbooked shipments take the lowest free numbers,** in order of leaving, so that no two have
+  one name. The marks to fly apart rely on that.
+- **The rest of booking.** That's refusing just the changes that would break a booking, noticing
+  that a shipment has changed since its form opened, planning the other objects as if the booked
+  ones weren't there, the reasons for a partly booked set, and keeping a booking with its objects
+  when a file is opened.
+- **That a tick in the list, or an open form, keeps to its object,** even in two tabs. It rests on
+  each new or opened object getting an id that's drawn at random from 2⁴⁹.
+- **That the box "Travels lying flat" leaves the measurements alone,** and that the list and an
+  export give them as recorded.
+- **That planning and costing always finish,** with no overflow or panic.
+- **The page itself.** That's passing the right budget, shipments and limit to the proved rules, and
+  all that it draws, words, prints and downloads. It's also the totals for each kind of cost, the
+  rest of importing, saving and Undo.
 
 ### Checked as it runs
 
