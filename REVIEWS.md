@@ -80,3 +80,69 @@ All of it was on the built page, in Chromium.
 - 3,000 objects: loose, in pairs, in one set, and all with one title. No step took over 2 s.
 - 130 cities in the budget, the pictures with everything flat, and each screen's width on a phone.
   Printing was only seen in emulation, so its page breaks weren't.
+
+## 9 January 2027, again, at a56a96a
+
+This review looked where the one above didn't. It found one more bug. Neither has been fixed.
+
+### Bug: a limit, rate or share is dropped with no warning if the next click is on another screen
+
+Start from the example, and go to **Terms**. In "Most value in a shipment", type `$3,000,000`.
+Without pressing Enter, click **Shipments** to see the result.
+
+**The right answer** is to take the limit, or to say that it wasn't saved. Typed as `3,000,000`, the
+same steps give 10 shipments for $145,552, so leaving the field is a way to enter it. After Enter,
+the page says "Not saved". A limit that a booking rules out is reported even on the next screen.
+
+**The page** shows no message there. It still plans 7 shipments for $164,902, and five of them are
+worth more than $3,000,000. The only sign is the old limit, on the slider and the gauges. Back on
+Terms, the field has 5,000,000 again, and no error.
+
+It happened with every entry tried that its field can't read, on Terms and on Lenders:
+
+| Field | Typed | What stays |
+|-|-|-|
+| Most value in a shipment | `3 000 000` or `3,000,000.00` | $5,000,000 |
+| Tallest crate | `150.5` | 160 cm, so the Rattle staff's 156 cm crate is shipped |
+| Largest shipment | `7.5` | 10 m³ |
+| Premium | `0.5%` | 0.35%, so the total is $164,902, where `0.5` gives $204,179 |
+| London's freight for each kg | `$12` | $8.50 |
+| Thameside Museum's share of air freight | `50%` or `33.3` | 0%, so Benin City bears it all |
+
+### For the owner to decide
+
+Each of these was seen, and the likeliest to hurt come first.
+
+1. **Should a row with another title and other measurements overwrite the object with its number?**
+   With "Drummer (upper half)" in the budget as 13.9, importing "Drummer (lower half)" as 13.9
+   replaced it. A bell numbered "n/a" likewise replaced a head numbered "n/a", worth $1,400,000. The
+   only sign is "updated 1". README.md gives this rule, but also says that fragments share numbers.
+2. **Should "Longest crate" hold when it's less than "Widest crate"?** Set it to 100 cm in the
+   example, and the leopards still ship, in crates 108 and 106 cm long. They count as turned on
+   their bases, within the width of 200 cm. README.md doesn't say so.
+3. **Should picking an institution replace a city that's been typed?** With a National Museum in New
+   York and another in Copenhagen, the form always fills in New York, even over "Copenhagen".
+4. **Should the unresolved list give each object's number and institution?** It has just the title,
+   so 40 objects called "Plaque" can't be told apart on the printed budget.
+5. **Should a half-typed day be saved?** Changing "Nothing leaves before" from 30 September to 31
+   September saves 3 September. The page says that the date is invalid, but not that it kept another.
+6. **Should "-" in the Set column mean no set?** It makes one set of all those rows, so one missing
+   height held back three unrelated objects in two cities.
+
+### What was tried, and found right
+
+All of it was on the built page, in Chromium.
+
+- Printing to A4 PDFs: the example with packing lists, dark mode, billions of naira, 45 cities, 130
+  objects in one shipment and 40 unresolved. Nothing was cut off in the pages that were looked at.
+  A packing list that's longer than a page leaves the heading "Packing lists" on a page of its own.
+- Odd shares with quotes, which agree on Lenders, the budget and its CSV. The CSV's columns also
+  add up to the totals for 5,000 objects in 90 cities.
+- 5,000 objects in 90 cities, cheap in one city, and held back in one set, and 900 shipments on one
+  day. No step took over 4 s.
+- CSV files in Latin-1 and UTF-16, with a stray quote, decimal commas, a two-digit year or a second
+  heading row, which are all refused. Line breaks in names survive the form.
+- A tab that's frozen, or left and reached again by Back, while another saves. A form that's open
+  while another tab changes its object. Full storage, damaged storage, and JSON that isn't a budget.
+- Double clicks on Save and Cancel booking, sorting the list, keeping a slider's terms and undoing
+  that, and opening a larger budget while on the Budget screen.
