@@ -1,4 +1,4 @@
-import test_tabs { css }
+import test_tabs { BrowserTab, css }
 import ../rules/samples { plaque, sized }
 import ../visits { cells_in, choose_file, headline, open_with, saved_project }
 
@@ -57,4 +57,51 @@ test "another plaque doesn't overwrite the one that's there, and can be added wi
   tab.click("Close")
   choose_file(tab, ".csv", headings + row + "A2")
   expect cells_in(tab, 5) == ["$1,400,000", "$420,000"]
+}
+
+fn total(tab: BrowserTab) -> Text { headline(tab)[2] }
+
+// The objects that are shipped, those that are unresolved, and the total.
+fn outcome(tab: BrowserTab) -> List<Text> { tab.texts(css(".figures dd"))[..2] + [total(tab)] }
+
+const plaques =
+  "Title,Institution,City,Material,Height cm,Width cm,Depth cm,Weight kg,Value,Release date"
+
+const unmeasured_plaque = "Plaque,Mill Museum,Leeds,brass,,,,,,"
+const measured_plaque = "Plaque,Mill Museum,Leeds,brass,49,38,8,17,1400000,2027-03-01"
+
+fn open_with_measured_plaque() -> BrowserTab {
+  tab = open_with([])
+  tab.click("Objects")
+  choose_file(tab, ".csv", "{plaques}\n{measured_plaque}\n")
+  tab
+}
+
+// Imports two rows, in each order in turn.
+fn import_both(tab: BrowserTab, headings: Str, one: Str, other: Str) {
+  rows = each("{one}\n{other}", "{other}\n{one}")
+  choose_file(tab, ".csv", "{headings}\n{rows}\n")
+}
+
+test "a plaque that isn't measured yet is added beside the one that is, and only once" {
+  tab = open_with_measured_plaque()
+  import_both(tab, plaques, unmeasured_plaque, measured_plaque)
+  expect outcome(tab) == ["1 object", "1 more unresolved", "$11,699"]
+  before = saved_project(tab)
+  import_both(tab, plaques, unmeasured_plaque, measured_plaque)
+  expect tab.is_visible("Added 0 objects, and updated 2.") and saved_project(tab) == before
+}
+
+test "the row with a plaque's measurements revalues it, beside one that has none" {
+  tab = open_with_measured_plaque()
+  import_both(tab, plaques, unmeasured_plaque, measured_plaque.replace("1400000", "1500000"))
+  expect outcome(tab) == ["1 object", "1 more unresolved", "$12,049"]
+  expect saved_project(tab).artworks.map(it => it.details.value) == [some(1_500_000), none]
+}
+
+test "the row with a plaque's measurements lays it flat, beside one that has none" {
+  tab = open_with_measured_plaque()
+  import_both(tab, "{plaques},Lying flat", "{unmeasured_plaque},", "{measured_plaque},yes")
+  expect outcome(tab) == ["1 object", "1 more unresolved", "$11,719"]
+  expect saved_project(tab).artworks.map(it => it.details.is_flat) == [true, false]
 }
