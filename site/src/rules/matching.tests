@@ -1,0 +1,91 @@
+// Imports among objects that have one title or one number. The details are drawn from so few that
+// rows and objects often agree.
+import random
+import ./artworks { Details }
+import ./catalogue { read_into }
+import ./project { Entry, Project }
+import ./samples { project_of }
+import ./units { Length, Name, Value }
+
+const titles: List<Name> = ["Plaque", "Plaque", "Plaque", "PLAQUE", "Bell"]
+const sides: List<Length?> = [none, 20, 40]
+const values: List<Value?> = [none, 1, 2]
+
+fn drawn_plaque(edit rng: random.Rng) -> Entry {
+  details = Details {
+    title: "Plaque",
+    height: sides[rng.below(3)],
+    width: sides[rng.below(3)],
+    value: values[rng.below(3)],
+  }
+
+  Entry { details, institution: "Mill Museum", city: "Leeds" }
+}
+
+fn drawn_namesake(edit rng: random.Rng) -> Entry {
+  var entry = drawn_plaque(edit rng)
+  entry.details.title = titles[rng.below(titles.size)]
+  if rng.below(5) == 0 { entry.details.number = "7" }
+  if rng.below(8) == 0 { entry.institution = "Abbey" }
+  entry
+}
+
+fn row_for(entry: Entry) -> Text {
+  details = entry.details
+  height = details.height.map(it => "{it}") else ""
+  width = details.width.map(it => "{it}") else ""
+  value = details.value.map(it => "{it}") else ""
+  "{details.title},{details.number},{entry.institution},{entry.city},brass,{height},{width},{value}\n"
+}
+
+// The budget's objects, as sorted rows. It's none if the file is refused.
+fn objects_after(before: Project, rows: [Text]) -> List<Text>? {
+  headings = "Title,Number,Institution,City,Material,Height cm,Width cm,Value\n"
+  imported = read_into(before, headings + rows.join("")) catch _ { return none }
+  imported.project.artworks.map(it => row_for(imported.project.entry(it))).sorted()
+}
+
+test "the order of a file's rows changes neither whether it's refused nor the objects" (seed: u32) {
+  var rng = random.new(seed)
+  for _ in 0..30 {
+    known = List.filled_by(1 + rng.below(3), _ => drawn_namesake(edit rng))
+    var entries = known.filter(_ => rng.below(4) > 0)
+    for _ in 0..rng.below(4) { entries.push(drawn_namesake(edit rng)) }
+    for edit entry in entries {
+      if rng.below(3) == 0 { entry.details.value = values[rng.below(3)] }
+    }
+
+    var rows = entries.map(row_for)
+    expected = objects_after(project_of(known), rows)
+    for _ in 0..3 {
+      rng.shuffle(edit rows)
+      expect (known, objects_after(project_of(known), rows)) == (known, expected)
+    }
+  }
+}
+
+fn sides_of(entry: Entry) -> (Length?, Length?) { (entry.details.height, entry.details.width) }
+
+// The museum knows which plaque each row is for, and no new one has just an old one's measurements.
+test "a list of all a museum's plaques leaves each in the budget once, or is refused" (seed: u32) {
+  var rng = random.new(seed)
+  for _ in 0..30 {
+    known = List.filled_by(1 + rng.below(3), _ => drawn_plaque(edit rng))
+    known_sides = Set.of(known.map(sides_of))
+    var plaques = copy known
+    for edit entry in plaques {
+      if rng.below(2) == 0 { entry.details.value = Value.of(100 + rng.below(2)) }
+    }
+
+    others = List.filled_by(rng.below(4), _ => drawn_plaque(edit rng))
+    plaques.append(others.filter(it => not known_sides.has(sides_of(it))))
+    var rows = plaques.map(row_for)
+    rng.shuffle(edit rows)
+    if objects_after(project_of(known), rows) is some(objects) {
+      expect (known, objects) == (known, rows.sorted())
+    } else {
+      are_measured = known.all(it => sides_of(it) is (some(_), some(_)))
+      expect not are_measured or known_sides.size < known.size
+    }
+  }
+}
