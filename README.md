@@ -253,7 +253,9 @@ crate of another size, or has an object that's gone, remeasured or in another cr
 - **Export CSV** puts a ' before accession numbers and dates, so that a spreadsheet won't rewrite
   them. Importing takes it off.
 - Where objects or rows share a number or a title, they're told apart by title and measurements, and
-  never by their order. If that leaves any doubt about a change, the file is refused.
+  never by their order. The row that has an object's measurements updates it, and a namesake that
+  has fewer of them, or none yet, is added. If that leaves any doubt about a change, or about which
+  row is the new object, the file is refused.
 - A file is refused if a row would add a second object with the same city, institution and number.
   A new object that repeats a title at its institution is added, and is pointed out unless both have
   numbers. The form allows a repeated number, since fragments can share one, but warns of it.

@@ -297,18 +297,21 @@ fn targets_of(lines: [Line], entered: Project) -> Map<Int, Target> {
   }
 
   var targets = Map<Int, Target>()
-  for shared, group in groups {
-    artworks = known.get(shared) else []
+  for shared, in_file_order in groups {
+    // Matching ignores capitals, so the file's order mustn't decide which twin gets which spelling.
+    group = in_file_order.sorted_by(line => line.named.details.title)
+    artworks = (known.get(shared) else []).sorted_by(artwork => artwork.details.title)
     matches = match_up(
       group.map(line => cells_in(line, entered.terms.currency.symbol)),
       artworks.map(artwork => cells_of(entered.entry(artwork))),
     )
 
-    original = matches.find_where(it => it is :known(_)) else 0
+    original = matches.find_where(it => it is :known(_)).map(at => group[at].number)
+      else in_file_order[0].number
     for at, line in group {
       targets[line.number] = match matches[at] {
         :known(position) => :update(artworks[position].id)
-        :new => if at == original { :add } else { :repeat(group[original].number) }
+        :new => if line.number == original { :add } else { :repeat(original) }
         :unsure => :unsure
       }
     }
@@ -318,7 +321,9 @@ fn targets_of(lines: [Line], entered: Project) -> Map<Int, Target> {
 }
 
 fn cells_of(entry: Entry) -> Cells {
-  Map.of(Column.all, column => (column, unicode.name_key(cell_text(entry, column))))
+  var cells = Map.of(Column.all, column => (column, unicode.name_key(cell_text(entry, column))))
+  cells.retain((_, text) => not text.is_empty())
+  cells
 }
 
 // A cell that can't be read is left out here, and is reported when its row is taken.

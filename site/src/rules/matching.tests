@@ -8,14 +8,14 @@ import ./samples { project_of }
 import ./units { Length, Name, Value }
 
 const titles: List<Name> = ["Plaque", "Plaque", "Plaque", "PLAQUE", "Bell"]
-const sides: List<Length?> = [none, 20, 40]
+const lengths: List<Length?> = [none, 20, 40]
 const values: List<Value?> = [none, 1, 2]
 
 fn drawn_plaque(edit rng: random.Rng) -> Entry {
   details = Details {
     title: "Plaque",
-    height: sides[rng.below(3)],
-    width: sides[rng.below(3)],
+    height: lengths[rng.below(3)],
+    width: lengths[rng.below(3)],
     value: values[rng.below(3)],
   }
 
@@ -30,6 +30,8 @@ fn drawn_namesake(edit rng: random.Rng) -> Entry {
   entry
 }
 
+const headings = "Title,Number,Institution,City,Material,Height cm,Width cm,Value\n"
+
 fn row_for(entry: Entry) -> Text {
   details = entry.details
   height = details.height.map(it => "{it}") else ""
@@ -40,7 +42,6 @@ fn row_for(entry: Entry) -> Text {
 
 // The budget's objects, as sorted rows. It's none if the file is refused.
 fn objects_after(before: Project, rows: [Text]) -> List<Text>? {
-  headings = "Title,Number,Institution,City,Material,Height cm,Width cm,Value\n"
   imported = read_into(before, headings + rows.join("")) catch _ { return none }
   imported.project.artworks.map(it => row_for(imported.project.entry(it))).sorted()
 }
@@ -88,4 +89,45 @@ test "a list of all a museum's plaques leaves each in the budget once, or is ref
       expect not are_measured or known_sides.size < known.size
     }
   }
+}
+
+// Each plaque is written as its height, its width and its value. The file is tried both ways up.
+fn plaques_after(known: [Str], listed: [Str]) -> List<Text>? {
+  start = "Plaque,,Mill Museum,Leeds,brass,"
+  before = read_into(project.empty(), headings + known.map(it => "{start}{it}\n").join("")).project
+  rows = listed.map(it => "{start}{it}\n")
+  after = objects_after(before, each(rows, rows.reversed()))
+  after.map(objects => objects.map(it => Text(it.replace(start, "").replace(".0", "").trim())))
+}
+
+test "the row that has more of a plaque's measurements than any other is the one that updates it" {
+  expect plaques_after(["20,40,1"], ["20,40,2", "20,,", ",,"]) == some([",,", "20,,", "20,40,2"])
+  expect plaques_after(["20,40,1"], ["20,,2", ",,3"]) == some([",,3", "20,40,2"])
+  expect plaques_after(["20,,1"], ["20,40,", ",,"]) == some([",,", "20,40,1"])
+  expect plaques_after(["20,40,1", ",,"], ["20,40,2", ",,"]) == some([",,", "20,40,2"])
+}
+
+test "a twin is added beside a row that leaves no doubt which is the plaque that's there" {
+  expect plaques_after(["20,40,1"], ["20,40,1", "20,40,1"]) == some(["20,40,1", "20,40,1"])
+  expect plaques_after(["20,40,1"], ["20,40,1", "20,40,2"]) == some(["20,40,1", "20,40,2"])
+  expect plaques_after([",,1"], [",,", "20,40,2"]) == some([",,1", "20,40,2"])
+}
+
+test "an unmeasured plaque can be added to an export that already has one" {
+  before = project_of([Entry { details: Details { title: "Plaque" }, institution: "M", city: "L" }])
+  imported = read_into(before, catalogue.write(before) + "Plaque,,M,L,,,brass\n")
+  expect (imported.added, imported.updated) == (1, 1)
+}
+
+test "any other doubt refuses the file" {
+  expect plaques_after(["20,40,1"], ["20,40,2", "20,40,3", ",,"]) is none
+  expect plaques_after(["20,40,1"], ["20,40,2", "20,40,"]) is none
+  expect plaques_after(["20,40,1"], ["20,,2", ",40,2"]) is none
+  expect plaques_after(["20,,1"], ["20,40,", "20,30,", ",,"]) is none
+  expect plaques_after(["20,,1"], ["20,40,", "30,30,"]) is none
+  expect plaques_after(["20,40,1"], [",,1", ",,"]) is none
+  expect plaques_after(["20,40,1"], [",,2", ",,"]) is none
+  expect plaques_after(["20,40,1", "20,40,2"], ["20,40,3", ",,", ",,"]) is none
+  expect plaques_after(["20,40,1", ",,"], ["20,40,1", "30,30,2"]) is none
+  expect plaques_after(["20,40,1", "30,30,1"], ["20,40,1", ",,2"]) is none
 }
