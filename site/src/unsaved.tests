@@ -1,6 +1,7 @@
 // Entries on Terms and Lenders that can't be taken, when the field is left for another screen.
 import test_tabs { BrowserTab, css, open_tab, role }
-import ./visits { headline }
+import ./rules/samples { booked, plaque, project_of }
+import ./visits { headline, open_project, saved_project }
 
 with test_tabs
 
@@ -66,4 +67,40 @@ test "a premium that can be read is saved by going to another screen" {
   tab.type(role(:field, "Premium"), "0.5")
   tab.click("Budget")
   expect told(tab).is_empty() and headline(tab)[2] == "$204,179"
+}
+
+// The labels of the fields that can be typed in. They're read off the page, to cover any new one.
+fn typed_fields(tab: BrowserTab) -> List<Text> {
+  labels = tab.screen().split('<').list()[1..].map(field => Text(field.cut_text(`: "`).0))
+  labels.filter(label => label != "Amounts are in")
+}
+
+test "whatever is typed in any field is either saved, or reported on the next screen" {
+  set_time_limit(120s)
+  (screen, count) = each(("Terms", 26), ("Lenders", 11))
+  (figure, day) =
+    each(("8", "2027-02-03"), ("$8", "1800-01-01"), (" ", "2300-01-01"), ("0.0001", "0027-02-03"))
+  tab = open_project(booked(project_of([plaque("A")]), "Leeds 1", "2027-03-01"))
+  before = saved_project(tab)
+  tab.click(screen)
+  labels = typed_fields(tab)
+  expect labels.size == count
+  for label in labels {
+    field = role(:field, label)
+    stood = tab.value(field)
+    typed = if tab.attribute(field, "type") == "date" { day } else { figure }
+    if typed.trim() == stood { continue }
+    tab.type(field, typed)
+    tab.click("Objects")
+    if saved_project(tab) == before {
+      [message] = told(tab) else panic("{label} dropped “{typed}” with {told(tab).size} messages")
+      expect message.contains(label) and message.contains(typed.trim())
+      expect message.cut_text("stayed").1?.contains(stood) == true
+    } else {
+      expect told(tab).is_empty()
+      tab.click("Undo")
+    }
+
+    tab.click(screen)
+  }
 }
