@@ -35,6 +35,11 @@ together worth more than that, each must fly on a different aircraft. Exactly th
 Each says so and names the others, on the Shipments screen and its packing list, and the budget has
 one warning for that city and day. This changes no grouping, date or cost.
 
+An entry on Terms or Lenders takes effect when you leave its field. If the field can't take it, the
+next screen says so too, with the field's name, its city or institution, what you typed and what
+still stands. That stays until you dismiss it or go back to the field's screen, and isn't printed.
+For half a date, the browser doesn't say what was typed.
+
 A tick in the list of objects, or an open form, only ever changes the object that you chose.
 
 - A tick goes when its object does, so nothing is ticked once the budget has been replaced.

@@ -3,6 +3,7 @@ import widgets/tabs
 import widgets/toasts
 import widgets/tooltips
 import ./store
+import ./unsaved
 import ./views/booking_editor { BookingEditor }
 import ./views/budget_screen { BudgetScreen }
 import ./views/lenders_screen { LendersScreen }
@@ -32,6 +33,7 @@ view Page(edit screen: Screen = :shipments) at "/" {
         items={Screen.all}
         selected={@screen}
         on.select={
+          if value != @screen { unsaved.leave_screen() }
           @screen = value
           Window.scroll_to("top")
         }

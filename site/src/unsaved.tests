@@ -1,7 +1,7 @@
 // Entries on Terms and Lenders that can't be taken, when the field is left for another screen.
-import test_tabs { BrowserTab, css, open_tab, role }
+import test_tabs { BrowserTab, css, open_tab, role, wait }
 import ./rules/samples { booked, plaque, project_of }
-import ./visits { headline, open_project, saved_project }
+import ./visits { headline, open_project, saved_project, set }
 
 with test_tabs
 
@@ -12,7 +12,7 @@ test "a limit that can't be read is reported on the next screen, and one that ca
   tab.type(role(:field, "Most value in a shipment"), "$3,000,000")
   tab.click("Shipments")
   expect told(tab) == [
-    "Not saved. You typed “$3,000,000” in “Most value in a shipment”, so it stayed at $5,000,000. That isn't a number that fits here.",
+    "Not saved. You typed “$3,000,000” in “Most value in a shipment”. That isn't a number that fits here. The field stayed at $5,000,000.",
   ]
   expect headline(tab)[2] == "$164,902"
   tab.click("Terms")
@@ -28,29 +28,29 @@ test "a rate, a size or a share that can't be taken is reported, with its city o
       "",
       "Premium",
       "0.5%",
-      ", so it stayed at 0.35%. That isn't a number that fits here.",
+      ". That isn't a number that fits here. The field stayed at 0.35%.",
     ),
     (
       "terms",
       "",
       "Tallest crate",
       "150.5",
-      ", so it stayed at 160 cm. That isn't a number that fits here.",
+      ". That isn't a number that fits here. The field stayed at 160 cm.",
     ),
-    ("terms", "", "Tallest crate", "9999999", ", so it stayed at 160 cm. Enter 1 to 3,000 cm."),
+    ("terms", "", "Tallest crate", "9999999", ". Enter 1 to 3,000 cm. The field stayed at 160 cm."),
     (
       "lenders",
       "London",
       "Freight for each kg",
       "$12",
-      " for London, so it stayed at $8.50. That isn't a number that fits here.",
+      " for London. That isn't a number that fits here. The field stayed at $8.50.",
     ),
     (
       "lenders",
       "Thameside Museum",
       "Air freight",
       "33.3",
-      " for Thameside Museum in London, so it stayed at 0%. That isn't a number that fits here.",
+      " for Thameside Museum in London. That isn't a number that fits here. The field stayed at 0%.",
     ),
   )
 
@@ -103,4 +103,60 @@ test "whatever is typed in any field is either saved, or reported on the next sc
 
     tab.click(screen)
   }
+}
+
+test "every entry that's still unsaved is reported, until it's dismissed or its screen is back" {
+  tab = open_tab("/?screen=terms")
+  for label in ["Premium", "Tallest crate", "Widest crate", "Ivory"] { set(tab, label, "x") }
+  set(tab, "Widest crate", "201")
+  tab.click("Terms")
+  expect told(tab).is_empty()
+  tab.click("Lenders")
+  tab.click("Budget")
+  wait(1m)
+  expect told(tab).size == 3 and not told(tab).any(it => it.contains("Widest crate"))
+  tab.click("Dismiss “Premium”")
+  expect told(tab).size == 2 and not told(tab).any(it => it.contains("Premium"))
+  tab.click("Terms")
+  expect told(tab).is_empty()
+}
+
+test "two cities' entries are reported apart, and so is a name that's taken" {
+  tab = open_tab("/?screen=lenders")
+  for city in ["London", "Berlin"] {
+    tab.type(css(`[aria-label="` + city + `"] [aria-label="Permit for each object"]`), "")
+  }
+
+  tab.type("Name of Leiden", "boston")
+  tab.tap("Shipments")
+  expect told(tab) == [
+    "Not saved. You typed nothing in “Permit for each object” for London. That isn't a number that fits here. The field stayed at $90.",
+    "Not saved. You typed nothing in “Permit for each object” for Berlin. That isn't a number that fits here. The field stayed at $140.",
+    "Not saved. You typed “boston” in “Name of Leiden”. There's already one called “boston”. The field stayed at Leiden.",
+  ]
+}
+
+test "a day that's out of range or half typed is reported, and one that's cleared isn't" {
+  tab = open_tab("/?screen=terms")
+  field = role(:field, "Nothing leaves before")
+  tab.type(field, "1800-01-01")
+  tab.click("Budget")
+  expect told(tab) == [
+    "Not saved. You typed “1800-01-01” in “Nothing leaves before”. Enter a date from 1900 to 2200. The field stayed blank.",
+  ]
+
+  tab.click("Terms")
+  set(tab, "Nothing leaves before", "2027-09-30")
+  tab.click("Budget")
+  tab.click("Terms")
+  tab.press_in(field, "backspace")
+  tab.click("Budget")
+  expect told(tab) == [
+    "Not saved. You typed something in “Nothing leaves before”. That isn't a whole date, or there's no such day. The field stayed at 30 Sep 2027.",
+  ]
+
+  tab.click("Terms")
+  tab.type(field, "")
+  tab.click("Budget")
+  expect told(tab).is_empty() and saved_project(tab).terms.timing.not_before is none
 }

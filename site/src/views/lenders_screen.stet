@@ -40,7 +40,7 @@ view CityPanel(city: City) {
     </div>
     <div class="lenders">
       for lender in store.current.lenders if lender.city == city.id {
-        <Institution lender={lender}/>
+        <Institution lender={lender} city_name={city.name}/>
       }
     </div>
   </section>
@@ -53,18 +53,21 @@ view CityRates(city: City) {
     label="Freight for each kg"
     current={city.freight_per_kg}
     before={symbol}
+    owner={city.name}
     on.change={change(it => it.change_city(city.id, edited => edited.freight_per_kg = value))}
   />
   <Setting
     label="Courier's return fare"
     current={city.courier_fare}
     before={symbol}
+    owner={city.name}
     on.change={change(it => it.change_city(city.id, edited => edited.courier_fare = value))}
   />
   <Setting
     label="Permit for each object"
     current={city.export_permit}
     before={symbol}
+    owner={city.name}
     on.change={change(it => it.change_city(city.id, edited => edited.export_permit = value))}
   />
   <label>
@@ -80,8 +83,9 @@ view CityRates(city: City) {
   }
 }
 
-view Institution(lender: Lender) {
+view Institution(lender: Lender, city_name: Str) {
   live account = store.costed.account_of(lender)
+  live full_name = "{lender.name} in {city_name}"
   live object_count = store.current.artworks.count(artwork => artwork.lender == lender.id)
   live others =
     store.current.lenders.filter(other => other.city == lender.city and other.id != lender.id)
@@ -117,7 +121,13 @@ view Institution(lender: Lender) {
       for cost in Cost.all {
         share = lender.agreement.share(cost)
         <div>
-          <Setting label={cost.label} current={share} after="%" on.change={agree([cost], value)}/>
+          <Setting
+            label={cost.label}
+            current={share}
+            after="%"
+            owner={@full_name}
+            on.change={agree([cost], value)}
+          />
           <div class="share-bar" aria-hidden="true"><div style.width="{share}%"></div></div>
           if @account is some(account) { <small class="borne muted">{borne(account, cost)}</small> }
         </div>

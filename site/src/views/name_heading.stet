@@ -1,14 +1,25 @@
 import widgets/toasts
 import ../rules/project { is_same_name, tidy }
 import ../rules/units { Name }
+import ../unsaved
 
 // A name that's changed in place. Spreadsheets are matched by name, so it can't be one that's
 // taken.
 pub view NameHeading(name: Name, taken: List<Name>, on.rename: Name) {
+  live field = "“Name of {name}”"
+
+  task forget_refusal { unsaved.forget(@field) }
+
+  fn refuse(typed: Str, reason: Str) {
+    toasts.show(reason, kind: :warning)
+    unsaved.report(@field, typed, name, reason)
+  }
+
   fn rename(typed: Str) {
-    new = Name.of(typed) else return toasts.show("A name can't be blank.", kind: :warning)
+    unsaved.forget(@field)
+    new = Name.of(typed) else return refuse(typed, "A name can't be blank.")
     if taken.any(other => is_same_name(other, new)) {
-      return toasts.show("There's already one called “{tidy(new)}”.", kind: :warning)
+      return refuse(typed, "There's already one called “{tidy(new)}”.")
     }
 
     on.rename(tidy(new))

@@ -1,5 +1,7 @@
 p { margin-bottom: 1rem }
 
+.unsaved { flex: 1; min-width: 0; overflow-wrap: anywhere }
+
 .hint {
   display: flex;
   flex-wrap: wrap;

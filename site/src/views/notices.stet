@@ -3,6 +3,7 @@ import locale
 import ../replacing
 import ../rules/units { Day }
 import ../store
+import ../unsaved
 
 pub view Notices() {
   var today = locale.local_date(Clock.now())
@@ -15,6 +16,14 @@ pub view Notices() {
   if store.is_unreadable {
     <p class="alert warning" role="alert">
       "The budget that this browser kept can't be read. Open a saved file, if you have one."
+    </p>
+  }
+  for field, message in unsaved.left_behind key field {
+    <p class="alert danger" role="alert">
+      <span class="unsaved">{message}</span>
+      <button class="link" aria-label="Dismiss {field}" on.click={unsaved.forget(field)}>
+        "Dismiss"
+      </button>
     </p>
   }
   if replacing.is_example {

@@ -1,8 +1,9 @@
 // A number that takes effect as soon as its field is left. An entry that doesn't fit the number's
 // type stays in the field, with that type's own message under it. So does one that `on.change`
-// fails on.
+// fails on. Either is told again on the next screen.
 import fields { Fields }
 import ../rules/cells { without_separators }
+import ../unsaved
 import ../wording
 
 data Typed<T> { number: T }
@@ -24,35 +25,51 @@ fn read_number<T: Fields + Copy + Owned>(text: Str) -> T fails Refusal {
   fail Refusal { typed: text, reason: "That isn't a number that fits here." }
 }
 
+// Gives "$8.50", "0.35%" or "160 cm". A blank stays blank.
+fn with_units(number: Str, symbol: Str, unit: Str) -> Text {
+  if number.is_empty() { return "" }
+  if not symbol.is_empty() {
+    (whole, fraction) = number.cut('.')
+    return symbol + whole + (fraction.map(digits => ".{digits.pad_end(2, '0')}") else "")
+  }
+
+  if unit is "" | "%" { number + unit } else { "{number} {unit}" }
+}
+
 pub view Setting<T: Fields + Equal + Copy + Owned>(
   label: Str,
   current: T,
   before: Str = "",
   after: Str = "",
   hint: Str = "",
+  owner: Str = "",
   on.change: T,
 ) {
   var refused: Refusal? = none
+  live field = if owner.is_empty() { "“{label}”" } else { "“{label}” for {owner}" }
+  live shown = wording.grouped(fields.values(Typed { number: current }).first()?.text else "")
 
-  task forget_refusal {
+  task follow_current {
     restart on current
 
+    forget_refusal()
+  }
+
+  fn forget_refusal() {
     @refused = none
+    unsaved.forget(@field)
+  }
+
+  fn refuse(refusal: Refusal) {
+    @refused = refusal
+    unsaved.report(@field, refusal.typed, with_units(@shown, before, after), refusal.reason)
   }
 
   fn enter(text: Str) {
-    @refused = none
-    number = read_number<T>(text) catch refusal {
-      @refused = refusal
-      return
-    }
-
-    await on.change(number) catch error {
-      @refused = Refusal { typed: text, reason: error.message }
-    }
+    forget_refusal()
+    number = read_number<T>(text) catch refusal { return refuse(refusal) }
+    await on.change(number) catch error { refuse(Refusal { typed: text, reason: error.message }) }
   }
-
-  live shown = wording.grouped(fields.values(Typed { number: current }).first()?.text else "")
 
   <label class="setting">
     <span>{label}</span>

@@ -4,6 +4,7 @@ import ../rules/bills { cubic_cm_per_chargeable_kg }
 import ../rules/crates { foam_kg_per_cubic_metre, skid_cm, timber_kg_per_square_metre, wall_cm }
 import ../rules/terms { Currency, Limits, Material, Packing, Rates, Timing }
 import ../store { change }
+import ./day_setting { DaySetting }
 import ./setting { Setting }
 
 pub view TermsScreen() {
@@ -30,11 +31,9 @@ pub view TermsScreen() {
   </div>
 }
 
-// A limit can be refused for a booking's sake, and then its field says why. So does a toast, since
-// the field may have been left by going to another screen.
+// A limit can be refused for a booking's sake, and then its field says why.
 fn change_limits(make_change: fn(edit Limits)) {
   store.try_change(it => make_change(edit it.terms.limits)) catch refused {
-    store.show_refusal(refused)
     fail calls.invalid(refused.reason)
   }
 }
@@ -117,14 +116,11 @@ view TimingFields(timing: Timing) {
       hint="A longer wait fills shipments better. A set always waits for its last object."
       on.change={change(it => it.terms.timing.longest_wait = value)}
     />
-    <label class="setting">
-      <span>"Nothing leaves before"</span>
-      <input
-        type="date"
-        value={timing.not_before}
-        on.change={change(it => it.terms.timing.not_before = value)}
-      />
-    </label>
+    <DaySetting
+      label="Nothing leaves before"
+      current={timing.not_before}
+      on.change={change(it => it.terms.timing.not_before = value)}
+    />
   </section>
 }
 
