@@ -1,4 +1,4 @@
-import test_tabs { BrowserTab, css }
+import test_tabs { BrowserTab, css, open_tab }
 import ../rules/samples { plaque, sized }
 import ../visits { cells_in, choose_file, headline, open_with, saved_project }
 
@@ -104,4 +104,43 @@ test "the row with a plaque's measurements lays it flat, beside one that has non
   import_both(tab, "{plaques},Lying flat", "{unmeasured_plaque},", "{measured_plaque},yes")
   expect outcome(tab) == ["1 object", "1 more unresolved", "$11,719"]
   expect saved_project(tab).artworks.map(it => it.details.is_flat) == [true, false]
+}
+
+// Imports a file, and returns the problems that are listed. If there are any, nothing has changed.
+fn problems_with(tab: BrowserTab, text: Str) -> List<Text> {
+  before = tab.stored(:local, "bringing-them-home")
+  choose_file(tab, ".csv", text)
+  problems = tab.texts(css("dialog li"))
+  if not problems.is_empty() {
+    expect tab.stored(:local, "bringing-them-home") == before
+    tab.click("Close")
+  }
+
+  problems
+}
+
+fn drummer(title: Str, number: Str, height: Int) -> Text {
+  "Number,{plaques}\n{number},{title},Mill Museum,Leeds,brass,{height},37,7,7.4,380000,2027-03-01\n"
+}
+
+test "a fragment doesn't overwrite another that has its number, and is added under its own" {
+  tab = open_tab("/?screen=objects")
+  choose_file(tab, ".csv", drummer("Drummer (upper half)", "13.9", 24))
+  expect problems_with(tab, drummer("Drummer (lower half)", "13.9", 23)) == [
+    "Row 2: it would change both the title and the measurements of “Drummer (upper half)”, which has its number. If it's the same object, correct it on the page. If it's another, give it its own number.",
+  ]
+
+  choose_file(tab, ".csv", drummer("Drummer (lower half)", "13.9b", 23))
+  expect saved_project(tab).artworks[27..].map(it => Text(it.details.title))
+    == ["Drummer (upper half)", "Drummer (lower half)"]
+}
+
+test "a numbered row that changes just the title, or just the measurements, updates its object" {
+  (title, height) = each(("Drummer (top)", 24), ("DRUMMER (upper half)", 23))
+  tab = open_tab("/?screen=objects")
+  choose_file(tab, ".csv", drummer("Drummer (upper half)", "13.9", 24))
+  choose_file(tab, ".csv", drummer(title, "13.9", height))
+  expect saved_project(tab).artworks[27..]
+      .map(it => "{it.details.title} {it.details.height else 1}")
+    == ["{title} {height}.0"]
 }
