@@ -88,19 +88,31 @@ fn cell_text(entry: Entry, column: Column) -> Text {
 spec fn keeps_unnumbered(after: Project, before: Project) -> Bool {
   before.artworks.size <= after.artworks.size and every at, artwork in before.artworks {
     (had, has) = (artwork.details, after.artworks[at].details)
-    if had.number.is_empty() {
-      has.number.is_empty()
-        and (had.height is none or has.height == had.height)
-        and (had.width is none or has.width == had.width)
-        and (had.depth is none or has.depth == had.depth)
-    }
+    if had.number.is_empty() { has.number.is_empty() and keeps_measurements(has, had) }
   }
+}
+
+// Each object is still there, and can still be known by its title or by its measurements.
+spec fn overwrites_none(after: Project, before: Project) -> Bool {
+  before.artworks.size <= after.artworks.size and every at, had in before.artworks {
+    has = after.artworks[at]
+    has.id == had.id
+      and (is_same_name(has.details.title, had.details.title)
+        or keeps_measurements(has.details, had.details))
+  }
+}
+
+spec fn keeps_measurements(has: Details, had: Details) -> Bool {
+  (had.height is none or has.height == had.height)
+    and (had.width is none or has.width == had.width)
+    and (had.depth is none or has.depth == had.depth)
 }
 
 // Adds a spreadsheet's rows to a project. A row for an object that's already there updates it, and
 // its blank cells erase nothing. If any row can't be read, or would break a booking, none is taken.
 pub fn read_into(before: Project, text: Str) -> Imported fails Rejected {
   claim if succeeds { keeps_unnumbered(result.project, before) }
+  claim if succeeds { overwrites_none(result.project, before) }
   claim if succeeds { result.project.bookings == before.bookings }
 
   rows = numbered_rows(text) catch problem {

@@ -355,3 +355,17 @@ test "every mistake is listed, with its row" {
 test "no text makes it panic" (text: Text) {
   _ = problems("Title,Institution,City,Material,Value,Release date\n{text}")
 }
+
+test "a numbered row is refused just when it would change both a title and a measurement" {
+  (had, given) = (each("", "20"), each("", "20.0", "20.1"))
+  (title, side) = (each("Ẹ̀gbẹ́ head", "Ẹ̀GBẸ́ HEAD", "Bell"), each("Height", "Width", "Depth"))
+  headings = "Title,Number,Institution,City,Material,{side}\n"
+  before = read_into(project.empty(), headings + "Ẹ̀gbẹ́ head,n/a,M,L,brass,{had}").project
+  start = headings + "{title},n/a,M,L,brass,"
+  if title == "Bell" and had == "20" and given == "20.1" {
+    expect read_into(before, start + given) fails Rejected { .. }
+  } else {
+    expected = read_into(project.empty(), start + if given == "" { had } else { given })
+    expect read_into(before, start + given).project == expected.project
+  }
+}
