@@ -162,6 +162,8 @@ Of flying apart, in [flights.stet](site/src/rules/flights.stet):
 Of an import, in [catalogue.stet](site/src/rules/catalogue.stet):
 
 - It never changes a height, width or depth that an unnumbered object already has.
+- It removes no object, and never changes both an object's title, capitals aside, and a height,
+  width or depth that it already has.
 - Reading a "Lying flat" cell doesn't change the object's measurements.
 
 Of the bookings, in [project.stet](site/src/rules/project.stet) and
@@ -255,6 +257,9 @@ crate of another size, or has an object that's gone, remeasured or in another cr
   already has. Correct the object on the page, or add the other one with a number. Such a row may
   fill in a missing measurement and change any other detail, so it's still taken for the same object
   if none of its measurements differ.
+- A file is refused if a numbered row would change both its object's title and a height, width or
+  depth that it already has. A change of capitals doesn't count. Correct the object on the page, or
+  give the other its own number. A row that changes just one of the two updates its object.
 - **Export CSV** puts a ' before accession numbers and dates, so that a spreadsheet won't rewrite
   them. Importing takes it off.
 - Where objects or rows share a number or a title, they're told apart by title and measurements, and

@@ -207,6 +207,12 @@ test "an unnumbered row that would remeasure a booked object names the booking" 
   ]
 }
 
+test "a row that would put another object in a booked one's place names the booking" {
+  expect import_rows(open_booked("Objects"), ["Bell,TM 49.46,Thameside Museum,London,,20,,"]) == [
+    "Row 2: it would change both the title and the measurements of “Horn player”, which has its number. If it's the same object, cancel the booking of London 1 and correct it on the page. If it's another, give it its own number.",
+  ]
+}
+
 test "a file that would resize a booked crate names just the rows that turn something in it" {
   // All three share a crate. B has been laid flat since it was booked, and C is the same either
   // way.

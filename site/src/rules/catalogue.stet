@@ -6,7 +6,7 @@ import ./artworks { Artwork, Details, Form }
 import ./cells { read_amount, read_date, read_yes_or_no }
 import ./matching { Cells, Match, match_up }
 import ./obstacles { Obstacle, obstacles_in, turned_in }
-import ./project { Entry, Project, is_same_name }
+import ./project { Entry, Project, is_same_name, tidy }
 import ./terms { Material }
 import ./units { Day, Hundredths, Length, Name, Tenths, Value, Weight }
 
@@ -136,7 +136,7 @@ pub fn read_into(before: Project, text: Str) -> Imported fails Rejected {
 
   targets = targets_of(lines, before)
   for line in lines {
-    _ = imported.take_line(line, targets[line.number]) catch rejected {
+    _ = imported.take_line(line, targets[line.number], before) catch rejected {
       problems.append(rejected.problems.map(problem => (line.number, problem)))
     }
   }
@@ -349,32 +349,20 @@ fn cells_in(line: Line, symbol: Str) -> Cells {
   cells
 }
 
-fn Imported.take_line(edit self, line: Line, target: Target) {
-  claim keeps_unnumbered(@project, old @project)
+fn Imported.take_line(edit self, line: Line, target: Target, before: Project) {
+  claim if keeps_unnumbered(old @project, before) and overwrites_none(old @project, before) {
+    keeps_unnumbered(@project, before) and overwrites_none(@project, before)
+  }
+
   claim @project.bookings == old @project.bookings
 
   symbol = copy @project.terms.currency.symbol
   has_number = line.row.has(:number)
   match target {
     :update(id) => {
-      known = @project.artwork(id) else panic("an import removes nothing")
-      entry = filled(@project.entry(known), line.row, symbol)
-
-      // A title can't tell another plaque from a corrected measurement.
-      if known.details.number.is_empty() and is_remeasured(known.details, entry.details) {
-        advice = if @project.booking_of(id) is some(booking) {
-          "It's booked in {@project.booking_name(booking)}, so they can't change."
-        } else {
-          "If it's the same object, correct it on the page."
-        }
-
-        fail Rejected {
-          problems: [
-            "it has no number, and would change the measurements of “{known.details.title}”. {advice} If it's another, add it with a number.",
-          ],
-        }
-      }
-
+      known = before.artwork(id) else panic("a row's target was in the budget")
+      entry = filled(before.entry(known), line.row, symbol)
+      check_same_object(known, entry.details, before)
       @project.update(id, entry)
       @updated += 1
       return
@@ -397,6 +385,36 @@ fn Imported.take_line(edit self, line: Line, target: Target) {
 
   @project.add(filled(line.named, line.row, symbol, is_new: true))
   @added += 1
+}
+
+// A row may only correct a measurement if it has its object's number and title. Many objects are
+// called "Plaque", and fragments can share a number, so either alone could be another object's.
+fn check_same_object(known: Artwork, now: Details, entered: Project) {
+  was = known.details
+  if not is_remeasured(was, now) { return }
+  booked = entered.booking_of(known.id).map(booking => entered.booking_name(booking))
+  if was.number.is_empty() {
+    advice = if booked is some(name) {
+      "It's booked in {name}, so they can't change."
+    } else {
+      "If it's the same object, correct it on the page."
+    }
+
+    fail Rejected {
+      problems: [
+        "it has no number, and would change the measurements of “{was.title}”. {advice} If it's another, add it with a number.",
+      ],
+    }
+  }
+
+  if not is_same_name(tidy(now.title), was.title) {
+    first = booked.map(name => "cancel the booking of {name} and ") else ""
+    fail Rejected {
+      problems: [
+        "it would change both the title and the measurements of “{was.title}”, which has its number. If it's the same object, {first}correct it on the page. If it's another, give it its own number.",
+      ],
+    }
+  }
 }
 
 // Filling in a measurement that was missing doesn't count.
