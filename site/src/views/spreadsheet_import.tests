@@ -1,6 +1,6 @@
 import test_tabs { BrowserTab, css, open_tab }
 import ../rules/samples { plaque, sized }
-import ../visits { cells_in, choose_file, headline, open_with, saved_project }
+import ../visits { cells_in, choose_file, headline, open_with, saved_project, set }
 
 with test_tabs
 
@@ -143,4 +143,45 @@ test "a numbered row that changes just the title, or just the measurements, upda
   expect saved_project(tab).artworks[27..]
       .map(it => "{it.details.title} {it.details.height else 1}")
     == ["{title} {height}.0"]
+}
+
+fn row_numbers(problems: [Text]) -> List<Int> {
+  problems.filter_map(problem => problem.cut(':').0.strip_prefix("Row ")?.to_int())
+}
+
+test "an export from before a renaming is refused, until its rows have the new name" {
+  (was, now, rows, holder): (Str, Str, List<Int>, Str) = each(
+    (
+      "Thameside Museum",
+      "Thameside Gallery",
+      [2, 3, 4, 7, 8, 9, 11],
+      "Thameside Gallery in London",
+    ),
+    ("London", "Southwark", [2, 3, 4, 5, 6, 7, 8, 9, 10, 11], " in Southwark"),
+  )
+
+  tab = open_tab("/?screen=objects")
+  tab.click("Export CSV")
+  exported = tab.downloads()[0].text()
+  tab.click("Lenders")
+  set(tab, "Name of {was}", now)
+  tab.click("Objects")
+  problems = problems_with(tab, exported)
+  expect row_numbers(problems) == rows and problems.all(it => it.contains(holder))
+  expect saved_project(tab).artworks.size == 27 and total(tab) == "$164,902"
+  choose_file(tab, ".csv", exported.replace(was, now))
+  expect tab.is_visible("Added 0 objects, and updated 27.") and total(tab) == "$164,902"
+}
+
+test "an object isn't added at a second institution, unless a measurement shows it to be another" {
+  tab = open_tab("/?screen=objects")
+  start = "Title,Number,Institution,City,Material,Height cm,Width cm,Depth cm\nHorn player,TM 49.46,Mill Museum,Leeds,brass,"
+  for sides in ["62,24,18", ",,"] {
+    expect problems_with(tab, start + sides) == [
+      "Row 2: “Horn player” is already in the budget with that number, at Thameside Museum in London. If it's the same object, put that institution and city in the row. If it's another, add it on the page.",
+    ]
+  }
+
+  choose_file(tab, ".csv", start + "60,24,18")
+  expect saved_project(tab).artworks.size == 28
 }
