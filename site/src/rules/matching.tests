@@ -131,3 +131,58 @@ test "any other doubt refuses the file" {
   expect plaques_after(["20,40,1", ",,"], ["20,40,1", "30,30,2"]) is none
   expect plaques_after(["20,40,1", "30,30,1"], ["20,40,1", ",,2"]) is none
 }
+
+// No two have one institution, city and number.
+fn drawn_numbered(edit rng: random.Rng) -> List<Entry> {
+  var entries = List<Entry>(), taken = Set<(Int, Int, Int)>()
+  for _ in 0..1 + rng.below(3) {
+    (institution, city, number) = (rng.below(2), rng.below(2), rng.below(2))
+    if not taken.add((institution, city, number)) { continue }
+    var entry = drawn_plaque(edit rng)
+    if institution == 1 { entry.institution = "Abbey" }
+    if city == 1 { entry.city = "Ghent" }
+    entry.details.number = ["7a", "8"][number]
+    entry.details.title = titles[rng.below(titles.size)]
+    if rng.below(4) == 0 { entry.details.number = entry.details.number.upper_ascii() }
+    entries.push(entry)
+  }
+
+  entries
+}
+
+// A plain reading of README.md's rules for a numbered row.
+fn is_refused(row: Entry, known: [Entry]) -> Bool {
+  numbered = known.filter(it => it.details.number.equals_no_case_ascii(row.details.number))
+  if numbered.first_where(it => (it.institution, it.city) == (row.institution, row.city))
+      is some(own) {
+    return not has_its_title(row, own) and differs_in_size(row, own)
+  }
+
+  numbered.any(it => has_its_title(row, it) and not differs_in_size(row, it))
+}
+
+fn has_its_title(a: Entry, b: Entry) -> Bool {
+  a.details.title.equals_no_case_ascii(b.details.title)
+}
+
+fn differs_in_size(a: Entry, b: Entry) -> Bool {
+  pairs = [(a.details.height, b.details.height), (a.details.width, b.details.width)]
+  pairs.any(((one, other)) => one is not none and other is not none and one != other)
+}
+
+test "just the numbered rows that would repeat or overwrite an object are refused" (seed: u32) {
+  var rng = random.new(seed)
+  for _ in 0..30 {
+    (known, listed) = (drawn_numbered(edit rng), drawn_numbered(edit rng))
+    var expected = List<Text>(), named = List<Text>()
+    for at, row in listed {
+      if is_refused(row, known) { expected.push("Row {at + 2}") }
+    }
+
+    _ = read_into(project_of(known), headings + listed.map(row_for).join("")) catch rejected {
+      named = rejected.problems.map(problem => Text(problem.cut(':').0))
+    }
+
+    expect (known, listed, named) == (known, listed, expected)
+  }
+}
