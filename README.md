@@ -269,6 +269,10 @@ crate of another size, or has an object that's gone, remeasured or in another cr
 - A file is refused if a row would add a second object with the same city, institution and number.
   A new object that repeats a title at its institution is added, and is pointed out unless both have
   numbers. The form allows a repeated number, since fragments can share one, but warns of it.
+- A file is refused if a row would add an object that the budget already had under another
+  institution or city, as after a renaming. That means the same number, the same title, and no
+  height, width or depth that differs where both give it. Put the budget's institution and city in
+  the row, or add the object on the page. Unnumbered rows aren't checked.
 - A file is refused if a new object has no material, since that decides its padding and its permits.
   The form starts on "Brass or iron", and shows the foam that goes with it.
 

@@ -4,7 +4,7 @@ import unicode
 import ../explanations { why_refused }
 import ./artworks { Artwork, Details, Form }
 import ./cells { read_amount, read_date, read_yes_or_no }
-import ./matching { Cells, Match, match_up }
+import ./matching { Cells, Match, could_be, match_up }
 import ./obstacles { Obstacle, obstacles_in, turned_in }
 import ./project { Entry, Project, is_same_name, tidy }
 import ./terms { Material }
@@ -297,15 +297,21 @@ pub fn is_number_repeated(entered: Project, entry: Entry) -> Bool {
   entered.artworks.count(artwork => identity(entered.entry(artwork)) == wanted) > 1
 }
 
-// What a row is for. A `repeat` is a new object that has the identity of another row.
-type Target = update(id: Int) | add | repeat(of_row: Int) | unsure
+// What a row is for. A `repeat` is a new object that has the identity of another row, and one
+// that's `elsewhere` is in the budget already, under another institution or city.
+type Target = update(id: Int) | add | repeat(of_row: Int) | elsewhere(known: Entry) | unsure
 
 // Returns each row's target, by the row's number.
 fn targets_of(lines: [Line], entered: Project) -> Map<Int, Target> {
   var groups = Map<Identity, List<Line>>(), known = Map<Identity, List<Artwork>>()
   for line in lines { groups.get_or_insert(identity(line.named), []).push(line) }
+  var by_number = Map<(Text, Text), List<Entry>>()
   for artwork in entered.artworks {
-    known.get_or_insert(identity(entered.entry(artwork)), []).push(artwork)
+    entry = entered.entry(artwork)
+    known.get_or_insert(identity(entry), []).push(artwork)
+    if not entry.details.number.is_empty() {
+      by_number.get_or_insert(number_and_title(entry), []).push(entry)
+    }
   }
 
   var targets = Map<Int, Target>()
@@ -313,23 +319,32 @@ fn targets_of(lines: [Line], entered: Project) -> Map<Int, Target> {
     // Matching ignores capitals, so the file's order mustn't decide which twin gets which spelling.
     group = in_file_order.sorted_by(line => line.named.details.title)
     artworks = (known.get(shared) else []).sorted_by(artwork => artwork.details.title)
-    matches = match_up(
-      group.map(line => cells_in(line, entered.terms.currency.symbol)),
-      artworks.map(artwork => cells_of(entered.entry(artwork))),
-    )
+    rows = group.map(line => cells_in(line, entered.terms.currency.symbol))
+    matches = match_up(rows, artworks.map(artwork => cells_of(entered.entry(artwork))))
 
     original = matches.find_where(it => it is :known(_)).map(at => group[at].number)
       else in_file_order[0].number
     for at, line in group {
       targets[line.number] = match matches[at] {
         :known(position) => :update(artworks[position].id)
-        :new => if line.number == original { :add } else { :repeat(original) }
+        :new if line.number != original => :repeat(original)
+        :new => add_unless_among(by_number.get(number_and_title(line.named)) else [], rows[at])
         :unsure => :unsure
       }
     }
   }
 
   targets
+}
+
+fn number_and_title(entry: Entry) -> (Text, Text) {
+  (unicode.name_key(entry.details.number), unicode.name_key(entry.details.title))
+}
+
+// An institution or a city may have been renamed, on the page or in the file.
+fn add_unless_among(known: [Entry], row: Cells) -> Target {
+  same = known.first_where(entry => could_be(row, cells_of(entry))) else return :add
+  :elsewhere(same)
 }
 
 fn cells_of(entry: Entry) -> Cells {
@@ -379,6 +394,11 @@ fn Imported.take_line(edit self, line: Line, target: Target, before: Project) {
     // An object that's listed twice would be crated and insured twice.
     :repeat(other) if has_number => fail Rejected {
       problems: ["it has the same institution and number as row {other}."],
+    }
+    :elsewhere(known) => fail Rejected {
+      problems: [
+        "“{known.details.title}” is already in the budget with that number, at {known.institution} in {known.city}. If it's the same object, put that institution and city in the row. If it's another, add it on the page.",
+      ],
     }
     :repeat(_) | :add => {}
   }

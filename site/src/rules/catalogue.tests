@@ -269,7 +269,8 @@ test "no run of imports gives an institution two objects with one number" (
   var made = project.empty(), expected = Set<(Choice, Choice)>()
   for rows in files {
     text = numbered + rows.map(((number, lender)) => "A,{number},M{lender},L,brass").join("\n")
-    if Set.of(rows).size < rows.size {
+    is_elsewhere = rows.any(row => not expected.has(row) and expected.any(it => it.0 == row.0))
+    if Set.of(rows).size < rows.size or is_elsewhere {
       expect read_into(made, text) fails Rejected { .. }
     } else {
       made = read_into(made, text).project

@@ -100,7 +100,7 @@ fn shared_sides(row: Cells, object: Cells) -> Int {
 }
 
 // They have one title, and no measurement differs where both give it.
-fn could_be(row: Cells, object: Cells) -> Bool {
+pub fn could_be(row: Cells, object: Cells) -> Bool {
   row.get(:title) == object.get(:title)
     and sides.all(
       side => not row.has(side) or not object.has(side) or row.get(side) == object.get(side)
