@@ -185,3 +185,21 @@ test "an object isn't added at a second institution, unless a measurement shows 
   choose_file(tab, ".csv", start + "60,24,18")
   expect saved_project(tab).artworks.size == 28
 }
+
+const cut_file = "Title,Number,Institution,City,Value,Release date\nHead of a Queen Mother,1972.340,Back Bay Museum of Art,Boston,65000"
+
+test "a file that's cut short in a value is refused, and the head stays unresolved" {
+  tab = open_tab("/?screen=objects")
+  expect problems_with(tab, cut_file) == [
+    "Row 2: it has fewer cells than there are columns, and the file ends there with no line break. The file may have been cut short.",
+  ]
+
+  tab.click("Shipments")
+  expect tab.has_text(css(".unresolved li", showing: "Queen Mother"), "$6,500,000")
+}
+
+test "a last row is taken if it has all its cells, or a line break" {
+  tab = open_tab("/?screen=objects")
+  choose_file(tab, ".csv", cut_file + each("00,2027-07-19", "00,", "00\n", "00\r\n"))
+  expect tab.is_visible("Added 0 objects, and updated 1.") and total(tab) == "$164,902"
+}
