@@ -370,3 +370,31 @@ test "a numbered row is refused just when it would change both a title and a mea
     expect read_into(before, start + given).project == expected.project
   }
 }
+
+test "an export that's cut anywhere but in its last column is refused, or changes nothing" {
+  made = project_of([
+    plaque("Head, with collar", value: 6_500_000, set: "Altar"),
+    lying_flat(sized(plaque("Bell", release: "2027-11-22"), 23.5, 12, 11.5)),
+  ])
+
+  // Each column is put last in turn, since a cut can't be noticed there.
+  (shift, separator, ending) =
+    (each(0..Column.all.size), each(u8(','), u8(';')), each(csv.LineEnding.lf, :crlf))
+  var out = csv.Writer.for_programs(separator, line_ending: ending), text = ""
+  for row in csv.rows(write(made), ',') {
+    out.write_row(row[shift..] + row[..shift])
+    text.add(out.take_text())
+  }
+
+  for size in 0..=text.size {
+    kept = text.first_bytes(size)
+    imported = read_into(made, kept) catch _ {
+      expect not kept.ends_with("\n")
+      continue
+    }
+
+    is_cut_in_last_column =
+      not kept.ends_with("\n") and csv.rows(kept, separator).last()?.size == Column.all.size
+    expect (kept, imported.project == made or is_cut_in_last_column) == (kept, true)
+  }
+}
