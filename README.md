@@ -260,6 +260,8 @@ crate of another size, or has an object that's gone, remeasured or in another cr
 - A file is refused if a numbered row would change both its object's title and a height, width or
   depth that it already has. A change of capitals doesn't count. Correct the object on the page, or
   give the other its own number. A row that changes just one of the two updates its object.
+- A file is refused if it ends, with no line break, in a row that has fewer cells than there are
+  columns, since it may have been cut short. Any other short row is read as if the rest were blank.
 - **Export CSV** puts a ' before accession numbers and dates, so that a spreadsheet won't rewrite
   them. Importing takes it off.
 - Where objects or rows share a number or a title, they're told apart by title and measurements, and

@@ -116,7 +116,8 @@ pub fn read_into(before: Project, text: Str) -> Imported fails Rejected {
   claim if succeeds { result.project.bookings == before.bookings }
 
   rows = numbered_rows(text) catch problem {
-    fail Rejected { problems: ["This isn't a CSV file that can be read: {problem}."] }
+    hint = if problem.kind is :unclosed_quote { " The file may have been cut short." } else { "" }
+    fail Rejected { problems: ["This isn't a CSV file that can be read: {problem}.{hint}"] }
   }
 
   (_, headings) = rows.first() else fail Rejected { problems: ["The file is empty."] }
@@ -125,7 +126,19 @@ pub fn read_into(before: Project, text: Str) -> Imported fails Rejected {
 
   var imported = Imported { project: before, ignored: unused_columns(headings, rows[1..]) }
   var lines = List<Line>(), problems = List<(Int, Text)>()
+  unended = if text.ends_with("\n") or text.ends_with("\r") { none } else { rows.last()?.0 }
   for (number, cells) in rows[1..] {
+    // Its last cell could be half of a figure, such as 65000 for 6500000.
+    if number == unended and cells.size < columns.size {
+      problems.push(
+        (
+          number,
+          "it has fewer cells than there are columns, and the file ends there with no line break. The file may have been cut short.",
+        )
+      )
+      continue
+    }
+
     line = line_of(number, columns, cells) catch rejected {
       problems.append(rejected.problems.map(problem => (number, problem)))
       continue

@@ -398,3 +398,14 @@ test "an export that's cut anywhere but in its last column is refused, or change
     expect (kept, imported.project == made or is_cut_in_last_column) == (kept, true)
   }
 }
+
+test "only the row that a file ends in is taken to be cut short, even if that's inside quotes" {
+  start = "Title,Institution,City,Material,Value,Set\nA,M,L,brass\n\n"
+  expect problems(start + "B,M,L,brass,5,").is_empty()
+  expect problems(start + "B,M") == [
+    "Row 4: it has fewer cells than there are columns, and the file ends there with no line break. The file may have been cut short.",
+  ]
+  expect problems(start + `B,M,L,brass,"6,500`) == [
+    "This isn't a CSV file that can be read: a quote isn't closed, on line 4. The file may have been cut short.",
+  ]
+}
