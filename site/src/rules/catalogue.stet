@@ -39,6 +39,9 @@ pub data Imported {
 
 pub data Rejected { problems: List<Text> }
 
+const cut_short: Text =
+  "it has fewer cells than there are columns, and the file ends there with no line break. The file may have been cut short."
+
 // A row's cells, without the blank ones.
 type Row = Map<Column, Text>
 
@@ -126,16 +129,11 @@ pub fn read_into(before: Project, text: Str) -> Imported fails Rejected {
 
   var imported = Imported { project: before, ignored: unused_columns(headings, rows[1..]) }
   var lines = List<Line>(), problems = List<(Int, Text)>()
-  unended = if text.ends_with("\n") or text.ends_with("\r") { none } else { rows.last()?.0 }
+  unended_row = if text.ends_with("\n") or text.ends_with("\r") { none } else { rows.last()?.0 }
   for (number, cells) in rows[1..] {
     // Its last cell could be half of a figure, such as 65000 for 6500000.
-    if number == unended and cells.size < columns.size {
-      problems.push(
-        (
-          number,
-          "it has fewer cells than there are columns, and the file ends there with no line break. The file may have been cut short.",
-        )
-      )
+    if number == unended_row and cells.size < columns.size {
+      problems.push((number, cut_short))
       continue
     }
 

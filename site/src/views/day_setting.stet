@@ -13,8 +13,7 @@ pub view DaySetting(label: Str, current: Day?, on.change: Day?) {
     unsaved.forget(@field)
   }
 
-  // on.change doesn't hear of an entry that isn't a Day, so this looks for one as the field is
-  // left.
+  // on.change doesn't hear of an entry that isn't a Day, so this looks for one on leaving.
   fn check(left: browser.Event?) {
     input = left?.target?.as<HTMLInputElement>() else panic("it's the field's own event")
     standing = current.map(day => wording.date(day)) else ""

@@ -36,6 +36,7 @@ fn with_units(number: Str, symbol: Str, unit: Str) -> Text {
   if unit is "" | "%" { number + unit } else { "{number} {unit}" }
 }
 
+// `owner` is the city or the institution whose figure it is, if any.
 pub view Setting<T: Fields + Equal + Copy + Owned>(
   label: Str,
   current: T,
