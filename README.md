@@ -35,10 +35,10 @@ together worth more than that, each must fly on a different aircraft. Exactly th
 Each says so and names the others, on the Shipments screen and its packing list, and the budget has
 one warning for that city and day. This changes no grouping, date or cost.
 
-An entry on Terms or Lenders takes effect when you leave its field. If the field can't take it, the
-next screen says so too, with the field's name, its city or institution, what you typed and what
-still stands. That stays until you dismiss it or go back to the field's screen, and isn't printed.
-For half a date, the browser doesn't say what was typed.
+An entry on Terms or Lenders is either saved by the time you leave its field, or you're told that it
+wasn't. The next screen says so too, with the field's name, its city or institution, what you typed
+and what still stands. That stays until you dismiss it or go back to the field's screen, and isn't
+printed. For half a date, the browser doesn't say what was typed.
 
 A tick in the list of objects, or an open form, only ever changes the object that you chose.
 
@@ -106,9 +106,24 @@ objects to planning. Bookings are saved with the budget, and Undo covers them.
   bulkier.
 - There's no search for the fewest shipments. Objects worth $2.5m, $2m, $2m, $1.5m, $1m and $1m go
   in three, though two would do.
+- An entry is lost if the page is reloaded or closed before you leave its field.
 - If two tabs save at the same moment, the later save wins, even over a booking.
 - A copy of the page from before bookings drops them when it saves, and one from before "Travels
   lying flat" stands every object up. So reload any tab that's older.
+
+### What an import can't notice
+
+- **A cut in the last column.** If Value is last, a file that ends in `65000` for `6500000` has all
+  its cells, and is taken. A cut between two rows just leaves out the later ones.
+- **An unquoted `650,000` that spills into an unused column,** such as an empty Notes after Value.
+  It's read as 650, and the page only says that the column wasn't used.
+- **Another object that looks like one that's there.** A numbered row updates the object with its
+  number if it has the same title, or if no measurement differs. An unnumbered row with no
+  measurements updates its one namesake, unless the file has a closer row.
+- **The same object, looking like another.** It's added again if its number has changed, or its
+  title if it has no number. Under another institution or city, it's added again if it has no
+  number, or if its title or a measurement differs too. So is a new one that the file lists under
+  two institutions.
 
 ## The rules that it keeps
 
@@ -182,9 +197,11 @@ has an institution, and every institution has a city.
 
 These are only tested:
 
-- **Which object an imported row is for,** and which files are accepted. The proofs take the list of
-  objects as it stands, so an artwork that's in it twice is crated and insured twice.
-  [REVIEWS.md](REVIEWS.md) has the known ways for that to happen.
+- **Which object an imported row is for,** which files are accepted, that the order of the rows
+  decides neither, and that a refused file changes nothing. The proofs take the list of objects as
+  it stands, so an artwork that's in it twice is crated and insured twice. "What an import can't
+  notice" and [REVIEWS.md](REVIEWS.md) have the known ways for that to happen.
+- **That an entry on Terms or Lenders is either saved or reported.** That's tried on every field.
 - **The prices.** That's each estimate, its use of the right city's rates, and its division among
   the institutions in a shipment. It's also that each quote replaces the right cost, and is divided
   in the right proportions. They're tested against figures worked out by hand, and a plain pricing
@@ -253,6 +270,9 @@ crate of another size, or has an object that's gone, remeasured or in another cr
 - An imported row updates the object that has the same city, institution and number, or the same
   title if neither has a number. A blank cell erases nothing. A date such as 3/4/2027 is refused,
   since it could be read as a month too early.
+- A refused file changes nothing. The order of a file's rows never changes whether it's refused, or
+  which objects you end up with, except that only its last row can count as cut short. A new city,
+  institution or set takes the capitals of the first row that names it.
 - A file is refused if an unnumbered row would change a height, width or depth that its object
   already has. Correct the object on the page, or add the other one with a number. Such a row may
   fill in a missing measurement and change any other detail, so it's still taken for the same object
@@ -285,10 +305,12 @@ crate of another size, or has an object that's gone, remeasured or in another cr
 | rules/ | The data, the planner and the costs, with their claims. There are no vars or views here. |
 | rules/proofs/ | The longer lemmas |
 | store.stet, replacing.stet, downloads.stet | The open budget, Undo and files |
+| unsaved.stet | The entries that Terms and Lenders couldn't take |
 | explanations.stet, statement.stet, wording.stet | Sentences, budget rows and figures as text |
 | views/, drawing/ | The screens, and the crates and the timeline |
 
 It uses Stet's look, data table, tabs, dialogs, toasts, tooltips, combobox, file button, icons and
 undo. It leaves out extra/sortable, because the planner and not the person puts objects in
 shipments, and widgets/shortcuts, because Undo and Redo are its only keys. The gauges and the
-timeline are drawn by hand, since there's no part for charts.
+timeline are drawn by hand, since there's no part for charts. An entry that wasn't saved is an alert
+and not a toast, since it has to stay until its field is back, and then go.

@@ -1,5 +1,8 @@
 # Reviews
 
+These say what was seen at the time. Both bugs have since been fixed. README.md now has rules for
+the first review's questions 1 and 2, and the second's question 1.
+
 ## 9 January 2027, at dbbd6fa
 
 One bug was found, and hasn't been fixed.
