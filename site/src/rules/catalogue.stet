@@ -39,8 +39,7 @@ pub data Imported {
 
 pub data Rejected { problems: List<Text> }
 
-const cut_short: Text =
-  "it has fewer cells than there are columns, and the file ends there with no line break. The file may have been cut short."
+const cut_short: Text = "it has fewer cells than there are columns, and the file ends there with no line break. The file may have been cut short."
 
 // A row's cells, without the blank ones.
 type Row = Map<Column, Text>
