@@ -409,3 +409,16 @@ test "only the row that a file ends in is taken to be cut short, even if that's 
     "This isn't a CSV file that can be read: a quote isn't closed, on line 4. The file may have been cut short.",
   ]
 }
+
+test "a cell that has another separator in it doesn't change how the file is read" {
+  other = each("\t", ";", "|")
+  made =
+    project_of([plaque("A", set: "a{other}\n{other}a"), plaque("B", set: "a{other}\n{other}a")])
+  expect read_into(made, write(made)).project == made
+}
+
+test "the cells can be parted by commas, semicolons, tabs or bars" {
+  text =
+    "\u{feff}Institution,Title,City,Material\nM,A,L,brass\n".replace(",", each(",", ";", "\t", "|"))
+  expect read_into(project.empty(), text).added == 1
+}
