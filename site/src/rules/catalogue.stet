@@ -215,9 +215,22 @@ fn possible_repeats(artworks: [Artwork]) -> Set<Int> {
 
 // Each row has the number that a spreadsheet shows beside it, which counts blank lines too.
 fn numbered_rows(text: Str) -> List<(Int, List<Text>)> {
-  var reader = csv.reader(text, csv.guess_separator(text)), rows = List<(Int, List<Text>)>()
+  var reader = csv.reader(text, separator_in(text)), rows = List<(Int, List<Text>)>()
   while reader.next() { rows.push((reader.row_number, reader.row)) }
   rows
+}
+
+// The headings decide, since a guess from the rows would depend on what's in them, and their order.
+fn separator_in(text: Str) -> csv.Separator {
+  separators: List<csv.Separator> = [',', ';', '\t', '|']
+  for separator in separators {
+    var reader = csv.reader(text, separator)
+    _ = reader.next() catch _ { continue }
+    if reader.row.any(heading => column_headed(heading) == Column.title) { return separator }
+  }
+
+  // The file will be refused, and a guess helps to say what else is wrong with it.
+  csv.guess_separator(text)
 }
 
 fn column_headed(heading: Str) -> Column? {
