@@ -108,8 +108,17 @@ objects to planning. Bookings are saved with the budget, and Undo covers them.
   in three, though two would do.
 - An entry is lost if the page is reloaded or closed before you leave its field.
 - If two tabs save at the same moment, the later save wins, even over a booking.
-- A copy of the page from before bookings drops them when it saves, and one from before "Travels
-  lying flat" stands every object up. So reload any tab that's older.
+- A tab that has been open since before bookings, or before "Travels lying flat", can't save once a
+  newer page has, and says so. The bookings stay and flat objects stay flat. Reload that tab.
+- If such an older version is put back on the site and opened afresh, it does save. It then drops
+  what it doesn't know of, so every object stands up, and one from before bookings loses those too.
+- A crate may be turned on its base, so its longer side is held to the larger of "Longest crate" and
+  "Widest crate".
+- Picking an institution whose name is in two cities fills in the first city, even over one that was
+  typed.
+- Typing 31 September over 30 September in "Nothing leaves before" saves 3 September on the way.
+- "-" in the Set column is a set's name.
+- The unresolved list, on screen and in print, gives no number or institution.
 
 ### What an import can't notice
 
@@ -200,7 +209,7 @@ These are only tested:
 - **Which object an imported row is for,** which files are accepted, that the order of the rows
   decides neither, and that a refused file changes nothing. The proofs take the list of objects as
   it stands, so an artwork that's in it twice is crated and insured twice. "What an import can't
-  notice" and [REVIEWS.md](REVIEWS.md) have the known ways for that to happen.
+  notice" has the known ways for that to happen.
 - **That an entry on Terms or Lenders is either saved or reported.** That's tried on every field.
 - **The prices.** That's each estimate, its use of the right city's rates, and its division among
   the institutions in a shipment. It's also that each quote replaces the right cost, and is divided
