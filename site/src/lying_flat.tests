@@ -1,13 +1,13 @@
 // Objects in the example are laid flat, and followed from the form to the budget.
 import csv
 import test_tabs { BrowserTab, css, open_tab, role }
-import ./visits { cells_in, choose_file, headline, on_card, saved_project, set, turn }
+import ./visits {
+  cells_in, choose_file, crate_with, import_csv, on_card, saved_project, set, total, turn,
+}
 
 with test_tabs
 
 const door = "Carved palace door"
-
-fn total(tab: BrowserTab) -> Text { headline(tab)[2] }
 
 fn set_limit(tab: BrowserTab, label: Str, centimetres: Str) {
   tab.click("Terms")
@@ -16,12 +16,6 @@ fn set_limit(tab: BrowserTab, label: Str, centimetres: Str) {
 }
 
 fn unresolved(tab: BrowserTab) -> List<Text> { tab.texts(css(".unresolved h3")) }
-
-// The size and weight of the crate that has this object, and then its objects and their marks.
-fn crate_with(tab: BrowserTab, shipment: Str, title: Str) -> List<Text> {
-  at = on_card(tab, shipment, ".packing > li").find_where(it => it.contains(title)) else return []
-  on_card(tab, shipment, ".packing > :nth-child({at + 1}) :is(b + span, .title, .badge)")
-}
 
 test "the door is shipped once it's ticked, with its measurements as they were, until Undo" {
   tab = open_tab("/")
@@ -105,9 +99,7 @@ fn exported(tab: BrowserTab) -> List<List<Text>> {
   csv.rows(tab.downloads().last()?.text() else "", ',')
 }
 
-fn import_rows(tab: BrowserTab, rows: [List<Text>]) {
-  choose_file(tab, ".csv", rows.map(row => row.join(",")).join("\n"))
-}
+fn as_csv(rows: [List<Text>]) -> Text { rows.map(row => row.join(",")).join("\n") }
 
 // The door is in row 20, and the tick in column 14.
 fn with_door(take rows: List<List<Text>>, cell: Str) -> List<List<Text>> {
@@ -120,21 +112,17 @@ test "the tick goes out and comes back in a spreadsheet's last column" {
   tab = open_tab("/?screen=objects")
   rows = exported(tab)
   expect rows.map(row => row[row.size - 1]) == ["Lying flat"] + List.filled(27, Text("no"))
-  import_rows(tab, with_door(rows, "YES"))
+  expect import_csv(tab, as_csv(with_door(rows, "YES"))) == []
   expect total(tab) == "$175,520"
-  import_rows(tab, with_door(rows, ""))
-  expect total(tab) == "$175,520" and not tab.is_visible("Nothing was imported")
-  import_rows(tab, rows.map(row => row[..13].map(cell => cell)))
-  expect total(tab) == "$175,520" and not tab.is_visible("Nothing was imported")
+  expect import_csv(tab, as_csv(with_door(rows, ""))) == []
+  expect total(tab) == "$175,520"
+  expect import_csv(tab, as_csv(rows.map(row => row[..13].map(cell => cell)))) == []
+  expect total(tab) == "$175,520"
   expect exported(tab) == with_door(rows, "yes") and rows[19][7..10] == ["208.0", "96.0", "9.0"]
 
-  before = saved_project(tab)
-  import_rows(tab, with_door(rows, "sideways"))
-  expect tab.texts(css("dialog li"))
+  expect import_csv(tab, as_csv(with_door(rows, "sideways")))
     == ["Row 20: Lying flat is “sideways”, but should be yes or no."]
-  expect saved_project(tab) == before
-  tab.click("Close")
-  import_rows(tab, with_door(rows, "no"))
+  expect import_csv(tab, as_csv(with_door(rows, "no"))) == []
   expect total(tab) == "$164,902" and exported(tab) == rows
 }
 

@@ -3,7 +3,9 @@ import json
 import test_tabs { BrowserTab, css, in_row, open_tab, role }
 import ./example { example }
 import ./rules/samples { booked, lying_flat, plaque, project_of, sized }
-import ./visits { book, choose_file, on_card, open_project, saved_project, set, turn }
+import ./visits {
+  book, import_csv, on_card, open_project, saved_project, set, set_saved_text, turn,
+}
 
 with test_tabs
 
@@ -159,56 +161,56 @@ test "a limit that's being tried is dropped when another tab books a shipment th
   tab = open_tab("/")
   tab.press_in("Insurer's limit", "left")
   expect tab.attribute("Insurer's limit", "aria-valuetext") == "$4,000,000"
-  tab.store(:local, "bringing-them-home", json.encode(booked(example(), "London 1", "2027-04-26")))
+  set_saved_text(tab, json.encode(booked(example(), "London 1", "2027-04-26")))
   expect tab.attribute("Insurer's limit", "aria-valuetext") == "$5,000,000"
   expect tab.count(css(".shipment")) == 7 and tab.count(css(".outcome")) == 0
 }
 
-// Imports these rows, and returns the problems that the page lists.
-fn import_rows(tab: BrowserTab, rows: [Str]) -> List<Text> {
-  headings = "Title,Number,Institution,City,Material,Height cm,Value,Release date\n"
-  before = saved_project(tab)
-  choose_file(tab, ".csv", headings + rows.join("\n"))
-  problems = tab.texts(css("dialog li"))
-  expect problems.is_empty() == (saved_project(tab) != before)
-  problems
+fn file_of(rows: [Str]) -> Text {
+  "Title,Number,Institution,City,Material,Height cm,Value,Release date\n" + rows.join("\n")
 }
 
 test "a file that would break a booking is refused whole, naming each row that would" {
-  expect import_rows(open_booked("Objects"), [
+  file = file_of([
     "New bell,N1,Thameside Museum,London,brass,20,,",
     "Horn player,TM 49.46,Thameside Museum,London,,63,,",
     "Male leopard,TM 24.1,Thameside Museum,London,,48,,",
     "Plaque: Mudfish,HC 1904.7,Harcourt College,London,,,,2027-04-27",
   ])
-    == [
-      "Row 3: London 1 is booked, so the measurements of “Horn player” can't change.",
-      "Row 5: London 1 is booked for 26 Apr 2027, so “Plaque: Mudfish” can't be released after that.",
-    ]
+
+  expect import_csv(open_booked("Objects"), file) == [
+    "Row 3: London 1 is booked, so the measurements of “Horn player” can't change.",
+    "Row 5: London 1 is booked for 26 Apr 2027, so “Plaque: Mudfish” can't be released after that.",
+  ]
 }
 
 test "a file's values are judged together, and only the rows that raise them are named" {
   (mudfish, named_rows): (Str, List<Text>) = each(("390000", []), ("390001", ["Row 2"]))
-  problems = import_rows(open_booked("Objects"), [
+  file = file_of([
     "Horn player,TM 49.46,Thameside Museum,London,,,1100000,",
     "Plaque: Mudfish,HC 1904.7,Harcourt College,London,,,{mudfish},",
     "Male leopard,TM 24.1,Thameside Museum,London,,,3300000,",
   ])
 
+  tab = open_booked("Objects")
+  before = saved_project(tab)
+  problems = import_csv(tab, file)
   expect problems.map(it => Text(it.cut(':').0)) == named_rows
+  expect problems.is_empty() == (saved_project(tab) != before)
   expect problems.all(it => it.contains("London 1 is booked") and it.contains("$5,000,001"))
 }
 
 test "an unnumbered row that would remeasure a booked object names the booking" {
   tab = open_project(booked(project_of([plaque("A")]), "Leeds 1", "2027-03-01"))
   tab.click("Objects")
-  expect import_rows(tab, ["A,,Mill Museum,Leeds,,41,,"]) == [
+  expect import_csv(tab, file_of(["A,,Mill Museum,Leeds,,41,,"])) == [
     "Row 2: it has no number, and would change the measurements of “A”. It's booked in Leeds 1, so they can't change. If it's another, add it with a number.",
   ]
 }
 
 test "a row that would put another object in a booked one's place names the booking" {
-  expect import_rows(open_booked("Objects"), ["Bell,TM 49.46,Thameside Museum,London,,20,,"]) == [
+  file = file_of(["Bell,TM 49.46,Thameside Museum,London,,20,,"])
+  expect import_csv(open_booked("Objects"), file) == [
     "Row 2: it would change both the title and the measurements of “Horn player”, which has its number. If it's the same object, cancel the booking of London 1 and correct it on the page. If it's another, give it its own number.",
   ]
 }
@@ -222,8 +224,7 @@ test "a file that would resize a booked crate names just the rows that turn some
   tab = open_project(entered)
   tab.click("Objects")
   rows = ["C", "B", "A"].map(title => "\n{title},Mill Museum,Leeds,yes")
-  choose_file(tab, ".csv", "Title,Institution,City,Lying flat" + rows.join(""))
-  expect tab.texts(css("dialog li")) == [
+  expect import_csv(tab, "Title,Institution,City,Lying flat" + rows.join("")) == [
     "Row 4: Leeds 1 is booked, so “A” can't be laid flat. That would change a booked crate to 70 × 31 × 36 cm.",
   ]
   expect saved_project(tab) == entered
@@ -232,6 +233,6 @@ test "a file that would resize a booked crate names just the rows that turn some
 test "what Export CSV gave can be imported over a booking, and changes nothing" {
   tab = open_booked("Objects")
   tab.click("Export CSV")
-  choose_file(tab, ".csv", tab.downloads()[0].text())
+  expect import_csv(tab, tab.downloads()[0].text()) == []
   expect tab.is_visible("Added 0 objects, and updated 27.") and tab.is_disabled("Undo")
 }

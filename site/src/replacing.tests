@@ -1,6 +1,6 @@
 import test_tabs { css, open_blank_tab, open_tab, role }
 import ./rules/samples { plaque }
-import ./visits { choose_file, headline, open_with, set }
+import ./visits { choose_file, headline, open_with, set, set_saved_text }
 
 with test_tabs
 
@@ -42,7 +42,7 @@ test "a budget that's saved to a file opens in another browser" {
 
 test "the page says when the browser's copy can't be read or written" {
   tab = open_blank_tab()
-  tab.store(:local, "bringing-them-home", "damaged")
+  set_saved_text(tab, "damaged")
   tab.visit("/")
   expect tab.has_text(role(:alert), "can't be read")
   tab.set_storage_full(true)

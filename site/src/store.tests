@@ -4,7 +4,7 @@ import random
 import test_tabs { BrowserTab, css, in_row, open_tab, role }
 import ./rules/artworks { Details }
 import ./rules/samples { plaque, project_of }
-import ./visits { cells_in, choose_file, open_with }
+import ./visits { cells_in, choose_file, import_csv, open_with, set_saved_text }
 
 with test_tabs
 
@@ -28,7 +28,9 @@ fn six_steps(edit rng: random.Rng) -> List<Step> {
 // Every object that a step brings in has this title, which no earlier one had.
 fn take_step(tab: BrowserTab, step: Step, title: Str) {
   match step {
-    :add => choose_file(tab, ".csv", "Title,Institution,City,Material\n{title},M,L,brass")
+    :add => {
+      expect import_csv(tab, "Title,Institution,City,Material\n{title},M,L,brass") == []
+    }
     :remove_last => if cells_in(tab, 2).last() is some(last) and not last.is_empty() {
       tab.click(css("tbody tr:last-child input"))
       tab.click("Remove")
@@ -41,8 +43,8 @@ fn take_step(tab: BrowserTab, step: Step, title: Str) {
       choose_file(tab, ".json", json.encode(project_of(entries)))
     }
     :start_afresh => tab.click("New")
-    :damage_storage => tab.store(:local, storage_key, "damaged")
-    :clear_storage => tab.store(:local, storage_key, none)
+    :damage_storage => set_saved_text(tab, "damaged")
+    :clear_storage => set_saved_text(tab, none)
   }
 
   if tab.is_visible(role(:button, "Replace")) { tab.click("Replace") }
@@ -106,6 +108,6 @@ test "a tick is gone for good with its object, whatever takes its place" {
 test "a change that changes nothing isn't a step to undo" {
   tab = open_with([plaque("A")])
   tab.click("Objects")
-  choose_file(tab, ".csv", "Title,Institution,City\nA,Mill Museum,Leeds")
+  expect import_csv(tab, "Title,Institution,City\nA,Mill Museum,Leeds") == []
   expect tab.is_visible("Added 0 objects, and updated 1.") and tab.is_disabled("Undo")
 }

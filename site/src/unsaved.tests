@@ -1,7 +1,7 @@
 // Entries on Terms and Lenders that can't be taken, when the field is left for another screen.
 import test_tabs { BrowserTab, css, open_tab, role, wait }
 import ./rules/samples { booked, plaque, project_of }
-import ./visits { headline, open_project, saved_project, set }
+import ./visits { headline, open_project, saved_project, set, total }
 
 with test_tabs
 
@@ -14,7 +14,7 @@ test "a limit that can't be read is reported on the next screen, and one that ca
   expect told(tab) == [
     "Not saved. You typed “$3,000,000” in “Most value in a shipment”. That isn't a number that fits here. The field stayed at $5,000,000.",
   ]
-  expect headline(tab)[2] == "$164,902"
+  expect total(tab) == "$164,902"
   tab.click("Terms")
   tab.type(role(:field, "Most value in a shipment"), "3,000,000")
   tab.click("Shipments")
@@ -59,14 +59,14 @@ test "a rate, a size or a share that can't be taken is reported, with its city o
   tab.type(css(group + ` [aria-label="` + label + `"]`), typed)
   tab.click("Budget")
   expect told(tab) == ["Not saved. You typed “{typed}” in “{label}”{message}"]
-  expect headline(tab)[2] == "$164,902"
+  expect total(tab) == "$164,902"
 }
 
 test "a premium that can be read is saved by going to another screen" {
   tab = open_tab("/?screen=terms")
   tab.type(role(:field, "Premium"), "0.5")
   tab.click("Budget")
-  expect told(tab).is_empty() and headline(tab)[2] == "$204,179"
+  expect told(tab).is_empty() and total(tab) == "$204,179"
 }
 
 // The labels of the fields that can be typed in. They're read off the page, to cover any new one.

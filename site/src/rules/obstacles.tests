@@ -113,7 +113,8 @@ fn inside_needed(crate: Crate, after: Project) -> Extent {
   inside
 }
 
-// The ticket's list of what's refused, for a shipment as it was before the change.
+// A plain reading of README.md's list of the changes that would break a booking. The shipment is as
+// it was before the change.
 fn is_broken(shipment: Shipment, before: Project, after: Project) -> Bool {
   var value = 0
   for piece in shipment.pieces() {

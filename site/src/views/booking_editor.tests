@@ -2,7 +2,8 @@ import csv
 import test_tabs { BrowserTab, css, in_row, open_tab, role }
 import ../rules/samples { plaque }
 import ../visits {
-  add_new_plaque, book, choose_file, headline, on_card, open_with, saved_project, set, turn,
+  add_new_plaque, book, budget_rows, choose_file, crate_with, on_card, open_with, saved_project,
+  set, total, turn,
 }
 
 with test_tabs
@@ -18,7 +19,7 @@ test "a booked shipment leaves on its day, and says so on its card, its list and
   expect on_card(tab, "London 3", ":is(.badge, .leaves)") == ["Booked", "Leaves 22 Sep 2027"]
   expect on_card(tab, "London 2", ":is(.badge, .leaves)") == ["Leaves 20 Sep 2027"]
   expect on_card(tab, "London 2", ".piece").size == 3
-  expect tab.count(css(".apart")) == 0 and headline(tab)[2] == "$164,902"
+  expect tab.count(css(".apart")) == 0 and total(tab) == "$164,902"
 
   tab.click("Budget")
   tab.click("Include packing lists")
@@ -58,11 +59,6 @@ test "a day may be far beyond any release, and so may the planned one" {
   expect booked_names(tab) == ["Leeds 1"] and "{saved_project(tab).bookings[0].day}" == on
 }
 
-fn crate_of(tab: BrowserTab, title: Str) -> Text {
-  size = tab.texts(css(".packing > li", showing: title))[0].cut_text(" cm").0
-  size.words().list()[2..].join(" ")
-}
-
 test "a booking keeps its crates as others are added and padded, until it's cancelled" {
   tab = open_tab("/")
   book(tab, "Leiden 1", "2027-05-31")
@@ -74,16 +70,16 @@ test "a booking keeps its crates as others are added and padded, until it's canc
   ])
 
   expect on_card(tab, "Leiden 2", ":is(.leaves, .title)") == ["Leaves 17 May 2027", "New plaque"]
-  expect headline(tab)[2] == "$173,033"
+  expect total(tab) == "$173,033"
   tab.click("Terms")
   set(tab, "Brass or iron", "8")
   tab.click("Shipments")
-  expect crate_of(tab, "New plaque") == "60 × 30 × 81"
-  expect crate_of(tab, "Court official") == "35 × 33 × 84"
+  expect crate_with(tab, "Leiden 2", "New plaque")[0].starts_with("60 × 30 × 81 cm")
+  expect crate_with(tab, "Leiden 1", "Court official")[0].starts_with("35 × 33 × 84 cm")
   tab.click("Cancel booking of Leiden 1")
   expect on_card(tab, "Leiden 1", ".leaves") == ["Leaves 31 May 2027"] and booked_names(tab) == []
   expect on_card(tab, "Leiden 1", ".piece").size == 4
-  expect crate_of(tab, "Court official") == "41 × 39 × 90"
+  expect crate_with(tab, "Leiden 1", "Court official")[0].starts_with("41 × 39 × 90 cm")
 }
 
 test "a booking flies apart on its booked day, and no card offers Book while terms are tried" {
@@ -212,19 +208,13 @@ fn quoted_costs(tab: BrowserTab) -> List<Text> {
   on_card(tab, "London 1", ".costs div:has(span) > *")
 }
 
-// The budget's rows that mention a quote.
-fn quoted_rows(tab: BrowserTab) -> List<Text> {
-  rows = tab.texts(css(".sheet tbody td")).chunks(5).map(cells => cells.join(" | "))
-  rows.filter(row => row.contains("quoted"))
-}
-
 test "quotes replace their estimates, and the card and the budget say what's quoted" {
   tab = open_quoted()
   expect on_card(tab, "London 1", ".total") == ["$22,302"]
   expect quoted_costs(tab) == ["Air freight", "$2,092 quoted", "Insurance", "$8,715 quoted"]
   expect tab.texts(css(".figures dd"))[4..6] == ["$157,233", "lenders bear $84,924"]
   tab.click("Budget")
-  expect quoted_rows(tab) == [
+  expect budget_rows(tab).filter(row => row.contains("quoted")) == [
     "London | 10 objects in 3 shipments, with $10,807 quoted | $61,884 | $19,231 | $42,653",
     "Total | 23 objects in 7 shipments, with $10,807 quoted | $157,233 | $84,924 | $72,309",
     "Air freight | 142 kg chargeable, at $8.50, plus $1,700 quoted | $2,908 | not agreed | $2,908",
@@ -291,7 +281,7 @@ test "a budget whose only quote is zero still marks it" {
   tab = open_with([plaque("A")])
   book(tab, "Leeds 1", "2027-03-15", quotes: [("Couriers", "0")])
   tab.click("Budget")
-  expect quoted_rows(tab) == [
+  expect budget_rows(tab).filter(row => row.contains("quoted")) == [
     "Leeds | 1 object in 1 shipment, with $0 quoted | $3,645 | $0 | $3,645",
     "Total | 1 object in 1 shipment, with $0 quoted | $3,645 | $0 | $3,645",
     "Couriers | $0 quoted | $0 | not agreed | $0",
@@ -304,7 +294,7 @@ test "a booking and its quotes outlast a reload and a file, and Undo brings them
   card = on_card(tab, "London 1", ":is(header, .packing, .costs)")
   tab.reload()
   expect on_card(tab, "London 1", ":is(header, .packing, .costs)") == card
-  expect booked_names(tab) == ["London 1"] and headline(tab)[2] == "$157,233"
+  expect booked_names(tab) == ["London 1"] and total(tab) == "$157,233"
   tab.click("Save to file")
   tab.click("New")
   tab.click("Replace")
@@ -312,10 +302,10 @@ test "a booking and its quotes outlast a reload and a file, and Undo brings them
   tab.click("Open")
   choose_file(tab, ".json", tab.downloads()[0].text())
   expect on_card(tab, "London 1", ":is(header, .packing, .costs)") == card
-  expect headline(tab)[2] == "$157,233"
+  expect total(tab) == "$157,233"
   tab.click("Cancel booking of London 1")
-  expect headline(tab)[2] == "$164,902" and quoted_costs(tab) == []
+  expect total(tab) == "$164,902" and quoted_costs(tab) == []
   tab.click("Undo")
   expect on_card(tab, "London 1", ":is(header, .packing, .costs)") == card
-  expect headline(tab)[2] == "$157,233"
+  expect total(tab) == "$157,233"
 }

@@ -3,7 +3,7 @@ import test_tabs { BrowserTab, css, role }
 import ../rules/lenders { Agreement }
 import ../rules/samples { plaque, project_of, sized }
 import ../rules/units { Value }
-import ../visits { open_project, open_with }
+import ../visits { budget_rows, open_project, open_with }
 
 with test_tabs
 
@@ -25,12 +25,6 @@ fn open_budget() -> BrowserTab {
   tab
 }
 
-fn rows(tab: BrowserTab, label: Str) -> List<Text> {
-  tab.texts(css(`table[aria-label="` + label + `"] tbody td`))
-    .chunks(5)
-    .map(cells => cells.join(" | "))
-}
-
 test "the summary adds up the cities, and says what it leaves out" {
   tab = open_budget()
   expect tab.texts(css(".lead, .caveat")) == [
@@ -39,7 +33,7 @@ test "the summary adds up the cities, and says what it leaves out" {
     "The rates from Ghent are estimates, and haven't been quoted.",
   ]
 
-  expect rows(tab, "By lending city") == [
+  expect budget_rows(tab, "By lending city") == [
     "Leeds | 2 objects in 1 shipment | $8,970 | $1,053 | $7,917",
     "Ghent | 1 object in 1 shipment | $7,025 | $350 | $6,675",
     "Total | 3 objects in 2 shipments | $15,995 | $1,403 | $14,592",
@@ -65,7 +59,7 @@ test "each city lists its shipments, and what each institution has agreed to bea
     "Abbey",
   ]
 
-  expect rows(tab, "Mill Museum") == [
+  expect budget_rows(tab, "Mill Museum") == [
     "Crates | 1 crate, 1.2 m² | $417 | 50% $208 | $209",
     "Air freight | 22 kg chargeable, at $9.00 | $198 | not agreed | $198",
     "Couriers | On 1 shipment | $845 | in full $845 | $0",
@@ -119,14 +113,15 @@ test "a printout has the document, with its packing lists if they're wanted, and
   tab = open_budget()
   tab.click("Include packing lists")
   tab.set_printing(true)
-  expect tab.texts(css(".shipment h3")) == ["Leeds 1", "Ghent 1"] and rows(tab, "Abbey").size == 7
+  expect tab.texts(css(".shipment h3")) == ["Leeds 1", "Ghent 1"]
+    and budget_rows(tab, "Abbey").size == 7
   expect tab.texts(css("button, h1")) == []
 }
 
 test "thirty cities all show, and so does none" {
   tab = open_with(List.filled_by(30, at => plaque("A", city: "City {at}")))
   tab.click("Budget")
-  expect rows(tab, "By lending city").size == 31
+  expect budget_rows(tab, "By lending city").size == 31
   empty = open_with([])
   empty.click("Budget")
   expect empty.is_visible("There's nothing to cost until an object is ready to ship.")

@@ -1,6 +1,6 @@
 import test_tabs { BrowserTab, css, in_row, open_tab, role }
 import ../rules/samples { plaque }
-import ../visits { cells_in, headline, open_with }
+import ../visits { cells_in, fill, headline, open_with }
 
 with test_tabs
 
@@ -9,10 +9,6 @@ fn start_adding(entries: [Entry]) -> BrowserTab {
   tab.click("Objects")
   tab.click("Add an object")
   tab
-}
-
-fn fill(tab: BrowserTab, fields: [(Str, Str)]) {
-  for (label, text) in fields { tab.type(role(:field, label), text) }
 }
 
 test "an object is added with a new lender, and is costed at once" {

@@ -6,7 +6,7 @@ import ../rules/cells { read_amount }
 import ../rules/project { Entry }
 import ../rules/samples { plaque, project_of, sized, weighing }
 import ../rules/units { Name, Value }
-import ../visits { headline, open_project, open_with }
+import ../visits { open_project, open_with, total }
 import ../wording { listed }
 
 with test_tabs
@@ -29,13 +29,14 @@ fn warnings(tab: BrowserTab) -> List<Text> {
   tab.texts(css(".caveat")).filter(it => it.contains("aircraft"))
 }
 
-fn heavy(value: Value, release: Str = "2027-03-01", city: Name = "London") -> Entry {
+// A plaque of 49 × 38 × 8 cm and 17 kg. A 40 kg limit lets one go in a shipment, but not two.
+fn plaque_worth(value: Value, release: Str = "2027-03-01", city: Name = "London") -> Entry {
   weighing(sized(plaque("Plaque", value: value, release: release, city: city), 49, 38, 8), 17)
 }
 
 test "the example's leopards are kept off one aircraft, at the same cost" {
   tab = open_tab("/")
-  expect tab.count(css(".shipment")) == 7 and headline(tab)[2] == "$164,902"
+  expect tab.count(css(".shipment")) == 7 and total(tab) == "$164,902"
   expect marks(tab) == [
     "London 2: Must fly apart from London 3, on a different aircraft.",
     "London 3: Must fly apart from London 2, on a different aircraft.",
@@ -60,7 +61,7 @@ test "the marks follow the limit that's being tried" {
 }
 
 test "shipments that only their weight parts are marked by the limit that's being tried" {
-  var entered = project_of([heavy(3_000_000), heavy(3_000_000)])
+  var entered = project_of([plaque_worth(3_000_000), plaque_worth(3_000_000)])
   entered.terms.limits.shipment_weight = 40
   tab = open_project(entered)
   expect marks(tab).size == 2
@@ -70,8 +71,8 @@ test "shipments that only their weight parts are marked by the limit that's bein
 
 test "three shipments each name the other two, and another city or day doesn't count" {
   tab = open_with(
-    List.filled(3, heavy(3_000_000))
-      + [heavy(3_000_000, city: "Berlin"), heavy(3_000_000, release: "2027-03-02")]
+    List.filled(3, plaque_worth(3_000_000))
+      + [plaque_worth(3_000_000, city: "Berlin"), plaque_worth(3_000_000, release: "2027-03-02")]
   )
 
   expect tab.count(css(".shipment")) == 5
@@ -88,7 +89,7 @@ test "three shipments each name the other two, and another city or day doesn't c
 
 test "exactly the limit may share an aircraft, and a dollar more may not" {
   (value, marked): (Value, Int) = each((2_500_000, 0), (2_500_001, 2))
-  var entered = project_of([heavy(2_500_000), heavy(value)])
+  var entered = project_of([plaque_worth(2_500_000), plaque_worth(value)])
   entered.terms.limits.shipment_weight = 40
   tab = open_project(entered)
   expect tab.texts(css(".leaves")) == ["Leaves 15 Mar 2027", "Leaves 15 Mar 2027"]
@@ -113,7 +114,7 @@ test "shipments are marked just when those from their city on their day are over
   var entered = project_of(
     List.filled_by(
       2 + rng.below(7),
-      _ => heavy(
+      _ => plaque_worth(
         values[rng.below(4)],
         release: ["2027-03-01", "2027-03-02"][rng.below(2)],
         city: if rng.below(3) == 0 { "Berlin" } else { "London" },

@@ -1,6 +1,6 @@
 import test_tabs { BrowserTab, css, open_tab }
 import ../rules/samples { plaque, sized }
-import ../visits { cells_in, choose_file, headline, open_with, saved_project, set }
+import ../visits { cells_in, headline, import_csv, open_with, saved_project, set, total }
 
 with test_tabs
 
@@ -11,9 +11,9 @@ test "an exported list is imported elsewhere, twice, and each object is there on
   exported = tab.downloads()[0].text()
   other = open_with([])
   other.click("Objects")
-  choose_file(other, ".csv", exported)
+  expect import_csv(other, exported) == []
   expect other.is_visible("Added 2 objects, and updated 0.")
-  choose_file(other, ".csv", exported)
+  expect import_csv(other, exported) == []
   expect other.is_visible("Added 0 objects, and updated 2.")
   expect cells_in(other, 2) == ["A", "Ẹ̀gbẹ́"] and cells_in(other, 7) == ["Pair", "Pair"]
   other.click("Undo")
@@ -23,11 +23,10 @@ test "an exported list is imported elsewhere, twice, and each object is there on
 test "a file with a mistake changes nothing, and a column that isn't used is named" {
   tab = open_with([])
   tab.click("Objects")
-  choose_file(tab, ".csv", "Title,Institution,City,Material\nA,M,L,wood\nB,M,,wood\n")
-  expect tab.texts(css("dialog li")) == ["Row 3: it needs a city."]
-  tab.click("Close")
+  expect import_csv(tab, "Title,Institution,City,Material\nA,M,L,wood\nB,M,,wood\n")
+    == ["Row 3: it needs a city."]
   expect tab.is_disabled("Undo")
-  choose_file(tab, ".csv", "Title,Institution,City,Material,Height mm\nA,M,L,wood,400\n")
+  expect import_csv(tab, "Title,Institution,City,Material,Height mm\nA,M,L,wood,400\n") == []
   expect tab.is_visible("These columns weren't used: Height mm.")
 }
 
@@ -35,11 +34,10 @@ test "a repeated number stops an import, and a repeated title is pointed out" {
   tab = open_with([])
   tab.click("Objects")
   headings = "Title,Number,Institution,City,Material\n"
-  choose_file(tab, ".csv", headings + "A,7,M,L,brass\nB,7,M,L,brass\n")
-  expect tab.texts(css("dialog li")) == ["Row 3: it has the same institution and number as row 2."]
-  tab.click("Close")
+  expect import_csv(tab, headings + "A,7,M,L,brass\nB,7,M,L,brass\n")
+    == ["Row 3: it has the same institution and number as row 2."]
   expect tab.is_disabled("Undo")
-  choose_file(tab, ".csv", headings + "A,,M,L,brass\n".repeat(3))
+  expect import_csv(tab, headings + "A,,M,L,brass\n".repeat(3)) == []
   expect tab.is_visible(
     "These rows repeat a title, with no number to tell the two apart, and were added as other objects: 3 and 4."
   )
@@ -48,18 +46,14 @@ test "a repeated number stops an import, and a repeated title is pointed out" {
 
 test "another plaque doesn't overwrite the one that's there, and can be added with a number" {
   tab = open_with([sized(plaque("Plaque", value: 1_400_000), 49, 38, 8)])
-  before = saved_project(tab)
   tab.click("Objects")
   headings = "Title,Institution,City,Material,Height cm,Width cm,Depth cm,Value,Number\n"
   row = "Plaque,Mill Museum,Leeds,brass,43,20,5,420000,"
-  choose_file(tab, ".csv", headings + row)
-  expect tab.has_text(css("dialog li"), "Row 2: it has no number") and saved_project(tab) == before
-  tab.click("Close")
-  choose_file(tab, ".csv", headings + row + "A2")
+  expect import_csv(tab, headings + row) is [problem]
+    and problem.starts_with("Row 2: it has no number")
+  expect import_csv(tab, headings + row + "A2") == []
   expect cells_in(tab, 5) == ["$1,400,000", "$420,000"]
 }
-
-fn total(tab: BrowserTab) -> Text { headline(tab)[2] }
 
 // The objects that are shipped, those that are unresolved, and the total.
 fn outcome(tab: BrowserTab) -> List<Text> { tab.texts(css(".figures dd"))[..2] + [total(tab)] }
@@ -73,50 +67,38 @@ const measured_plaque = "Plaque,Mill Museum,Leeds,brass,49,38,8,17,1400000,2027-
 fn open_with_measured_plaque() -> BrowserTab {
   tab = open_with([])
   tab.click("Objects")
-  choose_file(tab, ".csv", "{plaques}\n{measured_plaque}\n")
+  expect import_csv(tab, "{plaques}\n{measured_plaque}\n") == []
   tab
 }
 
-// Imports two rows, in each order in turn.
-fn import_both(tab: BrowserTab, headings: Str, one: Str, other: Str) {
-  rows = each("{one}\n{other}", "{other}\n{one}")
-  choose_file(tab, ".csv", "{headings}\n{rows}\n")
+// A file of two rows. The test is run with them in each order.
+fn either_way_up(headings: Str, one: Str, other: Str) -> Text {
+  each("{headings}\n{one}\n{other}\n", "{headings}\n{other}\n{one}\n")
 }
 
 test "a plaque that isn't measured yet is added beside the one that is, and only once" {
   tab = open_with_measured_plaque()
-  import_both(tab, plaques, unmeasured_plaque, measured_plaque)
+  expect import_csv(tab, either_way_up(plaques, unmeasured_plaque, measured_plaque)) == []
   expect outcome(tab) == ["1 object", "1 more unresolved", "$11,699"]
   before = saved_project(tab)
-  import_both(tab, plaques, unmeasured_plaque, measured_plaque)
+  expect import_csv(tab, either_way_up(plaques, unmeasured_plaque, measured_plaque)) == []
   expect tab.is_visible("Added 0 objects, and updated 2.") and saved_project(tab) == before
 }
 
 test "the row with a plaque's measurements revalues it, beside one that has none" {
   tab = open_with_measured_plaque()
-  import_both(tab, plaques, unmeasured_plaque, measured_plaque.replace("1400000", "1500000"))
+  revalued = measured_plaque.replace("1400000", "1500000")
+  expect import_csv(tab, either_way_up(plaques, unmeasured_plaque, revalued)) == []
   expect outcome(tab) == ["1 object", "1 more unresolved", "$12,049"]
   expect saved_project(tab).artworks.map(it => it.details.value) == [some(1_500_000), none]
 }
 
 test "the row with a plaque's measurements lays it flat, beside one that has none" {
   tab = open_with_measured_plaque()
-  import_both(tab, "{plaques},Lying flat", "{unmeasured_plaque},", "{measured_plaque},yes")
+  file = either_way_up("{plaques},Lying flat", "{unmeasured_plaque},", "{measured_plaque},yes")
+  expect import_csv(tab, file) == []
   expect outcome(tab) == ["1 object", "1 more unresolved", "$11,719"]
   expect saved_project(tab).artworks.map(it => it.details.is_flat) == [true, false]
-}
-
-// Imports a file, and returns the problems that are listed. If there are any, nothing has changed.
-fn problems_with(tab: BrowserTab, text: Str) -> List<Text> {
-  before = tab.stored(:local, "bringing-them-home")
-  choose_file(tab, ".csv", text)
-  problems = tab.texts(css("dialog li"))
-  if not problems.is_empty() {
-    expect tab.stored(:local, "bringing-them-home") == before
-    tab.click("Close")
-  }
-
-  problems
 }
 
 fn drummer(title: Str, number: Str, height: Int) -> Text {
@@ -125,12 +107,12 @@ fn drummer(title: Str, number: Str, height: Int) -> Text {
 
 test "a fragment doesn't overwrite another that has its number, and is added under its own" {
   tab = open_tab("/?screen=objects")
-  choose_file(tab, ".csv", drummer("Drummer (upper half)", "13.9", 24))
-  expect problems_with(tab, drummer("Drummer (lower half)", "13.9", 23)) == [
+  expect import_csv(tab, drummer("Drummer (upper half)", "13.9", 24)) == []
+  expect import_csv(tab, drummer("Drummer (lower half)", "13.9", 23)) == [
     "Row 2: it would change both the title and the measurements of “Drummer (upper half)”, which has its number. If it's the same object, correct it on the page. If it's another, give it its own number.",
   ]
 
-  choose_file(tab, ".csv", drummer("Drummer (lower half)", "13.9b", 23))
+  expect import_csv(tab, drummer("Drummer (lower half)", "13.9b", 23)) == []
   expect saved_project(tab).artworks[27..].map(it => Text(it.details.title))
     == ["Drummer (upper half)", "Drummer (lower half)"]
 }
@@ -138,8 +120,8 @@ test "a fragment doesn't overwrite another that has its number, and is added und
 test "a numbered row that changes just the title, or just the measurements, updates its object" {
   (title, height) = each(("Drummer (top)", 24), ("DRUMMER (upper half)", 23))
   tab = open_tab("/?screen=objects")
-  choose_file(tab, ".csv", drummer("Drummer (upper half)", "13.9", 24))
-  choose_file(tab, ".csv", drummer(title, "13.9", height))
+  expect import_csv(tab, drummer("Drummer (upper half)", "13.9", 24)) == []
+  expect import_csv(tab, drummer(title, "13.9", height)) == []
   expect saved_project(tab).artworks[27..]
       .map(it => "{it.details.title} {it.details.height else 1}")
     == ["{title} {height}.0"]
@@ -166,10 +148,10 @@ test "an export from before a renaming is refused, until its rows have the new n
   tab.click("Lenders")
   set(tab, "Name of {was}", now)
   tab.click("Objects")
-  problems = problems_with(tab, exported)
+  problems = import_csv(tab, exported)
   expect row_numbers(problems) == rows and problems.all(it => it.contains(holder))
   expect saved_project(tab).artworks.size == 27 and total(tab) == "$164,902"
-  choose_file(tab, ".csv", exported.replace(was, now))
+  expect import_csv(tab, exported.replace(was, now)) == []
   expect tab.is_visible("Added 0 objects, and updated 27.") and total(tab) == "$164,902"
 }
 
@@ -177,12 +159,12 @@ test "an object isn't added at a second institution, unless a measurement shows 
   tab = open_tab("/?screen=objects")
   start = "Title,Number,Institution,City,Material,Height cm,Width cm,Depth cm\nHorn player,TM 49.46,Mill Museum,Leeds,brass,"
   for sides in ["62,24,18", ",,"] {
-    expect problems_with(tab, start + sides) == [
+    expect import_csv(tab, start + sides) == [
       "Row 2: “Horn player” is already in the budget with that number, at Thameside Museum in London. If it's the same object, put that institution and city in the row. If it's another, add it on the page.",
     ]
   }
 
-  choose_file(tab, ".csv", start + "60,24,18")
+  expect import_csv(tab, start + "60,24,18") == []
   expect saved_project(tab).artworks.size == 28
 }
 
@@ -190,7 +172,7 @@ const cut_file = "Title,Number,Institution,City,Value,Release date\nHead of a Qu
 
 test "a file that's cut short in a value is refused, and the head stays unresolved" {
   tab = open_tab("/?screen=objects")
-  expect problems_with(tab, cut_file) == [
+  expect import_csv(tab, cut_file) == [
     "Row 2: it has fewer cells than there are columns, and the file ends there with no line break. The file may have been cut short.",
   ]
 
@@ -200,6 +182,6 @@ test "a file that's cut short in a value is refused, and the head stays unresolv
 
 test "a last row is taken if it has all its cells, or a line break" {
   tab = open_tab("/?screen=objects")
-  choose_file(tab, ".csv", cut_file + each("00,2027-07-19", "00,", "00\n", "00\r\n"))
+  expect import_csv(tab, cut_file + each("00,2027-07-19", "00,", "00\n", "00\r\n")) == []
   expect tab.is_visible("Added 0 objects, and updated 1.") and total(tab) == "$164,902"
 }

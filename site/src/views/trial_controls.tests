@@ -1,6 +1,6 @@
 import test_tabs { BrowserTab, css }
 import ../rules/samples { plaque }
-import ../visits { headline, open_with }
+import ../visits { headline, open_with, total }
 
 with test_tabs
 
@@ -14,9 +14,9 @@ test "a longer wait is tried without being saved, and then kept" {
   expect outcome(tab)
     == ["On these terms, 2 objects would go in 1 shipment for $7,702, which is $6,348 less."]
   expect tab.texts(css(".leaves")) == ["Leaves 3 Jun 2027"]
-  expect headline(tab)[2] == "$14,050" and tab.is_disabled("Undo")
+  expect total(tab) == "$14,050" and tab.is_disabled("Undo")
   tab.click("Keep these terms")
-  expect headline(tab)[2] == "$7,702" and outcome(tab) == []
+  expect total(tab) == "$7,702" and outcome(tab) == []
   tab.click("Undo")
   expect tab.count(css(".shipment")) == 2 and outcome(tab) == []
 }
