@@ -1,5 +1,6 @@
 import test_tabs { BrowserTab, css, open_tab }
 import ./rules/samples { booked, plaque, project_of, sized, weighing }
+import ./rules/units { Name }
 import ./visits { add_new_plaque, book, on_card, open_project, open_with }
 
 with test_tabs
@@ -90,6 +91,13 @@ test "an object that waits names only what's missing from its own set" {
 
   expect tab.texts(css(".unresolved .reason"))[0]
     == "It waits for the details of “B”, so that the set can travel together."
+}
+
+test "an object that waits names three others, and counts any more" {
+  titles: List<Name> = ["B", "C", "D", "E"]
+  awaited = titles.map(title => plaque(title, value: none, set: "Five"))
+  expect open_with([plaque("A", set: "Five")] + awaited).texts(css(".unresolved .reason"))[0]
+    == "It waits for the details of “B”, “C”, “D” and 1 more, so that the set can travel together."
 }
 
 fn note_on(tab: BrowserTab, set: Str) -> List<Text> {

@@ -236,3 +236,19 @@ test "what Export CSV gave can be imported over a booking, and changes nothing" 
   expect import_csv(tab, tab.downloads()[0].text()) == []
   expect tab.is_visible("Added 0 objects, and updated 27.") and tab.is_disabled("Undo")
 }
+
+test "three objects that can't be removed are named, and any more are counted" {
+  tab = open_booked("Objects")
+  for title in [
+    "Plaque: Oba with attendants", "Plaque: Warrior chief", "Plaque: Portuguese trader",
+    "Plaque: Mudfish", "Hip pendant of a leopard's face", "Horn player",
+  ] {
+    tab.click(in_row(title, role(:checkbox)))
+  }
+
+  tab.click("Remove")
+  named = ["Oba with attendants", "Warrior chief", "Portuguese trader"].map(
+    subject => "London 1 is booked, so “Plaque: {subject}” can't be removed."
+  )
+  expect tab.is_visible("{named.join(" ")} And 3 more.") and saved_project(tab).artworks.size == 27
+}

@@ -46,17 +46,17 @@ pub fn fill(tab: BrowserTab, fields: [(Str, Str)]) {
   for (label, text) in fields { tab.type(role(:field, label), text) }
 }
 
-// Chooses a file that has this text, in the file field that accepts its extension.
-pub fn choose_file(tab: BrowserTab, extension: Str, text: Str) {
-  tab.add_file("chosen{extension}", "text/plain", text.bytes)
+// Chooses a file that has these contents, in the file field that accepts its extension.
+pub fn choose_file(tab: BrowserTab, extension: Str, contents: [u8]) {
+  tab.add_file("chosen{extension}", "text/plain", contents)
   tab.type(css(`input[accept^="` + extension + `"]`), "chosen{extension}")
 }
 
 // Imports a CSV file, and returns the problems that are listed. If there are any, it checks that
 // nothing has changed, and closes the list.
-pub fn import_csv(tab: BrowserTab, text: Str) -> List<Text> {
+pub fn import_csv(tab: BrowserTab, contents: [u8]) -> List<Text> {
   before = saved_text(tab)
-  choose_file(tab, ".csv", text)
+  choose_file(tab, ".csv", contents)
   problems = tab.texts(css("dialog li"))
   if not problems.is_empty() {
     expect saved_text(tab) == before

@@ -1,6 +1,8 @@
-import test_tabs { BrowserTab, css }
+import test_tabs { BrowserTab, css, open_tab }
 import ../rules/samples { plaque, project_of }
-import ../visits { headline, open_project, open_with, saved_project, set, styles }
+import ../visits {
+  book, headline, on_card, open_project, open_with, saved_project, set, styles, total,
+}
 
 with test_tabs
 
@@ -59,4 +61,23 @@ test "only an institution with no objects can be removed, and its city goes with
   tab.click("Lenders")
   tab.click("Remove")
   expect saved_project(tab) == project_of([plaque("A")]) and not tab.is_visible("Remove")
+}
+
+test "a city's bookings are renamed with it, and a name is only taken within its own city" {
+  tab = open_tab("/")
+  book(tab, "London 1", "2027-04-28")
+  tab.click("Lenders")
+  set(tab, "Name of London", "Southwark")
+  tab.click("Shipments")
+  expect [1, 2, 3].map(number => on_card(tab, "Southwark {number}", "header :is(.badge, .leaves)"))
+    == [["Booked", "Leaves 28 Apr 2027"], ["Leaves 20 Sep 2027"], ["Leaves 20 Sep 2027"]]
+  expect total(tab) == "$164,902"
+
+  tab.click("Lenders")
+  before = saved_project(tab)
+  set(tab, "Name of Harcourt College", "thameside museum")
+  expect tab.is_visible("There's already one called “thameside museum”.")
+  expect saved_project(tab) == before
+  set(tab, "Name of Harcourt College", "Rijnoever Museum")
+  expect saved_project(tab).lenders[1].name == "Rijnoever Museum"
 }

@@ -185,3 +185,29 @@ test "a last row is taken if it has all its cells, or a line break" {
   expect import_csv(tab, cut_file + each("00,2027-07-19", "00,", "00\n", "00\r\n")) == []
   expect tab.is_visible("Added 0 objects, and updated 1.") and total(tab) == "$164,902"
 }
+
+const fewest_headings = "Title,Institution,City,Material\n"
+
+test "twelve problems are listed, and any more are counted" {
+  (rows, rest): (Size, List<Text>) = each((14, ["And 2 more."]), (12, []))
+  expect import_csv(open_with([]), fewest_headings + "Plaque,Mill Museum,,brass\n".repeat(rows))
+    == List.filled_by(12, at => "Row {at + 2}: it needs a city.") + rest
+}
+
+test "twelve rows that repeat a title are named, and any more are counted" {
+  tab = open_with([])
+  expect import_csv(tab, fewest_headings + "Plaque,Mill Museum,Leeds,brass\n".repeat(15)) == []
+  expect tab.is_visible("Added 15 objects, and updated 0.")
+  expect outcome(tab) == ["0 objects", "15 more unresolved", "$0"]
+  expect tab.is_visible(
+    "These rows repeat a title, with no number to tell the two apart, and were added as other objects: 3, 4, 5, 6, 7, 8, 9, 10, 11, 12, 13, 14 and 2 more."
+  )
+}
+
+test "a file in Latin-1 is refused, with advice on saving it" {
+  tab = open_with([])
+  e_circumflex: [u8] = [0xea]
+  file = concat([fewest_headings, "T", e_circumflex, "te,Mill Museum,Leeds,brass\n"])
+  expect import_csv(tab, file) == ["It can't be read as text. In Excel, save it as “CSV UTF-8”."]
+  expect saved_project(tab).artworks == []
+}

@@ -1,7 +1,7 @@
-import test_tabs { css, role }
+import test_tabs { css, open_tab, role }
 import ../rules/samples { day, plaque }
 import ../rules/terms { Padding, Terms }
-import ../visits { headline, open_with, saved_project, set }
+import ../visits { crate_with, headline, import_csv, open_with, saved_project, set, total }
 
 with test_tabs
 
@@ -107,4 +107,44 @@ test "an entry isn't lost by going straight to another screen" {
   tab.type(role(:field, "Tallest crate"), "65")
   tab.click("Shipments")
   expect tab.texts(css(".unresolved h3")) == ["A"]
+}
+
+test "another currency converts nothing, and is the only one that a file may use" {
+  tab = open_tab("/?screen=terms")
+  tab.type("Amounts are in", "Pounds sterling")
+  expect total(tab) == "£164,902" and tab.is_visible(role(:field, "Naira for £1"))
+  tab.click("Objects")
+  door =
+    "Title,Number,Institution,City,Value\nCarved palace door,III 9020,Museum am Spreeufer,Berlin"
+  expect import_csv(tab, "{door},\"$500,000\"\n")
+    == ["Row 2: Value is “$500,000”, but should be a whole amount in the budget's currency."]
+  expect import_csv(tab, "{door},\"£500,000\"\n") == []
+  expect tab.is_visible("Added 0 objects, and updated 1.")
+  expect saved_project(tab).artworks[18].details.value == 500_000
+
+  tab.click("Terms")
+  tab.type("Amounts are in", "Naira")
+  expect total(tab) == "₦164,902" and not tab.has_text(css("main"), "Naira for")
+  expect tab.texts(css(".figures .home > *")) == ["Benin City bears", "₦76,128"]
+}
+
+test "a crate that's too long is still shipped if it's within the widest, as it can be turned" {
+  tab = open_tab("/?screen=terms")
+  set(tab, "Longest crate", "100")
+  tab.click("Shipments")
+  expect crate_with(tab, "London 2", "Male leopard")[0].starts_with("108 × 42 × 83 cm")
+  expect crate_with(tab, "London 3", "Female leopard")[0].starts_with("106 × 42 × 82 cm")
+  expect total(tab) == "$158,029"
+
+  tab.click("Terms")
+  set(tab, "Widest crate", "100")
+  tab.click("Shipments")
+  for title in ["Male leopard", "Female leopard"] {
+    expect tab.has_text(
+      css(".unresolved li", showing: title),
+      "the carrier takes up to 100 × 100 × 160 cm",
+    )
+  }
+
+  expect total(tab) == "$127,493"
 }
