@@ -183,7 +183,7 @@ Of flying apart, in [flights.stet](site/src/rules/flights.stet):
   worth more than the limit. There's one warning, with all those shipments and their joint value.
 - Each of those shipments is told to fly apart from the others, and no other shipment is.
 
-Of an import, in [catalogue.stet](site/src/rules/catalogue.stet):
+Of an import, in [importing.stet](site/src/rules/spreadsheet/importing.stet):
 
 - It never changes a height, width or depth that an unnumbered object already has.
 - It removes no object, and never changes both an object's title, capitals aside, and a height,

@@ -1,7 +1,7 @@
 // The files that the page hands over.
 import browser
 import json
-import ./rules/catalogue
+import ./rules/spreadsheet/exporting
 import ./statement
 import ./store
 
@@ -9,7 +9,7 @@ pub fn budget() {
   spreadsheet("budget.csv", statement.to_csv(store.costed, store.planned, store.current))
 }
 
-pub fn objects() { spreadsheet("objects.csv", catalogue.write(store.current)) }
+pub fn objects() { spreadsheet("objects.csv", exporting.write(store.current)) }
 
 pub fn whole_project() {
   Files.download(File([json.encode(store.current)], "bringing-them-home.json"))

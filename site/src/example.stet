@@ -1,8 +1,8 @@
 // What a first visit shows. The kinds of object are real, but the institutions, the numbers and the
 // agreements are all invented.
-import ./rules/catalogue
 import ./rules/lenders { Agreement, City }
 import ./rules/project { Project }
+import ./rules/spreadsheet/importing
 import ./rules/units { Fee, Rate }
 
 pub const example_title = "An example, with invented lenders and figures"
@@ -14,7 +14,7 @@ const id_seed = 1897
 
 // This isn't a constant, since the prover can't show that a constant's names aren't blank.
 pub fn example() -> Project {
-  imported = catalogue.read_into(project.empty(), objects) catch _ { panic("example.csv is wrong") }
+  imported = importing.read_into(project.empty(), objects) catch _ { panic("example.csv is wrong") }
   var made = copy imported.project
   made.title = example_title
   made.terms.naira_per_unit = 1500

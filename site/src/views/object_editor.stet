@@ -4,7 +4,7 @@ import editing { Draft }
 import form_state
 import widgets/toasts
 import ../rules/artworks { Details, Form }
-import ../rules/catalogue { is_number_repeated }
+import ../rules/identities { is_number_repeated }
 import ../rules/project { Entry }
 import ../rules/terms { Material, Thickness }
 import ../store

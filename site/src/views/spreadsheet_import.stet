@@ -3,7 +3,8 @@ import icons { Icon }
 import uploads
 import widgets/dialog
 import widgets/toasts
-import ../rules/catalogue { Column }
+import ../rules/spreadsheet/columns { Column }
+import ../rules/spreadsheet/importing
 import ../store
 import ../wording
 
@@ -20,7 +21,7 @@ pub view SpreadsheetImport() {
       return
     }
 
-    imported = catalogue.read_into(store.current, text) catch rejected {
+    imported = importing.read_into(store.current, text) catch rejected {
       @problems = rejected.problems
       return
     }

@@ -1,11 +1,12 @@
 // Imports among objects that have one title or one number. The details are drawn from so few that
 // rows and objects often agree.
 import random
-import ./artworks { Details }
-import ./catalogue { read_into }
-import ./project { Entry, Project }
-import ./samples { project_of }
-import ./units { Length, Name, Value }
+import ../artworks { Details }
+import ../project { Entry, Project }
+import ../samples { project_of }
+import ../units { Length, Name, Value }
+import ./exporting
+import ./importing { read_into }
 
 const titles: List<Name> = ["Plaque", "Plaque", "Plaque", "PLAQUE", "Bell"]
 const lengths: List<Length?> = [none, 20, 40]
@@ -115,7 +116,7 @@ test "a twin is added beside a row that leaves no doubt which is the plaque that
 
 test "an unmeasured plaque can be added to an export that already has one" {
   before = project_of([Entry { details: Details { title: "Plaque" }, institution: "M", city: "L" }])
-  imported = read_into(before, catalogue.write(before) + "Plaque,,M,L,,,brass\n")
+  imported = read_into(before, exporting.write(before) + "Plaque,,M,L,,,brass\n")
   expect (imported.added, imported.updated) == (1, 1)
 }
 

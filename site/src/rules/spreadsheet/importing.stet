@@ -1,31 +1,14 @@
-// The list of objects as a spreadsheet, in both directions.
+// Reads a CSV file's rows into the list of objects.
 import csv
 import unicode
-import ../explanations { why_refused }
-import ./artworks { Artwork, Details, Form }
-import ./cells { read_amount, read_date, read_yes_or_no }
-import ./matching { Cells, Match, could_be, match_up }
-import ./obstacles { Obstacle, obstacles_in, turned_in }
-import ./project { Entry, Project, is_same_name, tidy }
-import ./terms { Material }
-import ./units { Day, Hundredths, Length, Name, Tenths, Value, Weight }
-
-pub table Column | heading: Str   | wanted: Str {
-  title          | "Title"        | "a title"
-  number         | "Number"       | "an accession number"
-  institution    | "Institution"  | "an institution"
-  city           | "City"         | "a city"
-  set            | "Set"          | "a set's name"
-  form           | "Form"         | "a form such as plaque, head, figure, tusk or other"
-  material       | "Material"     | "brass, iron, ivory, wood, terracotta, beads or textile"
-  height         | "Height cm"    | "0.1 to 2000 cm, to one decimal place"
-  width          | "Width cm"     | "0.1 to 2000 cm, to one decimal place"
-  depth          | "Depth cm"     | "0.1 to 2000 cm, to one decimal place"
-  weight         | "Weight kg"    | "0.01 to 20000 kg, to two decimal places"
-  value          | "Value"        | "a whole amount in the budget's currency"
-  release        | "Release date" | "a date such as 2027-03-04 or 4 March 2027"
-  lying_flat     | "Lying flat"   | "yes or no"
-}
+import ../../explanations { why_refused }
+import ../artworks { Artwork, Details }
+import ../identities { Identity, identity, possible_repeats }
+import ../obstacles { Obstacle, obstacles_in, turned_in }
+import ../project { Entry, Project, is_same_name, tidy }
+import ../units { Name }
+import ./columns { Column, cell_text, column_headed, with_cell }
+import ./matching { Cells, could_be, match_up }
 
 pub data Imported {
   project: Project,
@@ -46,45 +29,6 @@ type Row = Map<Column, Text>
 
 // A row that isn't blank. `named` has just its title, number, institution and city.
 data Line { number: Int, row: Row, named: Entry }
-
-pub fn write(entered: Project) -> Text {
-  var out = csv.Writer.for_people(',', Column.all.map(format_of))
-  out.write_row(Column.all.map(column => "{column.heading}"))
-  for artwork in entered.artworks {
-    entry = entered.entry(artwork)
-    out.write_row(Column.all.map(column => cell_text(entry, column)))
-  }
-
-  out.take_text()
-}
-
-// A spreadsheet would save 1972.340 as 1972.34, and a date in its own order. So these cells are
-// marked as text, by a ' that the import takes off again.
-table format_of(column: Column) -> csv.ColumnFormat {
-  :number or :value or :release           => :codes
-  :title or :institution or :city or :set => :words
-  else                                    => :general
-}
-
-fn cell_text(entry: Entry, column: Column) -> Text {
-  details = entry.details
-  match column {
-    :title => details.title
-    :number => details.number
-    :institution => entry.institution
-    :city => entry.city
-    :set => entry.set
-    :form => details.form.label
-    :material => details.material.label
-    :height => details.height.map(it => "{it}") else ""
-    :width => details.width.map(it => "{it}") else ""
-    :depth => details.depth.map(it => "{it}") else ""
-    :weight => details.weight.map(it => "{it}") else ""
-    :value => details.value.map(it => "{it}") else ""
-    :release => details.release.map(it => "{it}") else ""
-    :lying_flat => if details.is_flat { "yes" } else { "no" }
-  }
-}
 
 // Each unnumbered object is still there, with no number and with any measurement that it had.
 spec fn keeps_unnumbered(after: Project, before: Project) -> Bool {
@@ -198,21 +142,6 @@ fn value_in(entered: Project, id: Int) -> Int {
   entered.artwork(id)?.details.value else panic("a booked object has a value")
 }
 
-// The positions of the objects that have an earlier one's institution and title, where either has
-// no number. Many objects are called just "Plaque", so these are only pointed out.
-fn possible_repeats(artworks: [Artwork]) -> Set<Int> {
-  var titles = Set<(Int, Text)>(), unnumbered = Set<(Int, Text)>(), found = Set<Int>()
-  for at, artwork in artworks {
-    title = (artwork.lender, unicode.name_key(artwork.details.title))
-    has_number = not artwork.details.number.is_empty()
-    if unnumbered.has(title) or (titles.has(title) and not has_number) { found.add(at) }
-    if not has_number { unnumbered.add(title) }
-    titles.add(title)
-  }
-
-  found
-}
-
 // Each row has the number that a spreadsheet shows beside it, which counts blank lines too.
 fn numbered_rows(text: Str) -> List<(Int, List<Text>)> {
   var reader = csv.reader(text, separator_in(text)), rows = List<(Int, List<Text>)>()
@@ -231,13 +160,6 @@ fn separator_in(text: Str) -> csv.Separator {
 
   // The file will be refused, and a guess helps to say what else is wrong with it.
   csv.guess_separator(text)
-}
-
-fn column_headed(heading: Str) -> Column? {
-  plain = heading.replace("(", "").replace(")", "")
-  Column.all.first_where(
-    column => is_same_name(column.heading, plain) or is_same_name(column.name, plain)
-  )
 }
 
 // Spreadsheets often save empty columns, so one that has no heading only counts if it's filled in.
@@ -299,35 +221,16 @@ fn line_of(number: Int, columns: [Column?], cells: [Text]) -> Line? {
   Line { number, row, named }
 }
 
-// An object is known by its institution and its number, or by its title if it has no number.
-type Identity = List<Text>
-
-fn identity(entry: Entry) -> Identity {
-  number = entry.details.number
-  title = if number.is_empty() { "{entry.details.title}" } else { "" }
-  [
-    unicode.name_key(entry.city),
-    unicode.name_key(entry.institution),
-    unicode.name_key(number),
-    unicode.name_key(title),
-  ]
-}
-
-// Whether more than one object has this one's city, institution and number.
-pub fn is_number_repeated(entered: Project, entry: Entry) -> Bool {
-  if unicode.trim(entry.details.number).is_empty() { return false }
-  wanted = identity(entry)
-  entered.artworks.count(artwork => identity(entered.entry(artwork)) == wanted) > 1
-}
-
 // What a row is for. A `repeat` is a new object that has the identity of another row, and one
 // that's `elsewhere` is in the budget already, under another institution or city.
 type Target = update(id: Int) | add | repeat(of_row: Int) | elsewhere(known: Entry) | unsure
 
 // Returns each row's target, by the row's number.
 fn targets_of(lines: [Line], entered: Project) -> Map<Int, Target> {
-  var groups = Map<Identity, List<Line>>(), known = Map<Identity, List<Artwork>>()
+  var groups = Map<Identity, List<Line>>()
+  var known = Map<Identity, List<Artwork>>()
   for line in lines { groups.get_or_insert(identity(line.named), []).push(line) }
+
   var by_number = Map<(Text, Text), List<Entry>>()
   for artwork in entered.artworks {
     entry = entered.entry(artwork)
@@ -490,40 +393,4 @@ fn filled(take start: Entry, row: Row, symbol: Str, is_new: Bool = false) -> Ent
 
   if not problems.is_empty() { fail Rejected { problems } }
   entry
-}
-
-fn with_cell(take start: Entry, column: Column, text: Str, symbol: Str) -> Entry? {
-  // Reading the tick leaves the measurements, and every other detail, as they were recorded.
-  claim if column == :lying_flat and result is some(next) {
-    next.details == Details { ..start.details, is_flat: next.details.is_flat }
-  }
-
-  var entry = start
-  edit details = entry.details
-  match column {
-    :institution | :city | :number => {}
-    :title => details.title = try Name.of(text)
-    :set => entry.set = text
-    :form => details.form = try Form.all.first_where(form => is_among(text, form.label))
-    :material => details.material = try read_material(text)
-    :height => details.height = try Length.of(try Tenths.read(text))
-    :width => details.width = try Length.of(try Tenths.read(text))
-    :depth => details.depth = try Length.of(try Tenths.read(text))
-    :weight => details.weight = try Weight.of(try Hundredths.read(text))
-    :value => details.value = try Value.of(try read_amount(text, symbol))
-    :release => details.release = try Day.of(try read_date(text))
-    :lying_flat => details.is_flat = try read_yes_or_no(text)
-  }
-
-  entry
-}
-
-fn read_material(text: Str) -> Material? {
-  if is_among(text, "bronze or metal") { return :metal }
-  Material.all.first_where(material => is_among(text, material.label))
-}
-
-// A label such as "Brass or iron" is matched whole, or by either of its halves.
-fn is_among(text: Str, label: Str) -> Bool {
-  is_same_name(text, label) or label.split_text(" or ").any(half => is_same_name(text, half))
 }

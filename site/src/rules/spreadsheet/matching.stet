@@ -1,6 +1,6 @@
 // Decides which object each row of a spreadsheet is for, among rows and objects that all have one
 // number, or one title and no number. The order of the rows says nothing, since lists get sorted.
-import ./catalogue { Column }
+import ./columns { Column }
 
 // Each cell is written in a standard way, so that they can be compared. None is blank.
 pub type Cells = Map<Column, Text>

@@ -1,7 +1,11 @@
 import random
 import time
-import ../wording
-import ./samples { day, lying_flat, plaque, project_of, sized }
+import ../../wording
+import ../identities { is_number_repeated }
+import ../samples { day, lying_flat, plaque, project_of, sized }
+import ../units { Length, Value }
+import ./columns { Column, cell_text }
+import ./exporting { write }
 
 fn problems(text: Str) -> List<Text> {
   _ = read_into(project.empty(), text) catch rejected { return rejected.problems }
