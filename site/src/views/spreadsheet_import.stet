@@ -3,6 +3,7 @@ import icons { Icon }
 import uploads
 import widgets/dialog
 import widgets/toasts
+import ../import_messages { message_for }
 import ../rules/spreadsheet/columns { Column }
 import ../rules/spreadsheet/importing
 import ../store
@@ -21,8 +22,8 @@ pub view SpreadsheetImport() {
       return
     }
 
-    imported = importing.read_into(store.current, text) catch rejected {
-      @problems = rejected.problems
+    imported = importing.read_into(store.current, text) catch refusal {
+      @problems = refusal.problems.map(problem => message_for(problem, store.current))
       return
     }
 

@@ -1,7 +1,6 @@
 // Reads a CSV file's rows into the list of objects.
 import csv
 import unicode
-import ../../explanations { why_refused }
 import ../artworks { Artwork, Details }
 import ../identities { Identity, identity, possible_repeats }
 import ../obstacles { Obstacle, obstacles_in, turned_in }
@@ -9,6 +8,7 @@ import ../project { Entry, Project, is_same_name, tidy }
 import ../units { Name }
 import ./columns { Column, cell_text, column_headed, with_cell }
 import ./matching { Cells, could_be, match_up }
+import ./problems { Fault, ImportRefusal, Problem, refusal_of }
 
 pub data Imported {
   project: Project,
@@ -19,10 +19,6 @@ pub data Imported {
   // The rows that were added though they repeat a title, with no number to tell the two apart.
   namesakes: List<Int> = [],
 }
-
-pub data Rejected { problems: List<Text> }
-
-const cut_short: Text = "it has fewer cells than there are columns, and the file ends there with no line break. The file may have been cut short."
 
 // A row's cells, without the blank ones.
 type Row = Map<Column, Text>
@@ -56,32 +52,28 @@ spec fn keeps_measurements(has: Details, had: Details) -> Bool {
 
 // Adds a spreadsheet's rows to a project. A row for an object that's already there updates it, and
 // its blank cells erase nothing. If any row can't be read, or would break a booking, none is taken.
-pub fn read_into(before: Project, text: Str) -> Imported fails Rejected {
+pub fn read_into(before: Project, text: Str) -> Imported fails ImportRefusal {
   claim if succeeds { keeps_unnumbered(result.project, before) }
   claim if succeeds { overwrites_none(result.project, before) }
   claim if succeeds { result.project.bookings == before.bookings }
 
-  rows = numbered_rows(text) catch problem {
-    hint = if problem.kind is :unclosed_quote { " The file may have been cut short." } else { "" }
-    fail Rejected { problems: ["This isn't a CSV file that can be read: {problem}.{hint}"] }
-  }
-
-  (_, headings) = rows.first() else fail Rejected { problems: ["The file is empty."] }
+  rows = numbered_rows(text) catch error { fail refusal_of(none, [:not_csv(error)]) }
+  (_, headings) = rows.first() else fail refusal_of(none, [:empty_file])
   columns = headings.map(heading => column_headed(heading))
   check_columns(columns)
 
   var imported = Imported { project: before, ignored: unused_columns(headings, rows[1..]) }
-  var lines = List<Line>(), problems = List<(Int, Text)>()
+  var lines = List<Line>(), problems = List<Problem>()
   unended_row = if text.ends_with("\n") or text.ends_with("\r") { none } else { rows.last()?.0 }
   for (number, cells) in rows[1..] {
     // Its last cell could be half of a figure, such as 65000 for 6500000.
     if number == unended_row and cells.size < columns.size {
-      problems.push((number, cut_short))
+      problems.push(Problem { row: number, fault: :cut_short })
       continue
     }
 
-    line = line_of(number, columns, cells) catch rejected {
-      problems.append(rejected.problems.map(problem => (number, problem)))
+    line = line_of(number, columns, cells) catch refusal {
+      problems.append(refusal.problems)
       continue
     }
 
@@ -90,16 +82,15 @@ pub fn read_into(before: Project, text: Str) -> Imported fails Rejected {
 
   targets = targets_of(lines, before)
   for line in lines {
-    _ = imported.take_line(line, targets[line.number], before) catch rejected {
-      problems.append(rejected.problems.map(problem => (line.number, problem)))
+    _ = imported.take_line(line, targets[line.number], before) catch refusal {
+      problems.append(refusal.problems)
     }
   }
 
   // Bookings are judged once every row is in, since one row may make room for another's value.
   problems.append(booking_problems(imported.project, before, targets))
   if not problems.is_empty() {
-    problems.sort_by(((number, _)) => number)
-    fail Rejected { problems: problems.map(((number, problem)) => "Row {number}: {problem}") }
+    fail ImportRefusal { problems: problems.sorted_by(it => it.row else 0) }
   }
 
   doubtful = possible_repeats(imported.project.artworks)
@@ -110,17 +101,14 @@ pub fn read_into(before: Project, text: Str) -> Imported fails Rejected {
   imported
 }
 
-// Says what's in the way of the bookings, beside the number of each row that's to blame.
-fn booking_problems(
-  after: Project,
-  before: Project,
-  targets: Map<Int, Target>,
-) -> List<(Int, Text)> {
-  var problems = List<(Int, Text)>()
-  for obstacle in obstacles_in(after) {
-    for number, target in targets {
-      if target is :update(id) and is_to_blame(id, obstacle, after, before) {
-        problems.push((number, why_refused(obstacle, before)))
+// Says what's in the way of the bookings, for each row that's to blame.
+fn booking_problems(after: Project, before: Project, targets: Map<Int, Target>) -> List<Problem> {
+  var problems = List<Problem>()
+  for obstacle in take obstacles_in(after) {
+    shared = Frozen.of(obstacle)
+    for row, target in targets {
+      if target is :update(id) and is_to_blame(id, shared.value, after, before) {
+        problems.push(Problem { row, fault: :breaks_booking(shared) })
       }
     }
   }
@@ -177,32 +165,26 @@ fn unused_columns(headings: [Text], rows: [(Int, List<Text>)]) -> List<Text> {
 }
 
 fn check_columns(columns: [Column?]) {
-  var problems = List<Text>()
+  var faults = List<Fault>()
   for column in Column.all {
     count = columns.count(found => found == column)
-    if count > 1 {
-      problems.push("There's more than one “{column.heading}” column.")
-    }
-
+    if count > 1 { faults.push(:repeated_column(column)) }
     if count == 0 and column is :title | :institution | :city {
-      problems.push("There's no “{column.heading}” column.")
+      faults.push(:missing_column(column))
     }
   }
 
-  if not problems.is_empty() { fail Rejected { problems } }
+  if not faults.is_empty() { fail refusal_of(none, faults) }
 }
 
-fn row_of(columns: [Column?], cells: [Text]) -> Row {
+fn row_of(number: Int, columns: [Column?], cells: [Text]) -> Row {
   var row = Row()
   for at, cell in cells {
     text = unicode.trim(csv.unescape_formula(cell))
     if text.is_empty() { continue }
 
     // An unquoted 1,200,000 spills over in this way, and would otherwise be read as 1.
-    if at >= columns.size {
-      fail Rejected { problems: ["it has more cells than there are columns."] }
-    }
-
+    if at >= columns.size { fail refusal_of(number, [:extra_cells]) }
     if columns[at] is some(column) { row[column] = text }
   }
 
@@ -210,12 +192,12 @@ fn row_of(columns: [Column?], cells: [Text]) -> Row {
 }
 
 fn line_of(number: Int, columns: [Column?], cells: [Text]) -> Line? {
-  row = row_of(columns, cells)
+  row = row_of(number, columns, cells)
   if row.is_empty() { return none }
   named = Entry {
-    details: Details { title: name_in(row, :title), number: row.get(:number) else "" },
-    institution: name_in(row, :institution),
-    city: name_in(row, :city),
+    details: Details { title: name_in(number, row, :title), number: row.get(:number) else "" },
+    institution: name_in(number, row, :institution),
+    city: name_in(number, row, :city),
   }
 
   Line { number, row, named }
@@ -302,64 +284,32 @@ fn Imported.take_line(edit self, line: Line, target: Target, before: Project) {
   match target {
     :update(id) => {
       known = before.artwork(id) else panic("a row's target was in the budget")
-      entry = filled(before.entry(known), line.row, symbol)
-      check_same_object(known, entry.details, before)
+      entry = filled(before.entry(known), line, symbol)
+      check_same_object(line.number, known, entry.details)
       @project.update(id, entry)
       @updated += 1
       return
     }
-    :unsure => {
-      shared = if has_number { "number" } else { "title" }
-      fail Rejected {
-        problems: [
-          "its {shared} is repeated, so it isn't clear which object it's for. Give each a number of its own, on the page and in the file.",
-        ],
-      }
-    }
+    :unsure => fail refusal_of(line.number, [:unclear_object(has_number)])
 
     // An object that's listed twice would be crated and insured twice.
-    :repeat(other) if has_number => fail Rejected {
-      problems: ["it has the same institution and number as row {other}."],
-    }
-    :elsewhere(known) => fail Rejected {
-      problems: [
-        "“{known.details.title}” is already in the budget with that number, at {known.institution} in {known.city}. If it's the same object, put that institution and city in the row. If it's another, add it on the page.",
-      ],
-    }
+    :repeat(other) if has_number => fail refusal_of(line.number, [:repeats_number(other)])
+    :elsewhere(known) => fail refusal_of(line.number, [:listed_elsewhere(known)])
     :repeat(_) | :add => {}
   }
 
-  @project.add(filled(line.named, line.row, symbol, is_new: true))
+  @project.add(filled(line.named, line, symbol, is_new: true))
   @added += 1
 }
 
 // A row may only correct a measurement if it has its object's number and title. Many objects are
 // called "Plaque", and fragments can share a number, so either alone could be another object's.
-fn check_same_object(known: Artwork, now: Details, entered: Project) {
+fn check_same_object(number: Int, known: Artwork, now: Details) {
   was = known.details
   if not is_remeasured(was, now) { return }
-  booked = entered.booking_of(known.id).map(booking => entered.booking_name(booking))
-  if was.number.is_empty() {
-    advice = if booked is some(name) {
-      "It's booked in {name}, so they can't change."
-    } else {
-      "If it's the same object, correct it on the page."
-    }
-
-    fail Rejected {
-      problems: [
-        "it has no number, and would change the measurements of “{was.title}”. {advice} If it's another, add it with a number.",
-      ],
-    }
-  }
-
+  if was.number.is_empty() { fail refusal_of(number, [:remeasures_unnumbered(known)]) }
   if not is_same_name(tidy(now.title), was.title) {
-    first = booked.map(name => "cancel the booking of {name} and ") else ""
-    fail Rejected {
-      problems: [
-        "it would change both the title and the measurements of “{was.title}”, which has its number. If it's the same object, {first}correct it on the page. If it's another, give it its own number.",
-      ],
-    }
+    fail refusal_of(number, [:retitles_and_remeasures(known)])
   }
 }
 
@@ -369,28 +319,25 @@ fn is_remeasured(was: Details, now: Details) -> Bool {
   sides.any(((had, has)) => had is not none and has != had)
 }
 
-fn name_in(row: Row, column: Column) -> Name {
-  Name.of(row.get(column) else "") else fail Rejected { problems: ["it needs {column.wanted}."] }
+fn name_in(number: Int, row: Row, column: Column) -> Name {
+  Name.of(row.get(column) else "") else fail refusal_of(number, [:blank_cell(column)])
 }
 
-fn filled(take start: Entry, row: Row, symbol: Str, is_new: Bool = false) -> Entry {
+fn filled(take start: Entry, line: Line, symbol: Str, is_new: Bool = false) -> Entry {
   claim if succeeds { result.details.number == start.details.number }
 
-  var entry = start, problems = List<Text>()
+  var entry = start, faults = List<Fault>()
 
   // Any other detail can wait on the unresolved list, but a guess at this one would go unnoticed.
-  if is_new and not row.has(:material) {
-    problems.push("it needs a material, which decides its padding and its permits.")
-  }
-
-  for column, text in row {
+  if is_new and not line.row.has(:material) { faults.push(:no_material) }
+  for column, text in line.row {
     if with_cell(entry, column, text, symbol) is some(next) {
       entry = next
     } else {
-      problems.push("{column.heading} is “{text}”, but should be {column.wanted}.")
+      faults.push(:unreadable_cell(column, text))
     }
   }
 
-  if not problems.is_empty() { fail Rejected { problems } }
+  if not faults.is_empty() { fail refusal_of(line.number, faults) }
   entry
 }

@@ -1,5 +1,6 @@
 import random
 import time
+import ../../import_messages { message_for }
 import ../../wording
 import ../identities { is_number_repeated }
 import ../samples { day, lying_flat, plaque, project_of, sized }
@@ -7,8 +8,12 @@ import ../units { Length, Value }
 import ./columns { Column, cell_text }
 import ./exporting { write }
 
-fn problems(text: Str) -> List<Text> {
-  _ = read_into(project.empty(), text) catch rejected { return rejected.problems }
+// What the page would say is wrong with a file.
+fn messages(text: Str, into: Project = project.empty()) -> List<Text> {
+  _ = read_into(into, text) catch refusal {
+    return refusal.problems.map(it => message_for(it, into))
+  }
+
   []
 }
 
@@ -43,7 +48,7 @@ test "no cell is left unread unless its column is reported or the file is refuse
   cells = extras.map(((_, is_filled)) => if is_filled { ",x" } else { "," }).join("")
   text = "Title,Institution,City,Material{headings}\nA,M,L,brass{cells}"
   if extras[headed.size..].any(((_, is_filled)) => is_filled) {
-    expect read_into(project.empty(), text) fails Rejected { .. }
+    expect read_into(project.empty(), text) fails ImportRefusal { .. }
   } else {
     expect read_into(project.empty(), text).ignored.size
       == headed.count(((heading, is_filled)) => is_filled or heading == 2)
@@ -101,7 +106,7 @@ test "an update leaves alone what its row doesn't give" {
 const numbered = "Title,Number,Institution,City,Material\n"
 
 test "a number that's repeated at one institution is refused" {
-  expect problems(numbered + "A,7a,M,L,brass\nB,8,M,L,brass\n\nC, 7A,m,l,brass")
+  expect messages(numbered + "A,7a,M,L,brass\nB,8,M,L,brass\n\nC, 7A,m,l,brass")
     == ["Row 5: it has the same institution and number as row 2."]
 
   elsewhere = numbered + "A,7,M,L,brass\nA,7,N,L,brass\nA,7,M,Ghent,brass"
@@ -110,9 +115,8 @@ test "a number that's repeated at one institution is refused" {
 
 test "an object that's already there can't be updated by one row and added by another" {
   before = read_into(project.empty(), numbered + "A,7,M,L,brass").project
-  expect read_into(before, numbered + "A,7,M,L,brass\nA,7,M,L,brass") fails Rejected {
-    problems: ["Row 3: it has the same institution and number as row 2."],
-  }
+  expect messages(numbered + "A,7,M,L,brass\nA,7,M,L,brass", into: before)
+    == ["Row 3: it has the same institution and number as row 2."]
 }
 
 test "objects that were given one number by hand are told apart by their titles" {
@@ -141,11 +145,9 @@ test "an unnumbered row for another plaque is refused, unless the file has the f
   first = "Plaque,,Thameside Museum,London,brass,49,38,8,1400000\n"
   second = "Plaque,,Thameside Museum,London,brass,43,20,5,420000\n"
   before = read_into(project.empty(), measured + first).project
-  expect read_into(before, measured + second) fails Rejected {
-    problems: [
-      "Row 2: it has no number, and would change the measurements of “Plaque”. If it's the same object, correct it on the page. If it's another, add it with a number.",
-    ],
-  }
+  expect messages(measured + second, into: before) == [
+    "Row 2: it has no number, and would change the measurements of “Plaque”. If it's the same object, correct it on the page. If it's another, add it with a number.",
+  ]
 
   both = read_into(before, measured + second + first).project
   expect both.artworks[0] == before.artworks[0]
@@ -177,11 +179,9 @@ test "a row for the second of two namesakes leaves the first alone" {
 test "a row that could be for either of two namesakes is refused, and so is one for neither" {
   for height in ["", "99"] {
     text = "Title,Institution,City,Height cm,Value\nPlaque,Mill Museum,Leeds,{height},50000"
-    expect read_into(two_plaques(), text) fails Rejected {
-      problems: [
-        "Row 2: its title is repeated, so it isn't clear which object it's for. Give each a number of its own, on the page and in the file.",
-      ],
-    }
+    expect messages(text, into: two_plaques()) == [
+      "Row 2: its title is repeated, so it isn't clear which object it's for. Give each a number of its own, on the page and in the file.",
+    ]
   }
 }
 
@@ -189,9 +189,10 @@ test "a row that repeats one twin isn't dropped, when it may have been meant for
   twins = project_of([plaque("Armlet", value: 5), plaque("Armlet", value: none)])
   row = "Armlet,Mill Museum,Leeds,5\n"
   for count in [1, 2] {
-    expect read_into(twins, "Title,Institution,City,Value\n" + row.repeat(count)) fails Rejected {
-      ..,
-    }
+    expect read_into(
+      twins,
+      "Title,Institution,City,Value\n" + row.repeat(count),
+    ) fails ImportRefusal { .. }
   }
 }
 
@@ -260,7 +261,7 @@ test "a lone row is refused just when it has no number and would change a measur
   start = "Title,Number,Institution,City,Material,Value,{side}\nPlaque,{number},M,L,brass,"
   before = read_into(project.empty(), start + "1,{had}").project
   if number == "" and had == "20" and given == "20.1" {
-    expect read_into(before, start + "2,{given}") fails Rejected { .. }
+    expect read_into(before, start + "2,{given}") fails ImportRefusal { .. }
   } else {
     expected = read_into(project.empty(), start + "2,{if given == "" { had } else { given }}")
     expect read_into(before, start + "2,{given}").project == expected.project
@@ -275,7 +276,7 @@ test "no run of imports gives an institution two objects with one number" (
     text = numbered + rows.map(((number, lender)) => "A,{number},M{lender},L,brass").join("\n")
     is_elsewhere = rows.any(row => not expected.has(row) and expected.any(it => it.0 == row.0))
     if Set.of(rows).size < rows.size or is_elsewhere {
-      expect read_into(made, text) fails Rejected { .. }
+      expect read_into(made, text) fails ImportRefusal { .. }
     } else {
       made = read_into(made, text).project
       for row in rows { expected.add(row) }
@@ -312,8 +313,8 @@ fn might_be_one(a: Artwork, b: Artwork) -> Bool {
 
 test "a new object has to be given a material, and one that's already there keeps its own" {
   needs: List<Text> = ["Row 2: it needs a material, which decides its padding and its permits."]
-  expect problems("Title,Institution,City,Form\nTusk,M,L,tusk") == needs
-  expect problems(numbered + "Tusk,7,M,L, ") == needs
+  expect messages("Title,Institution,City,Form\nTusk,M,L,tusk") == needs
+  expect messages(numbered + "Tusk,7,M,L, ") == needs
   before = read_into(project.empty(), numbered + "Tusk,7,M,L,ivory").project
   expect read_into(before, numbered + "Tusk,7,M,L,").project.artworks[0].details.material == :ivory
 }
@@ -323,7 +324,7 @@ test "each word for a material is read as that material" {
   text = numbered + words.map(word => "A,{word},M,L,{word}").join("\n")
   expect read_into(project.empty(), text).project.artworks.map(it => it.details.material)
     == [:metal, :metal, :metal, :metal, :ivory, :wood, :terracotta, :beadwork, :beadwork]
-  expect problems(numbered + "A,7,M,L,brass and ivory").size == 1
+  expect messages(numbered + "A,7,M,L,brass and ivory").size == 1
 }
 
 test "yes and no set the tick and nothing else, and a blank leaves it, or a new object upright" {
@@ -339,17 +340,17 @@ test "yes and no set the tick and nothing else, and a blank leaves it, or a new 
 
 test "no other word is taken for yes or no" {
   word = each("y", "true", "0", "yes please", "nó")
-  expect problems("Title,Institution,City,Material,Lying flat\nA,M,L,brass,{word}")
+  expect messages("Title,Institution,City,Material,Lying flat\nA,M,L,brass,{word}")
     == ["Row 2: Lying flat is “{word}”, but should be yes or no."]
 }
 
 test "every mistake is listed, with its row" {
-  expect problems("") == ["The file is empty."]
-  expect problems("Title,City,title")
+  expect messages("") == ["The file is empty."]
+  expect messages("Title,City,title")
     == ["There's more than one “Title” column.", "There's no “Institution” column."]
 
   headings = "Title,Institution,City,Material,Release date,Value\n"
-  expect problems(headings + "A,M,L,brass,3/4/2027,0\nB,,L\nC,M,L,brass,,1,200") == [
+  expect messages(headings + "A,M,L,brass,3/4/2027,0\nB,,L\nC,M,L,brass,,1,200") == [
     "Row 2: Release date is “3/4/2027”, but should be a date such as 2027-03-04 or 4 March 2027.",
     "Row 2: Value is “0”, but should be a whole amount in the budget's currency.",
     "Row 3: it needs an institution.",
@@ -358,7 +359,7 @@ test "every mistake is listed, with its row" {
 }
 
 test "no text makes it panic" (text: Text) {
-  _ = problems("Title,Institution,City,Material,Value,Release date\n{text}")
+  _ = messages("Title,Institution,City,Material,Value,Release date\n{text}")
 }
 
 test "a numbered row is refused just when it would change both a title and a measurement" {
@@ -368,7 +369,7 @@ test "a numbered row is refused just when it would change both a title and a mea
   before = read_into(project.empty(), headings + "Ẹ̀gbẹ́ head,n/a,M,L,brass,{had}").project
   start = headings + "{title},n/a,M,L,brass,"
   if title == "Bell" and had == "20" and given == "20.1" {
-    expect read_into(before, start + given) fails Rejected { .. }
+    expect read_into(before, start + given) fails ImportRefusal { .. }
   } else {
     expected = read_into(project.empty(), start + if given == "" { had } else { given })
     expect read_into(before, start + given).project == expected.project
@@ -405,11 +406,11 @@ test "an export that's cut anywhere but in its last column is refused, or change
 
 test "only the row that a file ends in is taken to be cut short, even if that's inside quotes" {
   start = "Title,Institution,City,Material,Value,Set\nA,M,L,brass\n\n"
-  expect problems(start + "B,M,L,brass,5,").is_empty()
-  expect problems(start + "B,M") == [
+  expect messages(start + "B,M,L,brass,5,").is_empty()
+  expect messages(start + "B,M") == [
     "Row 4: it has fewer cells than there are columns, and the file ends there with no line break. The file may have been cut short.",
   ]
-  expect problems(start + `B,M,L,brass,"6,500`) == [
+  expect messages(start + `B,M,L,brass,"6,500`) == [
     "This isn't a CSV file that can be read: a quote isn't closed, on line 4. The file may have been cut short.",
   ]
 }

@@ -175,13 +175,13 @@ test "just the numbered rows that would repeat or overwrite an object are refuse
   var rng = random.new(seed)
   for _ in 0..30 {
     (known, listed) = (drawn_numbered(edit rng), drawn_numbered(edit rng))
-    var expected = List<Text>(), named = List<Text>()
+    var expected = List<Int?>(), named = List<Int?>()
     for at, row in listed {
-      if is_refused(row, known) { expected.push("Row {at + 2}") }
+      if is_refused(row, known) { expected.push(at + 2) }
     }
 
-    _ = read_into(project_of(known), headings + listed.map(row_for).join("")) catch rejected {
-      named = rejected.problems.map(problem => Text(problem.cut(':').0))
+    _ = read_into(project_of(known), headings + listed.map(row_for).join("")) catch refusal {
+      named = refusal.problems.map(problem => problem.row)
     }
 
     expect (known, listed, named) == (known, listed, expected)
