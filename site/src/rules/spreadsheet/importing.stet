@@ -1,14 +1,13 @@
 // Reads a CSV file's rows into the list of objects.
-import csv
 import unicode
 import ../artworks { Artwork, Details }
 import ../identities { Identity, identity, possible_repeats }
 import ../obstacles { Obstacle, obstacles_in, turned_in }
 import ../project { Entry, Project, is_same_name, tidy }
-import ../units { Name }
-import ./columns { Column, cell_text, column_headed, with_cell }
+import ./columns { Column, cell_text, with_cell }
 import ./matching { Cells, could_be, match_up }
-import ./problems { Fault, ImportRefusal, Problem, refusal_of }
+import ./problems { ImportRefusal, Problem, refusal_of }
+import ./sheet { Row, read_sheet }
 
 pub data Imported {
   project: Project,
@@ -19,12 +18,6 @@ pub data Imported {
   // The rows that were added though they repeat a title, with no number to tell the two apart.
   namesakes: List<Int> = [],
 }
-
-// A row's cells, without the blank ones.
-type Row = Map<Column, Text>
-
-// A row that isn't blank. `named` has just its title, number, institution and city.
-data Line { number: Int, row: Row, named: Entry }
 
 // Each unnumbered object is still there, with no number and with any measurement that it had.
 spec fn keeps_unnumbered(after: Project, before: Project) -> Bool {
@@ -57,32 +50,11 @@ pub fn read_into(before: Project, text: Str) -> Imported fails ImportRefusal {
   claim if succeeds { overwrites_none(result.project, before) }
   claim if succeeds { result.project.bookings == before.bookings }
 
-  rows = numbered_rows(text) catch error { fail refusal_of(none, [:not_csv(error)]) }
-  (_, headings) = rows.first() else fail refusal_of(none, [:empty_file])
-  columns = headings.map(heading => column_headed(heading))
-  check_columns(columns)
-
-  var imported = Imported { project: before, ignored: unused_columns(headings, rows[1..]) }
-  var lines = List<Line>(), problems = List<Problem>()
-  unended_row = if text.ends_with("\n") or text.ends_with("\r") { none } else { rows.last()?.0 }
-  for (number, cells) in rows[1..] {
-    // Its last cell could be half of a figure, such as 65000 for 6500000.
-    if number == unended_row and cells.size < columns.size {
-      problems.push(Problem { row: number, fault: :cut_short })
-      continue
-    }
-
-    line = line_of(number, columns, cells) catch refusal {
-      problems.append(refusal.problems)
-      continue
-    }
-
-    if line is some(it) { lines.push(it) }
-  }
-
-  targets = targets_of(lines, before)
-  for line in lines {
-    _ = imported.take_line(line, targets[line.number], before) catch refusal {
+  sheet = read_sheet(text)
+  var imported = Imported { project: before, ignored: sheet.ignored }, problems = sheet.problems
+  targets = targets_of(sheet.rows, before)
+  for row in sheet.rows {
+    _ = imported.take_row(row, targets[row.number], before) catch refusal {
       problems.append(refusal.problems)
     }
   }
@@ -94,8 +66,8 @@ pub fn read_into(before: Project, text: Str) -> Imported fails ImportRefusal {
   }
 
   doubtful = possible_repeats(imported.project.artworks)
-  for at, line in lines.filter(it => targets[it.number] is not :update(_)) {
-    if doubtful.has(before.artworks.size + at) { imported.namesakes.push(line.number) }
+  for at, row in sheet.rows.filter(it => targets[it.number] is not :update(_)) {
+    if doubtful.has(before.artworks.size + at) { imported.namesakes.push(row.number) }
   }
 
   imported
@@ -130,88 +102,15 @@ fn value_in(entered: Project, id: Int) -> Int {
   entered.artwork(id)?.details.value else panic("a booked object has a value")
 }
 
-// Each row has the number that a spreadsheet shows beside it, which counts blank lines too.
-fn numbered_rows(text: Str) -> List<(Int, List<Text>)> {
-  var reader = csv.reader(text, separator_in(text)), rows = List<(Int, List<Text>)>()
-  while reader.next() { rows.push((reader.row_number, reader.row)) }
-  rows
-}
-
-// The headings decide, since a guess from the rows would depend on what's in them, and their order.
-fn separator_in(text: Str) -> csv.Separator {
-  separators: List<csv.Separator> = [',', ';', '\t', '|']
-  for separator in separators {
-    var reader = csv.reader(text, separator)
-    _ = reader.next() catch _ { continue }
-    if reader.row.any(heading => column_headed(heading) == Column.title) { return separator }
-  }
-
-  // The file will be refused, and a guess helps to say what else is wrong with it.
-  csv.guess_separator(text)
-}
-
-// Spreadsheets often save empty columns, so one that has no heading only counts if it's filled in.
-fn unused_columns(headings: [Text], rows: [(Int, List<Text>)]) -> List<Text> {
-  var names = List<Text>()
-  for at, heading in headings {
-    if not heading.is_blank() {
-      if column_headed(heading) is none { names.push(heading) }
-    } else if rows.any(((_, cells)) => at < cells.size and not cells[at].is_blank()) {
-      names.push("column {at + 1} (no heading)")
-    }
-  }
-
-  names
-}
-
-fn check_columns(columns: [Column?]) {
-  var faults = List<Fault>()
-  for column in Column.all {
-    count = columns.count(found => found == column)
-    if count > 1 { faults.push(:repeated_column(column)) }
-    if count == 0 and column is :title | :institution | :city {
-      faults.push(:missing_column(column))
-    }
-  }
-
-  if not faults.is_empty() { fail refusal_of(none, faults) }
-}
-
-fn row_of(number: Int, columns: [Column?], cells: [Text]) -> Row {
-  var row = Row()
-  for at, cell in cells {
-    text = unicode.trim(csv.unescape_formula(cell))
-    if text.is_empty() { continue }
-
-    // An unquoted 1,200,000 spills over in this way, and would otherwise be read as 1.
-    if at >= columns.size { fail refusal_of(number, [:extra_cells]) }
-    if columns[at] is some(column) { row[column] = text }
-  }
-
-  row
-}
-
-fn line_of(number: Int, columns: [Column?], cells: [Text]) -> Line? {
-  row = row_of(number, columns, cells)
-  if row.is_empty() { return none }
-  named = Entry {
-    details: Details { title: name_in(number, row, :title), number: row.get(:number) else "" },
-    institution: name_in(number, row, :institution),
-    city: name_in(number, row, :city),
-  }
-
-  Line { number, row, named }
-}
-
 // What a row is for. A `repeat` is a new object that has the identity of another row, and one
 // that's `elsewhere` is in the budget already, under another institution or city.
 type Target = update(id: Int) | add | repeat(of_row: Int) | elsewhere(known: Entry) | unsure
 
 // Returns each row's target, by the row's number.
-fn targets_of(lines: [Line], entered: Project) -> Map<Int, Target> {
-  var groups = Map<Identity, List<Line>>()
+fn targets_of(rows: [Row], entered: Project) -> Map<Int, Target> {
+  var groups = Map<Identity, List<Row>>()
   var known = Map<Identity, List<Artwork>>()
-  for line in lines { groups.get_or_insert(identity(line.named), []).push(line) }
+  for row in rows { groups.get_or_insert(identity(row.named), []).push(row) }
 
   var by_number = Map<(Text, Text), List<Entry>>()
   for artwork in entered.artworks {
@@ -225,18 +124,18 @@ fn targets_of(lines: [Line], entered: Project) -> Map<Int, Target> {
   var targets = Map<Int, Target>()
   for shared, in_file_order in groups {
     // Matching ignores capitals, so the file's order mustn't decide which twin gets which spelling.
-    group = in_file_order.sorted_by(line => line.named.details.title)
+    group = in_file_order.sorted_by(row => row.named.details.title)
     artworks = (known.get(shared) else []).sorted_by(artwork => artwork.details.title)
-    rows = group.map(line => cells_in(line, entered.terms.currency.symbol))
-    matches = match_up(rows, artworks.map(artwork => cells_of(entered.entry(artwork))))
+    said = group.map(row => cells_in(row, entered.terms.currency.symbol))
+    matches = match_up(said, artworks.map(artwork => cells_of(entered.entry(artwork))))
 
     original = matches.find_where(it => it is :known(_)).map(at => group[at].number)
       else in_file_order[0].number
-    for at, line in group {
-      targets[line.number] = match matches[at] {
+    for at, row in group {
+      targets[row.number] = match matches[at] {
         :known(position) => :update(artworks[position].id)
-        :new if line.number != original => :repeat(original)
-        :new => add_unless_among(by_number.get(number_and_title(line.named)) else [], rows[at])
+        :new if row.number != original => :repeat(original)
+        :new => add_unless_among(by_number.get(number_and_title(row.named)) else [], said[at])
         :unsure => :unsure
       }
     }
@@ -262,17 +161,17 @@ fn cells_of(entry: Entry) -> Cells {
 }
 
 // A cell that can't be read is left out here, and is reported when its row is taken.
-fn cells_in(line: Line, symbol: Str) -> Cells {
+fn cells_in(row: Row, symbol: Str) -> Cells {
   var cells = Cells()
-  for column, text in line.row {
-    entry = with_cell(line.named, column, text, symbol) else continue
+  for column, text in row.cells {
+    entry = with_cell(row.named, column, text, symbol) else continue
     cells[column] = unicode.name_key(cell_text(entry, column))
   }
 
   cells
 }
 
-fn Imported.take_line(edit self, line: Line, target: Target, before: Project) {
+fn Imported.take_row(edit self, row: Row, target: Target, before: Project) {
   claim if keeps_unnumbered(old @project, before) and overwrites_none(old @project, before) {
     keeps_unnumbered(@project, before) and overwrites_none(@project, before)
   }
@@ -280,25 +179,25 @@ fn Imported.take_line(edit self, line: Line, target: Target, before: Project) {
   claim @project.bookings == old @project.bookings
 
   symbol = copy @project.terms.currency.symbol
-  has_number = line.row.has(:number)
+  has_number = row.cells.has(:number)
   match target {
     :update(id) => {
       known = before.artwork(id) else panic("a row's target was in the budget")
-      entry = filled(before.entry(known), line, symbol)
-      check_same_object(line.number, known, entry.details)
+      entry = row.written_over(before.entry(known), symbol)
+      check_same_object(row.number, known, entry.details)
       @project.update(id, entry)
       @updated += 1
       return
     }
-    :unsure => fail refusal_of(line.number, [:unclear_object(has_number)])
+    :unsure => fail refusal_of(row.number, [:unclear_object(has_number)])
 
     // An object that's listed twice would be crated and insured twice.
-    :repeat(other) if has_number => fail refusal_of(line.number, [:repeats_number(other)])
-    :elsewhere(known) => fail refusal_of(line.number, [:listed_elsewhere(known)])
+    :repeat(other) if has_number => fail refusal_of(row.number, [:repeats_number(other)])
+    :elsewhere(known) => fail refusal_of(row.number, [:listed_elsewhere(known)])
     :repeat(_) | :add => {}
   }
 
-  @project.add(filled(line.named, line, symbol, is_new: true))
+  @project.add(row.as_new_object(symbol))
   @added += 1
 }
 
@@ -317,27 +216,4 @@ fn check_same_object(number: Int, known: Artwork, now: Details) {
 fn is_remeasured(was: Details, now: Details) -> Bool {
   sides = [(was.height, now.height), (was.width, now.width), (was.depth, now.depth)]
   sides.any(((had, has)) => had is not none and has != had)
-}
-
-fn name_in(number: Int, row: Row, column: Column) -> Name {
-  Name.of(row.get(column) else "") else fail refusal_of(number, [:blank_cell(column)])
-}
-
-fn filled(take start: Entry, line: Line, symbol: Str, is_new: Bool = false) -> Entry {
-  claim if succeeds { result.details.number == start.details.number }
-
-  var entry = start, faults = List<Fault>()
-
-  // Any other detail can wait on the unresolved list, but a guess at this one would go unnoticed.
-  if is_new and not line.row.has(:material) { faults.push(:no_material) }
-  for column, text in line.row {
-    if with_cell(entry, column, text, symbol) is some(next) {
-      entry = next
-    } else {
-      faults.push(:unreadable_cell(column, text))
-    }
-  }
-
-  if not faults.is_empty() { fail refusal_of(line.number, faults) }
-  entry
 }

@@ -1,3 +1,4 @@
+import csv
 import random
 import time
 import ../../import_messages { message_for }
