@@ -4,8 +4,9 @@ import ../artworks { Artwork, Details }
 import ../identities { Identity, identity, possible_repeats }
 import ../obstacles { Obstacle, obstacles_in, turned_in }
 import ../project { Entry, Project, is_same_name, tidy }
-import ./columns { Column, cell_text, with_cell }
-import ./matching { Cells, could_be, match_up }
+import ./columns { Column }
+import ./facts { Facts }
+import ./namesakes { KnownObject, ListedRow, match_up }
 import ./problems { ImportRefusal, Problem, refusal_of }
 import ./sheet { Row, read_sheet }
 
@@ -126,16 +127,20 @@ fn targets_of(rows: [Row], entered: Project) -> Map<Int, Target> {
     // Matching ignores capitals, so the file's order mustn't decide which twin gets which spelling.
     group = in_file_order.sorted_by(row => row.named.details.title)
     artworks = (known.get(shared) else []).sorted_by(artwork => artwork.details.title)
-    said = group.map(row => cells_in(row, entered.terms.currency.symbol))
-    matches = match_up(said, artworks.map(artwork => cells_of(entered.entry(artwork))))
+    symbol = entered.terms.currency.symbol
+    listed = group.map(row => ListedRow { number: row.number, facts: row.facts(symbol) })
+    objects =
+      artworks.map(it => KnownObject { id: it.id, facts: Facts.of(entered.entry(it), Column.all) })
+    matches = match_up(listed, objects)
 
-    original = matches.find_where(it => it is :known(_)).map(at => group[at].number)
+    original = group.first_where(row => matches[row.number] is :known(_))?.number
       else in_file_order[0].number
     for at, row in group {
-      targets[row.number] = match matches[at] {
-        :known(position) => :update(artworks[position].id)
+      targets[row.number] = match matches[row.number] {
+        :known(id) => :update(id)
         :new if row.number != original => :repeat(original)
-        :new => add_unless_among(by_number.get(number_and_title(row.named)) else [], said[at])
+        :new =>
+          add_unless_among(by_number.get(number_and_title(row.named)) else [], listed[at].facts)
         :unsure => :unsure
       }
     }
@@ -149,26 +154,10 @@ fn number_and_title(entry: Entry) -> (Text, Text) {
 }
 
 // An institution or a city may have been renamed, on the page or in the file.
-fn add_unless_among(known: [Entry], row: Cells) -> Target {
-  same = known.first_where(entry => could_be(row, cells_of(entry))) else return :add
+fn add_unless_among(known: [Entry], row: Facts) -> Target {
+  same = known.first_where(entry => Facts.of(entry, Column.all).allows_measurements_in(row))
+    else return :add
   :elsewhere(same)
-}
-
-fn cells_of(entry: Entry) -> Cells {
-  var cells = Map.of(Column.all, column => (column, unicode.name_key(cell_text(entry, column))))
-  cells.retain((_, text) => not text.is_empty())
-  cells
-}
-
-// A cell that can't be read is left out here, and is reported when its row is taken.
-fn cells_in(row: Row, symbol: Str) -> Cells {
-  var cells = Cells()
-  for column, text in row.cells {
-    entry = with_cell(row.named, column, text, symbol) else continue
-    cells[column] = unicode.name_key(cell_text(entry, column))
-  }
-
-  cells
 }
 
 fn Imported.take_row(edit self, row: Row, target: Target, before: Project) {

@@ -5,6 +5,7 @@ import ../artworks { Details }
 import ../project { Entry }
 import ../units { Name }
 import ./columns { Column, column_headed, with_cell }
+import ./facts { Facts }
 import ./problems { Fault, ImportRefusal, Problem, refusal_of }
 
 pub data Sheet {
@@ -50,7 +51,10 @@ pub fn read_sheet(text: Str) -> Sheet fails ImportRefusal {
 
 fn lines_of(text: Str) -> List<Line> {
   var reader = csv.reader(text, separator_in(text)), lines = List<Line>()
-  while reader.next() { lines.push(Line { number: reader.row_number, cells: reader.row }) }
+  while reader.next() {
+    lines.push(Line { number: reader.row_number, cells: reader.row })
+  }
+
   lines
 }
 
@@ -133,13 +137,14 @@ fn name_in(cells: Map<Column, Text>, column: Column, row: Int) -> Name {
 pub fn Row.written_over(self, take known: Entry, symbol: Str) -> Entry fails ImportRefusal {
   claim if succeeds { result.details.number == known.details.number }
 
-  (entry, faults) = @read_over(known, symbol)
-  if not faults.is_empty() { fail refusal_of(@number, faults) }
+  (entry, unreadable) = @read_over(known, symbol)
+  if not unreadable.is_empty() { fail refusal_of(@number, @faults_in(unreadable)) }
   entry
 }
 
 pub fn Row.as_new_object(self, symbol: Str) -> Entry fails ImportRefusal {
-  var (entry, faults) = @read_over(@named, symbol)
+  (entry, unreadable) = @read_over(@named, symbol)
+  var faults = @faults_in(unreadable)
 
   // Any other detail can wait on the unresolved list, but a guess at this one would go unnoticed.
   if not @cells.has(:material) { faults.insert(0, :no_material) }
@@ -147,18 +152,28 @@ pub fn Row.as_new_object(self, symbol: Str) -> Entry fails ImportRefusal {
   entry
 }
 
-// Puts in each cell that can be read, and returns a fault for each that can't.
-fn Row.read_over(self, take start: Entry, symbol: Str) -> (Entry, List<Fault>) {
+// A cell that can't be read is left out here, and is reported when the row is taken.
+pub fn Row.facts(self, symbol: Str) -> Facts {
+  (entry, unreadable) = @read_over(@named, symbol)
+  Facts.of(entry, @cells.keys().filter(column => not unreadable.has(column)))
+}
+
+// Puts in each cell that can be read, and returns the columns of those that can't.
+fn Row.read_over(self, take start: Entry, symbol: Str) -> (Entry, List<Column>) {
   claim result.0.details.number == start.details.number
 
-  var entry = start, faults = List<Fault>()
+  var entry = start, unreadable = List<Column>()
   for column, text in @cells {
     if with_cell(entry, column, text, symbol) is some(next) {
       entry = next
     } else {
-      faults.push(:unreadable_cell(column, text))
+      unreadable.push(column)
     }
   }
 
-  (entry, faults)
+  (entry, unreadable)
+}
+
+fn Row.faults_in(self, unreadable: [Column]) -> List<Fault> {
+  unreadable.map(column => :unreadable_cell(column, @cells[column]))
 }
