@@ -1,14 +1,10 @@
 // Reads a CSV file's rows into the list of objects.
-import unicode
-import ../artworks { Artwork, Details }
-import ../identities { Identity, identity, possible_repeats }
-import ../obstacles { Obstacle, obstacles_in, turned_in }
-import ../project { Entry, Project, is_same_name, tidy }
-import ./columns { Column }
-import ./facts { Facts }
-import ./namesakes { KnownObject, ListedRow, match_up }
-import ./problems { ImportRefusal, Problem, refusal_of }
-import ./sheet { Row, read_sheet }
+import ../identities { possible_repeats }
+import ../project { Project, is_same_name }
+import ./blame { booking_problems }
+import ./matching { Change, changes_for, keeps_measurements }
+import ./problems { ImportRefusal }
+import ./sheet { read_sheet }
 
 pub data Imported {
   project: Project,
@@ -38,12 +34,6 @@ spec fn overwrites_none(after: Project, before: Project) -> Bool {
   }
 }
 
-spec fn keeps_measurements(has: Details, had: Details) -> Bool {
-  (had.height is none or has.height == had.height)
-    and (had.width is none or has.width == had.width)
-    and (had.depth is none or has.depth == had.depth)
-}
-
 // Adds a spreadsheet's rows to a project. A row for an object that's already there updates it, and
 // its blank cells erase nothing. If any row can't be read, or would break a booking, none is taken.
 pub fn read_into(before: Project, text: Str) -> Imported fails ImportRefusal {
@@ -52,157 +42,46 @@ pub fn read_into(before: Project, text: Str) -> Imported fails ImportRefusal {
   claim if succeeds { result.project.bookings == before.bookings }
 
   sheet = read_sheet(text)
-  var imported = Imported { project: before, ignored: sheet.ignored }, problems = sheet.problems
-  targets = targets_of(sheet.rows, before)
-  for row in sheet.rows {
-    _ = imported.take_row(row, targets[row.number], before) catch refusal {
-      problems.append(refusal.problems)
-    }
-  }
-
-  // Bookings are judged once every row is in, since one row may make room for another's value.
-  problems.append(booking_problems(imported.project, before, targets))
+  (changes, unmatched) = changes_for(sheet.rows, before)
+  after = with_changes(before, changes)
+  problems = sheet.problems + unmatched + booking_problems(changes, before, after)
   if not problems.is_empty() {
-    fail ImportRefusal { problems: problems.sorted_by(it => it.row else 0) }
+    fail ImportRefusal { problems: problems.sorted_by(problem => problem.row else 0) }
   }
 
-  doubtful = possible_repeats(imported.project.artworks)
-  for at, row in sheet.rows.filter(it => targets[it.number] is not :update(_)) {
-    if doubtful.has(before.artworks.size + at) { imported.namesakes.push(row.number) }
-  }
-
-  imported
-}
-
-// Says what's in the way of the bookings, for each row that's to blame.
-fn booking_problems(after: Project, before: Project, targets: Map<Int, Target>) -> List<Problem> {
-  var problems = List<Problem>()
-  for obstacle in take obstacles_in(after) {
-    shared = Frozen.of(obstacle)
-    for row, target in targets {
-      if target is :update(id) and is_to_blame(id, shared.value, after, before) {
-        problems.push(Problem { row, fault: :breaks_booking(shared) })
-      }
-    }
-  }
-
-  problems
-}
-
-// An import changes no limit, so only a higher value can put a booking over one.
-fn is_to_blame(id: Int, obstacle: Obstacle, after: Project, before: Project) -> Bool {
-  match obstacle.cause {
-    :object(at_fault, _) => at_fault == id
-    :resized(crate) => crate.pieces.any(piece => piece.artwork.id == id)
-      and turned_in(crate, before).any(artwork => artwork.id == id)
-    :over(_) => obstacle.booking.has_object(id) and value_in(after, id) > value_in(before, id)
+  added_rows = changes.filter_map(change => if change.id is none { change.row } else { none })
+  Imported {
+    namesakes: namesakes_among(added_rows, after),
+    project: after,
+    added: added_rows.size,
+    updated: changes.size - added_rows.size,
+    ignored: sheet.ignored,
   }
 }
 
-fn value_in(entered: Project, id: Int) -> Int {
-  entered.artwork(id)?.details.value else panic("a booked object has a value")
-}
+fn with_changes(before: Project, changes: [Change]) -> Project {
+  proved require every change in changes { change.keeps_its_object(before) }
+  claim keeps_unnumbered(result, before) and overwrites_none(result, before)
+  claim result.bookings == before.bookings
 
-// What a row is for. A `repeat` is a new object that has the identity of another row, and one
-// that's `elsewhere` is in the budget already, under another institution or city.
-type Target = update(id: Int) | add | repeat(of_row: Int) | elsewhere(known: Entry) | unsure
+  var after = before
+  for change in changes {
+    invariant keeps_unnumbered(after, before) and overwrites_none(after, before)
 
-// Returns each row's target, by the row's number.
-fn targets_of(rows: [Row], entered: Project) -> Map<Int, Target> {
-  var groups = Map<Identity, List<Row>>()
-  var known = Map<Identity, List<Artwork>>()
-  for row in rows { groups.get_or_insert(identity(row.named), []).push(row) }
-
-  var by_number = Map<(Text, Text), List<Entry>>()
-  for artwork in entered.artworks {
-    entry = entered.entry(artwork)
-    known.get_or_insert(identity(entry), []).push(artwork)
-    if not entry.details.number.is_empty() {
-      by_number.get_or_insert(number_and_title(entry), []).push(entry)
-    }
+    if change.id is some(id) { after.update(id, change.entry) } else { after.add(change.entry) }
   }
 
-  var targets = Map<Int, Target>()
-  for shared, in_file_order in groups {
-    // Matching ignores capitals, so the file's order mustn't decide which twin gets which spelling.
-    group = in_file_order.sorted_by(row => row.named.details.title)
-    artworks = (known.get(shared) else []).sorted_by(artwork => artwork.details.title)
-    symbol = entered.terms.currency.symbol
-    listed = group.map(row => ListedRow { number: row.number, facts: row.facts(symbol) })
-    objects =
-      artworks.map(it => KnownObject { id: it.id, facts: Facts.of(entered.entry(it), Column.all) })
-    matches = match_up(listed, objects)
+  after
+}
 
-    original = group.first_where(row => matches[row.number] is :known(_))?.number
-      else in_file_order[0].number
-    for at, row in group {
-      targets[row.number] = match matches[row.number] {
-        :known(id) => :update(id)
-        :new if row.number != original => :repeat(original)
-        :new =>
-          add_unless_among(by_number.get(number_and_title(row.named)) else [], listed[at].facts)
-        :unsure => :unsure
-      }
-    }
+// These rows' objects are the last in the list, in the same order.
+fn namesakes_among(added_rows: [Int], after: Project) -> List<Int> {
+  repeats = possible_repeats(after.artworks)
+  first = after.artworks.size - added_rows.size
+  var found = List<Int>()
+  for at, row in added_rows {
+    if repeats.has(first + at) { found.push(row) }
   }
 
-  targets
-}
-
-fn number_and_title(entry: Entry) -> (Text, Text) {
-  (unicode.name_key(entry.details.number), unicode.name_key(entry.details.title))
-}
-
-// An institution or a city may have been renamed, on the page or in the file.
-fn add_unless_among(known: [Entry], row: Facts) -> Target {
-  same = known.first_where(entry => Facts.of(entry, Column.all).allows_measurements_in(row))
-    else return :add
-  :elsewhere(same)
-}
-
-fn Imported.take_row(edit self, row: Row, target: Target, before: Project) {
-  claim if keeps_unnumbered(old @project, before) and overwrites_none(old @project, before) {
-    keeps_unnumbered(@project, before) and overwrites_none(@project, before)
-  }
-
-  claim @project.bookings == old @project.bookings
-
-  symbol = copy @project.terms.currency.symbol
-  has_number = row.cells.has(:number)
-  match target {
-    :update(id) => {
-      known = before.artwork(id) else panic("a row's target was in the budget")
-      entry = row.written_over(before.entry(known), symbol)
-      check_same_object(row.number, known, entry.details)
-      @project.update(id, entry)
-      @updated += 1
-      return
-    }
-    :unsure => fail refusal_of(row.number, [:unclear_object(has_number)])
-
-    // An object that's listed twice would be crated and insured twice.
-    :repeat(other) if has_number => fail refusal_of(row.number, [:repeats_number(other)])
-    :elsewhere(known) => fail refusal_of(row.number, [:listed_elsewhere(known)])
-    :repeat(_) | :add => {}
-  }
-
-  @project.add(row.as_new_object(symbol))
-  @added += 1
-}
-
-// A row may only correct a measurement if it has its object's number and title. Many objects are
-// called "Plaque", and fragments can share a number, so either alone could be another object's.
-fn check_same_object(number: Int, known: Artwork, now: Details) {
-  was = known.details
-  if not is_remeasured(was, now) { return }
-  if was.number.is_empty() { fail refusal_of(number, [:remeasures_unnumbered(known)]) }
-  if not is_same_name(tidy(now.title), was.title) {
-    fail refusal_of(number, [:retitles_and_remeasures(known)])
-  }
-}
-
-// Filling in a measurement that was missing doesn't count.
-fn is_remeasured(was: Details, now: Details) -> Bool {
-  sides = [(was.height, now.height), (was.width, now.width), (was.depth, now.depth)]
-  sides.any(((had, has)) => had is not none and has != had)
+  found
 }

@@ -3,7 +3,9 @@ import random
 import time
 import ../../import_messages { message_for }
 import ../../wording
+import ../artworks { Artwork, Details }
 import ../identities { is_number_repeated }
+import ../project { Entry }
 import ../samples { day, lying_flat, plaque, project_of, sized }
 import ../units { Length, Value }
 import ./columns { Column, cell_text }
