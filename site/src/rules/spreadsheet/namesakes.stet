@@ -86,20 +86,18 @@ fn unchanged_pairs(rows: [ListedRow], take objects: List<KnownObject>) -> List<P
   pairs
 }
 
-// Whether a row that's left over has as good a right to an object as its own row has.
+// Whether a row that's left over has as good a right to an object as its own row has. It doesn't
+// matter which is which if they say the same.
 fn is_rival(row: Facts, own: Facts, object: Facts) -> Bool {
-  if not object.allows_measurements_in(row) { return false }
+  if not object.allows_measurements_in(row) or row == own { return false }
   is_tied = object.has_measurements_in(row) and not is_closer(own, row, object)
   is_closer(row, own, object) or (is_tied and not wins_tie(own, row, object))
 }
 
-// The measurements don't decide between the two rows, so the object's own is from step 2, and
-// changes nothing. That leaves no doubt if they're the same, or it's all of the object, as in an
-// export, or it confirms each detail that the other gives, while the other would change something.
+// An object's own row can only be tied if it's from step 2, and so changes nothing. It wins if it's
+// all of the object, as in an export, or if the other would change something and confirms no more.
 fn wins_tie(own: Facts, other: Facts, object: Facts) -> Bool {
-  own == other
-    or own == object
-    or (covers(own, other, object) and not object.has_everything_in(other))
+  own == object or (covers(own, other, object) and not object.has_everything_in(other))
 }
 
 fn rows_left(rows: [ListedRow], pairs: [Pair]) -> List<ListedRow> {
