@@ -16,11 +16,21 @@ pub type Facts {
 
 // `given` has the columns that count. An entry always has a form and a material, but a row needn't.
 pub fn Facts.of(entry: Entry, given: [Column]) -> Facts {
-  var cells = Map.of(given, column => (column, unicode.name_key(cell_text(entry, column))))
-  cells.retain((_, text) => not text.is_empty())
+  var cells = Map<Column, Text>()
+  for column in given {
+    text = standard_text(entry, column)
+    if not text.is_empty() { cells[column] = text }
+  }
+
   details = entry.details
   title = cells.get(:title) else ""
   Facts { title, height: details.height, width: details.width, depth: details.depth, cells }
+}
+
+// Capitals don't count in a name. Any other detail is only ever written one way.
+fn standard_text(entry: Entry, column: Column) -> Text {
+  text = cell_text(entry, column)
+  if column is :title | :number | :institution | :city | :set { unicode.name_key(text) } else { text }
 }
 
 type Side = height | width | depth

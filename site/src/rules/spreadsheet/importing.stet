@@ -41,7 +41,7 @@ pub fn read_into(before: Project, text: Str) -> Imported fails ImportRefusal {
   claim if succeeds { overwrites_none(result.project, before) }
   claim if succeeds { result.project.bookings == before.bookings }
 
-  sheet = read_sheet(text)
+  sheet = read_sheet(text, before.terms.currency.symbol)
   (changes, unmatched) = changes_for(sheet.rows, before)
   after = with_changes(before, changes)
   problems = sheet.problems + unmatched + booking_problems(changes, before, after)

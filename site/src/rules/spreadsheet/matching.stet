@@ -55,7 +55,7 @@ type Target = known(id: Int) | new | refused(Fault)
 fn targets_of(rows: [Row], entered: Project) -> Map<Int, Target> {
   var listed = Map<Identity, List<Row>>(), known = Map<Identity, List<Artwork>>()
   var anywhere = Map<NumberAndTitle, List<Entry>>()
-  for row in rows { listed.get_or_insert(identity(row.named), []).push(row) }
+  for row in rows { listed.get_or_insert(identity(row.entry), []).push(row) }
   for artwork in entered.artworks {
     entry = entered.entry(artwork)
     known.get_or_insert(identity(entry), []).push(artwork)
@@ -65,7 +65,7 @@ fn targets_of(rows: [Row], entered: Project) -> Map<Int, Target> {
   var targets = Map<Int, Target>()
   for shared, in_file_order in listed {
     // Matching ignores capitals, so the file's order mustn't decide which twin gets which spelling.
-    group = in_file_order.sorted_by(row => row.named.details.title)
+    group = in_file_order.sorted_by(row => row.entry.details.title)
     matches = match_group(group, known.get(shared) else [], entered)
     original = group.first_where(row => matches[row.number] is :known(_))?.number
       else in_file_order[0].number
@@ -78,7 +78,7 @@ fn targets_of(rows: [Row], entered: Project) -> Map<Int, Target> {
 
         // An object that's listed twice would be crated and insured twice.
         :new if row.number != original => :refused(:repeats_number(original))
-        :new => new_unless_among(anywhere, row, entered.terms.currency.symbol)
+        :new => new_unless_among(anywhere, row)
       }
     }
   }
@@ -87,8 +87,7 @@ fn targets_of(rows: [Row], entered: Project) -> Map<Int, Target> {
 }
 
 fn match_group(rows: [Row], artworks: [Artwork], entered: Project) -> Map<Int, Match> {
-  symbol = entered.terms.currency.symbol
-  listed = rows.map(row => ListedRow { number: row.number, facts: row.facts(symbol) })
+  listed = rows.map(row => ListedRow { number: row.number, facts: row.facts() })
   by_title = artworks.sorted_by(artwork => artwork.details.title)
   match_up(listed, by_title.map(it => KnownObject {
     id: it.id,
@@ -108,10 +107,10 @@ fn number_and_title(entry: Entry) -> NumberAndTitle? {
 
 // The object may be there under another institution or city, if one has been renamed on the page or
 // in the file.
-fn new_unless_among(anywhere: Map<NumberAndTitle, List<Entry>>, row: Row, symbol: Str) -> Target {
-  both = number_and_title(row.named) else return :new
+fn new_unless_among(anywhere: Map<NumberAndTitle, List<Entry>>, row: Row) -> Target {
+  both = number_and_title(row.entry) else return :new
   alike = anywhere.get(both) else return :new
-  facts = row.facts(symbol)
+  facts = row.facts()
   same = alike.first_where(entry => facts_of(entry).allows_measurements_in(facts)) else return :new
   :refused(:listed_elsewhere(same))
 }
@@ -119,13 +118,12 @@ fn new_unless_among(anywhere: Map<NumberAndTitle, List<Entry>>, row: Row, symbol
 fn change_for(row: Row, target: Target, entered: Project) -> Change fails ImportRefusal {
   claim if succeeds { result.keeps_its_object(entered) }
 
-  symbol = entered.terms.currency.symbol
   match target {
     :refused(fault) => fail refusal_of(row.number, [fault])
-    :new => Change { row: row.number, id: none, entry: row.as_new_object(symbol) }
+    :new => Change { row: row.number, id: none, entry: row.as_new_object() }
     :known(id) => {
       known = entered.artwork(id) else panic("a row's target is in the budget")
-      entry = row.written_over(entered.entry(known), symbol)
+      entry = row.written_over(entered.entry(known), entered.terms.currency.symbol)
       if sign_of_another(known, entry.details) is some(fault) {
         fail refusal_of(row.number, [fault])
       }

@@ -21,15 +21,16 @@ pub data Row {
   number: Int,
   // The cells that aren't blank, as they were written.
   cells: Map<Column, Text>,
-  // Just its title, its accession number, its institution and its city.
-  named: Entry,
+  // The object that the row gives by itself, without the cells in the unreadable columns.
+  entry: Entry,
+  unreadable: List<Column>,
 }
 
 // A row of the file, before the headings have given its cells a meaning.
 data Line { number: Int, cells: List<Text> }
 
-// It only fails if the file as a whole can't be read.
-pub fn read_sheet(text: Str) -> Sheet fails ImportRefusal {
+// It only fails if the file as a whole can't be read. `symbol` is that of the budget's currency.
+pub fn read_sheet(text: Str, symbol: Str) -> Sheet fails ImportRefusal {
   lines = lines_of(text) catch error { fail refusal_of(none, [:not_csv(error)]) }
   headings = lines.first()?.cells else fail refusal_of(none, [:empty_file])
   columns = headings.map(heading => column_headed(heading))
@@ -38,7 +39,7 @@ pub fn read_sheet(text: Str) -> Sheet fails ImportRefusal {
   var sheet = Sheet { ignored: unused_columns(headings, lines[1..]) }
   unended = if text.ends_with("\n") or text.ends_with("\r") { none } else { lines.last()?.number }
   for line in lines[1..] {
-    row = row_of(line, columns, line.number == unended) catch refusal {
+    row = row_of(line, columns, line.number == unended, symbol) catch refusal {
       sheet.problems.append(refusal.problems)
       continue
     }
@@ -99,7 +100,7 @@ fn unused_columns(headings: [Text], lines: [Line]) -> List<Text> {
 }
 
 // It's none if the line is blank. One that's unended is the file's last, and has no line break.
-fn row_of(line: Line, columns: [Column?], is_unended: Bool) -> Row? {
+fn row_of(line: Line, columns: [Column?], is_unended: Bool, symbol: Str) -> Row? {
   // Its last cell could be half of a figure, such as 65000 for 6500000.
   if is_unended and line.cells.size < columns.size { fail refusal_of(line.number, [:cut_short]) }
 
@@ -112,7 +113,8 @@ fn row_of(line: Line, columns: [Column?], is_unended: Bool) -> Row? {
     city: name_in(cells, :city, line.number),
   }
 
-  Row { number: line.number, cells, named }
+  (entry, unreadable) = with_cells(named, cells, symbol)
+  Row { number: line.number, cells, entry, unreadable }
 }
 
 fn cells_by_column(line: Line, columns: [Column?]) -> Map<Column, Text> {
@@ -133,37 +135,37 @@ fn name_in(cells: Map<Column, Text>, column: Column, row: Int) -> Name {
   Name.of(cells.get(column) else "") else fail refusal_of(row, [:blank_cell(column)])
 }
 
+// A cell that can't be read is left out here, and is reported when the row is taken.
+pub fn Row.facts(self) -> Facts {
+  Facts.of(@entry, @cells.keys().filter(column => not @unreadable.has(column)))
+}
+
+pub fn Row.as_new_object(self) -> Entry fails ImportRefusal {
+  // Any other detail can wait on the unresolved list, but a guess at this one would go unnoticed.
+  var faults = @cell_faults()
+  if not @cells.has(:material) { faults.insert(0, :no_material) }
+  if not faults.is_empty() { fail refusal_of(@number, faults) }
+  @entry
+}
+
 // The object as it would be with this row's cells. A blank one erases nothing.
 pub fn Row.written_over(self, take known: Entry, symbol: Str) -> Entry fails ImportRefusal {
   claim if succeeds { result.details.number == known.details.number }
 
-  (entry, unreadable) = @read_over(known, symbol)
-  if not unreadable.is_empty() { fail refusal_of(@number, @faults_in(unreadable)) }
-  entry
+  if not @unreadable.is_empty() { fail refusal_of(@number, @cell_faults()) }
+  with_cells(known, @cells, symbol).0
 }
 
-pub fn Row.as_new_object(self, symbol: Str) -> Entry fails ImportRefusal {
-  (entry, unreadable) = @read_over(@named, symbol)
-  var faults = @faults_in(unreadable)
-
-  // Any other detail can wait on the unresolved list, but a guess at this one would go unnoticed.
-  if not @cells.has(:material) { faults.insert(0, :no_material) }
-  if not faults.is_empty() { fail refusal_of(@number, faults) }
-  entry
-}
-
-// A cell that can't be read is left out here, and is reported when the row is taken.
-pub fn Row.facts(self, symbol: Str) -> Facts {
-  (entry, unreadable) = @read_over(@named, symbol)
-  Facts.of(entry, @cells.keys().filter(column => not unreadable.has(column)))
+fn Row.cell_faults(self) -> List<Fault> {
+  @unreadable.map(column => :unreadable_cell(column, @cells[column]))
 }
 
 // Puts in each cell that can be read, and returns the columns of those that can't.
-fn Row.read_over(self, take start: Entry, symbol: Str) -> (Entry, List<Column>) {
+fn with_cells(take start: Entry, cells: Map<Column, Text>, symbol: Str) -> (Entry, List<Column>) {
   claim result.0.details.number == start.details.number
 
   var entry = start, unreadable = List<Column>()
-  for column, text in @cells {
+  for column, text in cells {
     if with_cell(entry, column, text, symbol) is some(next) {
       entry = next
     } else {
@@ -172,8 +174,4 @@ fn Row.read_over(self, take start: Entry, symbol: Str) -> (Entry, List<Column>) 
   }
 
   (entry, unreadable)
-}
-
-fn Row.faults_in(self, unreadable: [Column]) -> List<Fault> {
-  unreadable.map(column => :unreadable_cell(column, @cells[column]))
 }
