@@ -7,7 +7,9 @@ import ./rules/crates { Crate }
 import ./rules/obstacles { Obstacle, turned_in }
 import ./rules/plan { Plan, Unresolved }
 import ./rules/project { Project }
-import ./wording { crate_size, cubic_metres, date, kilograms, listed, money }
+import ./wording { crate_size, cubic_metres, date, kilograms, listed, listed_up_to, money }
+
+const most_objects_named = 3
 
 pub fn why_unresolved(entry: Unresolved, project: Project) -> Text {
   match entry.reason {
@@ -144,9 +146,6 @@ fn contents(crates: [Crate]) -> List<Artwork> {
   crates.flat_map(crate => crate.pieces.map(piece => piece.artwork))
 }
 
-// Names up to three objects, and counts the rest.
 fn named(artworks: [Artwork]) -> Text {
-  var names = artworks[..min(artworks.size, 3)].map(artwork => "“{artwork.details.title}”")
-  if artworks.size > 3 { names.push("{artworks.size - 3} more") }
-  listed(names)
+  listed_up_to(most_objects_named, artworks, artwork => "“{artwork.details.title}”")
 }

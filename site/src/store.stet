@@ -48,10 +48,7 @@ pub fn try_change(make_change: fn(edit Project)) fails Refused {
 }
 
 fn reason_for(obstacles: [Obstacle]) -> Text {
-  named = obstacles[..min(obstacles.size, most_obstacles_named)]
-  var sentences = named.map(obstacle => why_refused(obstacle, @current))
-  if obstacles.size > named.size { sentences.push("And {obstacles.size - named.size} more.") }
-  sentences.join(" ")
+  wording.sentences_up_to(most_obstacles_named, obstacles, it => why_refused(it, @current)).join(" ")
 }
 
 // None of its objects counts as one that's here now, whatever ids they came with.

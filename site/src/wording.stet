@@ -49,6 +49,22 @@ pub fn listed(items: [Text]) -> Text {
   "{items[..items.size - 1].join(", ")} and {items[items.size - 1]}"
 }
 
+// Names up to `most` items, and counts the rest, as in "a, b and 3 more".
+pub fn listed_up_to<T>(most: Size, items: [T], name: fn(T) -> Text) -> Text {
+  listed(first_few(most, items, name, rest => "{rest} more"))
+}
+
+// Gives a sentence for each of up to `most` items, and then one such as "And 3 more."
+pub fn sentences_up_to<T>(most: Size, items: [T], sentence: fn(T) -> Text) -> List<Text> {
+  first_few(most, items, sentence, rest => "And {rest} more.")
+}
+
+fn first_few<T>(most: Size, items: [T], word: fn(T) -> Text, count: fn(Int) -> Text) -> List<Text> {
+  var texts = items[..min(items.size, most)].map(word)
+  if items.size > most { texts.push(count(items.size - most)) }
+  texts
+}
+
 pub fn objects(count: Int) -> Text { count.with_noun("object", "objects") }
 
 pub fn crates(count: Int) -> Text { count.with_noun("crate", "crates") }
@@ -60,3 +76,7 @@ expect cubic_metres(10_000_001) == "10.01 m³" and cubic_metres(10_000_000) == "
 expect ["1500.50", "0.350", ""].map(grouped) == ["1,500.5", "0.35", ""]
 expect naira(3, 1500.5) == "₦4,502"
 expect listed(["a"]) == "a" and listed(["a", "b", "c"]) == "a, b and c"
+
+expect listed_up_to(2, [1, 2], it => "{it}") == "1 and 2"
+expect listed_up_to(2, [1, 2, 3], it => "{it}") == "1, 2 and 1 more"
+expect sentences_up_to(1, [1, 2, 3], it => "It's {it}.") == ["It's 1.", "And 2 more."]

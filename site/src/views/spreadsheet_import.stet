@@ -9,7 +9,8 @@ import ../rules/spreadsheet/importing
 import ../store
 import ../wording
 
-const most_problems_shown = 12
+// Any more problems or rows than this are only counted.
+const most_shown = 12
 
 pub view SpreadsheetImport() {
   var problems = List<Text>()
@@ -23,7 +24,8 @@ pub view SpreadsheetImport() {
     }
 
     imported = importing.read_into(store.current, text) catch refusal {
-      @problems = refusal.problems.map(problem => message_for(problem, store.current))
+      @problems =
+        wording.sentences_up_to(most_shown, refusal.problems, it => message_for(it, store.current))
       return
     }
 
@@ -58,9 +60,8 @@ pub view SpreadsheetImport() {
 }
 
 fn about_namesakes(rows: [Int]) -> Text {
-  var numbers = rows[..min(rows.size, most_problems_shown)].map(row => "{row}")
-  if rows.size > numbers.size { numbers.push("{rows.size - numbers.size} more") }
-  "These rows repeat a title, with no number to tell the two apart, and were added as other objects: {wording.listed(numbers)}."
+  numbers = wording.listed_up_to(most_shown, rows, row => "{row}")
+  "These rows repeat a title, with no number to tell the two apart, and were added as other objects: {numbers}."
 }
 
 view Problems(problems: List<Text>, on.close) {
@@ -68,12 +69,7 @@ view Problems(problems: List<Text>, on.close) {
     <div class="stack">
       <h2>"Nothing was imported"</h2>
       <ul>
-        for at, problem in problems[..min(problems.size, most_problems_shown)] key at {
-          <li>{problem}</li>
-        }
-        if problems.size > most_problems_shown {
-          <li>"And {problems.size - most_problems_shown} more."</li>
-        }
+        for at, problem in problems key at { <li>{problem}</li> }
       </ul>
       <p class="muted">
         "The columns are {wording.listed(Column.all.map(column => "{column.heading}"))}. "
