@@ -160,3 +160,35 @@ test "a day that's out of range or half typed is reported, and one that's cleare
   tab.click("Budget")
   expect told(tab).is_empty() and saved_project(tab).terms.timing.not_before is none
 }
+
+test "an entry is no longer reported once Undo has changed what its field holds" {
+  (label, taken, refused) =
+    each(("Tallest crate", "150", "x"), ("Nothing leaves before", "2027-09-30", "1800-01-01"))
+  tab = open_tab("/?screen=terms")
+  set(tab, label, taken)
+  tab.type(role(:field, label), refused)
+  tab.click("Undo")
+  expect tab.count(css(".field-error")) == 0
+  tab.click("Budget")
+  expect told(tab).is_empty()
+}
+
+test "a day's report and a name's are cleared when their screen is back" {
+  (screen, label, typed) =
+    each(("Terms", "Nothing leaves before", "1800-01-01"), ("Lenders", "Name of Leiden", "boston"))
+  tab = open_tab("/")
+  tab.click(screen)
+  tab.type(role(:field, label), typed)
+  tab.click("Budget")
+  expect told(tab).size == 1
+  tab.click(screen)
+  expect told(tab).is_empty()
+}
+
+test "a name's report stays when another city's institution is given that name" {
+  tab = open_tab("/?screen=lenders")
+  set(tab, "Name of Rijnoever Museum", " ")
+  set(tab, "Name of Harcourt College", "Rijnoever Museum")
+  tab.click("Budget")
+  expect told(tab) is [message] and message.contains("“Name of Rijnoever Museum”")
+}
