@@ -30,25 +30,29 @@ pub live costed = budget_for(@current, @planned)
 const most_obstacles_named = 3
 
 // A change that wasn't made, since it would have broken a booking.
-pub data Refused { reason: Text }
+pub data ChangeRefusal { reason: Text }
 
 // For a control that has no place of its own to say why a change is refused.
 pub fn change(make_change: fn(edit Project)) {
-  try_change(make_change) catch refused { show_refusal(refused) }
+  try_change(make_change) catch refusal { show_refusal(refusal) }
 }
 
-pub fn show_refusal(refused: Refused) { toasts.show(refused.reason, kind: :error, duration: 15s) }
+pub fn show_refusal(refusal: ChangeRefusal) {
+  toasts.show(refusal.reason, kind: :error, duration: 15s)
+}
 
-pub fn try_change(make_change: fn(edit Project)) fails Refused {
+pub fn try_change(make_change: fn(edit Project)) fails ChangeRefusal {
   var next = copy @current
   make_change(edit next)
   obstacles = obstacles_in(next)
-  if not obstacles.is_empty() { fail Refused { reason: reason_for(obstacles) } }
+  if not obstacles.is_empty() { fail ChangeRefusal { reason: reason_for(obstacles) } }
   commit(next, Set.of(@current.artworks.map(artwork => artwork.id)))
 }
 
 fn reason_for(obstacles: [Obstacle]) -> Text {
-  wording.sentences_up_to(most_obstacles_named, obstacles, it => why_refused(it, @current)).join(" ")
+  wording
+    .sentences_up_to(most_obstacles_named, obstacles, it => why_refused(it, @current))
+    .join(" ")
 }
 
 // None of its objects counts as one that's here now, whatever ids they came with.

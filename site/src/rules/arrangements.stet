@@ -21,7 +21,7 @@ pub table Difference | label: Str {
   day                | "it's planned for another day"
 }
 
-pub type Declined = changed(Difference) | too_early(last_released: Piece)
+pub type BookingRefusal = changed(Difference) | too_early(last_released: Piece)
 
 pub fn Arrangement.of(shipment: Shipment) -> Arrangement {
   Arrangement { day: shipment.leaves, quotes: shipment.quotes() }
@@ -34,7 +34,8 @@ pub fn namesake(opened: Consignment, budget: Budget) -> Consignment? {
 }
 
 // `opened` is the shipment as it was when the form opened.
-pub fn arrange(edit project: Project, opened: Consignment, wanted: Arrangement) fails Declined {
+pub fn arrange(edit project: Project, opened: Consignment, wanted: Arrangement)
+    fails BookingRefusal {
   claim if fails { project == old project }
 
   // What's booked is the shipment that the form showed, and every other booking stays.
@@ -43,10 +44,10 @@ pub fn arrange(edit project: Project, opened: Consignment, wanted: Arrangement) 
     other.is_at(opened.shipment.city, opened.number) or project.bookings.has(other)
   }
 
-  now = namesake(opened, budget_for(project, make(project))) else fail Declined.changed(:gone)
-  if difference(opened.shipment, now.shipment) is some(found) { fail Declined.changed(found) }
+  now = namesake(opened, budget_for(project, make(project))) else fail BookingRefusal.changed(:gone)
+  if difference(opened.shipment, now.shipment) is some(found) { fail BookingRefusal.changed(found) }
   last = now.shipment.pieces().max_by(piece => piece.release) else panic("it has an object")
-  if wanted.day < last.release { fail Declined.too_early(last) }
+  if wanted.day < last.release { fail BookingRefusal.too_early(last) }
   project.book(booking_for(opened, wanted))
 }
 

@@ -2,7 +2,7 @@
 import calls
 import editing { Draft }
 import widgets/toasts
-import ../rules/arrangements { Arrangement, Declined, arrange, difference, namesake }
+import ../rules/arrangements { Arrangement, BookingRefusal, arrange, difference, namesake }
 import ../rules/bills { Bill, estimate_for }
 import ../rules/bookings { Booking }
 import ../rules/budget { Consignment }
@@ -54,14 +54,14 @@ pub view BookingEditor() {
 
 fn save(opened: Consignment, wanted: Arrangement) {
   var next = copy store.current
-  arrange(edit next, opened, wanted) catch declined { fail error_for(declined, opened) }
+  arrange(edit next, opened, wanted) catch refusal { fail error_for(refusal, opened) }
   store.try_change(it => it = copy next) catch refused { fail calls.invalid(refused.reason) }
   toasts.show("Booked {opened.name} for {wording.date(wanted.day)}.", kind: :success)
   @subject = none
 }
 
-fn error_for(declined: Declined, opened: Consignment) -> calls.CallError {
-  match declined {
+fn error_for(refusal: BookingRefusal, opened: Consignment) -> calls.CallError {
+  match refusal {
     :changed(how) => {
       outcome = if opened.shipment.booking is none { "Nothing was booked" } else { "Not saved" }
       calls.invalid(

@@ -1,26 +1,24 @@
 // A day that takes effect as it's typed, or a blank. Anything else is told on the next screen.
 import browser
 import ../rules/units { Day }
-import ../unsaved
+import ../unsaved { EntryRefusal }
 import ../wording
 
 pub view DaySetting(label: Str, current: Day?, on.change: Day?) {
-  live field = "“{label}”"
+  live shown = current.map(day => "{day}") else ""
+  live reporter = unsaved.reporter(label, saved: @shown)
 
-  task forget_refusal {
-    restart on current
-
-    unsaved.forget(@field)
+  fn refuse(typed: Text?, reason: Str) {
+    @reporter.report(EntryRefusal { typed, reason }, current.map(day => wording.date(day)) else "")
   }
 
   // on.change doesn't hear of an entry that isn't a Day, so this looks for one on leaving.
   fn check(left: browser.Event?) {
     input = left?.target?.as<HTMLInputElement>() else panic("it's the field's own event")
-    standing = current.map(day => wording.date(day)) else ""
     if input.validity.bad_input {
-      unsaved.report(@field, none, standing, "That isn't a whole date, or there's no such day.")
-    } else if input.value != (current.map(day => "{day}") else "") {
-      unsaved.report(@field, input.value, standing, "Enter a date from 1900 to 2200.")
+      refuse(none, "That isn't a whole date, or there's no such day.")
+    } else if input.value != @shown {
+      refuse(input.value, "Enter a date from 1900 to 2200.")
     }
   }
 
@@ -30,7 +28,7 @@ pub view DaySetting(label: Str, current: Day?, on.change: Day?) {
       type="date"
       value={current}
       on.change={
-        unsaved.forget(@field)
+        @reporter.forget()
         on.change(value)
       }
       on.blur={check(browser.event_of(event.handle))}

@@ -21,7 +21,7 @@ pub view Notices() {
   for field, message in unsaved.left_behind key field {
     <p class="alert danger" role="alert">
       <span class="unsaved">{message}</span>
-      <button class="link" aria-label="Dismiss {field}" on.click={unsaved.forget(field)}>
+      <button class="link" aria-label="Dismiss {field}" on.click={unsaved.dismiss(field)}>
         "Dismiss"
       </button>
     </p>

@@ -3,26 +3,24 @@
 // fails on. Either is told again on the next screen.
 import fields { Fields }
 import ../rules/cells { without_separators }
-import ../unsaved
+import ../unsaved { EntryRefusal }
 import ../wording
 
 data Typed<T> { number: T }
 
 pub Typed<T: Fields> is Fields
 
-data Refusal { typed: Text, reason: Text }
-
-fn read_number<T: Fields + Copy + Owned>(text: Str) -> T fails Refusal {
+fn read_number<T: Fields + Copy + Owned>(text: Str) -> T fails EntryRefusal {
   var form = Map<Text, Text>()
   form["number"] = without_separators(text) else text
   if fields.read<Typed<T>>(form) is some(entry) { return entry.number }
   for field in fields.inspect<Typed<T>>(form) {
     if field.problem is some(problem) and problem is :breaks(_) {
-      fail Refusal { typed: text, reason: "{problem}" }
+      fail EntryRefusal { typed: text, reason: "{problem}" }
     }
   }
 
-  fail Refusal { typed: text, reason: "That isn't a number that fits here." }
+  fail EntryRefusal { typed: text, reason: "That isn't a number that fits here." }
 }
 
 // Gives "$8.50", "0.35%" or "160 cm". A blank stays blank.
@@ -46,30 +44,17 @@ pub view Setting<T: Fields + Equal + Copy + Owned>(
   owner: Str = "",
   on.change: T,
 ) {
-  var refused: Refusal? = none
-  live field = if owner.is_empty() { "“{label}”" } else { "“{label}” for {owner}" }
   live shown = wording.grouped(fields.values(Typed { number: current }).first()?.text else "")
+  live reporter = unsaved.reporter(label, owner: owner, saved: @shown)
 
-  task follow_current {
-    restart on current
-
-    forget_refusal()
-  }
-
-  fn forget_refusal() {
-    @refused = none
-    unsaved.forget(@field)
-  }
-
-  fn refuse(refusal: Refusal) {
-    @refused = refusal
-    unsaved.report(@field, refusal.typed, with_units(@shown, before, after), refusal.reason)
-  }
+  fn refuse(refusal: EntryRefusal) { @reporter.report(refusal, with_units(@shown, before, after)) }
 
   fn enter(text: Str) {
-    forget_refusal()
+    @reporter.forget()
     number = read_number<T>(text) catch refusal { return refuse(refusal) }
-    await on.change(number) catch error { refuse(Refusal { typed: text, reason: error.message }) }
+    await on.change(number) catch error {
+      refuse(EntryRefusal { typed: text, reason: error.message })
+    }
   }
 
   <label class="setting">
@@ -79,13 +64,13 @@ pub view Setting<T: Fields + Equal + Copy + Owned>(
       <input
         inputmode="decimal"
         aria-label={label}
-        aria-invalid={if @refused is not none { "true" }}
-        value={@refused?.typed else @shown}
+        aria-invalid={if @reporter.refused is not none { "true" }}
+        value={@reporter.refused?.typed else @shown}
         on.change={await enter(value)}
       />
       if not after.is_empty() { <span>{after}</span> }
     </span>
-    if @refused is some(refused) {
+    if @reporter.refused is some(refused) {
       <small class="field-error" role="alert">"Not saved. {refused.reason}"</small>
     }
     if not hint.is_empty() { <small>{hint}</small> }

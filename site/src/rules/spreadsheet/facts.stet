@@ -30,7 +30,11 @@ pub fn Facts.of(entry: Entry, given: [Column]) -> Facts {
 // Capitals don't count in a name. Any other detail is only ever written one way.
 fn standard_text(entry: Entry, column: Column) -> Text {
   text = cell_text(entry, column)
-  if column is :title | :number | :institution | :city | :set { unicode.name_key(text) } else { text }
+  if column is :title | :number | :institution | :city | :set {
+    unicode.name_key(text)
+  } else {
+    text
+  }
 }
 
 type Side = height | width | depth
