@@ -1,4 +1,5 @@
 import test_tabs { BrowserTab, css, open_tab }
+import ./rules/project { Entry }
 import ./rules/samples { booked, plaque, project_of, sized, weighing }
 import ./rules/units { Name }
 import ./visits { add_new_plaque, book, on_card, open_project, open_with }
@@ -189,4 +190,13 @@ test "a set that's all in one booking has no reason, though today's foam would p
   entered.terms.packing.padding.metal = 50
   entered.terms.limits.crate_height = 66
   expect note_on(open_project(entered), "Set") == ["Together", "2 objects in Leeds 1"]
+}
+
+test "two parts of a set that read alike each have their sentence, unless some of it is booked" {
+  pair = List.filled(2, plaque("A", value: 3_000_000, set: "Set"))
+  entered = project_of(pair + pair.map(it => Entry { ..it, city: "Ghent" }))
+  limit = "The part with “A” and “A” is worth $6,000,000, and the insurer's limit for a shipment is $5,000,000."
+  expect note_on(open_project(entered), "Set").count(it => it == limit) == 2
+  booked_once = booked(entered, "Leeds 1", "2027-03-01")
+  expect note_on(open_project(booked_once), "Set").count(it => it == limit) == 1
 }

@@ -3,7 +3,7 @@ import time
 import ./breaches { Breach, total_weight }
 import ./pieces { Extent }
 import ./project { Entry }
-import ./samples { assorted_set, day, lying_flat, plaque, project_of, sized, weighing }
+import ./samples { assorted_set, booked, day, lying_flat, plaque, project_of, sized, weighing }
 import ./terms { Kilograms, Limits }
 import ./units { Value }
 
@@ -133,15 +133,28 @@ test "so does one city's part of a set" {
   expect plan.loads() == ["ABC", "D"] and plan.reasons() == [("ABCD", :cities)]
 }
 
-test "a set that's too large to recrate has no reason if its parts come together again" {
-  // The most valuable is merged first, so A and B share. The other four fill a crate of 68 kg.
+// The most valuable is merged first, so A and B share. The other four fill a crate of 68 kg.
+fn awkward_seven() -> List<Entry> {
   var entries = awkward_three()
   entries[0].details.value = 300_000
   entries[1].details.value = 200_000
   entries.append(List.filled(4, plaque("D", set: "Three", institution: "Other")))
+  entries
+}
+
+test "a set that's too large to recrate has no reason if its parts come together again" {
+  entries = awkward_seven()
   plan = plan_within(entries, 67 + 68)
   expect plan.loads() == ["ABCDDDD"] and plan.partings.is_empty()
   expect plan_within(entries, 66 + 68).reasons() == [("ABCDDDD", :weight(68 + 68))]
+}
+
+test "nor is that limit given when it's only a booking that parts the set" {
+  entries = awkward_seven()
+  var entered = booked(project_of(entries[..1]), "Leeds 1", "2027-03-01")
+  for entry in entries[1..] { entered.add(entry) }
+  entered.terms.limits.shipment_weight = 67 + 68
+  expect make(entered).loads() == ["A", "BCDDDD"] and make(entered).partings.is_empty()
 }
 
 // A generated object. The choices are few, so that sets, cities and limits keep meeting.
