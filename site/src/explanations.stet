@@ -5,7 +5,7 @@ import ./rules/bookings { Booking }
 import ./rules/breaches { Overload }
 import ./rules/crates { Crate }
 import ./rules/obstacles { Obstacle, turned_in }
-import ./rules/plan { Plan, Unresolved }
+import ./rules/plan { Parting, Plan, Unresolved }
 import ./rules/project { Project }
 import ./wording { crate_size, cubic_metres, date, kilograms, listed, listed_up_to, money }
 
@@ -36,6 +36,16 @@ pub fn why_parted(set: Str, plan: Plan, project: Project) -> List<Text> {
   bookings = bookings_parting(set, whole.size, plan).map(booking => project.booking_name(booking))
   if partings.is_empty() and bookings.is_empty() { return [] }
 
+  limits = limit_sentences(whole, partings, project)
+  if bookings.is_empty() { return limits }
+
+  // A partly booked set is planned both whole and without its booked objects, so the same limit can
+  // be found twice. Any other set is planned once, and sentences that read alike are both needed.
+  distinct = Set.of(limits).map(sentence => sentence)
+  distinct + ["Part of it is booked in {listed(bookings)}, and nothing joins a booked shipment."]
+}
+
+fn limit_sentences(whole: [Artwork], partings: [Parting], project: Project) -> List<Text> {
   // One sentence names every city, even that of an object whose details aren't all in.
   var sentences = List<Text>()
   cities = cities_of(whole, project)
@@ -49,16 +59,7 @@ pub fn why_parted(set: Str, plan: Plan, project: Project) -> List<Text> {
       "The part with {named(members)}"
     }
 
-    sentence = describe(parting.overload, subject, project)
-
-    // A limit can part both the whole set and what's left of it unbooked.
-    if bookings.is_empty() or not sentences.has(sentence) { sentences.push(sentence) }
-  }
-
-  if not bookings.is_empty() {
-    sentences.push(
-      "Part of it is booked in {listed(bookings)}, and nothing joins a booked shipment."
-    )
+    sentences.push(describe(parting.overload, subject, project))
   }
 
   sentences

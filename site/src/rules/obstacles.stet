@@ -33,33 +33,27 @@ pub fn obstacles_in(project: Project) -> List<Obstacle> {
   found
 }
 
+// The limits can only be judged once every crate is as it was booked.
 fn causes_against(booking: Booking, project: Project) -> List<Cause> {
-  var causes = List<Cause>()
-  for crate in booking.crates {
-    earlier_causes = causes.size
-    var is_any_turned = false
-    for packed in crate.objects {
-      artwork = project.artwork(packed.id) else {
-        causes.push(:object(packed.id, :removed))
-        continue
-      }
+  causes = booking.crates.flat_map(crate => causes_in(crate, booking.day, project))
+  if not causes.is_empty() { return causes }
+  _ = shipment_for(booking, project) catch found { return [:over(found)] }
+  []
+}
 
-      if artwork.details.is_flat != packed.was_flat { is_any_turned = true }
-      clash = clash_between(artwork, packed, crate.lender, booking.day) else continue
-      causes.push(:object(packed.id, clash))
-    }
+fn causes_in(booked: BookedCrate, day: Date, project: Project) -> List<Cause> {
+  objects = booked.objects.map(packed => (packed, project.artwork(packed.id)))
+  clashes = objects.filter_map(((packed, found)) => {
+    artwork = found else return Cause.object(packed.id, :removed)
+    Cause.object(packed.id, try clash_between(artwork, packed, booked.lender, day))
+  })
 
-    if is_any_turned and causes.size == earlier_causes {
-      now = sized_afresh(crate, booking.day, project)
-      if crate.inside() != now.inside { causes.push(:resized(now)) }
-    }
-  }
+  if not clashes.is_empty() { return clashes }
 
-  if causes.is_empty() {
-    _ = shipment_for(booking, project) catch found { return [:over(found)] }
-  }
-
-  causes
+  // Its objects are as they were measured, so only another way up could change its size.
+  if objects.all(((packed, found)) => found?.details.is_flat == packed.was_flat) { return [] }
+  now = sized_afresh(booked, day, project)
+  if now.inside == booked.inside() { [] } else { [:resized(now)] }
 }
 
 // The objects that are to blame for a resized crate, since their slots aren't as they were before.
