@@ -1,4 +1,13 @@
 // Works out where every object goes. The claims on `make` are the rules that the page promises.
+//
+// Each of these calls the next, with fewer objects:
+//   make                        the whole project
+//   plan_around_bookings        the booked shipments, and the rest
+//   plan_each_group             the rest, which it merges into fewer shipments
+//   plan_one_group              a set, or an object that's in none
+//   ship_whole, ship_in_parts   its pieces, by turns, until each part can go or is a lone piece
+//   ship_each_piece             pieces that have to start out apart
+//   ship_one_piece              one of those
 import ./artworks { Artwork }
 import ./bookings { Booking }
 import ./breaches { Overload }
@@ -182,7 +191,7 @@ pub fn make(project: Project) -> Plan {
     })
   }
 
-  var plan = plan_around(booked, project)
+  var plan = plan_around_bookings(booked, project)
   spec unsorted = plan
   plan.shipments.sort_by(shipment => (shipment.leaves, shipment.city))
   prove every shipment in plan.shipments { unsorted.shipments.has(shipment) }
@@ -196,6 +205,8 @@ pub fn make(project: Project) -> Plan {
     if unsorted.explains(set, project) { plan.explains(set, project) }
   }
 
+  // The reasons from `parted_anyway` were found with nothing booked, so they haven't yet been held
+  // against these shipments. A booking may carry all the objects that one of them is about.
   plan.drop_needless_partings(project)
   plan
 }
@@ -207,7 +218,7 @@ spec fn is_planned_for(shipment: Shipment, project: Project) -> Bool {
 }
 
 // Plans the other objects as if those in these shipments weren't there.
-fn plan_around(booked: [Shipment], project: Project) -> Plan {
+fn plan_around_bookings(booked: [Shipment], project: Project) -> Plan {
   proved require every shipment in booked { shipment.booking is not none }
   claim result.is_fair_to(project)
   claim every shipment in result.shipments {
@@ -219,7 +230,7 @@ fn plan_around(booked: [Shipment], project: Project) -> Plan {
   }
 
   rest = without(booked, project)
-  free = plan_freely(rest)
+  free = plan_each_group(rest)
   proof fair_to_whole(free, rest, project)
   plan = Plan {
     shipments: booked + free.shipments,
@@ -250,7 +261,7 @@ fn parted_anyway(booked: [Shipment], project: Project) -> List<Parting> {
   sets = Set.of(booked.flat_map(it => it.pieces().filter_map(piece => piece.artwork.set)))
   var complete = project
   complete.keep_only(it => it.set is some(set) and sets.has(set) and not it.details.has_gaps())
-  plan = plan_freely(complete)
+  plan = plan_each_group(complete)
   proof fair_to_whole(plan, complete, project)
   plan.partings
 }
@@ -274,7 +285,7 @@ fn without(shipments: [Shipment], project: Project) -> Project {
 }
 
 // Plans every one of the project's objects, with no regard to bookings.
-fn plan_freely(project: Project) -> Plan {
+fn plan_each_group(project: Project) -> Plan {
   claim all_follow(result.shipments, project.terms) and result.is_fair_to(project)
   claim every shipment in result.shipments {
     keeps_to_wait(shipment, project.terms.timing.longest_wait)
@@ -313,17 +324,19 @@ fn plan_freely(project: Project) -> Plan {
     invariant plan.is_fair_to(project)
     invariant every lot in plan.shipments { is_one_group(lot) }
 
-    plan.append(plan_group(next, project))
+    plan.append(plan_one_group(next, project))
   }
 
   wait = project.terms.timing.longest_wait
   plan.shipments = consolidate(plan.shipments, project.terms, wait)
+
+  // A merge crates its objects afresh, so the parts of a set sometimes fit together after all. This
+  // can't be left to `make`, since `parted_anyway` keeps these reasons without these shipments.
   plan.drop_needless_partings(project)
   plan
 }
 
-// A merge crates its objects afresh, so the parts of a set sometimes fit together after all. A
-// limit that didn't part them isn't given as a reason.
+// A limit isn't given as a reason if its objects all travel in one shipment.
 fn Plan.drop_needless_partings(edit self, project: Project) {
   proved require every artwork: Artwork {
     @appearances(artwork) == project.artworks.count(other => other == artwork)
@@ -374,7 +387,7 @@ fn Plan.append(edit self, take other: Plan) {
 
 // Nothing in a set is shipped until all of it can be planned, since no limit would excuse leaving
 // the rest behind.
-fn plan_group(group: Group, project: Project) -> Plan {
+fn plan_one_group(group: Group, project: Project) -> Plan {
   proved require every member in group.members { project.artworks.has(member) }
   proved require every artwork: Artwork { group.members.count(member => member == artwork) <= 1 }
   proved require every artwork in project.artworks {
@@ -402,7 +415,7 @@ fn plan_group(group: Group, project: Project) -> Plan {
     pieces.push(piece)
   }
 
-  plan_together(pieces, group.set, project)
+  ship_whole(pieces, group.set, project)
 }
 
 fn held_back(artwork: Artwork) -> Unresolved {
@@ -429,17 +442,17 @@ spec fn Plan.is_for(self, pieces: [Piece], name: Text?, project: Project) -> Boo
 }
 
 // Sends the pieces as one shipment if it can, and otherwise records why not and divides them.
-fn plan_together(pieces: [Piece], name: Text?, project: Project) -> Plan {
+fn ship_whole(pieces: [Piece], name: Text?, project: Project) -> Plan {
   proved require are_members(pieces, name, project)
   claim result.is_for(pieces, name, project)
   claim (every set: Text { result.places(set) <= 1 }) or any parting in result.partings {
     parting.set == name and have_gained(parting.overload.crates, [], pieces)
   }
 
-  if pieces.size <= 1 { return plan_singly(pieces, name, project) }
+  if pieces.size <= 1 { return ship_each_piece(pieces, name, project) }
   whole = Shipment.carrying(pieces, project.terms) catch overload {
     var plan = Plan { partings: [Parting { set: name, overload }] }
-    plan.append(divide(pieces, name, project))
+    plan.append(ship_in_parts(pieces, name, project))
     return plan
   }
 
@@ -448,23 +461,23 @@ fn plan_together(pieces: [Piece], name: Text?, project: Project) -> Plan {
 
 // Divides a set no more than it has to: first by city, then by leaving out what can't go at all,
 // and only then by the limits on one shipment.
-fn divide(pieces: [Piece], name: Text?, project: Project) -> Plan {
+fn ship_in_parts(pieces: [Piece], name: Text?, project: Project) -> Plan {
   proved require not pieces.is_empty() and are_members(pieces, name, project)
   claim result.is_for(pieces, name, project)
 
   city = pieces[0].city
   elsewhere = pieces.filter(piece => piece.city != city)
   if not elsewhere.is_empty() {
-    var plan = plan_together(pieces.filter(piece => piece.city == city), name, project)
-    plan.append(plan_together(elsewhere, name, project))
+    var plan = ship_whole(pieces.filter(piece => piece.city == city), name, project)
+    plan.append(ship_whole(elsewhere, name, project))
     return plan
   }
 
   stuck = pieces.filter(piece => not can_go_alone(piece, project.terms))
   if not stuck.is_empty() {
-    var plan = plan_singly(stuck, name, project)
+    var plan = ship_each_piece(stuck, name, project)
     plan.append(
-      plan_together(pieces.filter(piece => can_go_alone(piece, project.terms)), name, project)
+      ship_whole(pieces.filter(piece => can_go_alone(piece, project.terms)), name, project)
     )
     return plan
   }
@@ -475,7 +488,7 @@ fn divide(pieces: [Piece], name: Text?, project: Project) -> Plan {
       == pieces.count(piece => piece.artwork == artwork)
   }
 
-  var plan = plan_singly(ordered, name, project)
+  var plan = ship_each_piece(ordered, name, project)
   plan.shipments = consolidate(plan.shipments, project.terms, none)
   plan
 }
@@ -486,7 +499,7 @@ fn can_go_alone(piece: Piece, terms: Terms) -> Bool {
 }
 
 // Gives each piece a shipment of its own, or lists it as unresolved if it can't have one.
-fn plan_singly(pieces: [Piece], name: Text?, project: Project) -> Plan {
+fn ship_each_piece(pieces: [Piece], name: Text?, project: Project) -> Plan {
   proved require are_members(pieces, name, project)
   claim result.is_for(pieces, name, project)
   claim every set: Text { result.places(set) <= pieces.size }
@@ -495,13 +508,13 @@ fn plan_singly(pieces: [Piece], name: Text?, project: Project) -> Plan {
   for at, piece in pieces {
     invariant plan.is_for(pieces[..at], name, project)
 
-    plan.append(plan_alone(piece, project))
+    plan.append(ship_one_piece(piece, project))
   }
 
   plan
 }
 
-fn plan_alone(piece: Piece, project: Project) -> Plan {
+fn ship_one_piece(piece: Piece, project: Project) -> Plan {
   proved require project.has_piece(piece)
   claim result.is_for([piece], piece.artwork.set, project)
   claim every set: Text { result.places(set) <= 1 }
