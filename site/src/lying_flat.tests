@@ -17,7 +17,7 @@ fn set_limit(tab: BrowserTab, label: Str, centimetres: Str) {
 
 fn unresolved(tab: BrowserTab) -> List<Text> { tab.texts(css(".unresolved h3")) }
 
-test "the door is shipped once it's ticked, with its measurements as they were, until Undo" {
+test "the door is shipped once it's laid flat, with its measurements as they were, until Undo" {
   tab = open_tab("/")
   tab.click("Change {door}")
   expect not tab.is_checked("Travels lying flat") and tab.count(css(".preview .danger")) == 1
@@ -101,14 +101,14 @@ fn exported(tab: BrowserTab) -> List<List<Text>> {
 
 fn as_csv(rows: [List<Text>]) -> Text { rows.map(row => row.join(",")).join("\n") }
 
-// The door is in row 20, and the tick in column 14.
+// The door is in row 20, and "Lying flat" is column 14.
 fn with_door(take rows: List<List<Text>>, cell: Str) -> List<List<Text>> {
   var changed = rows
   changed[19][13] = cell
   changed
 }
 
-test "the tick goes out and comes back in a spreadsheet's last column" {
+test "lying flat goes out and comes back in a spreadsheet's last column" {
   tab = open_tab("/?screen=objects")
   rows = exported(tab)
   expect rows.map(row => row[row.size - 1]) == ["Lying flat"] + List.filled(27, Text("no"))
@@ -126,29 +126,29 @@ test "the tick goes out and comes back in a spreadsheet's last column" {
   expect total(tab) == "$164,902" and exported(tab) == rows
 }
 
-test "the tick outlasts a reload and a file, and can then be taken off" {
+test "an object stays flat after a reload and in a file, and can then be stood up" {
   tab = open_tab("/")
   turn(tab, door)
   tab.reload()
-  expect_door_ticked(tab)
+  expect_door_flat(tab)
   tab.click("Save to file")
   tab.click("New")
   tab.click("Replace")
   expect total(tab) == "$0"
   choose_file(tab, ".json", tab.downloads()[0].text())
-  expect_door_ticked(tab)
+  expect_door_flat(tab)
   turn(tab, door)
   expect total(tab) == "$164,902" and cells_in(tab, 4).has("208 × 96 × 9 cm 64 kg")
 }
 
-fn expect_door_ticked(tab: BrowserTab) {
+fn expect_door_flat(tab: BrowserTab) {
   tab.click("Objects")
   tab.click(door)
   expect tab.is_checked("Travels lying flat") and total(tab) == "$175,520"
   tab.click("Cancel")
 }
 
-test "the next object's form doesn't take the tick from the last" {
+test "the next object's form starts upright, though the last was laid flat" {
   tab = open_tab("/?screen=objects")
   tab.click("Add an object")
   for label in ["Title", "Institution", "City"] { tab.type(role(:field, label), "Ghent") }
@@ -158,7 +158,7 @@ test "the next object's form doesn't take the tick from the last" {
   expect tab.value("Title") == "" and not tab.is_checked("Travels lying flat")
 }
 
-test "a form that was already open doesn't take off another tab's tick" {
+test "a form that was already open doesn't stand up what another tab has laid flat" {
   tab = open_tab("/")
   tab.click("Change {door}")
   tab.type(role(:field, "Title"), "Door")

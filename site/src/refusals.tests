@@ -98,7 +98,7 @@ test "nor is one that was booked flat stood up" {
   expect saved_project(tab) == before
 }
 
-test "a tick that leaves a booked crate the same size goes through, and shows on its card" {
+test "a booked object is laid flat if its crate stays the same size, and its card says so" {
   tab = open_project(booked(example(), "Leiden 1", "2027-05-31"))
   crates = on_card(tab, "Leiden 1", ".crate")
   turn(tab, "Coral bead crown")

@@ -74,7 +74,7 @@ pub fn book(tab: BrowserTab, name: Str, on: Str, quotes: [(Str, Str)] = []) {
   tab.click(role(:button, "Book"))
 }
 
-// Ticks or unticks "Travels lying flat" in an object's form, and saves it.
+// Lays an object flat or stands it up, by "Travels lying flat" in its form, and saves it.
 pub fn turn(tab: BrowserTab, title: Str) {
   tab.click("Objects")
   tab.click(title)

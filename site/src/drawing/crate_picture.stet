@@ -95,8 +95,7 @@ fn is_tipped_over(details: Details) -> Bool {
 // It lies face up, with its top to the left if that's its long way, and otherwise to the back.
 view Lying(piece: Piece, crate: Crate, back: F64) {
   details = piece.artwork.details
-  (long, short) =
-    (F64(piece.slot.width - 2 * piece.padding), F64(piece.slot.depth - 2 * piece.padding))
+  (long, short) = (F64(piece.slot.width - 2 * piece.foam), F64(piece.slot.depth - 2 * piece.foam))
   (wide, tall) = face_of(details)
   (width, height, turn) = if tall > wide { (short, long, -90) } else { (long, short, 0) }
   x = F64(crate.outside().width) / 2.0 + back * slant
@@ -108,9 +107,9 @@ view Lying(piece: Piece, crate: Crate, back: F64) {
 }
 
 view Standing(piece: Piece, crate: Crate, back: F64) {
-  (width, height) = (piece.slot.width - 2 * piece.padding, piece.slot.height - 2 * piece.padding)
+  (width, height) = (piece.slot.width - 2 * piece.foam, piece.slot.height - 2 * piece.foam)
   left = F64(crate.outside().width - width) / 2.0
-  top = F64(wall_cm + crate.inside.height - piece.padding - height)
+  top = F64(wall_cm + crate.inside.height - piece.foam - height)
 
   <Silhouette
     details={piece.artwork.details}

@@ -29,7 +29,7 @@ pub fn Packed.of(piece: Piece) -> Packed {
     width: details.width,
     depth: details.depth,
     weight: piece.weight,
-    foam: piece.padding,
+    foam: piece.foam,
     was_flat: details.is_flat,
   }
 }

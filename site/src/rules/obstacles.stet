@@ -60,7 +60,7 @@ fn causes_in(booked: BookedCrate, day: Date, project: Project) -> List<Cause> {
 pub fn turned_in(crate: Crate, before: Project) -> List<Artwork> {
   turned = crate.pieces.filter(piece => {
     was = before.artwork(piece.artwork.id) else panic("it was there before the change")
-    Piece.in_foam(was, piece.city, piece.padding)?.slot != piece.slot
+    Piece.in_foam(was, piece.city, piece.foam)?.slot != piece.slot
   })
 
   turned.map(piece => piece.artwork)

@@ -96,13 +96,13 @@ fn booked_in(entered: Project) -> List<Consignment> {
   consignments_of(entered).filter(it => it.shipment.booking is not none)
 }
 
-// The inside that a crate would need, with its objects ticked as they are after a change.
+// The inside that a crate would need, with its objects flat or upright as they are after a change.
 fn inside_needed(crate: Crate, after: Project) -> Extent {
   var inside = Extent { width: 0, depth: 0, height: 0 }
   for piece in crate.pieces {
     now = after.artwork(piece.artwork.id)?.details else panic("it's still there")
     var sides = [now.height, now.width, now.depth].map(
-      side => (side else panic("it's measured")).units.ceil_div(10) + 2 * piece.padding
+      side => (side else panic("it's measured")).units.ceil_div(10) + 2 * piece.foam
     )
     if now.is_flat { sides.sort() }
     inside.height = max(inside.height, sides[0])
@@ -238,13 +238,13 @@ test "a booked object can be turned in a shared crate that's no different for it
   expect from_json(json.encode(entered)) == entered
 }
 
-test "a file isn't read if a tick in it would resize a booked crate" {
+test "a file isn't read if an object that it lays flat would resize a booked crate" {
   var entered = booked(project_of([plaque("A")]), "Leeds 1", "2027-03-01")
   entered.update(1, lying_flat(plaque("A")))
   expect from_json(json.encode(entered)) is none
 }
 
-test "a budget from before the tick opens with everything upright, and as it was booked" {
+test "a budget from before lying flat opens with everything upright, and as it was booked" {
   entered = booked(project_of([plaque("A")]), "Leeds 1", "2027-03-01")
   older = json.encode(entered).replace(`,"is_flat":false`, "").replace(`,"was_flat":false`, "")
   expect not older.contains("flat") and from_json(older) == entered

@@ -3,7 +3,7 @@ import ./artworks { Artwork, Details }
 import ./terms { Padding, Thickness }
 import ./units { Day, Length, Value, Weight }
 
-// That's the longest object that can be entered, in the thickest padding.
+// That's the longest object that can be entered, in the thickest foam.
 pub const longest_slot_cm = 2100
 
 // A size in whole centimetres.
@@ -37,15 +37,15 @@ pub type Piece {
   pub readonly value: Value,
   pub readonly release: Day,
   pub readonly weight: Weight,
-  pub readonly padding: Thickness,
-  // The room that it takes with its padding. Upright or flat, its longer side faces the front.
+  pub readonly foam: Thickness,
+  // The room that it takes with its foam. Upright or flat, its longer side faces the front.
   pub readonly slot: Extent,
 }
   claim @artwork.details.value == @value
   claim @artwork.details.release == @release
   claim @artwork.details.weight == @weight
-  claim has_room(@slot, @artwork, @padding) and is_snug(@slot, @artwork, @padding)
-  claim is_never_squeezed(@slot, @artwork.details, @padding)
+  claim has_room(@slot, @artwork, @foam) and is_snug(@slot, @artwork, @foam)
+  claim is_never_squeezed(@slot, @artwork.details, @foam)
   claim @slot.has_sides_up_to(longest_slot_cm)
 
 // The object's measurements in millimetres, starting with the one that's vertical as it travels.
@@ -57,21 +57,21 @@ spec fn as_it_travels(details: Details) -> (Int, Int, Int)? {
   if width <= depth { (width, height, depth) } else { (depth, height, width) }
 }
 
-// The object fits in the slot, one way round or the other, with padding on all six sides.
-pub spec fn has_room(slot: Extent, artwork: Artwork, padding: Int) -> Bool {
+// The object fits in the slot, one way round or the other, with foam on all six sides.
+pub spec fn has_room(slot: Extent, artwork: Artwork, foam: Int) -> Bool {
   (height, width, depth) = as_it_travels(artwork.details) else return false
-  (across, deep) = ((slot.width - 2 * padding) * 10, (slot.depth - 2 * padding) * 10)
-  height <= (slot.height - 2 * padding) * 10
+  (across, deep) = ((slot.width - 2 * foam) * 10, (slot.depth - 2 * foam) * 10)
+  height <= (slot.height - 2 * foam) * 10
     and ((width <= across and depth <= deep) or (depth <= across and width <= deep))
 }
 
 // Whichever way up it goes, the foam leaves room for its shortest, middle and longest measurements.
-spec fn is_never_squeezed(slot: Extent, details: Details, padding: Int) -> Bool {
+spec fn is_never_squeezed(slot: Extent, details: Details, foam: Int) -> Bool {
   height = details.height else return false
   width = details.width else return false
   depth = details.depth else return false
   sides = in_order(height.units, width.units, depth.units)
-  room = in_order(slot.height - 2 * padding, slot.width - 2 * padding, slot.depth - 2 * padding)
+  room = in_order(slot.height - 2 * foam, slot.width - 2 * foam, slot.depth - 2 * foam)
   sides.0 <= room.0 * 10 and sides.1 <= room.1 * 10 and sides.2 <= room.2 * 10
 }
 
@@ -81,11 +81,11 @@ spec fn in_order(a: Int, b: Int, c: Int) -> (Int, Int, Int) {
 }
 
 // The slot has less than a centimetre to spare in each direction.
-spec fn is_snug(slot: Extent, artwork: Artwork, padding: Int) -> Bool {
+spec fn is_snug(slot: Extent, artwork: Artwork, foam: Int) -> Bool {
   (height, width, depth) = as_it_travels(artwork.details) else return false
-  (slot.height - 2 * padding - 1) * 10 < height
-    and (slot.width - 2 * padding - 1) * 10 < max(width, depth)
-    and (slot.depth - 2 * padding - 1) * 10 < min(width, depth)
+  (slot.height - 2 * foam - 1) * 10 < height
+    and (slot.width - 2 * foam - 1) * 10 < max(width, depth)
+    and (slot.depth - 2 * foam - 1) * 10 < min(width, depth)
 }
 
 // Returns none if any of the object's details is missing.
@@ -94,7 +94,7 @@ pub fn Piece.from(artwork: Artwork, city: Int, padding: Padding) -> Piece? {
   claim if result is some(piece) {
     piece.artwork == artwork
       and piece.city == city
-      and piece.padding == padding.around(artwork.details.material)
+      and piece.foam == padding.around(artwork.details.material)
   }
 
   Piece.in_foam(artwork, city, padding.around(artwork.details.material))
@@ -109,7 +109,7 @@ pub fn Piece.in_foam(artwork: Artwork, city: Int, foam: Thickness) -> Piece? {
     value: try details.value,
     release: try details.release,
     weight: try details.weight,
-    padding: foam,
+    foam,
     slot: slot_for(try details.height, try details.width, try details.depth, details.is_flat, foam),
   }
 }

@@ -73,7 +73,7 @@ test "an object that can't go at all is left, and the rest of its set goes toget
   expect plan.unresolved is [Unresolved { reason: :over(_), .. }]
 }
 
-test "a ticked object isn't stood up to make it fit, and nor is an unticked one laid down" {
+test "a flat object isn't stood up to make it fit, and nor is an upright one laid down" {
   var entered = project_of([plaque("A"), lying_flat(plaque("B"))])
   entered.terms.limits = Limits { crate_length: 55, crate_width: 55 }
   expect make(entered).loads() == ["A"]

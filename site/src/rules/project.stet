@@ -86,7 +86,7 @@ pub spec fn Project.has_in_its_city(self, piece: Piece) -> Bool {
 // That, and it has the foam that the terms give its material.
 pub spec fn Project.has_piece(self, piece: Piece) -> Bool {
   @has_in_its_city(piece)
-    and piece.padding == @terms.packing.padding.around(piece.artwork.details.material)
+    and piece.foam == @terms.packing.padding.around(piece.artwork.details.material)
 }
 
 // It has some of the other's objects, at the same institutions and on the same terms.

@@ -22,7 +22,7 @@ pub view CratePreview(details: Details, booked_foam: Thickness?) {
         <b>{wording.crate_size(crate.outside())}</b>
         if details.weight is not none { ", {wording.kilograms(crate.weight())}" }
       </p>
-      <p class="muted">"With {crate.pieces[0].padding} cm of foam all round"</p>
+      <p class="muted">"With {crate.pieces[0].foam} cm of foam all round"</p>
       if overload([crate], 0, store.terms.limits) is some(found) {
         <p class="danger">{why_alone_is_over(found, store.current)}</p>
       }

@@ -330,7 +330,7 @@ test "each word for a material is read as that material" {
   expect messages(numbered + "A,7,M,L,brass and ivory").size == 1
 }
 
-test "yes and no set the tick and nothing else, and a blank leaves it, or a new object upright" {
+test "yes and no only lay flat or stand up, and a blank does neither, so a new object is upright" {
   (cell, given): (Str, Bool?) =
     each(("yes", true), (" YeS ", true), ("no", false), ("NO", false), (" ", none))
   text = "Title,Institution,City,Material,Lying flat\nA,Mill Museum,Leeds,brass,{cell}"
