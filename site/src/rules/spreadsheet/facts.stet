@@ -49,7 +49,7 @@ fn Facts.length(self, side: Side) -> Length? {
 
 fn Facts.gives(self, side: Side) -> Bool { @length(side) is not none }
 
-// An object can fit a row in three ways, each stricter than the last. All need the same title.
+// An object can agree with a row in three ways, each stricter than the last. All need one title.
 
 // No measurement differs where both give it, so the row may fill in one that's missing.
 pub fn Facts.allows_measurements_in(self, row: Facts) -> Bool {
@@ -59,7 +59,8 @@ pub fn Facts.allows_measurements_in(self, row: Facts) -> Bool {
     )
 }
 
-// The object already has each measurement that the row gives. Other details may differ.
+// The object already has each measurement that the row gives, though other details may differ.
+// README.md then says that the row fits it.
 pub fn Facts.has_measurements_in(self, row: Facts) -> Bool {
   @title == row.title
     and Side.all.all(side => not row.gives(side) or @length(side) == row.length(side))

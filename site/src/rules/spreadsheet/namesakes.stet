@@ -37,14 +37,15 @@ pub fn match_up(rows: [ListedRow], objects: [KnownObject]) -> Map<Int, Match> {
   matches
 }
 
-// Step 1: an object goes to its closest row. Only a row that's paired here can change its object.
+// Step 1: each object takes the closest of the rows that fit it, if that row fits no other object.
+// Only a row that's paired here can change its object.
 fn closest_pairs(rows: [ListedRow], objects: [KnownObject]) -> List<Pair> {
   if objects is [object] and row_for_lone(object.facts, rows) is some(row) {
     return [Pair { row, object }]
   }
 
   rows.filter_map(row => {
-    object = try only_one_with_measurements(row.facts, objects)
+    object = try only_object_fitted(row.facts, objects)
     is_closest = rows.all(
       other => other.number == row.number
         or not object.facts.has_measurements_in(other.facts)
@@ -55,8 +56,8 @@ fn closest_pairs(rows: [ListedRow], objects: [KnownObject]) -> List<Pair> {
   })
 }
 
-// With one object, its row needn't have just its measurements. A lone row may give any, and a row
-// that has the object's gives way to a closer one that fills in another.
+// A lone object takes a lone row, whatever it says. And if any row fits it, it takes the closest of
+// all the rows, even one that adds a measurement.
 fn row_for_lone(object: Facts, rows: [ListedRow]) -> read ListedRow? {
   if rows.size > 1 and not rows.any(row => object.has_measurements_in(row.facts)) { return none }
   rows.first_where(
@@ -66,8 +67,8 @@ fn row_for_lone(object: Facts, rows: [ListedRow]) -> read ListedRow? {
   )
 }
 
-// The object that has the row's measurements. It's none if there are several, or none.
-fn only_one_with_measurements(row: Facts, objects: [KnownObject]) -> read KnownObject? {
+// It's none if the row fits several objects, or none.
+fn only_object_fitted(row: Facts, objects: [KnownObject]) -> read KnownObject? {
   at = try objects.find_where(object => object.facts.has_measurements_in(row))
   if objects[at + 1..].any(object => object.facts.has_measurements_in(row)) { return none }
   objects[at]
