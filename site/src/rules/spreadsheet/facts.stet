@@ -68,7 +68,7 @@ pub fn Facts.has_measurements_in(self, row: Facts) -> Bool {
 
 // The object already has every detail that the row gives, so the row would change nothing.
 pub fn Facts.has_everything_in(self, row: Facts) -> Bool {
-  @has_measurements_in(row) and row.cells.all((column, text) => @cells.get(column) == text)
+  row.cells.all((column, text) => @cells.get(column) == text)
 }
 
 // The row shares every measurement with the object that the other does, and at least one more.
